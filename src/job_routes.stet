@@ -2,9 +2,13 @@
 import json { Json }
 import server/http { Created, Reply, Request, Response, Staff }
 import server/verbs { Verbs }
+import ./paging { Page, PageQuery }
 import ./state { database, Job, JobName, RestDays }
 
-pub fn add_routes(edit router: http.Router<Text>) { router.write("POST /jobs", create) }
+pub fn add_routes(edit router: http.Router<Text>) {
+  router.read("GET /jobs", list)
+  router.write("POST /jobs", create)
+}
 
 data NewJob is Json { name: JobName, min_rest_days: RestDays }
 data JobView is Json { id: Text, name: Text, min_rest_days: Int }
@@ -19,5 +23,12 @@ fn create(caller: Staff<Text>, request: Request, new: NewJob) -> Response {
     job = Job { name: new.name, min_rest_days: new.min_rest_days }
     state.jobs.insert(id, job)
     Created(job_view(id, job)).respond()
+  })
+}
+
+fn list(_: Staff<Text>, request: Request, query: PageQuery) -> Page<JobView> {
+  database.read(request, state => {
+    page = state.jobs.all().page(query.cursor, query.limit, (id, job) => job_view(id, job))
+    Page { items: page.items, next: page.next }
   })
 }
