@@ -107,3 +107,155 @@ pub fn Pattern.trips_in(self, window: Span) -> List<Trip> {
 
   trips
 }
+
+// Returns the part's first trip that starts on or after this day.
+fn Part.first_trip_from(self, from: CalendarDay) -> TripNumber {
+  require @start_of(@last_trip) >= from
+  claim @has(result) and @start_of(result) >= from
+  claim result == @first_trip or @start_of(result - 1) < from
+
+  if @first_day >= from { return @first_trip }
+  @first_trip + (from - @first_day).ceil_div(@rhythm.cycle())
+}
+
+// Returns the first trip that starts on or after this day. An edit from that day reaches it and
+// every later trip.
+pub fn Pattern.first_trip_from(self, from: CalendarDay) -> TripNumber? {
+  claim if result is some(first) { @has(first) }
+  claim every trip: TripNumber {
+    if @span_of(trip) is some(span) {
+      (span.start >= from) == (result is some(first) and trip >= first)
+    }
+  }
+
+  part = try @parts.first_where(each => each.start_of(each.last_trip) >= from)
+  part.first_trip_from(from)
+}
+
+// Returns the trips before `first`, and the rest.
+fn Pattern.cut(self, first: TripNumber) -> (Pattern, Pattern) {
+  require @has(first)
+  claim result.1.parts.size > 0 and result.1.parts[0].first_trip == first
+  claim every trip: TripNumber {
+    result.0.has(trip) == (trip < first and @has(trip))
+      and result.1.has(trip) == (trip >= first and @has(trip))
+  }
+
+  claim every trip: TripNumber, day: Int {
+    result.0.sails(trip, day) == (trip < first and @sails(trip, day))
+      and result.1.sails(trip, day) == (trip >= first and @sails(trip, day))
+  }
+
+  at = @parts.find_where(part => part.has(first)) else panic("the pattern has that trip")
+  part = @parts[at]
+  if part.first_trip == first {
+    return (Pattern { parts: @parts[..at] }, Pattern { parts: @parts[at..] })
+  }
+
+  head = Part { ..part, last_trip: first - 1 }
+  tail = Part { ..part, first_trip: first, first_day: part.start_of(first) }
+  (Pattern { parts: @parts[..at] + [head] }, Pattern { parts: [tail] + @parts[at + 1..] })
+}
+
+fn Pattern.followed_by(self, later: Pattern) -> Pattern {
+  claim if succeeds {
+    every trip: TripNumber { result.has(trip) == (@has(trip) or later.has(trip)) }
+  }
+
+  claim if succeeds {
+    every trip: TripNumber, day: Int {
+      result.sails(trip, day) == (@sails(trip, day) or later.sails(trip, day))
+    }
+  }
+
+  if @parts.last() is some(last) and later.parts.first() is some(next) and not last.precedes(next) {
+    fail Refusal.overlaps_previous_trip
+  }
+
+  Pattern { parts: @parts + later.parts }
+}
+
+fn Pattern.shifted(self, shift: Shift) -> Pattern {
+  claim if succeeds {
+    every trip: TripNumber { result.has(trip) == @has(trip) }
+  }
+
+  claim if succeeds {
+    every trip: TripNumber, day: Int { result.sails(trip, day) == @sails(trip, day - shift) }
+  }
+
+  if @parts.any(part => CalendarDay.of(part.first_day + shift) is none) {
+    fail Refusal.outside_calendar
+  }
+
+  Pattern { parts: @parts.map(part => Part { ..part, first_day: part.first_day + shift }) }
+}
+
+// Lays a new rhythm from the first trip's first day. If the pattern ends, the new one has the trips
+// that start by its last day at sea.
+fn Pattern.with_rhythm(self, rhythm: Rhythm) -> Pattern {
+  require @parts.size > 0
+  claim result.parts.size > 0
+  claim result.parts[0].first_trip == @parts[0].first_trip
+  claim result.parts[0].first_day == @parts[0].first_day
+
+  // Restating the rhythm isn't a change, so it mustn't undo any shifts.
+  if @parts.all(part => part.rhythm == rhythm) { return self }
+
+  (first, last) = (@parts[0], @parts[@parts.size - 1])
+  trips = (last.end_of(last.last_trip) - first.first_day).ceil_div(rhythm.cycle())
+  last_trip = if last.last_trip == endless {
+    endless
+  } else {
+    min(first.first_trip + trips - 1, endless)
+  }
+
+  Pattern { parts: [Part { ..first, last_trip, rhythm }] }
+}
+
+// A number of days. A negative one makes trips earlier.
+pub type Shift = Int where -365 <= it <= 365
+
+pub type Change = split | shift(Shift) | rhythm(Rhythm) | end
+
+pub type Refusal = no_trips | changes_earlier_day | overlaps_previous_trip | outside_calendar
+
+// Changes every trip that starts on or after `from`.
+pub fn Pattern.changed(self, from: CalendarDay, change: Change) -> Pattern {
+  // No earlier day changes, and no earlier trip does, even if it's still under way.
+  claim if succeeds {
+    every trip: TripNumber, day: Int {
+      if day < from or (@first_trip_from(from) is some(first) and trip < first) {
+        result.sails(trip, day) == @sails(trip, day)
+      }
+    }
+  }
+
+  // A split changes no trip.
+  claim if succeeds and change is :split {
+    every trip: TripNumber, day: Int { result.sails(trip, day) == @sails(trip, day) }
+  }
+
+  // A shift moves each trip that it reaches by just that much, and adds or drops none.
+  claim if succeeds and change is :shift(shift) and @first_trip_from(from) is some(first) {
+    every trip: TripNumber, day: Int {
+      if trip >= first { result.sails(trip, day) == @sails(trip, day - shift) }
+    }
+  }
+
+  claim if succeeds and change is :split | :shift(_) {
+    every trip: TripNumber { result.has(trip) == @has(trip) }
+  }
+
+  first = @first_trip_from(from) else fail Refusal.no_trips
+  (earlier, onward) = @cut(first)
+  replacement = match change {
+    :split => onward
+    :shift(shift) => onward.shifted(shift)
+    :rhythm(rhythm) => onward.with_rhythm(rhythm)
+    :end => Pattern { parts: [] }
+  }
+
+  if replacement.parts.any(part => part.first_day < from) { fail Refusal.changes_earlier_day }
+  earlier.followed_by(replacement)
+}

@@ -26,3 +26,56 @@ test "a window has the trips that are at sea during it" (beat: Rhythm, start: i8
 
   expect pattern.trips_in(window).map(trip => trip.number) == expected
 }
+
+fn starts(pattern: Pattern) -> List<Int> {
+  pattern.trips_in(span(-100, 120)).map(trip => trip.span.start - day(0))
+}
+
+test "a shift moves the trips that start on or after its date" {
+  expect starts(fortnights().changed(day(28), :shift(2))) == [0, 30, 58, 86, 114]
+  expect starts(fortnights().changed(day(29), :shift(2))) == [0, 28, 58, 86, 114]
+  expect starts(fortnights().changed(days.earliest_day, :shift(-3))) == [-3, 25, 53, 81, 109]
+}
+
+test "a shift carries later shifts along" {
+  pattern = fortnights().changed(day(80), :shift(3)).changed(day(20), :shift(1))
+  expect starts(pattern) == [0, 29, 57, 88, 116]
+}
+
+test "a shift backward stops at its date, at the trip before, and at the calendar's edge" {
+  expect fortnights().changed(day(26), :shift(-2)).span_of(2) == span(26, 40)
+  expect fortnights().changed(day(26), :shift(-3)) fails :changes_earlier_day
+  expect fortnights().changed(day(1), :shift(-14)).span_of(2) == span(14, 28)
+  expect fortnights().changed(day(1), :shift(-15)) fails :overlaps_previous_trip
+  expect Pattern(days.earliest_day, rhythm(7, 7))
+    .changed(days.earliest_day, :shift(-1)) fails :outside_calendar
+}
+
+test "a new rhythm starts with the first trip that it reaches, and replaces later shifts" {
+  pattern = fortnights().changed(day(80), :shift(3)).changed(day(20), :rhythm(rhythm(21, 21)))
+  expect starts(pattern) == [0, 28, 70, 112]
+  expect pattern.span_of(1) == span(0, 14) and pattern.span_of(2) == span(28, 49)
+}
+
+test "restating the rhythm keeps later shifts" {
+  shifted = fortnights().changed(day(80), :shift(3))
+  expect starts(shifted.changed(day(20), :rhythm(rhythm(14, 14)))) == starts(shifted)
+}
+
+test "an ended pattern finishes the trip that's under way" {
+  ended = fortnights().changed(day(60), :end)
+  expect starts(ended) == [0, 28, 56] and ended.span_of(3) == span(56, 70)
+  expect ended.changed(day(60), :split) fails :no_trips
+  expect starts(ended.changed(day(0), :shift(10))) == [10, 38, 66]
+}
+
+test "a new rhythm doesn't start trips after an ended pattern's last day" {
+  ended = fortnights().changed(day(60), :end)
+  expect starts(ended.changed(day(0), :rhythm(rhythm(7, 7)))) == [0, 14, 28, 42, 56]
+  expect starts(ended.changed(day(0), :rhythm(rhythm(35, 35)))) == [0]
+}
+
+test "splitting twice in one place makes one split" {
+  split = fortnights().changed(day(30), :split)
+  expect split.parts.size == 2 and split.changed(day(40), :split) == split
+}
