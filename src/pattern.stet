@@ -41,7 +41,7 @@ spec fn Part.sails(self, trip: TripNumber, day: Int) -> Bool {
   @first_trip <= trip <= @last_trip and start <= day < start + @rhythm.days_at_sea
 }
 
-fn Part.trip_on(self, day: Day) -> TripNumber? {
+fn Part.trip_on(self, day: Size) -> TripNumber? {
   claim every trip: TripNumber { (result == trip) == @sails(trip, day) }
 
   if day < @first_day { return none }
@@ -68,7 +68,7 @@ pub spec fn Pattern.sails(self, trip: TripNumber, day: Int) -> Bool {
 }
 
 // Returns the trip that's at sea on this day, or none on a day at home.
-pub fn Pattern.trip_on(self, day: Day) -> TripNumber? {
+pub fn Pattern.trip_on(self, day: Size) -> TripNumber? {
   claim every trip: TripNumber { (result == trip) == @sails(trip, day) }
 
   for part in @parts {

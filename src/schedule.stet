@@ -1,7 +1,7 @@
 // A pattern together with the exceptions to its trips.
 import server/store
-import ./days { Day, Span }
-import ./pattern { Pattern, Trip, TripNumber }
+import ./days { CalendarDay, Day, Span }
+import ./pattern { Change, Pattern, Refusal, Trip, TripNumber }
 
 // A moved trip has dates of its own, which no edit of the pattern shifts.
 pub type Override = canceled | moved(Span)
@@ -63,4 +63,222 @@ pub fn Schedule.with_exception(self, trip: TripNumber, exception: Exception?) ->
   var exceptions = @exceptions
   if exception is some(new) { exceptions[trip] = new } else { _ = exceptions.swap_remove(trip) }
   Schedule { pattern: @pattern, exceptions }
+}
+
+// Whether two trips, one from before a new rhythm and one from after it, count as the same trip.
+// They have to share half the days of each, so that canceling a week can't cancel a month.
+fn is_same_trip(was: Span, now: Span) -> Bool {
+  shared_days = min(was.end, now.end) - max(was.start, now.start)
+  2 * shared_days >= max(was.length(), now.length())
+}
+
+// Returns the trip that `trip` became when `change` turned `before` into `after`, if any.
+pub fn follow(trip: TripNumber, change: Change, before: Pattern, after: Pattern) -> TripNumber? {
+  require before.has(trip)
+  claim if result is some(next) { after.has(next) }
+  claim if change is :split | :shift(_) {
+    result == if after.has(trip) { some(trip) } else { none }
+  }
+
+  // Otherwise it goes by the dates, and finds a match whenever there is one.
+  claim if change is :rhythm(_) | :end and before.span_of(trip) is some(was) {
+    if result is some(next) {
+      after.span_of(next) is some(now) and is_same_trip(was, now)
+    } else {
+      every other: TripNumber {
+        not (after.span_of(other) is some(now) and is_same_trip(was, now))
+      }
+    }
+  }
+
+  if change is :split | :shift(_) {
+    return if after.has(trip) { trip } else { none }
+  }
+
+  // A trip that has half of the old one's days has one of its middle days.
+  was = before.span_of(trip) else panic("the pattern has that trip")
+  trip_matching(was, (was.start + was.end - 1) / 2, after)
+    else trip_matching(was, (was.start + was.end) / 2, after)
+}
+
+fn trip_matching(was: Span, day: Size, pattern: Pattern) -> TripNumber? {
+  trip = try pattern.trip_on(day)
+  if is_same_trip(was, try pattern.span_of(trip)) { trip } else { none }
+}
+
+// An exception that was left without a trip. `meant` is the dates that the pattern gave that trip.
+pub data Orphan { exception: Exception, meant: Span }
+
+pub data Changed { schedule: Schedule, orphans: List<Orphan> }
+
+// Changes the pattern from a day onward, and reattaches each exception to the trip that it meant.
+pub fn Schedule.changed(self, from: CalendarDay, change: Change) -> Changed {
+  // An edit from a given date onward never changes an earlier day.
+  claim if succeeds {
+    every day: Day {
+      if day < from { result.schedule.is_at_sea(day) == @is_at_sea(day) }
+    }
+  }
+
+  // A canceled trip stays canceled when its pattern shifts, and a moved one keeps its dates.
+  claim if succeeds and change is :shift(_) {
+    result.orphans.is_empty() and every trip: TripNumber {
+      result.schedule.exceptions.get(trip) == @exceptions.get(trip)
+    }
+  }
+
+  // Splitting a pattern without changing it yields exactly the same days at sea.
+  claim if succeeds and change is :split {
+    result.orphans.is_empty()
+      and every day: Day { result.schedule.is_at_sea(day) == @is_at_sea(day) }
+  }
+
+  // No exception is lost. It's on the trip that its own became, or else it's an orphan.
+  claim if succeeds {
+    every trip, exception in @exceptions {
+      (follow(trip, change, @pattern, result.schedule.pattern) is some(next)
+          and result.schedule.exceptions.get(next) == exception)
+        or result.orphans.any(orphan => orphan.exception == exception)
+    }
+  }
+
+  // Nor is one made up or copied.
+  claim if succeeds {
+    result.schedule.exceptions.size + result.orphans.size == @exceptions.size
+  }
+
+  pattern = @pattern.changed(from, change)
+  if change is :split | :shift(_) {
+    return Changed { schedule: Schedule { pattern, exceptions: @exceptions }, orphans: [] }
+  }
+
+  spec first = @pattern.first_trip_from(from) else 1
+  prove every trip: TripNumber {
+    if @pattern.has(trip) {
+      keeps_side(trip, follow(trip, change, @pattern, pattern), first)
+    }
+  } by {
+    earlier_trips_stay(trip, first, change, @pattern, pattern)
+  }
+
+  changed = @reattached(change, pattern)
+
+  // Dropping a trip that was moved to before `from` would change those days.
+  if changed.orphans.any(
+    orphan => orphan.exception.override is :moved(span) and span.start < from
+  ) {
+    fail Refusal.changes_earlier_day
+  }
+
+  prove every trip: TripNumber {
+    if trip < first {
+      changed.schedule.exceptions.get(trip) == @exceptions.get(trip)
+    }
+  }
+
+  prove every trip: TripNumber, day: Day {
+    if day < from and @pattern.sails(trip, day) { trip < first }
+  }
+
+  prove every trip: TripNumber, day: Day {
+    if day < from and trip < first { changed.schedule.sails(trip, day) == @sails(trip, day) }
+  }
+
+  prove every trip, exception in @exceptions {
+    if exception.override is :moved(span) and span.start < from {
+      follow(trip, change, @pattern, pattern) is some(next)
+        and changed.schedule.exceptions.get(next) == exception
+    }
+  }
+
+  changed
+}
+
+// Moves each exception to the trip that its own became in `pattern`, unless another got there
+// first.
+fn Schedule.reattached(self, change: Change, pattern: Pattern) -> Changed {
+  claim result.schedule.pattern == pattern
+  claim result.schedule.exceptions.size + result.orphans.size == @exceptions.size
+  claim every next, exception in result.schedule.exceptions {
+    any trip, original in @exceptions {
+      original == exception and follow(trip, change, @pattern, pattern) == next
+    }
+  }
+
+  claim every trip, exception in @exceptions {
+    (follow(trip, change, @pattern, pattern) is some(next)
+        and result.schedule.exceptions.get(next) == exception)
+      or result.orphans.any(orphan => orphan.exception == exception)
+  }
+
+  claim every trip, _ in @exceptions {
+    if follow(trip, change, @pattern, pattern) is some(next) {
+      result.schedule.exceptions.has(next)
+    }
+  }
+
+  var exceptions = Map<TripNumber, Exception>(), orphans = List<Orphan>()
+  for trip, exception in @exceptions {
+    if follow(trip, change, @pattern, pattern) is some(next) and not exceptions.has(next) {
+      exceptions[next] = exception
+    } else {
+      meant = @pattern.span_of(trip) else panic("every exception has a trip")
+      orphans.push(Orphan { exception, meant })
+    }
+  }
+
+  Changed { schedule: Schedule { pattern, exceptions }, orphans }
+}
+
+// A trip before `first` stays itself, and no other trip becomes one of those.
+spec fn keeps_side(trip: TripNumber, next: TripNumber?, first: TripNumber) -> Bool {
+  if trip < first { next == trip } else { (next else first) >= first }
+}
+
+proof fn earlier_trips_stay(
+  trip: TripNumber,
+  first: TripNumber,
+  change: Change,
+  before: Pattern,
+  after: Pattern,
+) {
+  require change is :rhythm(_) | :end
+  require every earlier: TripNumber, day: Int {
+    if earlier < first { after.sails(earlier, day) == before.sails(earlier, day) }
+  }
+
+  claim if before.has(trip) { keeps_side(trip, follow(trip, change, before, after), first) }
+
+  if before.span_of(trip) is some(was) {
+    prove before.sails(trip, was.start) and before.sails(trip, was.end - 1)
+    if trip < first {
+      prove after.sails(trip, was.start)
+      same_days_same_span(trip, before, after)
+    }
+
+    if follow(trip, change, before, after) is some(next) and after.span_of(next) is some(now) {
+      shared_day = max(was.start, now.start)
+      prove was.has(shared_day) and now.has(shared_day)
+      prove before.sails(trip, shared_day) and after.sails(next, shared_day)
+      prove before.trip_on(shared_day) == trip and after.trip_on(shared_day) == next
+    }
+  }
+}
+
+proof fn same_days_same_span(trip: TripNumber, a: Pattern, b: Pattern) {
+  require a.has(trip), every day: Int { a.sails(trip, day) == b.sails(trip, day) }
+  claim a.span_of(trip) == b.span_of(trip)
+
+  if a.span_of(trip) is some(x) {
+    prove x.has(x.start)
+      and x.has(x.end - 1)
+      and b.sails(trip, x.start)
+      and b.sails(trip, x.end - 1)
+    if b.span_of(trip) is some(y) {
+      prove y.has(y.start)
+        and y.has(y.end - 1)
+        and a.sails(trip, y.start)
+        and a.sails(trip, y.end - 1)
+    }
+  }
 }
