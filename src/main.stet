@@ -11,11 +11,13 @@ import server/members
 import server/saved_state
 import ./accounts
 import ./job_routes
+import ./rotation_routes
 import ./state { admin_role, coordinator_role, database }
 
 fn add_routes(edit router: http.Router<Text>) {
   accounts.add_routes(edit router)
   job_routes.add_routes(edit router)
+  rotation_routes.add_routes(edit router)
   router.health("/healthz", () => true)
 }
 

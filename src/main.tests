@@ -1,6 +1,8 @@
 // These tests run the real server on a simulated network, disk and clock.
 import server/scenarios { anonymous }
-import ./scenes { admin_settings, appoint, log_in, sign_up }
+import ./scenes {
+  add_job, add_rotation, admin_settings, appoint, departures, fortnights_from, log_in, sign_up,
+}
 
 with scenarios
 
@@ -42,5 +44,40 @@ test "jobs are listed in pages" {
     second = cora.get("/jobs?limit=1&cursor={first.text_at("next")}")
     expect first.text_at("items.0.name") == "Medic" and second.text_at("items.0.name") == "Cook"
     expect second.json_at("next") == "null"
+  })
+}
+
+test "a rotation repeats from its first day" {
+  with_server(() => {
+    (cora, _) = (appoint("cora"), sign_up("ann"))
+    job = add_job(cora, "Medic")
+    rotation = add_rotation(cora, job, "ann", "2027-01-01")
+    expect cora.get("{job}/rotations").text_at("items.0.worker") == "ann"
+    expect cora.get(rotation).json_at("pattern")
+      == `[{"first_trip":1,"last_trip":null,"first_day":"2027-01-01","days_at_sea":14,"days_at_home":14}]`
+    expect departures(cora, rotation) == ["01-01", "01-29", "02-26", "03-26", "04-23"]
+    expect cora.get("{rotation}/trips?from=2027-02-11&to=2027-02-25").json_at("trips")
+      == `[{"trip":2,"first_day":"2027-01-29","last_day":"2027-02-11"}]`
+  })
+}
+
+test "a rotation needs a job, a worker and dates that make sense" {
+  with_server(() => {
+    (cora, _) = (appoint("cora"), sign_up("ann"))
+    job = add_job(cora, "Medic")
+    expect cora.post("/jobs/none/rotations", fortnights_from("ann", "2027-01-01")).status() == 404
+    for (worker, first_day) in [
+      ("bo", "2027-01-01"),
+      ("ann", "2027-02-30"),
+      ("ann", "1999-12-31"),
+    ] {
+      expect cora.post("{job}/rotations", fortnights_from(worker, first_day)).status() == 400
+    }
+
+    rotation = add_rotation(cora, job, "ann", "2027-01-01")
+    expect cora.get("{rotation}/trips?from=2027-01-01&to=2028-12-31").status() == 200
+    expect cora.get("{rotation}/trips?from=2027-01-01&to=2029-01-01").status() == 400
+    expect cora.get("{rotation}/trips?from=2027-01-02&to=2027-01-01").status() == 400
+    expect cora.get("/rotations/none/trips?from=2027-01-01&to=2027-01-01").status() == 404
   })
 }

@@ -19,3 +19,31 @@ pub fn log_in(name: Str) -> TestClient {
   as_user(name)
     .with_login(anonymous().post("/login", "name={name}&password={name}+password", :form))
 }
+
+// Returns the path of a new job.
+pub fn add_job(coordinator: TestClient, name: Str) -> Text {
+  job = json.object().put("name", name).put("min_rest_days", 7).finish()
+  "/jobs/{coordinator.post("/jobs", job).text_at("id")}"
+}
+
+// Two weeks on and two weeks off.
+pub fn fortnights_from(worker: Str, first_day: Str) -> Text {
+  json.object()
+    .put("worker", worker)
+    .put("first_day", first_day)
+    .put("days_at_sea", 14)
+    .put("days_at_home", 14)
+    .finish()
+}
+
+// Returns the path of a new rotation.
+pub fn add_rotation(coordinator: TestClient, job: Str, worker: Str, first_day: Str) -> Text {
+  reply = coordinator.post("{job}/rotations", fortnights_from(worker, first_day))
+  "/rotations/{reply.text_at("id")}"
+}
+
+// Returns the first day of each of the rotation's trips from January to April 2027, as "01-29".
+pub fn departures(coordinator: TestClient, rotation: Str) -> List<Text> {
+  reply = coordinator.get("{rotation}/trips?from=2027-01-01&to=2027-04-30")
+  List.filled_by(reply.int_at("trips.size"), i => Text(reply.text_at("trips.{i}.first_day")[5..]))
+}

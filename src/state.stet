@@ -1,6 +1,8 @@
 // The stored data, and the rules that every change to it follows.
+import error
 import server/saved_state { Tx }
 import server/store
+import ./schedule { Schedule }
 
 // A member's role is 0 for a worker. A higher role includes the lower ones.
 pub const coordinator_role = 1
@@ -12,8 +14,57 @@ pub type RestDays = Int where 1 <= it <= 365
 // A position that needs exactly one person at sea each day.
 pub data Job { name: JobName, min_rest_days: RestDays }
 
-pub type State { pub jobs: store.Table<Text, Job> = store.Table() }
+// A member. Names can't be changed, so a row can keep one beside the id.
+pub data Person { id: Text, name: Text }
+
+// One worker's trips in one job. Its schedule is in its latest revision.
+pub data Rotation { job: Text, worker: Person }
+
+pub data RotationIndexes { job: store.Index<Text>, worker: store.Index<Text> }
+
+pub RotationIndexes is store.Indexes<Text, Rotation> {
+  fn add_keys(edit self, _id: Text, rotation: Rotation) {
+    @job.add(rotation.job)
+    @worker.add(rotation.worker.id)
+  }
+}
+
+// A rotation as it was created, or as an edit left it.
+pub data Revision { author: Person, at: Moment, schedule: Schedule }
+
+pub type State {
+  pub jobs: store.Table<Text, Job> = store.Table(),
+  pub rotations: store.Table<Text, Rotation, store.InMemory, RotationIndexes> = store.Table(),
+
+  // By rotation and revision number. All rotations draw on one series of numbers, so a number also
+  // marks a point in time for a worker who has several.
+  pub readonly history: store.Table<(Text, Int), Revision> = store.Table(),
+  pub readonly last_revision: Int = 0,
+}
+
 pub State is store.Tables
+
+// The member that a change is made for.
+pub fn author_of(tx: Tx) -> Person {
+  member = tx.members.get(tx.user_id) else panic("the caller is a member")
+  Person { id: member.id, name: member.name }
+}
+
+// Returns the new revision's number.
+pub fn State.add_revision(edit self, rotation: Str, take revision: Revision) -> Int {
+  @last_revision += 1
+  @history.insert((rotation, @last_revision), revision)
+  @last_revision
+}
+
+pub data Current { revision: Int, schedule: Schedule }
+
+// Fails with 404 if there's no such rotation.
+pub fn State.current(self, rotation: Str) -> Current {
+  ((_, revision), row) =
+    error.found(@history.all().under(rotation).reversed().limit(1).to_list().first())
+  Current { revision, schedule: row.schedule }
+}
 
 pub const database = saved_state.Database<State>.new()
 
@@ -21,10 +72,32 @@ pub State is saved_state.Stored {
   keeps_members = true
 
   fn rules(before: State, after: State, edit tx: Tx) {
-    State { jobs } = after  // A new table won't compile until it's listed here.
+    // A new table won't compile until it's listed here.
+    State { jobs, rotations, history, last_revision: _ } = after
 
     is_coordinator = tx.role >= coordinator_role
     only_coordinators = jobs.all_changes(before.jobs, (_, _, _) => is_coordinator)
+      and rotations.all_changes(before.rotations, (_, _, _) => is_coordinator)
+      and history.all_changes(before.history, (_, _, _) => is_coordinator)
     tx.guard_rule("only coordinators make changes", only_coordinators)
+
+    // Merges and workers' changed dates are worked out from the past, so it has to stay put.
+    past_is_fixed = history.all_old_rows(before.history, _ => false)
+      and rotations.all_old_rows(before.rotations, _ => false)
+    tx.guard_rule("history is never rewritten", past_is_fixed)
+
+    few_rotations = rotations.all_new_values(
+      before.rotations,
+      row => (row.job, row.worker.id),
+      ((job, worker)) => {
+        rotations.count_by(it => it.job, job) <= 200
+          and rotations.count_by(it => it.worker, worker) <= 200
+      },
+    )
+    tx.guard_rule(
+      "a job or a worker has at most 200 rotations",
+      few_rotations,
+      message: "A job or a worker can have at most 200 rotations.",
+    )
   }
 }

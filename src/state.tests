@@ -1,17 +1,48 @@
 // These tests break each rule in `State.rules` on purpose. The routes never do, so nothing else
 // would notice if a rule were weakened or removed.
+import ./samples { fortnights }
 
-// Returns whether the rules let a member with this role make the change.
-fn is_allowed(role: Int, change: fn(edit State)) -> Bool {
-  before = State {}
+fn person(name: Str) -> Person { Person { id: name, name } }
+
+fn revision() -> Revision {
+  Revision { author: person("cora"), at: Moment.epoch(), schedule: Schedule(fortnights()) }
+}
+
+fn add_rotation(edit state: State, job: Str, worker: Str) {
+  id = "{job} {worker}"
+  state.rotations.insert(id, Rotation { job, worker: person(worker) })
+  _ = state.add_revision(id, revision())
+}
+
+// Returns whether the rules let Cora make the change in this role, when Ann has one rotation.
+fn is_allowed(role: Int = coordinator_role, change: fn(edit State)) -> Bool {
+  var before = State {}
+  add_rotation(edit before, "medic", "ann")
   var after = copy before, tx = saved_state.fake_tx("cora", Moment.epoch(), role)
   change(edit after)
   saved_state.run_rules(before, after, edit tx)
   tx.broken_rule is none
 }
 
-test "only coordinators add jobs" {
+test "only coordinators make changes" {
+  role = each(0, coordinator_role)
   job = Job { name: "Medic", min_rest_days: 7 }
-  expect is_allowed(coordinator_role, state => state.jobs.insert("medic", job))
-  expect not is_allowed(0, state => state.jobs.insert("medic", job))
+  rotation = Rotation { job: "medic", worker: person("bo") }
+  expect is_allowed(role, state => state.jobs.insert("medic", job)) == (role > 0)
+  expect is_allowed(role, state => state.rotations.insert("new", rotation)) == (role > 0)
+  expect is_allowed(role, state => { _ = state.add_revision("medic ann", revision()) })
+    == (role > 0)
+}
+
+test "history is never rewritten" {
+  expect not is_allowed(state => state.history.remove(("medic ann", 1)))
+  expect not is_allowed(state => state.rotations.remove("medic ann"))
+}
+
+test "a job or a worker has at most 200 rotations" {
+  count = each(200, 201)
+  expect is_allowed(state => for i in 1..count { add_rotation(edit state, "medic", "{i}") })
+    == (count == 200)
+  expect is_allowed(state => for i in 1..count { add_rotation(edit state, "{i}", "ann") })
+    == (count == 200)
 }
