@@ -10,6 +10,7 @@ import server/http
 import server/members
 import server/saved_state
 import ./accounts
+import ./edit_routes
 import ./job_routes
 import ./rotation_routes
 import ./state { admin_role, coordinator_role, database }
@@ -18,6 +19,7 @@ fn add_routes(edit router: http.Router<Text>) {
   accounts.add_routes(edit router)
   job_routes.add_routes(edit router)
   rotation_routes.add_routes(edit router)
+  edit_routes.add_routes(edit router)
   router.health("/healthz", () => true)
 }
 

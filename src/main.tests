@@ -1,7 +1,8 @@
 // These tests run the real server on a simulated network, disk and clock.
-import server/scenarios { anonymous }
+import server/scenarios { TestClient, anonymous }
 import ./scenes {
-  add_job, add_rotation, admin_settings, appoint, departures, fortnights_from, log_in, sign_up,
+  add_job, add_rotation, admin_settings, appoint, departures, fortnights_from, log_in, send_edit,
+  sign_up,
 }
 
 with scenarios
@@ -79,5 +80,57 @@ test "a rotation needs a job, a worker and dates that make sense" {
     expect cora.get("{rotation}/trips?from=2027-01-01&to=2029-01-01").status() == 400
     expect cora.get("{rotation}/trips?from=2027-01-02&to=2027-01-01").status() == 400
     expect cora.get("/rotations/none/trips?from=2027-01-01&to=2027-01-01").status() == 404
+  })
+}
+
+// Cora is a coordinator, and Ann's rotation is at revision 1. Its trips start on January 1 and 29,
+// February 26, March 26 and April 23.
+fn with_rotation(scene: fn(TestClient, Str)) {
+  with_server(() => {
+    (cora, _) = (appoint("cora"), sign_up("ann"))
+    scene(cora, add_rotation(cora, add_job(cora, "Medic"), "ann", "2027-01-01"))
+  })
+}
+
+test "a coordinator edits one trip, the trips from a date, or all of them" {
+  with_rotation((cora, rotation) => {
+    _ = send_edit(cora, rotation, 1, `{"type":"cancel","trip":3}`, note: "Wedding")
+    expect departures(cora, rotation) == ["01-01", "01-29", "03-26", "04-23"]
+    _ = send_edit(cora, rotation, 2, `{"type":"shift","from":"2027-02-01","days":2}`)
+    expect departures(cora, rotation) == ["01-01", "01-29", "03-28", "04-25"]
+    _ = send_edit(cora, rotation, 3, `{"type":"shift","days":1}`)
+    _ = send_edit(cora, rotation, 4, `{"type":"restore","trip":3}`)
+    expect departures(cora, rotation) == ["01-02", "01-30", "03-01", "03-29", "04-26"]
+
+    history = cora.get("{rotation}/edits")
+    expect history.int_at("items.size") == 5
+    expect history.json_at("items.3.action") == `{"type":"cancel","trip":3}`
+    expect history.text_at("items.3.author") == "cora"
+      and history.text_at("items.3.note") == "Wedding"
+  })
+}
+
+test "an edit that's refused says why, and saves nothing" {
+  with_rotation((cora, rotation) => {
+    _ = send_edit(cora, rotation, 1, `{"type":"end","from":"2027-04-01"}`)
+    for (action, status, code) in [
+      (`{"type":"shift","from":"2027-01-29","days":-1}`, 409, "changes_earlier_day"),
+      (`{"type":"shift","from":"2027-01-02","days":-15}`, 409, "overlaps_previous_trip"),
+      (`{"type":"split","from":"2027-04-01"}`, 409, "no_trips"),
+      (`{"type":"cancel","trip":5}`, 400, "no_such_trip"),
+      (
+        `{"type":"move","trip":1,"first_day":"2027-01-02","last_day":"2027-01-01"}`,
+        400,
+        "bad_dates",
+      ),
+    ] {
+      reply = send_edit(cora, rotation, 2, action)
+      expect reply.status() == status and reply.text_at("error") == code
+    }
+
+    // A misspelled date mustn't turn into an edit of the entire pattern.
+    expect send_edit(cora, rotation, 2, `{"type":"shift","form":"2027-02-01","days":1}`).status()
+      == 400
+    expect cora.get(rotation).int_at("revision") == 2
   })
 }

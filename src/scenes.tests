@@ -1,6 +1,6 @@
 // Helpers for the tests that run the real server on a simulated network, disk and clock.
 import json
-import server/scenarios { TestClient, anonymous, as_user }
+import server/scenarios { Reply, TestClient, anonymous, as_user }
 
 pub const admin_settings: List<Text> = ["ADMIN_NAME=admin", "ADMIN_PASSWORD=admin password"]
 
@@ -46,4 +46,17 @@ pub fn add_rotation(coordinator: TestClient, job: Str, worker: Str, first_day: S
 pub fn departures(coordinator: TestClient, rotation: Str) -> List<Text> {
   reply = coordinator.get("{rotation}/trips?from=2027-01-01&to=2027-04-30")
   List.filled_by(reply.int_at("trips.size"), i => Text(reply.text_at("trips.{i}.first_day")[5..]))
+}
+
+pub fn send_edit(
+  client: TestClient,
+  rotation: Str,
+  base: Int,
+  action: Str,
+  note: Str = "",
+) -> Reply {
+  client.post(
+    "{rotation}/edits",
+    "\{\"base\":{base},\"action\":{action},\"note\":{json.quote(note)}}",
+  )
 }

@@ -2,6 +2,7 @@
 import error
 import server/saved_state { Tx }
 import server/store
+import ./edits { Edit }
 import ./schedule { Schedule }
 
 // A member's role is 0 for a worker. A higher role includes the lower ones.
@@ -29,8 +30,16 @@ pub RotationIndexes is store.Indexes<Text, Rotation> {
   }
 }
 
+pub type Note = Text where it.size <= 1_000
+
 // A rotation as it was created, or as an edit left it.
-pub data Revision { author: Person, at: Moment, schedule: Schedule }
+pub data Revision {
+  author: Person,
+  at: Moment,
+  made_by: Edit? = none,
+  note: Note = "",
+  schedule: Schedule,
+}
 
 pub type State {
   pub jobs: store.Table<Text, Job> = store.Table(),
@@ -50,9 +59,11 @@ pub fn author_of(tx: Tx) -> Person {
   Person { id: member.id, name: member.name }
 }
 
+pub fn State.next_revision(self) -> Int { @last_revision + 1 }
+
 // Returns the new revision's number.
 pub fn State.add_revision(edit self, rotation: Str, take revision: Revision) -> Int {
-  @last_revision += 1
+  @last_revision = @next_revision()
   @history.insert((rotation, @last_revision), revision)
   @last_revision
 }
@@ -98,6 +109,18 @@ pub State is saved_state.Stored {
       "a job or a worker has at most 200 rotations",
       few_rotations,
       message: "A job or a worker can have at most 200 rotations.",
+    )
+
+    small_rotations = history.all_changes(before.history, ((id, _), _, added) => {
+      history.count_under(id) <= 5_000
+        and (added?.schedule.exceptions.size else 0) <= 500
+        and (added?.schedule.pattern.parts.size else 0) <= 100
+    })
+
+    tx.guard_rule(
+      "a rotation stays within its limits",
+      small_rotations,
+      message: "A rotation can have at most 5,000 revisions, 500 exceptions and 100 parts.",
     )
   }
 }

@@ -1,6 +1,7 @@
 // These tests break each rule in `State.rules` on purpose. The routes never do, so nothing else
 // would notice if a rule were weakened or removed.
-import ./samples { fortnights }
+import ./samples { day, fortnights }
+import ./schedule { Exception }
 
 fn person(name: Str) -> Person { Person { id: name, name } }
 
@@ -45,4 +46,23 @@ test "a job or a worker has at most 200 rotations" {
     == (count == 200)
   expect is_allowed(state => for i in 1..count { add_rotation(edit state, "{i}", "ann") })
     == (count == 200)
+}
+
+test "a rotation stays within its limits" {
+  extra = each(0, 1)
+  var excepted = Schedule(fortnights()), split = fortnights()
+  for trip in 1..=500 + extra {
+    excepted = excepted.with_exception(trip, Exception { override: :canceled, revision: 1 })
+  }
+
+  for part in 1..100 + extra { split = split.changed(day(28 * part), :split) }
+
+  for schedule in [excepted, Schedule(split)] {
+    large = Revision { ..revision(), schedule }
+    expect is_allowed(state => { _ = state.add_revision("medic ann", large) }) == (extra == 0)
+  }
+
+  expect (extra == 0) == is_allowed(state => {
+    for _ in 1..5_000 + extra { _ = state.add_revision("medic ann", revision()) }
+  })
 }

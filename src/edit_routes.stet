@@ -1,0 +1,79 @@
+// The routes that edit a rotation, and that list its edits.
+import error
+import json { Json }
+import server/http { Request, Response, Staff }
+import server/verbs { Verbs }
+import ./actions { Action, action_of }
+import ./edits { NoSuchTrip }
+import ./paging { Page, PageQuery }
+import ./pattern { Refusal }
+import ./state { author_of, database, Note, Revision }
+
+pub fn add_routes(edit router: http.Router<Text>) {
+  router.write("POST /rotations/:id/edits", make_edit)
+  router.read("GET /rotations/:id/edits", list)
+}
+
+// `base` is the revision that the coordinator was looking at.
+data NewEdit is Json { base: Int, action: Action, note: Note = "" }
+
+data EditResult is Json { revision: Int }
+
+fn make_edit(caller: Staff<Text>, request: Request, id: Str, new: NewEdit) -> Response {
+  wanted = new.action.to_edit()
+  database.write(request, caller, (state, tx) => {
+    current = state.current(id)
+    if new.base != current.revision { fail error.conflict("it has changed", code: "stale") }
+    changed = edits.apply(current.schedule, wanted, state.next_revision()) catch e {
+      fail match e {
+        NoSuchTrip(_) => error.bad_request("that revision has no such trip", code: "no_such_trip")
+        Refusal(refusal) => refusal_error(refusal)
+      }
+    }
+
+    revision = state.add_revision(id, Revision {
+      author: author_of(tx),
+      at: tx.now,
+      made_by: wanted,
+      note: new.note,
+      schedule: changed.schedule,
+    })
+
+    http.json_of(200, EditResult { revision })
+  })
+}
+
+fn refusal_error(refusal: Refusal) -> error.Error {
+  match refusal {
+    :no_trips => error.conflict("no trip starts on or after that date", code: "no_trips")
+    :changes_earlier_day => error.conflict(
+      "that would change a day before its date, so choose another date",
+      code: "changes_earlier_day",
+    )
+    :overlaps_previous_trip => error.conflict(
+      "a trip would start before the previous one ends",
+      code: "overlaps_previous_trip",
+    )
+    :outside_calendar =>
+      error.conflict("a trip would start outside the years 2000 to 2199", code: "outside_calendar")
+  }
+}
+
+// The revision that created the rotation has no action.
+data RevisionView is Json { revision: Int, author: Text, at: Moment, action: Action?, note: Text }
+
+fn list(_: Staff<Text>, request: Request, id: Str, query: PageQuery) -> Page<RevisionView> {
+  database.read(request, state => {
+    if not state.rotations.has(id) { fail error.not_found() }
+    newest_first = state.history.all().under(id).reversed()
+    page = newest_first.page(query.cursor, query.limit, ((_, revision), row) => RevisionView {
+      revision,
+      author: row.author.name,
+      at: row.at,
+      action: row.made_by.map(made => action_of(made)),
+      note: row.note,
+    })
+
+    Page { items: page.items, next: page.next }
+  })
+}
