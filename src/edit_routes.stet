@@ -5,6 +5,7 @@ import server/http { Request, Response, Staff }
 import server/verbs { Verbs }
 import ./actions { Action, action_of }
 import ./edits { NoSuchTrip }
+import ./exception_routes { returned_view, ReturnedView }
 import ./paging { Page, PageQuery }
 import ./pattern { Refusal }
 import ./state { author_of, database, Note, Revision }
@@ -17,7 +18,7 @@ pub fn add_routes(edit router: http.Router<Text>) {
 // `base` is the revision that the coordinator was looking at.
 data NewEdit is Json { base: Int, action: Action, note: Note = "" }
 
-data EditResult is Json { revision: Int }
+data EditResult is Json { revision: Int, returned: List<ReturnedView> }
 
 fn make_edit(caller: Staff<Text>, request: Request, id: Str, new: NewEdit) -> Response {
   wanted = new.action.to_edit()
@@ -39,7 +40,13 @@ fn make_edit(caller: Staff<Text>, request: Request, id: Str, new: NewEdit) -> Re
       schedule: changed.schedule,
     })
 
-    http.json_of(200, EditResult { revision })
+    var returned = List<ReturnedView>()
+    for orphan in changed.orphans {
+      row = state.give_back(id, orphan, lost_at: revision)
+      returned.push(returned_view(state, orphan.exception.revision, row))
+    }
+
+    http.json_of(200, EditResult { revision, returned })
   })
 }
 

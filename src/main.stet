@@ -11,6 +11,7 @@ import server/members
 import server/saved_state
 import ./accounts
 import ./edit_routes
+import ./exception_routes
 import ./job_routes
 import ./rotation_routes
 import ./state { admin_role, coordinator_role, database }
@@ -20,6 +21,7 @@ fn add_routes(edit router: http.Router<Text>) {
   job_routes.add_routes(edit router)
   rotation_routes.add_routes(edit router)
   edit_routes.add_routes(edit router)
+  exception_routes.add_routes(edit router)
   router.health("/healthz", () => true)
 }
 

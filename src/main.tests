@@ -134,3 +134,32 @@ test "an edit that's refused says why, and saves nothing" {
     expect cora.get(rotation).int_at("revision") == 2
   })
 }
+
+test "a new rhythm reattaches one exception, and sends another back to its author" {
+  with_rotation((cora, rotation) => {
+    dev = appoint("dev")
+    _ = send_edit(cora, rotation, 1, `{"type":"cancel","trip":3}`, note: "Wedding")
+    _ = send_edit(cora, rotation, 2, `{"type":"cancel","trip":4}`, note: "Course")
+    reply = send_edit(dev, rotation, 3, `{"type":"rhythm","days_at_sea":21,"days_at_home":21}`)
+    expect reply.int_at("returned.size") == 1
+      and reply.text_at("returned.0.made_by.author") == "cora"
+
+    attached = dev.get("{rotation}/exceptions")
+    expect attached.int_at("items.size") == 1 and attached.int_at("items.0.trip") == 3
+    expect attached.text_at("items.0.made_by.note") == "Course"
+    expect attached.json_at("items.0.planned")
+      == `{"first_day":"2027-03-26","last_day":"2027-04-15"}`
+
+    returned = cora.get("/me/returned")
+    expect returned.json_at("items") == reply.json_at("returned")
+    expect returned.text_at("items.0.made_by.note") == "Wedding"
+      and returned.int_at("items.0.lost_at") == 4
+    expect returned.json_at("items.0.planned")
+      == `{"first_day":"2027-02-26","last_day":"2027-03-11"}`
+
+    expect dev.get("/me/returned").int_at("items.size") == 0
+    expect dev.delete("/me/returned/2").status() == 404
+    expect cora.delete("/me/returned/2").status() == 204
+    expect cora.get("/me/returned").int_at("items.size") == 0
+  })
+}

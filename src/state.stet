@@ -2,8 +2,9 @@
 import error
 import server/saved_state { Tx }
 import server/store
+import ./days { Span }
 import ./edits { Edit }
-import ./schedule { Schedule }
+import ./schedule { Orphan, Schedule }
 
 // A member's role is 0 for a worker. A higher role includes the lower ones.
 pub const coordinator_role = 1
@@ -41,6 +42,9 @@ pub data Revision {
   schedule: Schedule,
 }
 
+// An exception that lost its trip, and waits for its author to dismiss it.
+pub data Returned { rotation: Text, meant: Span, lost_at: Int }
+
 pub type State {
   pub jobs: store.Table<Text, Job> = store.Table(),
   pub rotations: store.Table<Text, Rotation, store.InMemory, RotationIndexes> = store.Table(),
@@ -49,6 +53,9 @@ pub type State {
   // marks a point in time for a worker who has several.
   pub readonly history: store.Table<(Text, Int), Revision> = store.Table(),
   pub readonly last_revision: Int = 0,
+
+  // By the exception's author and the revision that made it.
+  pub returned: store.Table<(Text, Int), Returned> = store.Table(),
 }
 
 pub State is store.Tables
@@ -68,6 +75,16 @@ pub fn State.add_revision(edit self, rotation: Str, take revision: Revision) -> 
   @last_revision
 }
 
+// Sends an exception back to its author. `lost_at` is the revision that took its trip.
+pub fn State.give_back(edit self, rotation: Str, orphan: Orphan, lost_at: Int) -> Returned {
+  made_at = orphan.exception.revision
+  author =
+    @history.read((rotation, made_at), row => row.author.id) else panic("history is never removed")
+  returned = Returned { rotation, meant: orphan.meant, lost_at }
+  @returned.insert((author, made_at), returned)
+  returned
+}
+
 pub data Current { revision: Int, schedule: Schedule }
 
 // Fails with 404 if there's no such rotation.
@@ -84,18 +101,25 @@ pub State is saved_state.Stored {
 
   fn rules(before: State, after: State, edit tx: Tx) {
     // A new table won't compile until it's listed here.
-    State { jobs, rotations, history, last_revision: _ } = after
+    State { jobs, rotations, history, last_revision: _, returned } = after
 
     is_coordinator = tx.role >= coordinator_role
     only_coordinators = jobs.all_changes(before.jobs, (_, _, _) => is_coordinator)
       and rotations.all_changes(before.rotations, (_, _, _) => is_coordinator)
       and history.all_changes(before.history, (_, _, _) => is_coordinator)
+      and returned.all_changes(before.returned, (_, _, _) => is_coordinator)
     tx.guard_rule("only coordinators make changes", only_coordinators)
 
     // Merges and workers' changed dates are worked out from the past, so it has to stay put.
     past_is_fixed = history.all_old_rows(before.history, _ => false)
       and rotations.all_old_rows(before.rotations, _ => false)
     tx.guard_rule("history is never rewritten", past_is_fixed)
+
+    only_authors = returned.all_changes(
+      before.returned,
+      ((author, _), was, _) => was is none or author == tx.user_id,
+    )
+    tx.guard_rule("only its author dismisses a returned exception", only_authors)
 
     few_rotations = rotations.all_new_values(
       before.rotations,

@@ -1,6 +1,6 @@
 // These tests break each rule in `State.rules` on purpose. The routes never do, so nothing else
 // would notice if a rule were weakened or removed.
-import ./samples { day, fortnights }
+import ./samples { day, fortnights, span }
 import ./schedule { Exception }
 
 fn person(name: Str) -> Person { Person { id: name, name } }
@@ -9,16 +9,22 @@ fn revision() -> Revision {
   Revision { author: person("cora"), at: Moment.epoch(), schedule: Schedule(fortnights()) }
 }
 
+fn lost() -> Returned {
+  Returned { rotation: "medic ann", meant: span(0, 14), lost_at: 2 }
+}
+
 fn add_rotation(edit state: State, job: Str, worker: Str) {
   id = "{job} {worker}"
   state.rotations.insert(id, Rotation { job, worker: person(worker) })
   _ = state.add_revision(id, revision())
 }
 
-// Returns whether the rules let Cora make the change in this role, when Ann has one rotation.
+// Returns whether the rules let Cora make the change in this role, when Ann has one rotation,
+// and Cora and Dev each have a returned exception.
 fn is_allowed(role: Int = coordinator_role, change: fn(edit State)) -> Bool {
   var before = State {}
   add_rotation(edit before, "medic", "ann")
+  for author in ["cora", "dev"] { before.returned.insert((author, 1), lost()) }
   var after = copy before, tx = saved_state.fake_tx("cora", Moment.epoch(), role)
   change(edit after)
   saved_state.run_rules(before, after, edit tx)
@@ -33,6 +39,13 @@ test "only coordinators make changes" {
   expect is_allowed(role, state => state.rotations.insert("new", rotation)) == (role > 0)
   expect is_allowed(role, state => { _ = state.add_revision("medic ann", revision()) })
     == (role > 0)
+}
+
+test "only its author dismisses a returned exception" {
+  expect is_allowed(state => state.returned.remove(("cora", 1)))
+  expect not is_allowed(state => state.returned.remove(("dev", 1)))
+  expect is_allowed(state => state.returned.insert(("dev", 2), lost()))
+  expect not is_allowed(role: 0, state => state.returned.insert(("dev", 2), lost()))
 }
 
 test "history is never rewritten" {
