@@ -4,7 +4,7 @@ import json { Json }
 import server/http { Request, Response, Staff }
 import server/verbs { Verbs }
 import ./actions { Action, action_of }
-import ./edits { NoSuchTrip }
+import ./edits { MergeRefusal }
 import ./exception_routes { returned_view, ReturnedView }
 import ./paging { Page, PageQuery }
 import ./pattern { Refusal }
@@ -23,11 +23,10 @@ data EditResult is Json { revision: Int, returned: List<ReturnedView> }
 fn make_edit(caller: Staff<Text>, request: Request, id: Str, new: NewEdit) -> Response {
   wanted = new.action.to_edit()
   database.write(request, caller, (state, tx) => {
-    current = state.current(id)
-    if new.base != current.revision { fail error.conflict("it has changed", code: "stale") }
-    changed = edits.apply(current.schedule, wanted, state.next_revision()) catch e {
+    timeline = state.timeline(id, new.base)
+    changed = edits.merge(timeline, wanted, state.next_revision()) catch e {
       fail match e {
-        NoSuchTrip(_) => error.bad_request("that revision has no such trip", code: "no_such_trip")
+        MergeRefusal(refusal) => merge_error(refusal)
         Refusal(refusal) => refusal_error(refusal)
       }
     }
@@ -48,6 +47,19 @@ fn make_edit(caller: Staff<Text>, request: Request, id: Str, new: NewEdit) -> Re
 
     http.json_of(200, EditResult { revision, returned })
   })
+}
+
+fn merge_error(refusal: MergeRefusal) -> error.Error {
+  match refusal {
+    :no_such_trip => error.bad_request("that revision has no such trip", code: "no_such_trip")
+    :trip_gone => error.conflict("that trip is no longer in the pattern", code: "trip_gone")
+    :trip_edited =>
+      error.conflict("that trip was edited after your base revision", code: "trip_edited")
+    :pattern_edited => error.conflict(
+      "this collides with an edit of the pattern after your base revision",
+      code: "pattern_edited",
+    )
+  }
 }
 
 fn refusal_error(refusal: Refusal) -> error.Error {

@@ -1,7 +1,7 @@
-// An edit of a rotation: of one trip, or of its pattern from a day onward.
+// Edits of a rotation, and how one is merged with those that its author hadn't seen.
 import ./days { CalendarDay, latest_day, Span }
 import ./pattern { Change, Pattern, Refusal, TripNumber }
-import ./schedule { Changed, Exception, Override, Schedule }
+import ./schedule { Changed, Exception, follow, Orphan, Override, Schedule }
 
 // With no override, it restores the trip to the pattern's dates.
 pub data TripEdit { trip: TripNumber, override: Override? }
@@ -11,22 +11,124 @@ pub data PatternEdit { from: CalendarDay, change: Change }
 
 pub data Edit = trip(TripEdit) | pattern(PatternEdit)
 
-pub data NoSuchTrip {}
+// An edit of the pattern that has been made, and the pattern that it left.
+pub data Step { made: PatternEdit, after: Pattern }
 
-fn planned_span(pattern: Pattern, trip: TripNumber) -> Span {
-  span = pattern.span_of(trip) else fail NoSuchTrip {}
-  if span.start > latest_day { fail Refusal.outside_calendar }
-  span
+// A rotation as an edit's author saw it, the edits of its pattern since then, and as it is now.
+pub data Timeline { seen: Schedule, unseen: List<Step>, now: Schedule }
+
+pub type MergeRefusal = no_such_trip | trip_gone | trip_edited | pattern_edited
+
+// Makes an edit in today's schedule. `revision` is the number that it will be saved under.
+pub fn merge(timeline: Timeline, wanted: Edit, revision: Int) -> Changed {
+  // However old its base is, an edit of the pattern does just what `Schedule.changed` does.
+  claim if succeeds and wanted is :pattern(made) {
+    result == timeline.now.changed(made.from, made.change)
+  }
+
+  match wanted {
+    :trip(made) => merge_trip_edit(timeline, made, revision)
+    :pattern(made) => {
+      check_no_collision(timeline, made)
+      timeline.now.changed(made.from, made.change)
+    }
+  }
 }
 
-// `revision` is the number that this edit will be saved under.
-pub fn apply(schedule: Schedule, wanted: Edit, revision: Int) -> Changed {
-  match wanted {
-    :pattern(PatternEdit { from, change }) => schedule.changed(from, change)
-    :trip(TripEdit { trip, override }) => {
-      _ = planned_span(schedule.pattern, trip)
-      exception = override.map(new => Exception { override: new, revision })
-      Changed { schedule: schedule.with_exception(trip, exception), orphans: [] }
+// Where a trip is now, or the last dates that it had.
+type Fate = became(TripNumber) | dropped(Span)
+
+// Follows a trip through the unseen edits, as they'd have carried an exception on it.
+fn Timeline.fate_of(self, seen_trip: TripNumber) -> Fate {
+  require @seen.pattern.has(seen_trip)
+  claim if @only_shifted() { result is :dropped(_) or result == :became(seen_trip) }
+
+  var trip = seen_trip
+  for at, step in @unseen {
+    invariant if @only_shifted() { trip == seen_trip }
+
+    before = @pattern_before(at)
+    span = before.span_of(trip) else panic("the trip has been followed this far")
+    trip = follow(trip, step.made.change, before, step.after) else return :dropped(span)
+  }
+
+  :became(trip)
+}
+
+fn Timeline.pattern_before(self, step: Size) -> read Pattern {
+  if step == 0 { @seen.pattern } else { @unseen[step - 1].after }
+}
+
+spec fn Timeline.only_shifted(self) -> Bool {
+  every step in @unseen { step.made.change is :shift(_) | :split }
+}
+
+fn merge_trip_edit(timeline: Timeline, wanted: TripEdit, revision: Int) -> Changed {
+  claim if succeeds { result.schedule.pattern == timeline.now.pattern }
+
+  // The only exception that it may replace is the one that its author saw on that trip.
+  claim if succeeds {
+    every trip, exception in timeline.now.exceptions {
+      result.schedule.exceptions.get(trip) == exception
+        or timeline.seen.exceptions.get(wanted.trip) == exception
     }
+  }
+
+  // It takes effect on the trip that its author meant, or else it goes back to them.
+  claim if succeeds {
+    match timeline.fate_of(wanted.trip) {
+      :became(trip) => result.schedule.exceptions.get(trip)?.override == wanted.override
+      :dropped(_) => result.orphans.any(orphan => orphan.exception.revision == revision)
+    }
+  }
+
+  Timeline { seen, now, .. } = timeline
+  planned = seen.pattern.span_of(wanted.trip) else fail MergeRefusal.no_such_trip
+  if planned.start > latest_day { fail Refusal.outside_calendar }
+
+  new = wanted.override.map(override => Exception { override, revision })
+  match timeline.fate_of(wanted.trip) {
+    :dropped(meant) => {
+      exception = new else fail MergeRefusal.trip_gone
+      Changed { schedule: now, orphans: [Orphan { exception, meant }] }
+    }
+    :became(trip) => {
+      theirs = now.exceptions.get(trip)
+      if theirs is none or theirs == seen.exceptions.get(wanted.trip) {
+        return Changed { schedule: now.with_exception(trip, new), orphans: [] }
+      }
+
+      // Someone else got there first. If they did the same thing, theirs stands.
+      if theirs?.override != wanted.override { fail MergeRefusal.trip_edited }
+      Changed { schedule: now, orphans: [] }
+    }
+  }
+}
+
+fn check_no_collision(timeline: Timeline, wanted: PatternEdit) {
+  for at, step in timeline.unseen {
+    if collides(wanted, step, timeline.pattern_before(at)) { fail MergeRefusal.pattern_edited }
+  }
+}
+
+// Whether making `wanted` after an edit that its author hasn't seen could undo that edit, or do
+// something that neither of them meant.
+fn collides(wanted: PatternEdit, unseen: Step, before: Pattern) -> Bool {
+  mine = before.first_trip_from(wanted.from)
+  theirs = before.first_trip_from(unseen.made.from) else panic("a saved edit reached a trip")
+
+  // If a trip was shifted across the date, the edit would reach other trips than were meant.
+  has_crossed = unseen.after.first_trip_from(wanted.from) != mine
+  match (wanted.change, unseen.made.change) {
+    (:split, _) | (_, :split | :end) => false
+
+    // Two shifts from the same trip are probably one decision, which mustn't be made twice.
+    (:shift(_), :shift(_)) => has_crossed or mine == theirs
+    (:end, :shift(_)) => has_crossed
+
+    // A new rhythm replaces later shifts and rhythms.
+    (:rhythm(_), :shift(_)) => has_crossed or (mine is some(first) and first < theirs)
+    (:rhythm(_), :rhythm(_)) => mine is some(first) and first <= theirs
+    (:shift(_) | :end, :rhythm(_)) => false
   }
 }

@@ -163,3 +163,28 @@ test "a new rhythm reattaches one exception, and sends another back to its autho
     expect cora.get("/me/returned").int_at("items.size") == 0
   })
 }
+
+test "an edit from an old revision is merged, refused or returned" {
+  with_rotation((cora, rotation) => {
+    dev = appoint("dev")
+    _ = send_edit(dev, rotation, 1, `{"type":"shift","days":28}`)
+    _ = send_edit(dev, rotation, 2, `{"type":"end","from":"2027-04-01"}`)
+
+    // Cora still sees trip 2 on January 29, which is now the date of trip 1.
+    expect send_edit(cora, rotation, 1, `{"type":"cancel","trip":2}`).int_at("returned.size") == 0
+    expect departures(cora, rotation) == ["01-29", "03-26"]
+
+    expect send_edit(cora, rotation, 1, `{"type":"cancel","trip":4}`).int_at("returned.size") == 1
+    expect cora.get("/me/returned").json_at("items.0.made_by.action")
+      == `{"type":"cancel","trip":4}`
+
+    for (base, action, code) in [
+      (3, `{"type":"restore","trip":2}`, "trip_edited"),
+      (1, `{"type":"restore","trip":4}`, "trip_gone"),
+      (1, `{"type":"shift","days":28}`, "pattern_edited"),
+      (6, `{"type":"cancel","trip":1}`, "no_such_revision"),
+    ] {
+      expect send_edit(dev, rotation, base, action).text_at("error") == code
+    }
+  })
+}

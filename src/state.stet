@@ -3,7 +3,7 @@ import error
 import server/saved_state { Tx }
 import server/store
 import ./days { Span }
-import ./edits { Edit }
+import ./edits { Edit, Step, Timeline }
 import ./schedule { Orphan, Schedule }
 
 // A member's role is 0 for a worker. A higher role includes the lower ones.
@@ -92,6 +92,23 @@ pub fn State.current(self, rotation: Str) -> Current {
   ((_, revision), row) =
     error.found(@history.all().under(rotation).reversed().limit(1).to_list().first())
   Current { revision, schedule: row.schedule }
+}
+
+// Returns what has happened to a rotation since revision `base`. Fails with 404 if there's no such
+// rotation, and with 400 if `base` isn't one of its revisions.
+pub fn State.timeline(self, rotation: Str, base: Int) -> Timeline {
+  now = @current(rotation).schedule
+  seen = @history.read((rotation, base), row => row.schedule)
+    else fail error.bad_request("base isn't a revision of this rotation", code: "no_such_revision")
+  var unseen = List<Step>()
+  for row in @history.all().under(rotation).after((rotation, base)) {
+    revision = row.value()
+    if revision.made_by is some(:pattern(made)) {
+      unseen.push(Step { made, after: revision.schedule.pattern })
+    }
+  }
+
+  Timeline { seen, unseen, now }
 }
 
 pub const database = saved_state.Database<State>.new()

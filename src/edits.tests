@@ -1,0 +1,101 @@
+import ./samples { day, fortnights, rhythm, span }
+
+fn cancel(trip: TripNumber) -> Edit { :trip(TripEdit { trip, override: :canceled }) }
+
+fn restore(trip: TripNumber) -> Edit { :trip(TripEdit { trip, override: none }) }
+
+fn move(trip: TripNumber, to: Span) -> Edit { :trip(TripEdit { trip, override: :moved(to) }) }
+
+fn onward(from: Int, change: Change) -> Edit { :pattern(PatternEdit { from: day(from), change }) }
+
+const three_weeks = Change.rhythm(rhythm(21, 21))
+
+// Makes the edits in order. None of their authors has seen any of the others. The orphans are those
+// of all the edits.
+fn race(edits: [Edit], seen: Schedule = Schedule(fortnights())) -> Changed {
+  var timeline = Timeline { seen, unseen: [], now: seen }, orphans = List<Orphan>()
+  for at, wanted in edits {
+    changed = merge(timeline, wanted, at + 1)
+    if wanted is :pattern(made) {
+      timeline.unseen.push(Step { made, after: changed.schedule.pattern })
+    }
+
+    timeline.now = changed.schedule
+    orphans += changed.orphans
+  }
+
+  Changed { schedule: timeline.now, orphans }
+}
+
+fn starts(changed: Changed) -> List<Int> {
+  changed.schedule.trips_in(span(-20, 120)).map(trip => trip.span.start - day(0))
+}
+
+test "a cancellation and an edit of the pattern give the same result in either order" {
+  trip_edit = cancel(each(1..=6))
+  pattern_edit = onward(each(-5, 20, 50), each(:split, :shift(28), :shift(-3), three_weeks, :end))
+  first = race([trip_edit, pattern_edit])
+  second = race([pattern_edit, trip_edit])
+  expect first.schedule.trips_in(span(0, 400)) == second.schedule.trips_in(span(0, 400))
+  expect first.orphans.map(orphan => orphan.meant) == second.orphans.map(orphan => orphan.meant)
+}
+
+test "a late cancellation finds its trip after a shift and a new rhythm" {
+  // Trip 4 moves to days 86 to 99, and is then within trip 3.
+  expect starts(race([onward(0, :shift(2)), onward(0, three_weeks), cancel(4)])) == [2, 44]
+}
+
+test "a late edit of a trip that's gone goes back to its author" {
+  expect race([onward(30, :end), move(3, span(60, 70))]).orphans.map(orphan => orphan.meant)
+    == [span(56, 70)]
+  expect race([onward(30, :end), restore(3)]) fails MergeRefusal.trip_gone
+}
+
+test "edits of different trips merge, and so do equal edits of one" {
+  expect starts(race([cancel(1), move(2, span(30, 40)), cancel(1)])) == [30, 56, 84, 112]
+  expect race([cancel(1), cancel(1)]).schedule.exceptions[1].revision == 1
+}
+
+test "an exception is only replaced by someone who has seen it" {
+  late = each(move(4, span(90, 99)), restore(4))
+  expect race([cancel(4), late]) fails MergeRefusal.trip_edited
+  expect race([cancel(4), onward(0, three_weeks), late]) fails MergeRefusal.trip_edited
+
+  seen = race([cancel(4)]).schedule
+  expect starts(race([onward(0, three_weeks), late], seen)).size == 3
+}
+
+test "shifts from different trips add up, but not two from the same one" {
+  expect starts(race([onward(70, :shift(3)), onward(20, :shift(1))])) == [0, 29, 57, 88, 116]
+  expect starts(race([onward(20, :shift(1)), onward(70, :shift(3))])) == [0, 29, 57, 88, 116]
+  expect race([onward(20, :shift(1)), onward(25, :shift(1))]) fails MergeRefusal.pattern_edited
+}
+
+test "an edit is refused once a trip has been shifted across its date" {
+  change = each(:shift(2), three_weeks, :end)
+  expect race([onward(-10, :shift(-1)), onward(56, change)]) fails MergeRefusal.pattern_edited
+  expect starts(race([onward(-10, :shift(-1)), onward(50, change)]))[..2] == [-1, 27]
+}
+
+test "a new rhythm doesn't erase an edit that its author hasn't seen" {
+  for unseen in [
+    onward(70, :shift(3)),
+    onward(70, :rhythm(rhythm(7, 7))),
+    onward(20, :rhythm(rhythm(7, 7))),
+  ] {
+    expect race([unseen, onward(20, three_weeks)]) fails MergeRefusal.pattern_edited
+  }
+
+  expect starts(race([onward(20, :shift(3)), onward(20, three_weeks)])) == [0, 31, 73, 115]
+  expect starts(race([onward(20, three_weeks), onward(70, :shift(3))])) == [0, 28, 73, 115]
+  expect starts(race([onward(20, three_weeks), onward(70, :rhythm(rhythm(14, 14)))]))
+    == [0, 28, 70, 98]
+}
+
+test "a trip has to be in the pattern, and within the calendar" {
+  expect race(
+    [cancel(3)],
+    Schedule(Pattern(day(0), rhythm(7, 7), trips: 2)),
+  ) fails MergeRefusal.no_such_trip
+  expect race([cancel(99_999)]) fails Refusal.outside_calendar
+}
