@@ -3,7 +3,7 @@ import error
 import json { Json }
 import time
 import server/http
-import ./days { CalendarDate, date_of, day_of, Span }
+import ./days { CalendarDate, CalendarSpan, date_of, day_of, Span }
 
 pub data Dates { first_day: time.Date, last_day: time.Date }
 pub Dates is Json
@@ -13,7 +13,7 @@ pub fn dates_of(span: Span) -> Dates {
 }
 
 // Fails with 400 unless the dates are in order and cover at most `max_days`.
-pub fn span_between(first: CalendarDate, last: CalendarDate, max_days: Int) -> Span {
+pub fn span_between(first: CalendarDate, last: CalendarDate, max_days: Int) -> CalendarSpan {
   (start, end) = (day_of(first), day_of(last) + 1)
   error.check(start < end, "the last day is before the first", code: "bad_dates")
   error.check(end - start <= max_days, "that's more than {max_days} days", code: "bad_dates")
@@ -26,4 +26,4 @@ pub Window is http.Query
 
 const two_years = 731
 
-pub fn Window.span(self) -> Span { span_between(@from, @to, two_years) }
+pub fn Window.span(self) -> CalendarSpan { span_between(@from, @to, two_years) }

@@ -18,6 +18,8 @@ pub fn date_of(day: Day) -> time.Date { time.Date.from_day_number(day) }
 // The days from `start` up to but not including `end`.
 pub data Span { start: Int, end: Int } where 0 <= start < end <= 1_000_000_000
 
+pub type CalendarSpan = Span where it.end <= latest_day + 1
+
 pub fn Span.has(self, day: Int) -> Bool { @start <= day < @end }
 
 pub fn Span.length(self) -> Int { @end - @start }

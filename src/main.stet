@@ -13,6 +13,7 @@ import ./accounts
 import ./edit_routes
 import ./exception_routes
 import ./job_routes
+import ./report_routes
 import ./rotation_routes
 import ./state { admin_role, coordinator_role, database }
 
@@ -22,6 +23,7 @@ fn add_routes(edit router: http.Router<Text>) {
   rotation_routes.add_routes(edit router)
   edit_routes.add_routes(edit router)
   exception_routes.add_routes(edit router)
+  report_routes.add_routes(edit router)
   router.health("/healthz", () => true)
 }
 

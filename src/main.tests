@@ -188,3 +188,23 @@ test "an edit from an old revision is merged, refused or returned" {
     }
   })
 }
+
+test "a job's report shows the gaps and double coverage that a shift leaves" {
+  with_server(() => {
+    (cora, _, _) = (appoint("cora"), sign_up("ann"), sign_up("bo"))
+    job = add_job(cora, "Medic")
+    _ = add_rotation(cora, job, "ann", "2027-01-01")
+    partner = add_rotation(cora, job, "bo", "2027-01-15")
+    _ = add_rotation(cora, add_job(cora, "Cook"), "cora", "2027-01-01")
+    report = "{job}/report?from=2027-01-01&to=2027-02-10"
+    expect cora.get(report).json_at("gaps") == "[]"
+    expect cora.get(report).json_at("double_coverage") == "[]"
+
+    _ = send_edit(cora, partner, 2, `{"type":"shift","days":2}`)
+    expect cora.get(report).json_at("gaps")
+      == `[{"first_day":"2027-01-15","last_day":"2027-01-16"}]`
+    expect cora.get(report).json_at("double_coverage")
+      == `[{"first_day":"2027-01-29","last_day":"2027-01-30","workers":["ann","bo"]}]`
+    expect cora.get("/jobs/none/report?from=2027-01-01&to=2027-02-10").status() == 404
+  })
+}

@@ -2,6 +2,7 @@
 import error
 import server/saved_state { Tx }
 import server/store
+import ./coverage { Duty }
 import ./days { Span }
 import ./edits { Edit, Step, Timeline }
 import ./schedule { Orphan, Schedule }
@@ -92,6 +93,14 @@ pub fn State.current(self, rotation: Str) -> Current {
   ((_, revision), row) =
     error.found(@history.all().under(rotation).reversed().limit(1).to_list().first())
   Current { revision, schedule: row.schedule }
+}
+
+pub fn State.duties_in(self, job: Str) -> List<Duty> {
+  @rotations.all_with_key(it => it.job, job).to_list().map(((id, rotation)) => Duty {
+    rotation: id,
+    worker: rotation.worker.name,
+    schedule: @current(id).schedule,
+  })
 }
 
 // Returns what has happened to a rotation since revision `base`. Fails with 404 if there's no such
