@@ -4,7 +4,7 @@ import ./runs { Run, runs_in }
 import ./schedule { Schedule }
 
 // A rotation as it stands. `worker` is a name, and no two members have the same one.
-pub data Duty { rotation: Text, worker: Text, schedule: Schedule }
+pub data Duty { rotation: Text, job: Text, worker: Text, schedule: Schedule }
 
 spec fn is_gap(duties: [Duty], day: Day) -> Bool {
   every duty in duties { not duty.schedule.is_at_sea(day) }

@@ -4,7 +4,12 @@ import ./schedule { Exception, Override }
 
 // Two weeks on and two weeks off, from this day.
 fn duty(worker: Str, first_day: Int) -> Duty {
-  Duty { rotation: worker, worker, schedule: Schedule(Pattern(day(first_day), rhythm(14, 14))) }
+  Duty {
+    rotation: worker,
+    job: "medic",
+    worker,
+    schedule: Schedule(Pattern(day(first_day), rhythm(14, 14))),
+  }
 }
 
 fn Duty.with_trip_2(self, override: Override) -> Duty {

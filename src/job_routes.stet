@@ -3,7 +3,8 @@ import json { Json }
 import server/http { Created, Reply, Request, Response, Staff }
 import server/verbs { Verbs }
 import ./paging { Page, PageQuery }
-import ./state { database, Job, JobName, RestDays }
+import ./rests { RestDays }
+import ./state { database, Job, JobName }
 
 pub fn add_routes(edit router: http.Router<Text>) {
   router.read("GET /jobs", list)

@@ -208,3 +208,15 @@ test "a job's report shows the gaps and double coverage that a shift leaves" {
     expect cora.get("/jobs/none/report?from=2027-01-01&to=2027-02-10").status() == 404
   })
 }
+
+test "a job's report shows a short rest, even after a trip in another job" {
+  with_server(() => {
+    (cora, _) = (appoint("cora"), sign_up("ann"))
+    (medic, cook) = (add_job(cora, "Medic"), add_job(cora, "Cook"))
+    _ = add_rotation(cora, cook, "ann", "2027-01-18")
+    _ = add_rotation(cora, medic, "ann", "2027-01-01")
+    _ = add_rotation(cora, cook, "cora", "2027-01-16")
+    expect cora.get("{medic}/report?from=2027-01-01&to=2027-01-28").json_at("short_rests")
+      == `[{"worker":"ann","departs":"2027-01-18","days_at_home":3}]`
+  })
+}

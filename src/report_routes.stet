@@ -2,21 +2,42 @@
 import error
 import format
 import json { Json }
+import time
 import server/http { Request, Staff }
 import server/verbs { Verbs }
 import ./coverage { coverage_of }
 import ./dates { Dates, dates_of, Window }
+import ./days { date_of }
+import ./rests { short_rests, ShortRest }
 import ./state { database }
 
 pub fn add_routes(edit router: http.Router<Text>) { router.read("GET /jobs/:id/report", report) }
 
 data DoubleView { dates: format.Flat<Dates>, workers: List<Text> }
-data Report is Json { gaps: List<Dates>, double_coverage: List<DoubleView> }
+data RestView { worker: Text, departs: time.Date, days_at_home: Int }
+
+data Report is Json {
+  gaps: List<Dates>,
+  double_coverage: List<DoubleView>,
+  short_rests: List<RestView>,
+}
 
 fn report(_: Staff<Text>, request: Request, id: Str, window: Window) -> Report {
   span = window.span()
   database.read(request, state => {
-    if not state.jobs.has(id) { fail error.not_found() }
+    min_rest = error.found(state.jobs.get(id)).min_rest_days
+    var rests = List<RestView>()
+    for worker in state.workers_in(id) {
+      for ShortRest { departs, days_at_home } in short_rests(
+        state.duties_of(worker.id),
+        id,
+        min_rest,
+        span,
+      ) {
+        rests.push(RestView { worker: worker.name, departs: date_of(departs), days_at_home })
+      }
+    }
+
     coverage = coverage_of(state.duties_in(id), span)
     Report {
       gaps: coverage.gaps.map(gap => dates_of(gap)),
@@ -24,6 +45,7 @@ fn report(_: Staff<Text>, request: Request, id: Str, window: Window) -> Report {
         dates: format.Flat(dates_of(run.span)),
         workers: run.value,
       }),
+      short_rests: rests,
     }
   })
 }

@@ -5,6 +5,7 @@ import server/store
 import ./coverage { Duty }
 import ./days { Span }
 import ./edits { Edit, Step, Timeline }
+import ./rests { RestDays }
 import ./schedule { Orphan, Schedule }
 
 // A member's role is 0 for a worker. A higher role includes the lower ones.
@@ -12,7 +13,6 @@ pub const coordinator_role = 1
 pub const admin_role = 2
 
 pub type JobName = Text where 1 <= it.size <= 200
-pub type RestDays = Int where 1 <= it <= 365
 
 // A position that needs exactly one person at sea each day.
 pub data Job { name: JobName, min_rest_days: RestDays }
@@ -95,12 +95,28 @@ pub fn State.current(self, rotation: Str) -> Current {
   Current { revision, schedule: row.schedule }
 }
 
-pub fn State.duties_in(self, job: Str) -> List<Duty> {
-  @rotations.all_with_key(it => it.job, job).to_list().map(((id, rotation)) => Duty {
+fn State.duty(self, id: Str, rotation: Rotation) -> Duty {
+  Duty {
     rotation: id,
+    job: rotation.job,
     worker: rotation.worker.name,
     schedule: @current(id).schedule,
-  })
+  }
+}
+
+pub fn State.duties_in(self, job: Str) -> List<Duty> {
+  @rotations.all_with_key(it => it.job, job).to_list().map(((id, row)) => @duty(id, row))
+}
+
+// `worker` is a member's id.
+pub fn State.duties_of(self, worker: Str) -> List<Duty> {
+  @rotations.all_with_key(it => it.worker, worker).to_list().map(((id, row)) => @duty(id, row))
+}
+
+pub fn State.workers_in(self, job: Str) -> List<Person> {
+  var workers = List<Person>()
+  for row in @rotations.all_with_key(it => it.job, job) { workers.push_unique(row.value().worker) }
+  workers
 }
 
 // Returns what has happened to a rotation since revision `base`. Fails with 404 if there's no such
