@@ -16,6 +16,7 @@ import ./job_routes
 import ./report_routes
 import ./rotation_routes
 import ./state { admin_role, coordinator_role, database }
+import ./worker_routes
 
 fn add_routes(edit router: http.Router<Text>) {
   accounts.add_routes(edit router)
@@ -24,6 +25,7 @@ fn add_routes(edit router: http.Router<Text>) {
   edit_routes.add_routes(edit router)
   exception_routes.add_routes(edit router)
   report_routes.add_routes(edit router)
+  worker_routes.add_routes(edit router)
   router.health("/healthz", () => true)
 }
 

@@ -95,6 +95,20 @@ pub fn State.current(self, rotation: Str) -> Current {
   Current { revision, schedule: row.schedule }
 }
 
+// Returns the rotation's schedule as it was at any revision in the series, or none if that's before
+// it was created.
+pub fn State.schedule_at(self, rotation: Str, revision: Size) -> Schedule? {
+  so_far = @history.all().under(rotation).before((rotation, revision + 1))
+  (_, row) = try so_far.reversed().limit(1).to_list().first()
+  row.schedule
+}
+
+// Returns the latest revision of any of the worker's rotations, or 0 if they have none.
+pub fn State.last_revision_of(self, worker: Str) -> Int {
+  own = @rotations.all_with_key(it => it.worker, worker).to_list()
+  own.map(((id, _)) => @current(id).revision).max() else 0
+}
+
 fn State.duty(self, id: Str, rotation: Rotation) -> Duty {
   Duty {
     rotation: id,
