@@ -1,0 +1,236 @@
+// Tries random edits on the real schedule and on a plain model, which is a list of every trip. The
+// model is written from SPEC.md and NOTES.md, and calls none of the code.
+import ./coverage { Duty }
+import ./edits { Edit, merge, PatternEdit, Step, Timeline, TripEdit }
+import ./pattern { Pattern, Rhythm }
+import ./rests { short_rests }
+import ./samples { day, rhythm, span }
+import ./schedule { Schedule }
+
+// The inputs are small, so that trips often meet. Days count from the tests' new year.
+type Date = Int where 0 <= it <= 50
+type Length = Int where 1 <= it <= 6
+type Days = Int where -8 <= it <= 8
+type Number = Int where 1 <= it <= 8
+
+data Move =
+  | cancel(Number)
+  | move(Number, Date, Length)
+  | restore(Number)
+  | shift(Date, Days)
+  | rhythm(Date, Length, Length)
+  | split(Date)
+  | end(Date)
+
+data Crewing { first_day: Date, at_sea: Length, at_home: Length, moves: List<Move> }
+
+// `dates` is none for a canceled trip.
+data Wish { revision: Int, dates: (Int, Int)? }
+data Row { start: Int, at_sea: Int, at_home: Int, wish: Wish? = none }
+
+fn Row.end(self) -> Int { @start + @at_sea }
+
+// `returned` has the revisions of the exceptions that went back to their authors.
+data Model { rows: List<Row>, returned: List<Int> = [] }
+
+// Returns the start, the end and the number of each trip that sails, in order.
+fn Model.trips(self) -> List<(Int, Int, Int)> {
+  var trips = List<(Int, Int, Int)>()
+  for at, row in @rows {
+    dates = if row.wish is some(wish) { wish.dates } else { some((row.start, row.end())) }
+    if dates is some((start, end)) { trips.push((start, end, at + 1)) }
+  }
+
+  trips.sorted_by(((start, _, number)) => (start, number))
+}
+
+fn Model.is_at_sea(self, date: Int) -> Bool {
+  @trips().any(((start, end, _)) => start <= date < end)
+}
+
+type Refused {}
+
+// Two exceptions mean the same new trip. NOTES.md doesn't say which of them keeps it.
+type Tie {}
+
+fn Model.after(self, move: Move, revision: Int) -> Model {
+  match move {
+    :cancel(number) => @with_wish(number, Wish { revision, dates: none })
+    :move(number, start, length) =>
+      @with_wish(number, Wish { revision, dates: (start, start + length) })
+    :restore(number) => @with_wish(number, none)
+    :split(from) => @onward(from, rows => Model { rows: copy rows })
+    :shift(from, days) =>
+      @onward(from, rows => Model { rows: rows.map(row => Row { ..row, start: row.start + days }) })
+    :rhythm(from, at_sea, at_home) => @onward(from, rows => retimed(rows, at_sea, at_home))
+    :end(from) => @onward(from, rows => Model {
+      rows: [],
+      returned: rows.filter_map(row => row.wish?.revision),
+    })
+  }
+}
+
+fn Model.with_wish(self, number: Int, wish: Wish?) -> Model {
+  if number > @rows.size { fail Refused {} }
+  var model = copy self
+  model.rows[number - 1].wish = wish
+  model
+}
+
+fn Model.onward(self, from: Int, change: fn([Row]) -> Model) -> Model {
+  first = @rows.find_where(row => row.start >= from) else fail Refused {}
+  later = change(@rows[first..])
+  if later.rows.first() is some(next) {
+    if next.start < from or @rows[..first].any(row => row.end() > next.start) { fail Refused {} }
+  }
+
+  for row in @rows {
+    if row.wish is some(wish) and later.returned.has(wish.revision) {
+      if wish.dates is some((start, _)) and start < from { fail Refused {} }
+    }
+  }
+
+  Model { rows: @rows[..first] + later.rows, returned: @returned + later.returned }
+}
+
+fn retimed(rows: [Row], at_sea: Int, at_home: Int) -> Model {
+  if rows.all(row => row.at_sea == at_sea and row.at_home == at_home) {
+    return Model { rows: copy rows }
+  }
+
+  var model = Model { rows: [] }, start = rows[0].start
+  while start < rows[rows.size - 1].end() {
+    model.rows.push(Row { start, at_sea, at_home })
+    start += at_sea + at_home
+  }
+
+  for was in rows {
+    wish = was.wish else continue
+    at = model.rows.find_where(now => {
+      shared =
+        List.filled_by(was.at_sea, i => was.start + i).count(date => now.start <= date < now.end())
+      2 * shared >= was.at_sea and 2 * shared >= now.at_sea
+    })
+
+    match at {
+      none => model.returned.push(wish.revision)
+      some(i) => {
+        if model.rows[i].wish is not none { fail Tie {} }
+        model.rows[i].wish = wish
+      }
+    }
+  }
+
+  model
+}
+
+fn edit_for(move: Move) -> Edit {
+  match move {
+    :cancel(trip) => :trip(TripEdit { trip, override: :canceled })
+    :move(trip, start, length) =>
+      :trip(TripEdit { trip, override: :moved(span(start, start + length)) })
+    :restore(trip) => :trip(TripEdit { trip, override: none })
+    :shift(from, days) => :pattern(PatternEdit { from: day(from), change: :shift(days) })
+    :rhythm(from, at_sea, at_home) =>
+      :pattern(PatternEdit { from: day(from), change: :rhythm(rhythm(at_sea, at_home)) })
+    :split(from) => :pattern(PatternEdit { from: day(from), change: :split })
+    :end(from) => :pattern(PatternEdit { from: day(from), change: :end })
+  }
+}
+
+// Makes the moves in both, and expects them to refuse the same ones and return the same exceptions.
+fn play(crewing: Crewing) -> (Schedule, Model) {
+  Crewing { first_day, at_sea, at_home, moves } = crewing
+  var schedule = Schedule(Pattern(day(first_day), rhythm(at_sea, at_home), trips: 8))
+  var model = Model {
+    rows: List.filled_by(8, i => Row {
+      start: first_day + i * (at_sea + at_home),
+      at_sea,
+      at_home,
+    }),
+  }
+
+  var returned = List<Int>()
+  for revision, move in moves {
+    timeline = Timeline { seen: schedule, unseen: [], now: schedule }
+    model = model.after(move, revision) catch e {
+      if e is Refused(_) { expect merge(timeline, edit_for(move), revision) fails _ }
+      continue
+    }
+
+    changed = merge(timeline, edit_for(move), revision)
+    schedule = changed.schedule
+    returned += changed.orphans.map(orphan => orphan.exception.revision)
+    expect returned.sorted() == model.returned.sorted()
+  }
+
+  (schedule, model)
+}
+
+test "any series of edits gives the model's trips" (crewing: Crewing, from: Date, length: Date) {
+  (schedule, model) = play(crewing)
+  for date in -10..120 {
+    expect schedule.is_at_sea(day(date)) == model.is_at_sea(date)
+  }
+
+  to = from + length + 1
+  listed = schedule.trips_in(span(from, to))
+  expect listed.map(trip => (trip.span.start - day(0), trip.span.end - day(0), Int(trip.number)))
+    == model.trips().filter(((start, end, _)) => start < to and from < end)
+}
+
+test "a worker's short rests are the model's" (
+  medic: Crewing,
+  cook: Crewing,
+  min_rest: Length,
+  from: Date,
+) {
+  var duties = List<Duty>(), trips = List<(Text, Int, Int)>()
+  for (job, crewing) in [("medic", medic), ("cook", cook)] {
+    (schedule, model) = play(crewing)
+    duties.push(Duty { rotation: job, job, worker: "ann", schedule })
+    for (start, end, _) in model.trips() { trips.push((job, start, end)) }
+  }
+
+  var expected = List<(Int, Int)>()
+  for date in from..from + 30 {
+    var is_short = false, days_at_home = 1_000
+    for i, (job, start, _) in trips {
+      for j, (other_job, other_start, other_end) in trips {
+        if start != date or i == j or other_start > date { continue }
+        rest = max(date - other_end, 0)
+        if rest < min_rest and (job == "medic" or other_job == "medic") { is_short = true }
+        days_at_home = min(days_at_home, rest)
+      }
+    }
+
+    if is_short { expected.push((day(date), days_at_home)) }
+  }
+
+  reported = short_rests(duties, "medic", min_rest, span(from, from + 30))
+  expect reported.map(rest => (Int(rest.departs), rest.days_at_home)) == expected
+}
+
+test "a late cancellation ends up where the model takes one that came first" (
+  crewing: Crewing,
+  trip: Number,
+) {
+  (seen, _) = play(Crewing { ..crewing, moves: [] })
+  var timeline = Timeline { seen, unseen: [], now: seen }
+  var moves: List<Move> = [:cancel(trip)]
+  for move in crewing.moves {
+    :pattern(made) = edit_for(move) else continue
+    changed = timeline.now.changed(made.from, made.change) catch _ { continue }
+    timeline.now = changed.schedule
+    timeline.unseen.push(Step { made, after: changed.schedule.pattern })
+    moves.push(move)
+  }
+
+  late = merge(timeline, edit_for(:cancel(trip)), 0)
+  (_, model) = play(Crewing { ..crewing, moves })
+  for date in -10..120 {
+    expect late.schedule.is_at_sea(day(date)) == model.is_at_sea(date)
+  }
+
+  expect late.orphans.size == model.returned.size
+}
