@@ -1,4 +1,5 @@
 // These tests run the real server on a simulated network, disk and clock.
+import tasks
 import server/scenarios { TestClient, anonymous }
 import ./scenes {
   add_job, add_rotation, admin_settings, appoint, departures, fortnights_from, log_in, send_edit,
@@ -267,5 +268,73 @@ test "one revision marks a worker's place in all of their rotations" {
     expect latest.int_at("revision") == 3 and latest.int_at("items.size") == 1
     expect latest.json_at("items.0.removed")
       == `[{"first_day":"2027-01-01","last_day":"2027-01-14"}]`
+  })
+}
+
+// With `only: []`, `simulate` has no faults, and tries the server's tasks in many orders.
+test "coordinators who edit at the same time lose none of each other's work" {
+  with_rotation((cora, rotation) => {
+    edits = [
+      (cora, `{"type":"cancel","trip":2}`),
+      (appoint("dev"), `{"type":"shift","days":2}`),
+      (appoint("eve"), `{"type":"split","from":"2027-02-10"}`),
+      (appoint("fay"), `{"type":"move","trip":4,"first_day":"2027-03-20","last_day":"2027-04-01"}`),
+    ]
+
+    replies = simulate(
+      only: [],
+      () => tasks.map(edits, ((client, action)) => send_edit(client, rotation, 1, action)),
+    )
+    expect replies.map(reply => reply.int_at("revision")).sorted() == [2, 3, 4, 5]
+    expect departures(cora, rotation) == ["01-03", "02-28", "03-20", "04-25"]
+  })
+}
+
+test "when two coordinators make the same shift at once, it's made once" {
+  with_rotation((cora, rotation) => {
+    clients = [cora, appoint("dev")]
+    statuses = simulate(
+      only: [],
+      () => tasks.map(
+        clients,
+        client => send_edit(client, rotation, 1, `{"type":"shift","days":2}`).status(),
+      ),
+    )
+    expect statuses.sorted() == [200, 409]
+    expect departures(cora, rotation)[0] == "01-03"
+  })
+}
+
+test "a worker who asks during an edit hears of it exactly once" {
+  with_rotation((cora, rotation) => {
+    (ann, changes) = (log_in("ann"), "/me/changes?from=2027-01-01&to=2027-04-30&since=")
+    replies = simulate(only: [], () => tasks.map_index(2, i => {
+      if i == 0 {
+        ann.get("{changes}1")
+      } else {
+        send_edit(cora, rotation, 1, `{"type":"cancel","trip":2}`)
+      }
+    }))
+
+    next = ann.get("{changes}{replies[0].int_at("revision")}")
+    expect replies[0].int_at("items.size") + next.int_at("items.size") == 1
+  })
+}
+
+// This tries a crash, a power loss, a full disk and a failed sync at each write.
+test "whatever fails, an exception is on its trip or returned, and a retry edits once" {
+  with_rotation((cora, rotation) => {
+    _ = send_edit(cora, rotation, 1, `{"type":"cancel","trip":3}`)
+    (keyed, end) = (cora.with_header("idempotency-key", "k"), `{"type":"end","from":"2027-02-01"}`)
+    reply = simulate(() => send_edit(keyed, rotation, 2, end))
+
+    is_saved = cora.get(rotation).int_at("revision") == 3
+    if reply.end is :status(200) { expect is_saved }
+    expect cora.get("/me/returned").int_at("items.size") == if is_saved { 1 } else { 0 }
+    expect cora.get("{rotation}/exceptions").int_at("items.size") == if is_saved { 0 } else { 1 }
+
+    expect send_edit(keyed, rotation, 2, end).int_at("revision") == 3
+    expect cora.get("/me/returned").int_at("items.size") == 1
+    expect departures(cora, rotation) == ["01-01", "01-29"]
   })
 }
