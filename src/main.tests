@@ -1,5 +1,7 @@
 // These tests run the real server on a simulated network, disk and clock.
 import tasks
+import server/access_test { Customer }
+import server/request_search
 import server/scenarios { TestClient, anonymous }
 import ./scenes {
   add_job, add_rotation, admin_settings, appoint, departures, fortnights_from, log_in, send_edit,
@@ -337,4 +339,65 @@ test "whatever fails, an exception is on its trip or returned, and a retry edits
     expect cora.get("/me/returned").int_at("items.size") == 1
     expect departures(cora, rotation) == ["01-01", "01-29"]
   })
+}
+
+test "a worker's replies don't change when their partner's trips do" {
+  with_server(() => {
+    (cora, _, bo) = (appoint("cora"), sign_up("ann"), sign_up("bo"))
+    job = add_job(cora, "Medic")
+    _ = add_rotation(cora, job, "bo", "2027-01-15")
+    window = "from=2027-01-01&to=2027-04-30"
+    paths = ["/me/trips?{window}", "/me/changes?{window}", "/me/changes?{window}&since=1"]
+    before = paths.map(path => bo.get(path).body)
+
+    partner = add_rotation(cora, job, "ann", "2027-01-01")
+    expect send_edit(cora, partner, 2, `{"type":"cancel","trip":2}`).status() == 200
+    expect paths.map(path => bo.get(path).body) == before
+
+    expect bo.post("/logout", "").status() == 204
+    expect paths.all(path => bo.get(path).status() == 401)
+  })
+}
+
+// The tests below find every route by themselves, including any that's added later.
+
+// It's workers who are kept apart. This one's rotation has an exception, and has lost another.
+fn set_up_worker(name: Str) -> Customer {
+  (worker, coordinator) = (sign_up(name), appoint("{name}-boss"))
+  job = add_job(coordinator, "Medic {name}")
+  rotation = add_rotation(coordinator, job, name, "2027-01-01")
+  for action in [
+    `{"type":"rhythm","days_at_sea":14,"days_at_home":21}`,
+    `{"type":"split","from":"2027-03-01"}`,
+    `{"type":"restore","trip":1}`,
+    `{"type":"cancel","trip":9}`,
+    `{"type":"move","trip":2,"first_day":"2027-01-20","last_day":"2027-02-03"}`,
+    `{"type":"shift","from":"2027-02-10","days":2}`,
+    `{"type":"end","from":"2027-06-01"}`,
+  ] {
+    base = coordinator.get(rotation).int_at("revision")
+    expect send_edit(coordinator, rotation, base, action, note: "About {name}").status() == 200
+  }
+
+  window = "from=2027-01-01&to=2027-04-30"
+  for path in ["{job}/report", "{rotation}/trips"] {
+    expect coordinator.get("{path}?{window}").status() == 200
+  }
+
+  for path in ["/me/trips", "/me/changes"] { expect worker.get("{path}?{window}").status() == 200 }
+
+  Customer {
+    people: [worker],
+    staff: [log_in("admin"), coordinator],
+    staff_only: ["/jobs/*", "/rotations/*", "/me/returned/*", "/roles"],
+  }
+}
+
+test "no route lets a worker edit, or see another's dates" {
+  set_time_limit(5m)
+  access_test.run(with_server, set_up_worker)
+}
+
+test "no sequence of requests breaks a rule or panics" (seed: request_search.Seed) {
+  request_search.run(with_server, seed, set_up_worker)
 }
