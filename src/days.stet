@@ -1,7 +1,8 @@
 // Calendar days as plain numbers, and stretches of them. A day has no time or zone.
 import time
 
-// A count of days from 1970-01-01.
+// A count of days from 1970-01-01. Shifts can carry a trip past the calendar's end, but by at most
+// a year for each of a rotation's 5,000 revisions.
 pub type Day = Int where 0 <= it <= 2_000_000
 
 // Dates are accepted from 2000-01-01 to 2199-12-31.

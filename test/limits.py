@@ -1,0 +1,115 @@
+#!/usr/bin/env python3
+"""Runs the built server at its limits, and checks that its data outlasts a kill."""
+import datetime
+import http.client
+import json
+import os
+import subprocess
+import time
+
+WINDOW = "from=2027-01-01&to=2028-12-31"  # 731 days
+
+
+def date(offset):
+    return str(datetime.date(2027, 1, 1) + datetime.timedelta(offset))
+
+
+def start():
+    global server, connection
+    settings = dict(os.environ, ADMIN_NAME="admin", ADMIN_PASSWORD="admin password")
+    with open("server.log", "a") as log:
+        server = subprocess.Popen(os.environ["PROGRAM"], env=settings, stdout=subprocess.PIPE, stderr=log)
+    assert server.stdout.readline(), "the server didn't start"
+    connection = http.client.HTTPConnection("127.0.0.1", int(os.environ["PORT"]), timeout=60)
+
+
+def call(token, path, body=None, status=200):
+    headers = {"content-type": "application/json"}
+    if token:
+        headers["authorization"] = f"Bearer {token}"
+    began = time.monotonic()
+    connection.request("POST" if body else "GET", path, body and json.dumps(body), headers)
+    reply = connection.getresponse()
+    text = reply.read()
+    if (took := time.monotonic() - began) > 0.1:
+        print(f"{took:.2f} s and {len(text)} bytes for {path}")
+    assert reply.status == status, (path, body, reply.status, text[:300])
+    return json.loads(text)
+
+
+class Rotation:
+    """Ann is at sea every other day, so trip n is on day 2n - 2."""
+
+    BODY = {"worker": "ann", "first_day": date(0), "days_at_sea": 1, "days_at_home": 1}
+
+    def __init__(self, admin, job):
+        created = call(admin, f"{job}/rotations", self.BODY, 201)
+        self.admin, self.path = admin, f"/rotations/{created['id']}"
+        self.first = self.latest = created["revision"]
+
+    def edit(self, base=None, status=200, **action):
+        body = {"base": base or self.latest, "action": action, "note": "n" * 1000}
+        reply = call(self.admin, f"{self.path}/edits", body, status)
+        self.latest = reply.get("revision", self.latest)
+        return reply
+
+    def fill(self):
+        """Gives it 100 parts and 500 exceptions, in 599 edits."""
+        for part in range(1, 100):
+            self.edit(type="split", **{"from": date(6 * part)})
+        for trip in range(1, 501):
+            self.edit(type="move", trip=trip, first_day=date(2 * trip - 1), last_day=date(2 * trip - 1))
+
+
+def check():
+    admin = call(None, "/login", {"name": "admin", "password": "admin password"})["token"]
+    ann = call(None, "/join", {"name": "ann", "password": "ann password"})["token"]
+    job = "/jobs/" + call(admin, "/jobs", {"name": "j" * 200, "min_rest_days": 365}, 201)["id"]
+    rotations = [Rotation(admin, job) for _ in range(200)]
+    call(admin, f"{job}/rotations", Rotation.BODY, 409)
+    assert len(call(admin, f"{job}/rotations")["items"]) == 200
+    busy, ended = rotations[:2]
+    seen = call(ann, f"/me/trips?{WINDOW}")
+    assert [len(item["trips"]) for item in seen["items"]] == [366] * 200
+
+    # One edit returns every exception.
+    ended.fill()
+    assert len(ended.edit(type="end", **{"from": date(0)})["returned"]) == 500
+    assert len(call(admin, "/me/returned?limit=200")["items"]) == 200
+
+    # The last of a rotation's 5,000 revisions is merged from its first, past 4,498 pattern edits.
+    busy.fill()
+    busy.edit(type="cancel", trip=501, status=409)
+    busy.edit(type="split", **{"from": date(600)}, status=409)
+    for _ in range(4399):
+        busy.edit(type="rhythm", days_at_sea=1, days_at_home=1)
+    busy.edit(base=busy.first, type="restore", trip=600)
+    busy.edit(type="restore", trip=600, status=409)
+    assert len(call(admin, f"{busy.path}/edits?limit=200")["items"]) == 200
+
+    server.kill()
+    server.wait()
+    start()
+
+    assert call(admin, busy.path)["revision"] == busy.latest
+    assert len(call(admin, f"{busy.path}/exceptions")["items"]) == 500
+    assert len(call(admin, f"{busy.path}/trips?{WINDOW}")["trips"]) == 365
+    report = call(admin, f"{job}/report?{WINDOW}")
+    assert report["gaps"] == [] and len(report["short_rests"]) == 731
+    changes = call(ann, f"/me/changes?{WINDOW}&since={seen['revision']}")["items"]
+    assert sorted((len(item["added"]), len(item["removed"])) for item in changes) == [(0, 366), (365, 366)]
+    assert len(call(ann, f"/me/changes?{WINDOW}")["items"]) == 199
+
+    server.terminate()
+    assert server.wait(30) == 0, "the server didn't stop cleanly"
+
+
+start()
+try:
+    check()
+except BaseException:
+    with open("server.log") as log:
+        print(*log.readlines()[-20:], sep="")
+    raise
+finally:
+    server.kill()
