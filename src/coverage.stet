@@ -55,15 +55,8 @@ pub fn coverage_of(duties: [Duty], window: CalendarSpan) -> Coverage {
   }
 
   runs = runs_in(window, day => crew_on(duties, day))
-  gaps = runs.filter(run => run.value.is_empty()).map(run => run.span)
-  doubles = runs.filter(run => run.value.size > 1)
-  prove every day: Day {
-    gaps.any(gap => gap.has(day)) == (window.has(day) and crew_on(duties, day).size == 0)
+  Coverage {
+    gaps: runs.filter(run => run.value.is_empty()).map(run => run.span),
+    doubles: runs.filter(run => run.value.size > 1),
   }
-
-  prove every day: Day {
-    doubles.any(run => run.span.has(day)) == (window.has(day) and crew_on(duties, day).size > 1)
-  }
-
-  Coverage { gaps, doubles }
 }

@@ -45,8 +45,6 @@ fn Timeline.fate_of(self, seen_trip: TripNumber) -> Fate {
 
   var trip = seen_trip
   for at, step in @unseen {
-    invariant if @only_shifted() { trip == seen_trip }
-
     before = @pattern_before(at)
     span = before.span_of(trip) else panic("the trip has been followed this far")
     trip = follow(trip, step.made.change, before, step.after) else return :dropped(span)

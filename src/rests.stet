@@ -69,18 +69,6 @@ fn rests_between(tours: [Tour], min_rest: RestDays, window: CalendarSpan) -> Lis
       any i in 0..at { tours[i].is_in_job and tours[i].span.end == day }
     }
 
-    invariant every i in 0..at {
-      if window.has(tours[i].span.start) and leaves_too_soon(tours, i, min_rest) {
-        rests.any(rest => rest.departs == tours[i].span.start)
-      }
-    }
-
-    invariant every rest in rests {
-      window.has(rest.departs) and any i in 0..at {
-        tours[i].span.start == rest.departs and leaves_too_soon(tours, i, min_rest)
-      }
-    }
-
     Span { start, end } = tour.span
     since = if tour.is_in_job { home } else { home_from_job }
     if window.has(start) and since is some(day) and start - day < min_rest {

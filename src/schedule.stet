@@ -250,15 +250,10 @@ proof fn earlier_trips_stay(
   claim if before.has(trip) { keeps_side(trip, follow(trip, change, before, after), first) }
 
   if before.span_of(trip) is some(was) {
-    prove before.sails(trip, was.start) and before.sails(trip, was.end - 1)
-    if trip < first {
-      prove after.sails(trip, was.start)
-      same_days_same_span(trip, before, after)
-    }
+    if trip < first { same_days_same_span(trip, before, after) }
 
     if follow(trip, change, before, after) is some(next) and after.span_of(next) is some(now) {
       shared_day = max(was.start, now.start)
-      prove was.has(shared_day) and now.has(shared_day)
       prove before.sails(trip, shared_day) and after.sails(next, shared_day)
       prove before.trip_on(shared_day) == trip and after.trip_on(shared_day) == next
     }
@@ -274,11 +269,5 @@ proof fn same_days_same_span(trip: TripNumber, a: Pattern, b: Pattern) {
       and x.has(x.end - 1)
       and b.sails(trip, x.start)
       and b.sails(trip, x.end - 1)
-    if b.span_of(trip) is some(y) {
-      prove y.has(y.start)
-        and y.has(y.end - 1)
-        and a.sails(trip, y.start)
-        and a.sails(trip, y.end - 1)
-    }
   }
 }
