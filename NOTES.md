@@ -25,3 +25,45 @@ The spec is a short brief. These are the readings that the owner should confirm.
 5. The report misses no gap, double coverage or short rest, and invents none.
 6. As a worker, I'm told of exactly those of my days that changed.
 7. Only coordinators edit rotations, and a worker sees nobody's dates but their own.
+
+## Other rules
+Editing a pattern
+- An edit of the entire pattern changes past trips too. Dates in the past may be edited.
+- A shift is refused if a trip would start before the pattern's previous trip ends, even if that one
+  is canceled or moved. A short rest, a gap or double coverage is only reported, and never refused.
+- A new rhythm starts with the first trip that it reaches, and replaces all later shifts and rhythms.
+  If those trips already have that rhythm, nothing changes.
+- In a pattern that ends, a new rhythm has the trips that start by the old last day at sea. An ended
+  pattern can't be extended, so add a new rotation.
+- An edit is refused if it would drop a trip that was moved to before the edit's date.
+- Trips keep their numbers through a shift or a split, and a new rhythm may renumber those it reaches.
+- If two exceptions mean the same new trip, one keeps it, and the other goes back to its author.
+
+Editing from an old revision
+- A trip's number is read as of `base`, and followed through the edits since. If the trip is gone, a
+  cancel or a move is returned at once, and a restore is refused (`trip_gone`).
+- If someone has since given that trip another exception, the edit is refused (`trip_edited`). If
+  they did the same thing, it succeeds, and they stay the exception's author.
+- An edit of the pattern is refused (`pattern_edited`) if it shifts from the same trip as an unseen
+  shift, or is a rhythm that would replace an unseen shift or rhythm. Unless it's a split, it's also
+  refused if an unseen shift took a trip across its date. Other edits apply in the order they arrive.
+
+Reports
+- Every day that's asked about needs one person at sea, even before a job's first trip. A handover
+  day with both partners aboard is double coverage. One worker in two rotations is one person.
+- A rest is the days at home between a worker's trips, in any job. Trips that touch or overlap have 0.
+- A job's report has the rests before and after its own trips that are under its own minimum, listed
+  by the day that the worker leaves again.
+
+Workers and authors
+- A worker's changes are the net difference for each rotation, and only within the dates asked for.
+  So to look at new dates, leave out `since`. A `since` later than their last revision is refused.
+- Revisions are numbered in one series for all rotations, so a rotation's own numbers may skip.
+- A returned exception waits until its author dismisses it. They see it only while a coordinator.
+- Accounts, jobs and rotations are never renamed or deleted, and a job's minimum rest is fixed.
+
+Limits
+- Dates are from 2000 to 2199, and a request lists at most 731 days. A trip, a rest or a shift is at
+  most 365 days. A job's name is at most 200 bytes, and a note 1,000.
+- A job or a worker has at most 200 rotations. A rotation has at most 500 exceptions, 100 parts (each
+  edit from a date may add one) and 5,000 revisions, after which it can't be edited or ended.
