@@ -25,6 +25,15 @@ pub fn Span.has(self, day: Int) -> Bool { @start <= day < @end }
 
 pub fn Span.length(self) -> Int { @end - @start }
 
-pub fn Span.overlaps(self, other: Span) -> Bool { @start < other.end and other.start < @end }
+pub fn Span.overlaps(self, other: Span) -> Bool {
+  claim result == any day: Int { @has(day) and other.has(day) }
+
+  spec later_start = max(@start, other.start)
+  prove if @start < other.end and other.start < @end {
+    @has(later_start) and other.has(later_start)
+  }
+
+  @start < other.end and other.start < @end
+}
 
 expect "{date_of(earliest_day)} {date_of(latest_day)}" == "2000-01-01 2199-12-31"

@@ -95,14 +95,77 @@ pub data Trip { number: TripNumber, span: Span }
 
 // Returns the trips that have a day in the window, in order.
 pub fn Pattern.trips_in(self, window: Span) -> List<Trip> {
-  var trips = List<Trip>()
-  for part in @parts {
-    cycles_before = max(window.start - part.first_day, 0) / part.rhythm.cycle()
-    for number in part.first_trip + cycles_before..=part.last_trip {
-      span = part.span_of(number)
-      if span.start >= window.end { break }
-      if span.overlaps(window) { trips.push(Trip { number, span }) }
+  claim every trip in result {
+    @span_of(trip.number) == trip.span and trip.span.overlaps(window)
+  }
+
+  claim every number: TripNumber {
+    if @span_of(number) is some(span) and span.overlaps(window) {
+      any trip in result { trip.number == number }
     }
+  }
+
+  claim every j in 0..result.size {
+    every i in 0..j { result[i].number < result[j].number }
+  }
+
+  var trips = List<Trip>()
+  for at, part in @parts {
+    invariant every i in 0..at {
+      every number: TripNumber {
+        if @parts[i].meets(number, window) {
+          any trip in trips { trip.number == number }
+        }
+      }
+    }
+
+    invariant every trip in trips {
+      every i in at..@parts.size { trip.number < @parts[i].first_trip }
+    }
+
+    invariant every j in 0..trips.size {
+      every i in 0..j { trips[i].number < trips[j].number }
+    }
+
+    trips.append(part.trips_in(window))
+  }
+
+  trips
+}
+
+spec fn Part.meets(self, trip: TripNumber, window: Span) -> Bool {
+  @has(trip) and @start_of(trip) < window.end and window.start < @end_of(trip)
+}
+
+fn Part.trips_in(self, window: Span) -> List<Trip> {
+  claim every trip in result {
+    @meets(trip.number, window) and @span_of(trip.number) == trip.span
+  }
+
+  claim every number: TripNumber {
+    if @meets(number, window) {
+      any trip in result { trip.number == number }
+    }
+  }
+
+  claim every j in 0..result.size {
+    every i in 0..j { result[i].number < result[j].number }
+  }
+
+  var trips = List<Trip>()
+  cycles_before = max(window.start - @first_day, 0) / @rhythm.cycle()
+  for number in @first_trip + cycles_before..@last_trip + 1 {
+    invariant every earlier: TripNumber {
+      if earlier < number and @meets(earlier, window) {
+        any trip in trips { trip.number == earlier }
+      }
+    }
+
+    invariant every trip in trips { trip.number < number }
+
+    span = @span_of(number)
+    if span.start >= window.end { break }
+    if span.overlaps(window) { trips.push(Trip { number, span }) }
   }
 
   trips

@@ -39,10 +39,56 @@ pub fn Schedule.is_at_sea(self, day: Day) -> Bool {
   @exceptions.any((_, exception) => exception.puts_at_sea(day))
 }
 
+// A trip's days at sea, or none if it's canceled or isn't in the pattern.
+pub spec fn Schedule.span_of(self, trip: TripNumber) -> Span? {
+  claim every day: Int {
+    (result is some(span) and span.has(day)) == @sails(trip, day)
+  }
+
+  match @exceptions.get(trip)?.override {
+    none => @pattern.span_of(trip)
+    some(:canceled) => none
+    some(:moved(span)) => span
+  }
+}
+
 // Returns the trips that really have a day at sea in the window, in the order that they start.
 pub fn Schedule.trips_in(self, window: Span) -> List<Trip> {
+  // It lists each such trip once, with all of its days, and lists no other.
+  claim every trip in result {
+    @span_of(trip.number) == trip.span and trip.span.overlaps(window)
+  }
+
+  claim every number: TripNumber {
+    if @span_of(number) is some(span) and span.overlaps(window) {
+      any trip in result { trip.number == number }
+    }
+  }
+
+  claim every j in 0..result.size {
+    every i in 0..j {
+      result[i].number != result[j].number and result[i].span.start <= result[j].span.start
+    }
+  }
+
+  // So the days that people are shown are those that the rules about edits speak of.
+  claim every day: Day {
+    if window.has(day) { result.any(trip => trip.span.has(day)) == @is_at_sea(day) }
+  }
+
   var trips = @pattern.trips_in(window).filter(trip => not @exceptions.has(trip.number))
   for number, exception in @exceptions {
+    invariant every done: TripNumber {
+      if not _rest.has(done) and @span_of(done) is some(span) and span.overlaps(window) {
+        any trip in trips { trip.number == done }
+      }
+    }
+
+    invariant every trip in trips { not _rest.has(trip.number) }
+    invariant every j in 0..trips.size {
+      every i in 0..j { trips[i].number != trips[j].number }
+    }
+
     if exception.override is :moved(span) and span.overlaps(window) {
       trips.push(Trip { number, span })
     }
