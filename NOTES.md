@@ -51,6 +51,7 @@ Editing from an old revision
 Reports
 - Every day that's asked about needs one person at sea, even before a job's first trip. A handover
   day with both partners aboard is double coverage. One worker in two rotations is one person.
+- A stretch of double coverage ends only when someone joins or leaves. Its workers are sorted by name.
 - A rest is the days at home between a worker's trips, in any job. Trips that touch or overlap have 0.
 - A job's report has the rests before and after its own trips that are under its own minimum, listed
   by the day that the worker leaves again.

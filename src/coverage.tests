@@ -44,6 +44,11 @@ test "a run of double coverage ends when its crew changes" {
     == [(span(4, 10), "ann bo"), (span(10, 14), "ann bo cy"), (span(14, 18), "bo cy")]
 }
 
+test "a run of double coverage goes on when a worker passes from one rotation to another" {
+  doubles = coverage_of([duty("ann", 0), duty("bo", 7), duty("ann", 14)], span(0, 28)).doubles
+  expect doubles.map(run => (run.span, run.value.join(" "))) == [(span(7, 21), "ann bo")]
+}
+
 test "one worker with two rotations isn't double coverage" {
   expect coverage_of([duty("ann", 0), duty("ann", 7)], span(0, 21)) == covered
 }

@@ -16,6 +16,17 @@ pub fn runs_in<T: Equal + Copy>(window: CalendarSpan, value_on: fn(Day) -> T) ->
     }
   }
 
+  claim every run in result {
+    window.start <= run.span.start and run.span.end <= window.end
+  }
+
+  claim every j in 0..result.size {
+    every i in 0..j {
+      result[i].span.end < result[j].span.start
+        or (result[i].span.end == result[j].span.start and result[i].value != result[j].value)
+    }
+  }
+
   var runs = List<Run<T>>(), start = window.start, value = value_on(start)
   for day in window.start + 1..window.end {
     today = value_on(day)
