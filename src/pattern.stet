@@ -209,6 +209,13 @@ fn Pattern.cut(self, first: TripNumber) -> (Pattern, Pattern) {
       and result.1.sails(trip, day) == (trip >= first and @sails(trip, day))
   }
 
+  claim result.1.span_of(first) == @span_of(first)
+  claim every rhythm: Rhythm {
+    result.1.has_rhythm_from(rhythm, first) == @has_rhythm_from(rhythm, first)
+  }
+
+  claim every day: Int { result.1.lasts_until(day) == @lasts_until(day) }
+
   at = @parts.find_where(part => part.has(first)) else panic("the pattern has that trip")
   part = @parts[at]
   if part.first_trip == first {
@@ -254,6 +261,30 @@ fn Pattern.shifted(self, shift: Shift) -> Pattern {
   Pattern { parts: @parts.map(part => Part { ..part, first_day: part.first_day + shift }) }
 }
 
+spec fn Pattern.has_rhythm_from(self, rhythm: Rhythm, first: TripNumber) -> Bool {
+  every part in @parts { part.last_trip < first or part.rhythm == rhythm }
+}
+
+spec fn Pattern.lasts_until(self, day: Int) -> Bool {
+  any part in @parts {
+    part.last_trip == endless or day < part.end_of(part.last_trip)
+  }
+}
+
+// What a new rhythm from trip `first` means for that trip and later ones.
+spec fn Pattern.sails_in_rhythm(
+  self,
+  rhythm: Rhythm,
+  first: TripNumber,
+  trip: TripNumber,
+  day: Int,
+) -> Bool {
+  if @has_rhythm_from(rhythm, first) { return @sails(trip, day) }
+  first_span = @span_of(first) else return false
+  start = first_span.start + (trip - first) * (rhythm.days_at_sea + rhythm.days_at_home)
+  @lasts_until(start) and start <= day < start + rhythm.days_at_sea
+}
+
 // Lays a new rhythm from the first trip's first day. If the pattern ends, the new one has the trips
 // that start by its last day at sea.
 fn Pattern.with_rhythm(self, rhythm: Rhythm) -> Pattern {
@@ -261,6 +292,11 @@ fn Pattern.with_rhythm(self, rhythm: Rhythm) -> Pattern {
   claim result.parts.size > 0
   claim result.parts[0].first_trip == @parts[0].first_trip
   claim result.parts[0].first_day == @parts[0].first_day
+  claim every trip: TripNumber, day: Int {
+    if trip >= @parts[0].first_trip {
+      result.sails(trip, day) == @sails_in_rhythm(rhythm, @parts[0].first_trip, trip, day)
+    }
+  }
 
   // Restating the rhythm isn't a change, so it mustn't undo any shifts.
   if @parts.all(part => part.rhythm == rhythm) { return self }
@@ -271,6 +307,18 @@ fn Pattern.with_rhythm(self, rhythm: Rhythm) -> Pattern {
     endless
   } else {
     min(first.first_trip + trips - 1, endless)
+  }
+
+  prove not @has_rhythm_from(rhythm, first.first_trip)
+  prove @span_of(first.first_trip)?.start == first.first_day
+  prove every day: Int {
+    @lasts_until(day) == (last.last_trip == endless or day < last.end_of(last.last_trip))
+  }
+
+  prove every trip: TripNumber {
+    (trip - first.first_trip < trips)
+      == (first.first_day + (trip - first.first_trip) * rhythm.cycle()
+        < last.end_of(last.last_trip))
   }
 
   Pattern { parts: [Part { ..first, last_trip, rhythm }] }
@@ -308,6 +356,22 @@ pub fn Pattern.changed(self, from: CalendarDay, change: Change) -> Pattern {
 
   claim if succeeds and change is :split | :shift(_) {
     every trip: TripNumber { result.has(trip) == @has(trip) }
+  }
+
+  // An end drops every trip that it reaches.
+  claim if succeeds and change is :end and @first_trip_from(from) is some(first) {
+    every trip: TripNumber {
+      if trip >= first { not result.has(trip) }
+    }
+  }
+
+  // A new rhythm starts with the first trip that it reaches.
+  claim if succeeds and change is :rhythm(rhythm) and @first_trip_from(from) is some(first) {
+    every trip: TripNumber, day: Int {
+      if trip >= first {
+        result.sails(trip, day) == @sails_in_rhythm(rhythm, first, trip, day)
+      }
+    }
   }
 
   first = @first_trip_from(from) else fail Refusal.no_trips

@@ -114,6 +114,10 @@ pub fn Schedule.with_exception(self, trip: TripNumber, exception: Exception?) ->
 // Whether two trips, one from before a new rhythm and one from after it, count as the same trip.
 // They have to share half the days of each, so that canceling a week can't cancel a month.
 fn is_same_trip(was: Span, now: Span) -> Bool {
+  spec shared = range_list(was.start, was.end).count(day => now.start <= day < now.end)
+  claim result == (2 * shared >= was.end - was.start and 2 * shared >= now.end - now.start)
+
+  proof count_shared_days(was.start, was.end, now)
   shared_days = min(was.end, now.end) - max(was.start, now.start)
   2 * shared_days >= max(was.length(), now.length())
 }
@@ -157,6 +161,29 @@ pub data Orphan { exception: Exception, meant: Span }
 
 pub data Changed { schedule: Schedule, orphans: List<Orphan> }
 
+spec fn Schedule.moves_with_pattern(self, trip: TripNumber, from: Int) -> Bool {
+  not @exceptions.has(trip) and @pattern.span_of(trip) is some(span) and span.start >= from
+}
+
+// Whether a trip is gone from `after`, or has become one with another whose exception was placed
+// there.
+spec fn Schedule.has_no_place(
+  self,
+  trip: TripNumber,
+  change: Change,
+  after: Pattern,
+  placed: Map<TripNumber, Exception>,
+) -> Bool {
+  require @pattern.has(trip)
+
+  next = follow(trip, change, @pattern, after) else return true
+  any other, exception in @exceptions {
+    other != trip
+      and follow(other, change, @pattern, after) == next
+      and placed.get(next) == exception
+  }
+}
+
 // Changes the pattern from a day onward, and reattaches each exception to the trip that it meant.
 pub fn Schedule.changed(self, from: CalendarDay, change: Change) -> Changed {
   // An edit from a given date onward never changes an earlier day.
@@ -170,6 +197,14 @@ pub fn Schedule.changed(self, from: CalendarDay, change: Change) -> Changed {
   claim if succeeds and change is :shift(_) {
     result.orphans.is_empty() and every trip: TripNumber {
       result.schedule.exceptions.get(trip) == @exceptions.get(trip)
+    }
+  }
+
+  // Every other trip that the shift reaches moves by just that much, and the rest stay.
+  claim if succeeds and change is :shift(days) {
+    every trip: TripNumber, day: Int {
+      result.schedule.sails(trip, day)
+        == @sails(trip, if @moves_with_pattern(trip, from) { day - days } else { day })
     }
   }
 
@@ -193,6 +228,39 @@ pub fn Schedule.changed(self, from: CalendarDay, change: Change) -> Changed {
     result.schedule.exceptions.size + result.orphans.size == @exceptions.size
   }
 
+  claim if succeeds {
+    every next, exception in result.schedule.exceptions {
+      any trip, original in @exceptions {
+        original == exception and follow(trip, change, @pattern, result.schedule.pattern) == next
+      }
+    }
+  }
+
+  // It's an orphan only if its trip is gone or taken, and then it has the dates that it meant.
+  claim if succeeds {
+    every orphan in result.orphans {
+      any trip, exception in @exceptions {
+        orphan.exception == exception
+          and @pattern.span_of(trip) == orphan.meant
+          and @has_no_place(trip, change, result.schedule.pattern, result.schedule.exceptions)
+      }
+    }
+  }
+
+  // So however trips are matched, one whose dates haven't changed keeps its exception.
+  claim if succeeds and change is :rhythm(_) | :end {
+    every trip, exception in @exceptions {
+      every next: TripNumber {
+        if result.schedule.pattern.span_of(next) == @pattern.span_of(trip) {
+          result.schedule.exceptions.get(next) == exception
+        }
+      }
+    }
+  }
+
+  // `Pattern.changed` says which trips each kind of change leaves.
+  claim if succeeds { result.schedule.pattern == @pattern.changed(from, change) }
+
   pattern = @pattern.changed(from, change)
   if change is :split | :shift(_) {
     return Changed { schedule: Schedule { pattern, exceptions: @exceptions }, orphans: [] }
@@ -205,6 +273,18 @@ pub fn Schedule.changed(self, from: CalendarDay, change: Change) -> Changed {
     }
   } by {
     earlier_trips_stay(trip, first, change, @pattern, pattern)
+  }
+
+  prove every trip, _ in @exceptions {
+    every other, _ in @exceptions {
+      every next: TripNumber {
+        if pattern.span_of(next) == @pattern.span_of(trip) {
+          (follow(other, change, @pattern, pattern) == next) == (other == trip)
+        }
+      }
+    }
+  } by {
+    same_dates_same_trip(trip, other, next, change, @pattern, pattern)
   }
 
   changed = @reattached(change, pattern)
@@ -263,12 +343,44 @@ fn Schedule.reattached(self, change: Change, pattern: Pattern) -> Changed {
     }
   }
 
+  claim every orphan in result.orphans {
+    any trip, exception in @exceptions {
+      orphan.exception == exception
+        and @pattern.span_of(trip) == orphan.meant
+        and @has_no_place(trip, change, result.schedule.pattern, result.schedule.exceptions)
+    }
+  }
+
   var exceptions = Map<TripNumber, Exception>(), orphans = List<Orphan>()
   for trip, exception in @exceptions {
+    invariant every next, placed in exceptions {
+      any done, original in @exceptions {
+        not _rest.has(done)
+          and original == placed
+          and follow(done, change, @pattern, pattern) == next
+      }
+    }
+
+    invariant every orphan in orphans {
+      any done, original in @exceptions {
+        not _rest.has(done)
+          and orphan.exception == original
+          and @pattern.span_of(done) == orphan.meant
+          and @has_no_place(done, change, pattern, exceptions)
+      }
+    }
+
     if follow(trip, change, @pattern, pattern) is some(next) and not exceptions.has(next) {
+      spec placed = exceptions
       exceptions[next] = exception
+      prove every done, _ in @exceptions {
+        if @has_no_place(done, change, pattern, placed) {
+          @has_no_place(done, change, pattern, exceptions)
+        }
+      }
     } else {
       meant = @pattern.span_of(trip) else panic("every exception has a trip")
+      prove @has_no_place(trip, change, pattern, exceptions)
       orphans.push(Orphan { exception, meant })
     }
   }
@@ -316,4 +428,32 @@ proof fn same_days_same_span(trip: TripNumber, a: Pattern, b: Pattern) {
       and b.sails(trip, x.start)
       and b.sails(trip, x.end - 1)
   }
+}
+
+// Only `trip` becomes the trip that has its very dates.
+proof fn same_dates_same_trip(
+  trip: TripNumber,
+  other: TripNumber,
+  next: TripNumber,
+  change: Change,
+  before: Pattern,
+  after: Pattern,
+) {
+  require change is :rhythm(_) | :end
+  require before.has(trip), before.has(other), after.span_of(next) == before.span_of(trip)
+  claim (follow(other, change, before, after) == next) == (other == trip)
+
+  trips_are_apart(before, trip, other)
+  if follow(other, change, before, after) is some(found) { trips_are_apart(after, next, found) }
+}
+
+proof fn trips_are_apart(pattern: Pattern, a: TripNumber, b: TripNumber) {
+  claim if a != b and pattern.span_of(a) is some(x) and pattern.span_of(b) is some(y) {
+    x.end <= y.start or y.end <= x.start
+  }
+}
+
+proof fn count_shared_days(start: Int, end: Int, span: Span) {
+  claim range_list(start, end).count(day => span.start <= day < span.end)
+    == max(min(end, span.end) - max(start, span.start), 0)
 }
