@@ -1,6 +1,6 @@
 // A repeating pattern of numbered trips, before any exceptions.
 import server/store
-import ./days { CalendarDay, Day, Span }
+import ./days { CalendarDay, Day, earliest_day, latest_day, Span }
 
 // A pattern that never ends has this many trips. Each takes a day or more, so they outlast the
 // calendar.
@@ -216,6 +216,17 @@ fn Pattern.cut(self, first: TripNumber) -> (Pattern, Pattern) {
 
   claim every day: Int { result.1.lasts_until(day) == @lasts_until(day) }
 
+  claim @span_of(first)?.start == result.1.parts[0].first_day
+  claim if result.0.parts.last() is some(last) {
+    last.precedes(result.1.parts[0])
+      and @span_of(last.last_trip)?.end == last.end_of(last.last_trip)
+  }
+
+  claim every day: Int {
+    (any part in result.1.parts { part.first_trip > first and part.first_day > day })
+      == any part in @parts { part.first_trip > first and part.first_day > day }
+  }
+
   at = @parts.find_where(part => part.has(first)) else panic("the pattern has that trip")
   part = @parts[at]
   if part.first_trip == first {
@@ -228,6 +239,11 @@ fn Pattern.cut(self, first: TripNumber) -> (Pattern, Pattern) {
 }
 
 fn Pattern.followed_by(self, later: Pattern) -> Pattern {
+  claim fails
+    == (@parts.last() is some(last)
+      and later.parts.first() is some(next)
+      and not last.precedes(next))
+  claim if fails reason { reason is :overlaps_previous_trip }
   claim if succeeds {
     every trip: TripNumber { result.has(trip) == (@has(trip) or later.has(trip)) }
   }
@@ -246,6 +262,14 @@ fn Pattern.followed_by(self, later: Pattern) -> Pattern {
 }
 
 fn Pattern.shifted(self, shift: Shift) -> Pattern {
+  claim succeeds == every part in @parts { earliest_day <= part.first_day + shift <= latest_day }
+  claim if fails reason { reason is :outside_calendar }
+  claim if succeeds and @parts.size > 0 {
+    result.parts.size > 0
+      and result.parts[0].first_trip == @parts[0].first_trip
+      and result.parts[0].first_day == @parts[0].first_day + shift
+  }
+
   claim if succeeds {
     every trip: TripNumber { result.has(trip) == @has(trip) }
   }
@@ -331,8 +355,30 @@ pub type Change = split | shift(Shift) | rhythm(Rhythm) | end
 
 pub type Refusal = no_trips | changes_earlier_day | overlaps_previous_trip | outside_calendar
 
+// Why a change has to be refused, or none if it's valid.
+pub spec fn Pattern.refusal(self, from: CalendarDay, change: Change) -> Refusal? {
+  first = @first_trip_from(from) else return :no_trips
+  :shift(days) = change else return none
+  start = (try @span_of(first)).start + days
+  leaves_calendar = not (earliest_day <= start <= latest_day) or any part in @parts {
+    part.first_trip > first and part.first_day + days > latest_day
+  }
+
+  if leaves_calendar { return :outside_calendar }
+  if start < from { return :changes_earlier_day }
+  overlaps = any trip: TripNumber {
+    trip < first and @span_of(trip) is some(span) and start < span.end
+  }
+
+  if overlaps { :overlaps_previous_trip } else { none }
+}
+
 // Changes every trip that starts on or after `from`.
 pub fn Pattern.changed(self, from: CalendarDay, change: Change) -> Pattern {
+  // A valid change is accepted, and any other is refused for the right reason.
+  claim succeeds == (@refusal(from, change) is none)
+  claim if fails reason { @refusal(from, change) == reason }
+
   // No earlier day changes, and no earlier trip does, even if it's still under way.
   claim if succeeds {
     every trip: TripNumber, day: Int {
@@ -376,6 +422,21 @@ pub fn Pattern.changed(self, from: CalendarDay, change: Change) -> Pattern {
 
   first = @first_trip_from(from) else fail Refusal.no_trips
   (earlier, onward) = @cut(first)
+  prove every trip: TripNumber {
+    if trip < first and @span_of(trip) is some(span) {
+      earlier.parts.last() is some(last) and span.end <= last.end_of(last.last_trip)
+    }
+  } by {
+    prove earlier.has(trip)
+    if @span_of(trip) is some(was) {
+      prove was.has(was.end - 1) and earlier.sails(trip, was.end - 1)
+      last_part_ends_last(earlier, trip, was.end - 1)
+    }
+  }
+
+  prove every part in onward.parts { part.first_day >= onward.parts[0].first_day }
+  prove onward.parts[0].first_day >= from
+
   replacement = match change {
     :split => onward
     :shift(shift) => onward.shifted(shift)
@@ -383,6 +444,13 @@ pub fn Pattern.changed(self, from: CalendarDay, change: Change) -> Pattern {
     :end => Pattern { parts: [] }
   }
 
+  prove every part in replacement.parts { part.first_day >= replacement.parts[0].first_day }
   if replacement.parts.any(part => part.first_day < from) { fail Refusal.changes_earlier_day }
   earlier.followed_by(replacement)
+}
+
+proof fn last_part_ends_last(pattern: Pattern, trip: TripNumber, day: Int) {
+  claim if pattern.sails(trip, day) {
+    pattern.parts.last() is some(last) and day < last.end_of(last.last_trip)
+  }
 }

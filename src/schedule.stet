@@ -184,6 +184,16 @@ spec fn Schedule.has_no_place(
   }
 }
 
+// The same, whichever of the two exceptions is placed.
+spec fn Schedule.is_gone_or_shared(self, trip: TripNumber, change: Change, after: Pattern) -> Bool {
+  require @pattern.has(trip)
+
+  next = follow(trip, change, @pattern, after) else return true
+  any other, _ in @exceptions {
+    other != trip and follow(other, change, @pattern, after) == next
+  }
+}
+
 // Changes the pattern from a day onward, and reattaches each exception to the trip that it meant.
 pub fn Schedule.changed(self, from: CalendarDay, change: Change) -> Changed {
   // An edit from a given date onward never changes an earlier day.
@@ -260,6 +270,18 @@ pub fn Schedule.changed(self, from: CalendarDay, change: Change) -> Changed {
 
   // `Pattern.changed` says which trips each kind of change leaves.
   claim if succeeds { result.schedule.pattern == @pattern.changed(from, change) }
+
+  // It's refused if the pattern refuses it, and otherwise only to keep a moved trip's earlier days.
+  claim if @pattern.refusal(from, change) is some(expected) { fails reason and reason == expected }
+  claim if fails reason and @pattern.changed(from, change) returns after {
+    reason is :changes_earlier_day
+      and change is :rhythm(_) | :end
+      and any trip, exception in @exceptions {
+        exception.override is :moved(span)
+          and span.start < from
+          and @is_gone_or_shared(trip, change, after)
+      }
+  }
 
   pattern = @pattern.changed(from, change)
   if change is :split | :shift(_) {
