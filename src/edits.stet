@@ -26,6 +26,44 @@ pub fn merge(timeline: Timeline, wanted: Edit, revision: Int) -> Changed {
     result == timeline.now.changed(made.from, made.change)
   }
 
+  // An edit of a trip replaces no exception but the one that its author saw on that trip.
+  claim if succeeds and wanted is :trip(made) {
+    every trip, exception in timeline.now.exceptions {
+      result.schedule.exceptions.get(trip) == exception
+        or timeline.seen.exceptions.get(made.trip) == exception
+    }
+  }
+
+  // It leaves the pattern and every other trip alone.
+  claim if succeeds and wanted is :trip(made) {
+    result.schedule.pattern == timeline.now.pattern and every trip: TripNumber {
+      timeline.fate_of(made.trip) == :became(trip)
+        or result.schedule.exceptions.get(trip) == timeline.now.exceptions.get(trip)
+    }
+  }
+
+  // It takes effect on the trip that its author meant, or else it goes back to them.
+  claim if succeeds and wanted is :trip(made) {
+    match timeline.fate_of(made.trip) {
+      :became(trip) => result.orphans.is_empty()
+        and result.schedule.exceptions.get(trip)?.override == made.override
+      :dropped(meant) => made.override is some(override)
+        and result.orphans == [Orphan { exception: Exception { override, revision }, meant }]
+    }
+  }
+
+  // The exception is its author's, unless someone else made the same one first.
+  claim if succeeds and wanted is :trip(made) and timeline.fate_of(made.trip) is :became(trip) {
+    if timeline.has_unseen_exception(made.trip, trip) {
+      result.schedule.exceptions.get(trip) == timeline.now.exceptions.get(trip)
+    } else {
+      made.override is none or result.schedule.exceptions.get(trip)?.revision == revision
+    }
+  }
+
+  // It's accepted if it's valid, and only then.
+  claim if wanted is :trip(made) { succeeds == timeline.allows(made) }
+
   match wanted {
     :trip(made) => merge_trip_edit(timeline, made, revision)
     :pattern(made) => {
@@ -35,6 +73,30 @@ pub fn merge(timeline: Timeline, wanted: Edit, revision: Int) -> Changed {
   }
 }
 
+spec fn Timeline.has_unseen_exception(self, seen_trip: TripNumber, trip: TripNumber) -> Bool {
+  @now.exceptions.get(trip) is some(exception) and @seen.exceptions.get(seen_trip) != exception
+}
+
+// An edit of a trip is valid if its author saw that trip within the calendar, unless it restores
+// one that's gone, or disagrees with an exception that they haven't seen.
+spec fn Timeline.allows(self, made: TripEdit) -> Bool {
+  @seen.pattern.span_of(made.trip) is some(planned)
+    and planned.start <= latest_day
+    and match @trip_after(@unseen.size, made.trip) {
+      none => made.override is not none
+      some(trip) => not @has_unseen_exception(made.trip, trip)
+        or @now.exceptions.get(trip)?.override == made.override
+    }
+}
+
+// What a trip had become after this many of the unseen edits.
+spec fn Timeline.trip_after(self, steps: Int, seen_trip: TripNumber) -> TripNumber? {
+  if steps <= 0 { return seen_trip }
+  (step, trip) = (try @unseen.get(steps - 1), try @trip_after(steps - 1, seen_trip))
+  before = if steps == 1 { @seen.pattern } else { @unseen[steps - 2].after }
+  if before.has(trip) { follow(trip, step.made.change, before, step.after) } else { none }
+}
+
 // Where a trip is now, or the last dates that it had.
 type Fate = became(TripNumber) | dropped(Span)
 
@@ -42,9 +104,20 @@ type Fate = became(TripNumber) | dropped(Span)
 fn Timeline.fate_of(self, seen_trip: TripNumber) -> Fate {
   require @seen.pattern.has(seen_trip)
   claim if @only_shifted() { result is :dropped(_) or result == :became(seen_trip) }
+  claim match result {
+    :became(trip) => @trip_after(@unseen.size, seen_trip) == trip
+    :dropped(span) => @trip_after(@unseen.size, seen_trip) is none and any at in 0..@unseen.size {
+      @trip_after(at + 1, seen_trip) is none
+        and @trip_after(at, seen_trip) is some(last)
+        and @pattern_before(at).span_of(last) == span
+    }
+  }
 
   var trip = seen_trip
   for at, step in @unseen {
+    invariant @trip_after(at, seen_trip) == trip
+
+    proof dropped_stays_dropped(self, seen_trip, at + 1, @unseen.size)
     before = @pattern_before(at)
     span = before.span_of(trip) else panic("the trip has been followed this far")
     trip = follow(trip, step.made.change, before, step.after) else return :dropped(span)
@@ -62,24 +135,6 @@ spec fn Timeline.only_shifted(self) -> Bool {
 }
 
 fn merge_trip_edit(timeline: Timeline, wanted: TripEdit, revision: Int) -> Changed {
-  claim if succeeds { result.schedule.pattern == timeline.now.pattern }
-
-  // The only exception that it may replace is the one that its author saw on that trip.
-  claim if succeeds {
-    every trip, exception in timeline.now.exceptions {
-      result.schedule.exceptions.get(trip) == exception
-        or timeline.seen.exceptions.get(wanted.trip) == exception
-    }
-  }
-
-  // It takes effect on the trip that its author meant, or else it goes back to them.
-  claim if succeeds {
-    match timeline.fate_of(wanted.trip) {
-      :became(trip) => result.schedule.exceptions.get(trip)?.override == wanted.override
-      :dropped(_) => result.orphans.any(orphan => orphan.exception.revision == revision)
-    }
-  }
-
   Timeline { seen, now, .. } = timeline
   planned = seen.pattern.span_of(wanted.trip) else fail MergeRefusal.no_such_trip
   if planned.start > latest_day { fail Refusal.outside_calendar }
@@ -129,4 +184,9 @@ fn collides(wanted: PatternEdit, unseen: Step, before: Pattern) -> Bool {
     (:rhythm(_), :rhythm(_)) => mine is some(first) and first <= theirs
     (:shift(_) | :end, :rhythm(_)) => false
   }
+}
+
+proof fn dropped_stays_dropped(timeline: Timeline, trip: TripNumber, steps: Int, later: Int) {
+  require steps <= later
+  claim if timeline.trip_after(steps, trip) is none { timeline.trip_after(later, trip) is none }
 }
