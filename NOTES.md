@@ -45,8 +45,9 @@ Editing from an old revision
 - If someone has since given that trip another exception, the edit is refused (`trip_edited`). If
   they did the same thing, it succeeds, and they stay the exception's author.
 - An edit of the pattern is refused (`pattern_edited`) if it shifts from the same trip as an unseen
-  shift, or is a rhythm that would replace an unseen shift or rhythm. Unless it's a split, it's also
-  refused if an unseen shift took a trip across its date. Other edits apply in the order they arrive.
+  shift. A rhythm is refused if it starts before an unseen shift, or no later than an unseen rhythm,
+  even if it would change nothing. Unless it's a split, an edit is also refused if an unseen shift
+  took a trip across its date. Other edits apply in the order they arrive.
 
 Reports
 - Every day that's asked about needs one person at sea, even before a job's first trip. A handover

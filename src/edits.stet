@@ -26,6 +26,12 @@ pub fn merge(timeline: Timeline, wanted: Edit, revision: Int) -> Changed {
     result == timeline.now.changed(made.from, made.change)
   }
 
+  // It's accepted if it's valid today and clashes with no unseen edit, and only then.
+  claim if wanted is :pattern(made) and timeline.is_consistent() {
+    succeeds
+      == (not timeline.has_clash(made) and timeline.now.changed(made.from, made.change) succeeds)
+  }
+
   // An edit of a trip replaces no exception but the one that its author saw on that trip.
   claim if succeeds and wanted is :trip(made) {
     every trip, exception in timeline.now.exceptions {
@@ -158,7 +164,50 @@ fn merge_trip_edit(timeline: Timeline, wanted: TripEdit, revision: Int) -> Chang
   }
 }
 
+// A shift adds and drops no trips. `Pattern.changed` claims that of each one that it makes.
+spec fn Step.is_consistent(self, before: Pattern) -> Bool {
+  @made.change is not :shift(_) or every trip: TripNumber { @after.has(trip) == before.has(trip) }
+}
+
+spec fn Timeline.is_consistent(self) -> Bool {
+  every at, step in @unseen { step.is_consistent(@pattern_before(at)) }
+}
+
+spec fn reaches(from: Int, pattern: Pattern, trip: TripNumber) -> Bool {
+  pattern.span_of(trip) is some(span) and span.start >= from
+}
+
+// Whether an edit from one day reaches every trip that an edit from another does.
+spec fn reaches_all(from: Int, other: Int, pattern: Pattern) -> Bool {
+  every trip: TripNumber {
+    if reaches(other, pattern, trip) { reaches(from, pattern, trip) }
+  }
+}
+
+spec fn Step.takes_trip_across(self, day: Int, before: Pattern) -> Bool {
+  any trip: TripNumber { reaches(day, before, trip) != reaches(day, @after, trip) }
+}
+
+// The rule in NOTES.md, in terms of the trips that each edit reaches.
+spec fn clashes(wanted: PatternEdit, unseen: Step, before: Pattern) -> Bool {
+  covers_theirs = reaches_all(wanted.from, unseen.made.from, before)
+  is_within_theirs = reaches_all(unseen.made.from, wanted.from, before)
+  match unseen.made.change {
+    :shift(_) => (wanted.change is not :split and unseen.takes_trip_across(wanted.from, before))
+      or (wanted.change is :shift(_) and covers_theirs and is_within_theirs)
+      or (wanted.change is :rhythm(_) and not is_within_theirs)
+    :rhythm(_) => wanted.change is :rhythm(_) and covers_theirs
+    :split | :end => false
+  }
+}
+
+spec fn Timeline.has_clash(self, wanted: PatternEdit) -> Bool {
+  any at, step in @unseen { clashes(wanted, step, @pattern_before(at)) }
+}
+
 fn check_no_collision(timeline: Timeline, wanted: PatternEdit) {
+  claim if timeline.is_consistent() { fails == timeline.has_clash(wanted) }
+
   for at, step in timeline.unseen {
     if collides(wanted, step, timeline.pattern_before(at)) { fail MergeRefusal.pattern_edited }
   }
@@ -167,11 +216,21 @@ fn check_no_collision(timeline: Timeline, wanted: PatternEdit) {
 // Whether making `wanted` after an edit that its author hasn't seen could undo that edit, or do
 // something that neither of them meant.
 fn collides(wanted: PatternEdit, unseen: Step, before: Pattern) -> Bool {
+  claim if unseen.is_consistent(before) { result == clashes(wanted, unseen, before) }
+
   mine = before.first_trip_from(wanted.from)
   theirs = before.first_trip_from(unseen.made.from) else panic("a saved edit reached a trip")
 
   // If a trip was shifted across the date, the edit would reach other trips than were meant.
   has_crossed = unseen.after.first_trip_from(wanted.from) != mine
+  proof reach_goes_by_first_trip(wanted.from, unseen.made.from, before)
+  proof reach_goes_by_first_trip(unseen.made.from, wanted.from, before)
+  prove if unseen.is_consistent(before) and unseen.made.change is :shift(_) {
+    has_crossed == unseen.takes_trip_across(wanted.from, before)
+  } by {
+    crossing_changes_first_trip(unseen, wanted.from, before)
+  }
+
   match (wanted.change, unseen.made.change) {
     (:split, _) | (_, :split | :end) => false
 
@@ -189,4 +248,62 @@ fn collides(wanted: PatternEdit, unseen: Step, before: Pattern) -> Bool {
 proof fn dropped_stays_dropped(timeline: Timeline, trip: TripNumber, steps: Int, later: Int) {
   require steps <= later
   claim if timeline.trip_after(steps, trip) is none { timeline.trip_after(later, trip) is none }
+}
+
+// Nobody undoes an edit that they haven't seen. If a new rhythm gets past an unseen shift, the
+// first trip of that shift still leaves on the day that it was given. That of an unseen rhythm
+// keeps all of its days.
+pub proof fn late_rhythm_undoes_nothing(
+  wanted: PatternEdit,
+  unseen: PatternEdit,
+  before: Pattern,
+  after: Pattern,
+  merged: Pattern,
+) {
+  require wanted.change is :rhythm(_)
+  require before.changed(unseen.from, unseen.change) returns theirs and theirs == after
+  require after.changed(wanted.from, wanted.change) returns mine and mine == merged
+  require not collides(wanted, Step { made: unseen, after }, before)
+  claim if before.first_trip_from(unseen.from) is some(first)
+      and after.span_of(first) is some(given) {
+    match unseen.change {
+      :shift(_) => merged.sails(first, given.start) and not merged.sails(first, given.start - 1)
+      :rhythm(_) => every day: Int { merged.sails(first, day) == given.has(day) }
+      :split | :end => true
+    }
+  }
+
+  if before.first_trip_from(unseen.from) is some(first)
+      and after.span_of(first) is some(given)
+      and before.span_of(first) is some(was) {
+    prove given.has(given.start) and not given.has(given.start - 1)
+    prove after.sails(first, given.start) and not after.sails(first, given.start - 1)
+    if unseen.change is :rhythm(_) {
+      prove was.start < wanted.from and was.has(was.start) and before.sails(first, was.start)
+      prove after.sails(first, was.start) and given.has(was.start)
+      prove after.first_trip_from(wanted.from) is some(reached) and first < reached
+    }
+
+    if unseen.change is :shift(_) {
+      prove after.first_trip_from(wanted.from) is some(reached) and first <= reached
+    }
+  }
+}
+
+proof fn reach_goes_by_first_trip(from: CalendarDay, other: CalendarDay, pattern: Pattern) {
+  claim reaches_all(from, other, pattern) == match pattern.first_trip_from(other) {
+    none => true
+    some(theirs) => pattern.first_trip_from(from) is some(mine) and mine <= theirs
+  }
+
+  if pattern.first_trip_from(other) is some(first) { prove reaches(other, pattern, first) }
+}
+
+proof fn crossing_changes_first_trip(step: Step, day: CalendarDay, before: Pattern) {
+  require every trip: TripNumber { step.after.has(trip) == before.has(trip) }
+  claim step.takes_trip_across(day, before)
+    == (step.after.first_trip_from(day) != before.first_trip_from(day))
+
+  if before.first_trip_from(day) is some(first) { prove reaches(day, before, first) }
+  if step.after.first_trip_from(day) is some(first) { prove reaches(day, step.after, first) }
 }
