@@ -8,7 +8,7 @@ import ./edits { MergeRefusal }
 import ./exception_routes { returned_view, ReturnedView }
 import ./paging { Page, PageQuery }
 import ./pattern { Refusal }
-import ./state { author_of, database, Note, Revision }
+import ./state { author_of, database, Note, SentEdit }
 
 pub fn add_routes(edit router: http.Router<Text>) {
   router.write("POST /rotations/:id/edits", make_edit)
@@ -23,29 +23,17 @@ data EditResult is Json { revision: Int, returned: List<ReturnedView> }
 fn make_edit(caller: Staff<Text>, request: Request, id: Str, new: NewEdit) -> Response {
   wanted = new.action.to_edit()
   database.write(request, caller, (state, tx) => {
-    timeline = state.timeline(id, new.base)
-    changed = edits.merge(timeline, wanted, state.next_revision()) catch e {
+    sent = SentEdit { author: author_of(tx), at: tx.now, base: new.base, wanted, note: new.note }
+    saved = state.save_edit(id, sent) catch e {
       fail match e {
+        error.Error(failure) => failure
         MergeRefusal(refusal) => merge_error(refusal)
         Refusal(refusal) => refusal_error(refusal)
       }
     }
 
-    revision = state.add_revision(id, Revision {
-      author: author_of(tx),
-      at: tx.now,
-      made_by: wanted,
-      note: new.note,
-      schedule: changed.schedule,
-    })
-
-    var returned = List<ReturnedView>()
-    for orphan in changed.orphans {
-      row = state.give_back(id, orphan, lost_at: revision)
-      returned.push(returned_view(state, orphan.exception.revision, row))
-    }
-
-    http.json_of(200, EditResult { revision, returned })
+    returned = saved.returned.map(((made_at, row)) => returned_view(state, made_at, row))
+    http.json_of(200, EditResult { revision: saved.revision, returned })
   })
 }
 

@@ -21,9 +21,17 @@ pub type MergeRefusal = no_such_trip | trip_gone | trip_edited | pattern_edited
 
 // Makes an edit in today's schedule. `revision` is the number that it will be saved under.
 pub fn merge(timeline: Timeline, wanted: Edit, revision: Int) -> Changed {
+  // An edit of the pattern keeps or returns every exception.
+  claim if succeeds and wanted is :pattern(_) {
+    every _, exception in timeline.now.exceptions {
+      result.schedule.has_exception(exception)
+        or result.orphans.any(orphan => orphan.exception == exception)
+    }
+  }
+
   // However old its base is, an edit of the pattern does just what `Schedule.changed` does.
   claim if succeeds and wanted is :pattern(made) {
-    result == timeline.now.changed(made.from, made.change)
+    identical(result, timeline.now.changed(made.from, made.change))
   }
 
   // It's accepted if it's valid today and clashes with no unseen edit, and only then.
@@ -45,6 +53,18 @@ pub fn merge(timeline: Timeline, wanted: Edit, revision: Int) -> Changed {
     result.schedule.pattern == timeline.now.pattern and every trip: TripNumber {
       timeline.fate_of(made.trip) == :became(trip)
         or result.schedule.exceptions.get(trip) == timeline.now.exceptions.get(trip)
+    }
+  }
+
+  // So at most one trip changes.
+  claim if succeeds and wanted is :trip(_) {
+    any edited: TripNumber { result.schedule.keeps_all_but(edited, timeline.now) }
+  } by {
+    if wanted is :trip(made) {
+      prove result.schedule.keeps_all_but(
+        if timeline.fate_of(made.trip) is :became(trip) { trip } else { made.trip },
+        timeline.now,
+      )
     }
   }
 

@@ -98,6 +98,18 @@ pub fn Schedule.trips_in(self, window: Span) -> List<Trip> {
   trips
 }
 
+// Whether it's on any trip.
+pub fn Schedule.has_exception(self, exception: Exception) -> Bool {
+  claim result == any trip: TripNumber { @exceptions.get(trip) == exception }
+
+  @exceptions.any((_, other) => other == exception)
+}
+
+// Whether each exception in `was` is still on its trip, except perhaps for that of `edited`.
+pub spec fn Schedule.keeps_all_but(self, edited: TripNumber, was: Schedule) -> Bool {
+  every trip, exception in was.exceptions { trip == edited or @exceptions.get(trip) == exception }
+}
+
 // Gives a trip an exception, or with none, hands it back to the pattern.
 pub fn Schedule.with_exception(self, trip: TripNumber, exception: Exception?) -> Schedule {
   require @pattern.has(trip)

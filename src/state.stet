@@ -4,9 +4,10 @@ import server/saved_state { Tx }
 import server/store
 import ./coverage { Duty }
 import ./days { Span }
-import ./edits { Edit, Step, Timeline }
+import ./edits { Edit, merge, Step, Timeline, TripEdit }
+import ./pattern { TripNumber }
 import ./rests { RestDays }
-import ./schedule { Orphan, Schedule }
+import ./schedule { Exception, Orphan, Schedule }
 
 // A member's role is 0 for a worker. A higher role includes the lower ones.
 pub const coordinator_role = 1
@@ -67,7 +68,7 @@ pub fn author_of(tx: Tx) -> Person {
   Person { id: member.id, name: member.name }
 }
 
-pub fn State.next_revision(self) -> Int { @last_revision + 1 }
+fn State.next_revision(self) -> Int { @last_revision + 1 }
 
 // Returns the new revision's number.
 pub fn State.add_revision(edit self, rotation: Str, take revision: Revision) -> Int {
@@ -76,23 +77,74 @@ pub fn State.add_revision(edit self, rotation: Str, take revision: Revision) -> 
   @last_revision
 }
 
-// Sends an exception back to its author. `lost_at` is the revision that took its trip.
-pub fn State.give_back(edit self, rotation: Str, orphan: Orphan, lost_at: Int) -> Returned {
-  made_at = orphan.exception.revision
-  author =
-    @history.read((rotation, made_at), row => row.author.id) else panic("history is never removed")
-  returned = Returned { rotation, meant: orphan.meant, lost_at }
-  @returned.insert((author, made_at), returned)
-  returned
+// Sends exceptions back to their authors. `lost_at` is the revision that took their trips.
+fn State.give_back(
+  edit self,
+  rotation: Str,
+  orphans: [Orphan],
+  lost_at: Int,
+) -> List<(Int, Returned)> {
+  claim every orphan in orphans { @is_with_author(rotation, orphan.exception.revision) }
+  claim identical(self, State { ..old self, returned: @returned })
+  claim every key: (Text, Int) {
+    if (old @returned).row(key) is some(row) { @returned.row(key) == row }
+  }
+
+  var sent = List<(Int, Returned)>()
+  for at, orphan in orphans {
+    invariant every i in 0..at { @is_with_author(rotation, orphans[i].exception.revision) }
+
+    made_at = orphan.exception.revision
+    author = @history.read((rotation, made_at), row => row.author.id)
+      else panic("history is never removed")
+    returned = Returned { rotation, meant: orphan.meant, lost_at }
+    @returned.insert((author, made_at), returned)
+    sent.push((made_at, returned))
+  }
+
+  sent
 }
 
 pub data Current { revision: Int, schedule: Schedule }
 
-// Fails with 404 if there's no such rotation.
-pub fn State.current(self, rotation: Str) -> Current {
-  ((_, revision), row) =
-    error.found(@history.all().under(rotation).reversed().limit(1).to_list().first())
+fn State.latest(self, rotation: Str) -> Current? {
+  ((_, revision), row) = try @history.all().under(rotation).reversed().limit(1).to_list().first()
   Current { revision, schedule: row.schedule }
+}
+
+// Fails with 404 if there's no such rotation.
+pub fn State.current(self, rotation: Str) -> Current { error.found(@latest(rotation)) }
+
+// Whether the exception that was made at this revision is waiting for the member who made it.
+fn State.is_with_author(self, rotation: Str, made_at: Int) -> Bool {
+  author = @history.read((rotation, made_at), row => row.author.id) else return false
+  @returned.get((author, made_at)) is some(row) and row.rotation == rotation
+}
+
+// Counts the exceptions in `was` that are neither in `now` nor back with their authors. Most keep
+// their trip's number, so that's tried first.
+fn State.count_lost(self, rotation: Str, was: Schedule, now: Schedule) -> Int {
+  claim (result == 0) == every _, exception in was.exceptions {
+    now.has_exception(exception) or @is_with_author(rotation, exception.revision)
+  }
+
+  claim every edited: TripNumber {
+    if now.keeps_all_but(edited, was) { result <= 1 }
+  }
+
+  var lost = 0
+  for trip, exception in was.exceptions {
+    invariant every edited: TripNumber {
+      if now.keeps_all_but(edited, was) {
+        lost <= if _rest.has(edited) { 0 } else { 1 }
+      }
+    }
+
+    is_kept = now.exceptions.get(trip) == exception or now.has_exception(exception)
+    if not is_kept and not @is_with_author(rotation, exception.revision) { lost += 1 }
+  }
+
+  lost
 }
 
 // Returns the rotation's schedule as it was at any revision in the series, or none if that's before
@@ -136,6 +188,10 @@ pub fn State.workers_in(self, job: Str) -> List<Person> {
 // Returns what has happened to a rotation since revision `base`. Fails with 404 if there's no such
 // rotation, and with 400 if `base` isn't one of its revisions.
 pub fn State.timeline(self, rotation: Str, base: Int) -> Timeline {
+  claim if succeeds {
+    @latest(rotation) is some(current) and identical(result.now, current.schedule)
+  }
+
   now = @current(rotation).schedule
   seen = @history.read((rotation, base), row => row.schedule)
     else fail error.bad_request("base isn't a revision of this rotation", code: "no_such_revision")
@@ -148,6 +204,43 @@ pub fn State.timeline(self, rotation: Str, base: Int) -> Timeline {
   }
 
   Timeline { seen, unseen, now }
+}
+
+// `base` is the revision that its author was looking at.
+pub data SentEdit { author: Person, at: Moment, base: Int, wanted: Edit, note: Note }
+
+// Each returned exception comes with the revision that made it.
+pub data SavedEdit { revision: Int, returned: List<(Int, Returned)> }
+
+// Merges an edit, adds the result to the history, and returns its orphans to their authors.
+pub fn State.save_edit(edit self, rotation: Str, sent: SentEdit) -> SavedEdit {
+  // What's saved is what `merge` made, under the number that it was given.
+  claim if succeeds {
+    @history.row((rotation, result.revision)) is some(row)
+      and row.author == sent.author
+      and row.made_by == sent.wanted
+      and identical(
+        row.schedule,
+        merge((old self).timeline(rotation, sent.base), sent.wanted, result.revision).schedule,
+      )
+  }
+
+  SentEdit { author, at, base, wanted, note } = sent
+  timeline = @timeline(rotation, base)
+  changed = merge(timeline, wanted, @next_revision())
+  spec merged = changed.schedule
+  revision = @add_revision(rotation, Revision {
+    author,
+    at,
+    made_by: wanted,
+    note,
+    schedule: changed.schedule,
+  })
+
+  returned = @give_back(rotation, changed.orphans, lost_at: revision)
+  prove if wanted is :pattern(_) { @count_lost(rotation, timeline.now, merged) == 0 }
+  prove @count_lost(rotation, timeline.now, merged) <= 1
+  SavedEdit { revision, returned }
 }
 
 pub const database = saved_state.Database<State>.new()
@@ -164,18 +257,46 @@ pub State is saved_state.Stored {
       and rotations.all_changes(before.rotations, (_, _, _) => is_coordinator)
       and history.all_changes(before.history, (_, _, _) => is_coordinator)
       and returned.all_changes(before.returned, (_, _, _) => is_coordinator)
-    tx.guard_rule("only coordinators make changes", only_coordinators)
+    kept_roles = tx.keeps_rule("only coordinators make changes", only_coordinators)
+    proved require kept_roles
 
     // Merges and workers' changed dates are worked out from the past, so it has to stay put.
     past_is_fixed = history.all_old_rows(before.history, _ => false)
       and rotations.all_old_rows(before.rotations, _ => false)
-    tx.guard_rule("history is never rewritten", past_is_fixed)
+    kept_past = tx.keeps_rule("history is never rewritten", past_is_fixed)
+    proved require kept_past
+
+    // Only an edit of a trip may replace an exception, and then only one.
+    none_lost = history.all_changes(before.history, ((id, _), _, added) => {
+      if not before.rotations.has(id) { return true }
+      revision = added else return true
+      was = before.latest(id) else return true
+      may_replace = if revision.made_by is some(:trip(_)) { 1 } else { 0 }
+      after.count_lost(id, was.schedule, revision.schedule) <= may_replace
+    })
+
+    kept_exceptions =
+      tx.keeps_rule("an exception that loses its trip goes back to its author", none_lost)
+    proved require kept_exceptions
+
+    // A cancel or a move that comes too late for its trip isn't just dropped. An equal exception
+    // may stand in for it, and `merge` claims that that one is on the same trip.
+    none_dropped = history.all_changes(before.history, ((id, number), _, added) => {
+      revision = added else return true
+      some(:trip(TripEdit { override: some(override), .. })) = revision.made_by else return true
+      revision.schedule.exceptions.any((_, exception) => exception.override == override)
+        or after.is_with_author(id, number)
+    })
+
+    kept_new = tx.keeps_rule("a new exception is attached or returned", none_dropped)
+    proved require kept_new
 
     only_authors = returned.all_changes(
       before.returned,
       ((author, _), was, _) => was is none or author == tx.user_id,
     )
-    tx.guard_rule("only its author dismisses a returned exception", only_authors)
+    kept_returned = tx.keeps_rule("only its author dismisses a returned exception", only_authors)
+    proved require kept_returned
 
     few_rotations = rotations.all_new_values(
       before.rotations,

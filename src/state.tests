@@ -1,7 +1,7 @@
 // These tests break each rule in `State.rules` on purpose. The routes never do, so nothing else
 // would notice if a rule were weakened or removed.
+import ./edits { PatternEdit }
 import ./samples { day, fortnights, span }
-import ./schedule { Exception }
 
 fn person(name: Str) -> Person { Person { id: name, name } }
 
@@ -51,6 +51,74 @@ test "only its author dismisses a returned exception" {
 test "history is never rewritten" {
   expect not is_allowed(state => state.history.remove(("medic ann", 1)))
   expect not is_allowed(state => state.rotations.remove("medic ann"))
+}
+
+const end_all = Edit.pattern(PatternEdit { from: day(0), change: :end })
+
+// Each pair is a canceled trip, and the revision that canceled it.
+fn canceled(trips: [(TripNumber, Int)]) -> Schedule {
+  var schedule = Schedule(fortnights())
+  for (trip, made_at) in trips {
+    schedule = schedule.with_exception(trip, Exception { override: :canceled, revision: made_at })
+  }
+
+  schedule
+}
+
+// Dev canceled Ann's trips 1 and 2, at revisions 2 and 3. Returns the rule that Cora would break by
+// saving this as revision 4, and returning exceptions under these authors and revisions.
+fn broken_by(
+  made_by: Edit?,
+  schedule: Schedule,
+  returned: [(Text, Int)] = [],
+  row: Returned = lost(),
+) -> Text? {
+  var before = State {}
+  add_rotation(edit before, "medic", "ann")
+  for so_far in [canceled([(1, 2)]), canceled([(1, 2), (2, 3)])] {
+    _ = before.add_revision("medic ann", Revision {
+      ..revision(),
+      author: person("dev"),
+      schedule: so_far,
+    })
+  }
+
+  var after = copy before, tx = saved_state.fake_tx("cora", Moment.epoch(), coordinator_role)
+  _ = after.add_revision("medic ann", Revision { ..revision(), made_by, schedule })
+  for key in returned { after.returned.insert(key, row) }
+  saved_state.run_rules(before, after, edit tx)
+  tx.broken_rule.map(failure => "{failure}")
+}
+
+test "an exception that loses its trip goes back to its author" {
+  rule = "an exception that loses its trip goes back to its author"
+  one_left = canceled([(1, 2)])
+  expect broken_by(end_all, one_left, [("dev", 3)]) is none
+  expect broken_by(end_all, canceled([(1, 2), (7, 3)])) is none
+
+  expect broken_by(end_all, one_left) == rule
+  expect broken_by(none, one_left) == rule
+  expect broken_by(end_all, one_left, [("cora", 3)]) == rule
+  expect broken_by(end_all, one_left, [("dev", 2)]) == rule
+  expect broken_by(end_all, one_left, [("dev", 3)], Returned { ..lost(), rotation: "cook bo" })
+    == rule
+  expect broken_by(end_all, canceled([]), [("dev", 3)]) == rule
+
+  restore = Edit.trip(TripEdit { trip: 2, override: none })
+  expect broken_by(restore, one_left) is none
+  expect broken_by(restore, canceled([])) == rule
+}
+
+test "a new exception is attached or returned" {
+  rule = "a new exception is attached or returned"
+  unchanged = canceled([(1, 2), (2, 3)])
+  moved = Exception { override: :moved(span(60, 70)), revision: 4 }
+  move = Edit.trip(TripEdit { trip: 3, override: moved.override })
+  expect broken_by(move, unchanged.with_exception(3, moved)) is none
+  expect broken_by(move, unchanged, [("cora", 4)]) is none
+
+  expect broken_by(move, unchanged) == rule
+  expect broken_by(move, unchanged, [("dev", 4)]) == rule
 }
 
 test "a job or a worker has at most 200 rotations" {
