@@ -13,6 +13,7 @@ import ./accounts
 import ./edit_routes
 import ./exception_routes
 import ./job_routes
+import ./privacy
 import ./report_routes
 import ./rotation_routes
 import ./state { admin_role, coordinator_role, database }

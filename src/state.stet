@@ -107,7 +107,27 @@ fn State.give_back(
 
 pub data Current { revision: Int, schedule: Schedule }
 
+// Whether `found` is the last of the rotation's revisions up to `limit`. None means that it has
+// none.
+spec fn State.is_last_by(self, limit: Int, rotation: Str, found: Current?) -> Bool {
+  is_saved = if found is some(current) {
+    current.revision <= limit
+      and @history.row((rotation, current.revision)) is some(row)
+      and identical(row.schedule, current.schedule)
+  } else {
+    true
+  }
+
+  is_saved and every number: Int {
+    if number <= limit and @history.row((rotation, number)) is not none {
+      found is some(current) and number <= current.revision
+    }
+  }
+}
+
 fn State.latest(self, rotation: Str) -> Current? {
+  claim @is_last_by(Int.max_value(), rotation, result)
+
   ((_, revision), row) = try @history.all().under(rotation).reversed().limit(1).to_list().first()
   Current { revision, schedule: row.schedule }
 }
@@ -147,18 +167,36 @@ fn State.count_lost(self, rotation: Str, was: Schedule, now: Schedule) -> Int {
   lost
 }
 
-// Returns the rotation's schedule as it was at any revision in the series, or none if that's before
-// it was created.
-pub fn State.schedule_at(self, rotation: Str, revision: Size) -> Schedule? {
+// Returns the rotation as it was at any revision in the series, or none if that's before it was
+// created.
+fn State.as_of(self, rotation: Str, revision: Size) -> Current? {
+  claim @is_last_by(revision, rotation, result)
+
   so_far = @history.all().under(rotation).before((rotation, revision + 1))
-  (_, row) = try so_far.reversed().limit(1).to_list().first()
-  row.schedule
+  ((_, number), row) = try so_far.reversed().limit(1).to_list().first()
+  Current { revision: number, schedule: row.schedule }
 }
 
-// Returns the latest revision of any of the worker's rotations, or 0 if they have none.
-pub fn State.last_revision_of(self, worker: Str) -> Int {
+// A rotation as its worker sees it. `job` is a name, and `was` is none if it didn't exist yet.
+pub data OwnRotation { id: Text, job: Text, was: Current?, now: Current }
+
+// Returns all that a worker may see: their rotations, now and as of revision `since`.
+pub fn State.seen_by(self, worker: Str, since: Size) -> List<OwnRotation> {
+  claim every id: Text {
+    result.any(seen => seen.id == id) == (@rotations.row(id)?.worker.id == worker)
+  }
+
+  claim every seen in result {
+    @is_last_by(since, seen.id, seen.was) and @is_last_by(Int.max_value(), seen.id, seen.now)
+  }
+
   own = @rotations.all_with_key(it => it.worker, worker).to_list()
-  own.map(((id, _)) => @current(id).revision).max() else 0
+  own.map(((id, rotation)) => OwnRotation {
+    id,
+    job: @jobs.get(rotation.job)?.name else panic("jobs are never removed"),
+    was: @as_of(id, since),
+    now: @latest(id) else panic("a rotation is created with a revision"),
+  })
 }
 
 fn State.duty(self, id: Str, rotation: Rotation) -> Duty {
@@ -241,6 +279,18 @@ pub fn State.save_edit(edit self, rotation: Str, sent: SentEdit) -> SavedEdit {
   prove if wanted is :pattern(_) { @count_lost(rotation, timeline.now, merged) == 0 }
   prove @count_lost(rotation, timeline.now, merged) <= 1
   SavedEdit { revision, returned }
+}
+
+// Whether two states have the same jobs and rotations, and the same history for this worker's. A
+// rotation's row has no dates, so everyone else's may differ in any way.
+pub spec fn State.agrees_on(self, worker: Str, other: State) -> Bool {
+  identical(@jobs, other.jobs)
+    and identical(@rotations, other.rotations)
+    and every id: Text, number: Int {
+      if @rotations.row(id) is some(rotation) and rotation.worker.id == worker {
+        identical(@history.row((id, number)), other.history.row((id, number)))
+      }
+    }
 }
 
 pub const database = saved_state.Database<State>.new()
