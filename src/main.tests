@@ -3,6 +3,7 @@ import tasks
 import server/access_test { Customer }
 import server/request_search
 import server/scenarios { TestClient, anonymous }
+import server/two_worlds
 import ./scenes {
   add_job, add_rotation, admin_settings, appoint, departures, fortnights_from, log_in, send_edit,
   sign_up,
@@ -400,4 +401,22 @@ test "no route lets a worker edit, or see another's dates" {
 
 test "no sequence of requests breaks a rule or panics" (seed: request_search.Seed) {
   request_search.run(with_server, seed, set_up_worker)
+}
+
+// This tries each id and date in the scene with every other, so keep the scene small: a call of
+// `also_get` with one more date is enough to stop it finishing. It picks its own windows, around
+// the simulated date of 2027-03-01.
+test "Bo can't tell what Ann's dates are" {
+  set_time_limit(5m)
+  two_worlds.run(with_server, worlds => {
+    (admin, ann, bo) = (log_in("admin"), sign_up("ann"), sign_up("bo"))
+    job = add_job(admin, "Medic")
+    _ = add_rotation(admin, job, "bo", "2027-01-01")
+    rotation = add_rotation(admin, job, "ann", "2027-01-01")
+    _ = worlds.secretly(
+      owner: ann,
+      outsiders: [bo],
+      () => send_edit(admin, rotation, 2, `{"type":"shift","days":2}`),
+    )
+  })
 }
