@@ -295,6 +295,8 @@ pub fn Schedule.changed(self, from: CalendarDay, change: Change) -> Changed {
       }
   }
 
+  claim never panics
+
   pattern = @pattern.changed(from, change)
   if change is :split | :shift(_) {
     return Changed { schedule: Schedule { pattern, exceptions: @exceptions }, orphans: [] }

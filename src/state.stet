@@ -200,6 +200,10 @@ pub fn State.seen_by(self, worker: Str, since: Size) -> List<OwnRotation> {
 }
 
 fn State.duty(self, id: Str, rotation: Rotation) -> Duty {
+  claim if succeeds and @rotations.row(id) == rotation {
+    result.rotation == id and @has_duty(result)
+  }
+
   Duty {
     rotation: id,
     job: rotation.job,
@@ -208,12 +212,35 @@ fn State.duty(self, id: Str, rotation: Rotation) -> Duty {
   }
 }
 
+// Whether a duty is a saved rotation, at its latest revision.
+spec fn State.has_duty(self, duty: Duty) -> Bool {
+  @rotations.row(duty.rotation) is some(row)
+    and row.job == duty.job
+    and row.worker.name == duty.worker
+    and any current: Current {
+      @is_last_by(Int.max_value(), duty.rotation, current)
+        and identical(current.schedule, duty.schedule)
+    }
+}
+
 pub fn State.duties_in(self, job: Str) -> List<Duty> {
+  claim if succeeds {
+    (every duty in result { @has_duty(duty) }) and every id: Text {
+      result.any(duty => duty.rotation == id) == (@rotations.row(id)?.job == job)
+    }
+  }
+
   @rotations.all_with_key(it => it.job, job).to_list().map(((id, row)) => @duty(id, row))
 }
 
 // `worker` is a member's id.
 pub fn State.duties_of(self, worker: Str) -> List<Duty> {
+  claim if succeeds {
+    (every duty in result { @has_duty(duty) }) and every id: Text {
+      result.any(duty => duty.rotation == id) == (@rotations.row(id)?.worker.id == worker)
+    }
+  }
+
   @rotations.all_with_key(it => it.worker, worker).to_list().map(((id, row)) => @duty(id, row))
 }
 
