@@ -1,7 +1,8 @@
-// These tests break each rule in `State.rules` on purpose. The routes never do, so nothing else
+// The first tests break each rule in `State.rules` on purpose. The routes never do, so nothing else
 // would notice if a rule were weakened or removed.
 import ./edits { PatternEdit }
-import ./samples { day, fortnights, span }
+import ./pattern { Change }
+import ./samples { day, fortnights, rhythm, span }
 
 fn person(name: Str) -> Person { Person { id: name, name } }
 
@@ -146,4 +147,118 @@ test "a rotation stays within its limits" {
   expect (extra == 0) == is_allowed(state => {
     for _ in 1..5_000 + extra { _ = state.add_revision("medic ann", revision()) }
   })
+}
+
+// The last test sends random edits from old revisions, and keeps a plain log of what happened. It
+// checks what the claims of `merge` take on trust: that it's given the right revision and the right
+// unseen edits, in order, and that it doesn't panic on them.
+
+// There are few of each, so that edits often meet.
+type Worker = ann | bo
+type Author = cora | dev
+type Number = Int where 1 <= it <= 4
+type Week = Int where -1 <= it <= 12
+type Weeks = Int where 1 <= it <= 4
+type Days = Int where -14 <= it <= 14
+type Lag = Int where 0 <= it <= 6
+
+data Move =
+  | cancel(Number)
+  | move(Number, Week)
+  | restore(Number)
+  | shift(Week, Days)
+  | rhythm(Week, Weeks, Weeks)
+  | split(Week)
+  | end(Week)
+
+// `lag` is how many of the rotation's revisions its author hasn't seen.
+data Turn { worker: Worker, author: Author, lag: Lag, move: Move }
+
+fn edit_for(move: Move) -> Edit {
+  match move {
+    :cancel(trip) => :trip(TripEdit { trip, override: :canceled })
+    :move(trip, week) => :trip(TripEdit { trip, override: :moved(span(7 * week, 7 * week + 7)) })
+    :restore(trip) => :trip(TripEdit { trip, override: none })
+    :shift(week, days) => onward(week, :shift(days))
+    :rhythm(week, at_sea, at_home) => onward(week, :rhythm(rhythm(7 * at_sea, 7 * at_home)))
+    :split(week) => onward(week, :split)
+    :end(week) => onward(week, :end)
+  }
+}
+
+fn onward(week: Week, change: Change) -> Edit {
+  :pattern(PatternEdit { from: day(7 * week), change })
+}
+
+// Revision n is at position n - 1 of the log.
+data Entry { revision: Int, worker: Worker, author: Author, made_by: Edit?, schedule: Schedule }
+
+// `entries` is one rotation's revisions, from the edit's base on.
+fn timeline_of(entries: [Entry]) -> Timeline {
+  unseen = entries[1..].filter_map(entry => {
+    some(:pattern(made)) = entry.made_by else return none
+    some(Step { made, after: entry.schedule.pattern })
+  })
+
+  Timeline { seen: entries[0].schedule, unseen, now: entries[entries.size - 1].schedule }
+}
+
+test "late edits are merged with their own rotation's history, and orphans reach their authors" (
+  turns: List<Turn>,
+) {
+  var state = State {}, log = List<Entry>(), returned = Map<(Text, Int), Returned>()
+  (at, start) = (Moment.epoch(), Schedule(fortnights()))
+  for worker in Worker.all {
+    state.rotations.insert(worker.name, Rotation { job: "medic", worker: person(worker.name) })
+    number = state.add_revision(worker.name, revision())
+    log.push(Entry { revision: number, worker, author: :cora, made_by: none, schedule: start })
+  }
+
+  for Turn { worker, author, lag, move } in turns {
+    own = log.filter(entry => entry.worker == worker)
+    since_base = own.last_items(lag + 1)
+    (wanted, number) = (edit_for(move), log.size + 1)
+    sent = SentEdit {
+      author: person(author.name),
+      at,
+      base: since_base[0].revision,
+      wanted,
+      note: "",
+    }
+
+    timeline = timeline_of(since_base)
+    expect state.timeline(worker.name, sent.base) == timeline
+
+    changed = merge(timeline, wanted, number) catch _ {
+      expect state.save_edit(worker.name, sent) fails _
+      continue
+    }
+
+    before = copy state
+    expect state.save_edit(worker.name, sent).revision == number
+    expect state.current(worker.name).schedule == changed.schedule
+
+    var tx = saved_state.fake_tx(author.name, at, coordinator_role)
+    saved_state.run_rules(before, state, edit tx)
+    expect tx.broken_rule is none
+
+    log.push(Entry {
+      revision: number,
+      worker,
+      author,
+      made_by: wanted,
+      schedule: changed.schedule,
+    })
+
+    for orphan in changed.orphans {
+      made_at = orphan.exception.revision
+      returned[(log[made_at - 1].author.name, made_at)] = Returned {
+        rotation: worker.name,
+        meant: orphan.meant,
+        lost_at: number,
+      }
+    }
+
+    expect state.returned.all().to_map() == returned
+  }
 }
