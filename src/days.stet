@@ -28,11 +28,6 @@ pub fn Span.length(self) -> Int { @end - @start }
 pub fn Span.overlaps(self, other: Span) -> Bool {
   claim result == any day: Int { @has(day) and other.has(day) }
 
-  spec later_start = max(@start, other.start)
-  prove if @start < other.end and other.start < @end {
-    @has(later_start) and other.has(later_start)
-  }
-
   @start < other.end and other.start < @end
 }
 

@@ -59,13 +59,6 @@ pub fn merge(timeline: Timeline, wanted: Edit, revision: Int) -> Changed {
   // So at most one trip changes.
   claim if succeeds and wanted is :trip(_) {
     any edited: TripNumber { result.schedule.keeps_all_but(edited, timeline.now) }
-  } by {
-    if wanted is :trip(made) {
-      prove result.schedule.keeps_all_but(
-        if timeline.fate_of(made.trip) is :became(trip) { trip } else { made.trip },
-        timeline.now,
-      )
-    }
   }
 
   // It takes effect on the trip that its author meant, or else it goes back to them.
@@ -141,6 +134,7 @@ fn Timeline.fate_of(self, seen_trip: TripNumber) -> Fate {
 
   var trip = seen_trip
   for at, step in @unseen {
+    // The loop takes the steps of `trip_after`, and can stop at the first that drops the trip.
     invariant @trip_after(at, seen_trip) == trip
 
     proof dropped_stays_dropped(self, seen_trip, at + 1, @unseen.size)
@@ -243,12 +237,8 @@ fn collides(wanted: PatternEdit, unseen: Step, before: Pattern) -> Bool {
 
   // If a trip was shifted across the date, the edit would reach other trips than were meant.
   has_crossed = unseen.after.first_trip_from(wanted.from) != mine
-  proof reach_goes_by_first_trip(wanted.from, unseen.made.from, before)
-  proof reach_goes_by_first_trip(unseen.made.from, wanted.from, before)
   prove if unseen.is_consistent(before) and unseen.made.change is :shift(_) {
     has_crossed == unseen.takes_trip_across(wanted.from, before)
-  } by {
-    crossing_changes_first_trip(unseen, wanted.from, before)
   }
 
   match (wanted.change, unseen.made.change) {
@@ -301,29 +291,10 @@ pub proof fn late_rhythm_undoes_nothing(
     if unseen.change is :rhythm(_) {
       prove was.start < wanted.from and was.has(was.start) and before.sails(first, was.start)
       prove after.sails(first, was.start) and given.has(was.start)
-      prove after.first_trip_from(wanted.from) is some(reached) and first < reached
     }
 
     if unseen.change is :shift(_) {
       prove after.first_trip_from(wanted.from) is some(reached) and first <= reached
     }
   }
-}
-
-proof fn reach_goes_by_first_trip(from: CalendarDay, other: CalendarDay, pattern: Pattern) {
-  claim reaches_all(from, other, pattern) == match pattern.first_trip_from(other) {
-    none => true
-    some(theirs) => pattern.first_trip_from(from) is some(mine) and mine <= theirs
-  }
-
-  if pattern.first_trip_from(other) is some(first) { prove reaches(other, pattern, first) }
-}
-
-proof fn crossing_changes_first_trip(step: Step, day: CalendarDay, before: Pattern) {
-  require every trip: TripNumber { step.after.has(trip) == before.has(trip) }
-  claim step.takes_trip_across(day, before)
-    == (step.after.first_trip_from(day) != before.first_trip_from(day))
-
-  if before.first_trip_from(day) is some(first) { prove reaches(day, before, first) }
-  if step.after.first_trip_from(day) is some(first) { prove reaches(day, step.after, first) }
 }

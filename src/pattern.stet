@@ -123,10 +123,6 @@ pub fn Pattern.trips_in(self, window: Span) -> List<Trip> {
       every i in at..@parts.size { trip.number < @parts[i].first_trip }
     }
 
-    invariant every j in 0..trips.size {
-      every i in 0..j { trips[i].number < trips[j].number }
-    }
-
     trips.append(part.trips_in(window))
   }
 
@@ -333,12 +329,6 @@ fn Pattern.with_rhythm(self, rhythm: Rhythm) -> Pattern {
     min(first.first_trip + trips - 1, endless)
   }
 
-  prove not @has_rhythm_from(rhythm, first.first_trip)
-  prove @span_of(first.first_trip)?.start == first.first_day
-  prove every day: Int {
-    @lasts_until(day) == (last.last_trip == endless or day < last.end_of(last.last_trip))
-  }
-
   prove every trip: TripNumber {
     (trip - first.first_trip < trips)
       == (first.first_day + (trip - first.first_trip) * rhythm.cycle()
@@ -427,15 +417,10 @@ pub fn Pattern.changed(self, from: CalendarDay, change: Change) -> Pattern {
       earlier.parts.last() is some(last) and span.end <= last.end_of(last.last_trip)
     }
   } by {
-    prove earlier.has(trip)
-    if @span_of(trip) is some(was) {
-      prove was.has(was.end - 1) and earlier.sails(trip, was.end - 1)
-      last_part_ends_last(earlier, trip, was.end - 1)
-    }
+    if @span_of(trip) is some(was) { last_part_ends_last(earlier, trip, was.end - 1) }
   }
 
   prove every part in onward.parts { part.first_day >= onward.parts[0].first_day }
-  prove onward.parts[0].first_day >= from
 
   replacement = match change {
     :split => onward

@@ -191,6 +191,7 @@ fn rests_between(tours: [Tour], min_rest: RestDays, window: CalendarSpan) -> Lis
       any i in 0..at { tours[i].is_in_job and tours[i].span.end == day }
     }
 
+    // Each rest is that of the last tour so far to start on its day.
     invariant every rest in rests {
       any i in 0..at {
         is_rest_at(rest, tours, i, min_rest)
@@ -207,7 +208,6 @@ fn rests_between(tours: [Tour], min_rest: RestDays, window: CalendarSpan) -> Lis
       if rests.last()?.departs == start { _ = rests.pop() }
       last_return = home else panic("there's an earlier tour")
       rests.push(ShortRest { departs: start, days_at_home: max(start - last_return, 0) })
-      prove is_rest_at(rests[rests.size - 1], tours, at, min_rest)
     }
 
     home = max(home else end, end)

@@ -416,7 +416,6 @@ fn Schedule.reattached(self, change: Change, pattern: Pattern) -> Changed {
       }
     } else {
       meant = @pattern.span_of(trip) else panic("every exception has a trip")
-      prove @has_no_place(trip, change, pattern, exceptions)
       orphans.push(Orphan { exception, meant })
     }
   }
@@ -448,7 +447,6 @@ proof fn earlier_trips_stay(
 
     if follow(trip, change, before, after) is some(next) and after.span_of(next) is some(now) {
       shared_day = max(was.start, now.start)
-      prove before.sails(trip, shared_day) and after.sails(next, shared_day)
       prove before.trip_on(shared_day) == trip and after.trip_on(shared_day) == next
     }
   }
@@ -480,7 +478,6 @@ proof fn same_dates_same_trip(
   claim (follow(other, change, before, after) == next) == (other == trip)
 
   trips_are_apart(before, trip, other)
-  if follow(other, change, before, after) is some(found) { trips_are_apart(after, next, found) }
 }
 
 proof fn trips_are_apart(pattern: Pattern, a: TripNumber, b: TripNumber) {

@@ -91,9 +91,7 @@ fn State.give_back(
   }
 
   var sent = List<(Int, Returned)>()
-  for at, orphan in orphans {
-    invariant every i in 0..at { @is_with_author(rotation, orphans[i].exception.revision) }
-
+  for orphan in orphans {
     made_at = orphan.exception.revision
     author = @history.read((rotation, made_at), row => row.author.id)
       else panic("history is never removed")
@@ -154,12 +152,6 @@ fn State.count_lost(self, rotation: Str, was: Schedule, now: Schedule) -> Int {
 
   var lost = 0
   for trip, exception in was.exceptions {
-    invariant every edited: TripNumber {
-      if now.keeps_all_but(edited, was) {
-        lost <= if _rest.has(edited) { 0 } else { 1 }
-      }
-    }
-
     is_kept = now.exceptions.get(trip) == exception or now.has_exception(exception)
     if not is_kept and not @is_with_author(rotation, exception.revision) { lost += 1 }
   }
