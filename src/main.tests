@@ -225,6 +225,23 @@ test "a job's report shows a short rest, even after a trip in another job" {
   })
 }
 
+test "a job's report has each worker's short rests once, by that job's own minimum" {
+  with_server(() => {
+    (cora, _, _) = (appoint("cora"), sign_up("ann"), sign_up("bo"))
+    job = "/jobs/{cora.post("/jobs", `{"name":"Diver","min_rest_days":15}`).text_at("id")}"
+    _ = add_rotation(cora, job, "ann", "2027-01-01")
+    _ = add_rotation(cora, job, "bo", "2027-01-15")
+    _ = add_rotation(cora, job, "ann", "2028-01-01")
+
+    report = cora.get("{job}/report?from=2027-01-01&to=2027-02-12")
+    expect report.int_at("short_rests.size") == 2
+    expect report.json_at("short_rests.0")
+      == `{"worker":"ann","departs":"2027-01-29","days_at_home":14}`
+    expect report.json_at("short_rests.1")
+      == `{"worker":"bo","departs":"2027-02-12","days_at_home":14}`
+  })
+}
+
 test "a worker fetches their own trips, and then only what has changed" {
   with_server(() => {
     (cora, ann, bo) = (appoint("cora"), sign_up("ann"), sign_up("bo"))

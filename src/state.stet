@@ -237,6 +237,10 @@ pub fn State.duties_of(self, worker: Str) -> List<Duty> {
 }
 
 pub fn State.workers_in(self, job: Str) -> List<Person> {
+  claim every id: Text {
+    if @rotations.row(id) is some(rotation) and rotation.job == job { result.has(rotation.worker) }
+  }
+
   var workers = List<Person>()
   for row in @rotations.all_with_key(it => it.job, job) { workers.push_unique(row.value().worker) }
   workers
