@@ -15,6 +15,9 @@ The spec is a short brief. These are the readings that the owner should confirm.
 - **Who is a coordinator?** One server is one company. Its admin appoints coordinators, and each of
   them may edit every job. Anyone may sign up as a worker under a free name, so a coordinator should
   ask a worker for their account's name before giving them a rotation.
+- **May a worker know how busy the coordinators are?** Here all rotations share one series of
+  revision numbers, so the jumps in a worker's own show how many edits were made elsewhere. They
+  don't show whose, or any dates.
 
 ## Rules that must always hold
 1. An edit from a given date onward never changes an earlier day.
@@ -25,12 +28,14 @@ The spec is a short brief. These are the readings that the owner should confirm.
 5. The report misses no gap, double coverage or short rest, and invents none.
 6. As a worker, I'm told of exactly those of my days that changed.
 7. Only coordinators edit rotations, and a worker sees nobody's dates but their own.
+8. An edit is refused only for a reason that's given below or in README.md.
 
 ## Other rules
 Editing a pattern
 - An edit of the entire pattern changes past trips too. Dates in the past may be edited.
 - A shift is refused if a trip would start before the pattern's previous trip ends, even if that one
   is canceled or moved. A short rest, a gap or double coverage is only reported, and never refused.
+- A shift is refused if a part of the pattern that it moves would start outside the calendar.
 - A new rhythm starts with the first trip that it reaches, and replaces all later shifts and rhythms.
   If those trips already have that rhythm, nothing changes.
 - In a pattern that ends, a new rhythm has the trips that start by the old last day at sea. An ended

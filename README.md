@@ -60,29 +60,63 @@ An edit's `base` is the revision that you were looking at, and its `action` is o
 | `split`, `end` | `from` | The trips from that date |
 
 ## What's proved
-Of every edit that's accepted:
-- An edit from a given date onward never changes whether the worker is at sea on an earlier day.
-- A canceled trip stays canceled when its pattern shifts, and a moved trip keeps its dates.
-- A split leaves exactly the same days at sea.
-- An edit of the pattern loses no exception. Each ends up on the trip that its own became, or is set
-  aside for its author.
-- An edit of a trip replaces no exception but the one that its author saw on it.
+The proofs start after a request is read, and stop before its reply is written. They take the store's
+word for how its tables behave. They're about calls that return: applying an edit of the pattern is
+proved not to panic, and the rest isn't.
 
-Of the answers:
-- Given a job's rotations, the gaps are exactly the days with nobody at sea, and the double coverage
-  is exactly the days with two or more people.
-- Given a worker's trips in order, no departure after a short rest is missed, and none is invented.
+**An edit of the pattern** (src/pattern.stet, src/schedule.stet)
+- An edit from a given date onward never changes whether the worker is at sea on an earlier day.
+- A canceled trip stays canceled when its pattern shifts, and a moved trip keeps its dates. Every
+  other trip that the shift reaches moves by just that much.
+- A split leaves exactly the same days at sea. An end drops the trips that it reaches, and a new
+  rhythm gives them the dates that NOTES.md describes.
+- Each exception ends up on the trip that its own became, or is set aside for its author. It's set
+  aside only if that trip is gone, or another exception that meant it is there. A trip whose dates
+  didn't change keeps its exception.
+- It's refused only if it reaches no trip, a shift would start a trip before the edit's date, during
+  the previous trip or outside the calendar, or a trip that was moved to before that date would be
+  dropped or would compete with another exception for one trip.
+
+**Merging** (src/edits.stet), given the revision that the author saw and the edits since
+- An edit of a trip lands on the trip that its author's became, or is set aside for them if there's
+  none. It changes no other trip, and replaces no exception but the one that they saw there.
+- It's accepted unless the trip wasn't in their revision or is past the calendar, it restores a trip
+  that's gone, or it disagrees with an exception that they hadn't seen.
+- An edit of the pattern is accepted exactly if it's valid today and collides with no unseen edit,
+  by the rule in NOTES.md. A new rhythm that's accepted straight after an unseen shift or rhythm
+  leaves that edit's first trip starting on the day that it was given.
+
+**The saved data** (src/state.stet), for every route. These are also checked at each change.
+- An exception that leaves its rotation is saved for its author in the same change. The one way round
+  that is an edit of a trip, which may replace one exception.
+- A cancel or a move is saved for its author, unless the rotation then has such an exception.
+- Only coordinators change jobs, rotations and returned exceptions. No revision is ever edited or
+  removed, and only its author dismisses a returned exception.
+
+**The answers,** within the dates asked for
+- The lookups find exactly a job's or a worker's rotations, at the right revisions.
+- A schedule's trips are listed once each, whole and in order. Their days are exactly the days at sea
+  that the rules above speak of.
+- The gaps are exactly the days with nobody at sea, and the double coverage is exactly the days with
+  two or more people. Each stretch names just those people, and ends only when one joins or leaves.
+- Given a worker's rotations, no short rest is missed or invented, and each has its true length.
 - Given a rotation's old and new schedules, the changed days are exactly those that differ.
 
-## What's only tested
-- Against a plain model, on random series of edits: which edits are refused, the dates that a new
-  rhythm gives and which trip an old one becomes in it, the trips that are listed, following a trip
-  through unseen edits, and finding the trips and lengths of short rests.
-- By examples: which edits from an old revision collide, and who is named in double coverage.
-- On the whole server: finding the rotations and revisions that the proved code is given, saving its
-  results, delivering returned exceptions, and reading and writing dates. So are edits at the same
-  time, crashes, bad disks, and that a worker sees only their own dates.
-- On the built program, in test/limits.py: the limits, and restarting after a kill.
+**Privacy** (src/privacy.stet)
+- No answer or refusal from `/me/trips` or `/me/changes` depends on anything in the history of
+  another worker's rotations, which is where their dates are. That trusts the two handlers to pass
+  the real caller. The numbers of a worker's own revisions do show how many edits were made elsewhere.
 
-Every change is checked as it's saved: only coordinators change jobs and rotations, history is never
-rewritten, only its author dismisses a returned exception, and the limits hold.
+## What's only checked as it runs
+A change that would pass a limit on rotations, revisions, exceptions or parts is refused as it's saved.
+
+## What's only tested
+- Against a plain log, on random edits from old revisions: finding the revision that an author saw
+  and the edits since, that a merged edit is then saved and not refused, and the dates that are saved
+  with a returned exception. A plain model of the trips also checks the proved rules independently.
+- On the whole server: reading requests, passing the right values to the proved code, turning its
+  results into replies, and which error a refused edit gets. So are edits at the same time, crashes,
+  bad disks, and that a worker can't read a coordinator's routes.
+- In two worlds, with and without a shift of one worker's pattern: that no route tells their partner
+  anything different.
+- On the built program, in test/limits.py: the limits, and restarting after a kill.
