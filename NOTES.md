@@ -28,7 +28,7 @@ The spec is a short brief. These are the readings that the owner should confirm.
 5. The report misses no gap, double coverage or short rest, and invents none.
 6. As a worker, I'm told of exactly those of my days that changed.
 7. Only coordinators edit rotations, and a worker sees nobody's dates but their own.
-8. An edit is refused only for a reason that's given below or in README.md.
+8. A valid edit that collides with no other is accepted, within the limits below.
 
 ## Other rules
 Editing a pattern
