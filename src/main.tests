@@ -193,6 +193,28 @@ test "an edit from an old revision is merged, refused or returned" {
   })
 }
 
+test "a new rhythm starts no trip after an end that its author hadn't seen" {
+  with_rotation((cora, rotation) => {
+    _ = send_edit(cora, rotation, 1, `{"type":"end","from":"2027-02-01"}`)
+    longer = `{"type":"rhythm","days_at_sea":21,"days_at_home":14}`
+    expect send_edit(appoint("dev"), rotation, 1, longer).status() == 200
+    expect departures(cora, rotation) == ["01-01"]
+  })
+}
+
+test "correcting a mistyped rhythm gives an ended pattern its own trips back" {
+  mistyped = each(
+    `{"type":"rhythm","days_at_sea":140,"days_at_home":14}`,
+    `{"type":"rhythm","days_at_sea":14,"days_at_home":140}`,
+  )
+  with_rotation((cora, rotation) => {
+    _ = send_edit(cora, rotation, 1, `{"type":"end","from":"2027-03-01"}`)
+    _ = send_edit(cora, rotation, 2, mistyped)
+    _ = send_edit(cora, rotation, 3, `{"type":"rhythm","days_at_sea":14,"days_at_home":14}`)
+    expect departures(cora, rotation) == ["01-01", "01-29", "02-26"]
+  })
+}
+
 test "a job's report shows the gaps and double coverage that a shift leaves" {
   with_server(() => {
     (cora, _, _) = (appoint("cora"), sign_up("ann"), sign_up("bo"))
