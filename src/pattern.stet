@@ -434,6 +434,21 @@ pub fn Pattern.changed(self, from: CalendarDay, change: Change) -> Pattern {
   earlier.followed_by(replacement)
 }
 
+// A new rhythm sends nobody to sea after their rotation was ended.
+pub proof fn end_outlasts_rhythm(
+  open: Pattern,
+  end: CalendarDay,
+  from: CalendarDay,
+  rhythm: Rhythm,
+  trip: TripNumber,
+) {
+  claim if open.changed(end, :end) returns ended
+      and ended.changed(from, :rhythm(rhythm)) returns retimed
+      and retimed.span_of(trip) is some(span) {
+    span.start < end
+  }
+}
+
 proof fn last_part_ends_last(pattern: Pattern, trip: TripNumber, day: Int) {
   claim if pattern.sails(trip, day) {
     pattern.parts.last() is some(last) and day < last.end_of(last.last_trip)

@@ -75,6 +75,28 @@ test "a new rhythm doesn't start trips after an ended pattern's last day" {
   expect starts(ended.changed(day(0), :rhythm(rhythm(35, 35)))) == [0]
 }
 
+type Date = Int where 0 <= it <= 100
+type Days = Int where 1 <= it <= 30
+
+test "no series of rhythms moves a pattern's end" (
+  ended_from: Date,
+  edits: List<(Date, Days, Days)>,
+) {
+  (finite, end) = each(
+    (fortnights().changed(day(ended_from), :end), Int(ended_from)),
+    (Pattern(day(0), rhythm(14, 14), trips: 3), 70),
+  )
+
+  // It always has the trips that an endless pattern would start before that day.
+  var ended = finite, open = fortnights()
+  for (from, at_sea, at_home) in edits {
+    change = Change.rhythm(rhythm(at_sea, at_home))
+    open = open.changed(day(from), change)
+    ended = ended.changed(day(from), change) catch :no_trips { ended }
+    expect ended.trips_in(span(-1, 9_999)) == open.trips_in(span(-1, end))
+  }
+}
+
 test "splitting twice in one place makes one split" {
   split = fortnights().changed(day(30), :split)
   expect split.parts.size == 2 and split.changed(day(40), :split) == split
