@@ -38,8 +38,9 @@ Editing a pattern
 - A shift is refused if a part of the pattern that it moves would start outside the calendar.
 - A new rhythm starts with the first trip that it reaches, and replaces all later shifts and rhythms.
   If those trips already have that rhythm, nothing changes.
-- In a pattern that ends, a new rhythm has the trips that start by the old last day at sea. An ended
-  pattern can't be extended, so add a new rotation.
+- A pattern ends on the date that it was ended from, or if it was created with a number of `trips`,
+  after the last of those. A new rhythm has the trips that start before the end, and doesn't move it.
+  Only a shift moves the end, along with the trips. For more trips, add a new rotation.
 - An edit is refused if it would drop a trip that was moved to before the edit's date.
 - Trips keep their numbers through a shift or a split, and a new rhythm may renumber those it reaches.
 - If two exceptions mean the same new trip, one keeps it, and the other goes back to its author.

@@ -70,6 +70,7 @@ proved not to panic, and the rest isn't.
   other trip that the shift reaches moves by just that much.
 - A split leaves exactly the same days at sea. An end drops the trips that it reaches, and a new
   rhythm gives them the dates that NOTES.md describes.
+- A new rhythm starts no trip on or after a pattern's end, and leaves that end where it was.
 - Each exception ends up on the trip that its own became, or is set aside for its author. It's set
   aside only if that trip is gone, or another exception that meant it is there. A trip whose dates
   didn't change keeps its exception.

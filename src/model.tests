@@ -30,8 +30,9 @@ data Row { start: Int, at_sea: Int, at_home: Int, wish: Wish? = none }
 
 fn Row.end(self) -> Int { @start + @at_sea }
 
-// `returned` has the revisions of the exceptions that went back to their authors.
-data Model { rows: List<Row>, returned: List<Int> = [] }
+// No trip may start on or after `end`. `returned` has the revisions of the exceptions that went
+// back to their authors.
+data Model { rows: List<Row>, end: Int, returned: List<Int> = [] }
 
 // Returns the start, the end and the number of each trip that sails, in order.
 fn Model.trips(self) -> List<(Int, Int, Int)> {
@@ -59,12 +60,15 @@ fn Model.after(self, move: Move, revision: Int) -> Model {
     :move(number, start, length) =>
       @with_wish(number, Wish { revision, dates: (start, start + length) })
     :restore(number) => @with_wish(number, none)
-    :split(from) => @onward(from, rows => Model { rows: copy rows })
-    :shift(from, days) =>
-      @onward(from, rows => Model { rows: rows.map(row => Row { ..row, start: row.start + days }) })
-    :rhythm(from, at_sea, at_home) => @onward(from, rows => retimed(rows, at_sea, at_home))
+    :split(from) => @onward(from, rows => Model { rows: copy rows, end: @end })
+    :shift(from, days) => @onward(from, rows => Model {
+      rows: rows.map(row => Row { ..row, start: row.start + days }),
+      end: @end + days,
+    })
+    :rhythm(from, at_sea, at_home) => @onward(from, rows => retimed(rows, @end, at_sea, at_home))
     :end(from) => @onward(from, rows => Model {
       rows: [],
+      end: from,
       returned: rows.filter_map(row => row.wish?.revision),
     })
   }
@@ -90,16 +94,16 @@ fn Model.onward(self, from: Int, change: fn([Row]) -> Model) -> Model {
     }
   }
 
-  Model { rows: @rows[..first] + later.rows, returned: @returned + later.returned }
+  Model { rows: @rows[..first] + later.rows, end: later.end, returned: @returned + later.returned }
 }
 
-fn retimed(rows: [Row], at_sea: Int, at_home: Int) -> Model {
+fn retimed(rows: [Row], end: Int, at_sea: Int, at_home: Int) -> Model {
   if rows.all(row => row.at_sea == at_sea and row.at_home == at_home) {
-    return Model { rows: copy rows }
+    return Model { rows: copy rows, end }
   }
 
-  var model = Model { rows: [] }, start = rows[0].start
-  while start < rows[rows.size - 1].end() {
+  var model = Model { rows: [], end }, start = rows[0].start
+  while start < end {
     model.rows.push(Row { start, at_sea, at_home })
     start += at_sea + at_home
   }
@@ -148,6 +152,7 @@ fn play(crewing: Crewing) -> (Schedule, Model) {
       at_sea,
       at_home,
     }),
+    end: first_day + 8 * at_sea + 7 * at_home,
   }
 
   var returned = List<Int>()

@@ -49,7 +49,14 @@ fn Part.trip_on(self, day: Size) -> TripNumber? {
   if trip <= @last_trip and day < @end_of(trip) { trip } else { none }
 }
 
-pub type Pattern { pub readonly parts: List<Part> }
+type DaysToEnd = Int where 1 <= it <= 1_000_000_000
+
+pub type Pattern {
+  pub readonly parts: List<Part>,
+
+  // From the last trip's first day to the pattern's end. With none, it ends when that trip does.
+  days_to_end: DaysToEnd? = none,
+}
   // Trips are numbered in the order of their dates, and never overlap.
   // allow(slow-guard): only our own store is read, and a saved pattern has few parts.
   claim every j in 0..@parts.size {
@@ -79,6 +86,17 @@ pub fn Pattern.trip_on(self, day: Size) -> TripNumber? {
 }
 
 pub fn Pattern.has(self, trip: Int) -> Bool { @parts.any(part => part.has(trip)) }
+
+// Returns the day from which no trip may start, or none if the pattern is endless or has no trips.
+fn Pattern.end(self) -> Int? {
+  claim every trip: TripNumber {
+    if result is some(end) and @span_of(trip) is some(span) { span.start < end }
+  }
+
+  last = try @parts.last()
+  if last.last_trip == endless { return none }
+  last.start_of(last.last_trip) + (@days_to_end else last.rhythm.days_at_sea)
+}
 
 // Returns the trip's days at sea, or none if the pattern has no such trip.
 pub fn Pattern.span_of(self, trip: TripNumber) -> Span? {
@@ -210,8 +228,7 @@ fn Pattern.cut(self, first: TripNumber) -> (Pattern, Pattern) {
     result.1.has_rhythm_from(rhythm, first) == @has_rhythm_from(rhythm, first)
   }
 
-  claim every day: Int { result.1.lasts_until(day) == @lasts_until(day) }
-
+  claim result.1.end() == @end()
   claim @span_of(first)?.start == result.1.parts[0].first_day
   claim if result.0.parts.last() is some(last) {
     last.precedes(result.1.parts[0])
@@ -226,12 +243,25 @@ fn Pattern.cut(self, first: TripNumber) -> (Pattern, Pattern) {
   at = @parts.find_where(part => part.has(first)) else panic("the pattern has that trip")
   part = @parts[at]
   if part.first_trip == first {
-    return (Pattern { parts: @parts[..at] }, Pattern { parts: @parts[at..] })
+    return (
+      Pattern { parts: @parts[..at], days_to_end: none },
+      Pattern { ..self, parts: @parts[at..] },
+    )
   }
 
   head = Part { ..part, last_trip: first - 1 }
   tail = Part { ..part, first_trip: first, first_day: part.start_of(first) }
-  (Pattern { parts: @parts[..at] + [head] }, Pattern { parts: [tail] + @parts[at + 1..] })
+  (
+    Pattern { parts: @parts[..at] + [head], days_to_end: none },
+    Pattern { ..self, parts: [tail] + @parts[at + 1..] },
+  )
+}
+
+// Returns the same trips, in a pattern that ends on this day.
+fn Pattern.ending(self, end: Int) -> Pattern {
+  require if @parts.last() is some(last) { last.start_of(last.last_trip) < end }
+
+  Pattern { ..self, days_to_end: @parts.last().map(last => end - last.start_of(last.last_trip)) }
 }
 
 fn Pattern.followed_by(self, later: Pattern) -> Pattern {
@@ -240,6 +270,7 @@ fn Pattern.followed_by(self, later: Pattern) -> Pattern {
       and later.parts.first() is some(next)
       and not last.precedes(next))
   claim if fails reason { reason is :overlaps_previous_trip }
+  claim if succeeds and later.parts.size > 0 { result.end() == later.end() }
   claim if succeeds {
     every trip: TripNumber { result.has(trip) == (@has(trip) or later.has(trip)) }
   }
@@ -254,12 +285,13 @@ fn Pattern.followed_by(self, later: Pattern) -> Pattern {
     fail Refusal.overlaps_previous_trip
   }
 
-  Pattern { parts: @parts + later.parts }
+  Pattern { ..later, parts: @parts + later.parts }
 }
 
 fn Pattern.shifted(self, shift: Shift) -> Pattern {
   claim succeeds == every part in @parts { earliest_day <= part.first_day + shift <= latest_day }
   claim if fails reason { reason is :outside_calendar }
+  claim if succeeds and @end() is some(end) { result.end() == end + shift }
   claim if succeeds and @parts.size > 0 {
     result.parts.size > 0
       and result.parts[0].first_trip == @parts[0].first_trip
@@ -278,7 +310,7 @@ fn Pattern.shifted(self, shift: Shift) -> Pattern {
     fail Refusal.outside_calendar
   }
 
-  Pattern { parts: @parts.map(part => Part { ..part, first_day: part.first_day + shift }) }
+  Pattern { ..self, parts: @parts.map(part => Part { ..part, first_day: part.first_day + shift }) }
 }
 
 spec fn Pattern.has_rhythm_from(self, rhythm: Rhythm, first: TripNumber) -> Bool {
@@ -286,9 +318,8 @@ spec fn Pattern.has_rhythm_from(self, rhythm: Rhythm, first: TripNumber) -> Bool
 }
 
 spec fn Pattern.lasts_until(self, day: Int) -> Bool {
-  any part in @parts {
-    part.last_trip == endless or day < part.end_of(part.last_trip)
-  }
+  end = @end() else return true
+  day < end
 }
 
 // What a new rhythm from trip `first` means for that trip and later ones.
@@ -306,12 +337,13 @@ spec fn Pattern.sails_in_rhythm(
 }
 
 // Lays a new rhythm from the first trip's first day. If the pattern ends, the new one has the trips
-// that start by its last day at sea.
+// that start before its end.
 fn Pattern.with_rhythm(self, rhythm: Rhythm) -> Pattern {
   require @parts.size > 0
   claim result.parts.size > 0
   claim result.parts[0].first_trip == @parts[0].first_trip
   claim result.parts[0].first_day == @parts[0].first_day
+  claim result.end() == @end() or result.has(endless)
   claim every trip: TripNumber, day: Int {
     if trip >= @parts[0].first_trip {
       result.sails(trip, day) == @sails_in_rhythm(rhythm, @parts[0].first_trip, trip, day)
@@ -321,21 +353,18 @@ fn Pattern.with_rhythm(self, rhythm: Rhythm) -> Pattern {
   // Restating the rhythm isn't a change, so it mustn't undo any shifts.
   if @parts.all(part => part.rhythm == rhythm) { return self }
 
-  (first, last) = (@parts[0], @parts[@parts.size - 1])
-  trips = (last.end_of(last.last_trip) - first.first_day).ceil_div(rhythm.cycle())
-  last_trip = if last.last_trip == endless {
-    endless
-  } else {
-    min(first.first_trip + trips - 1, endless)
-  }
-
+  first = @parts[0]
+  open = Pattern { parts: [Part { ..first, last_trip: endless, rhythm }] }
+  end = @end() else return open
+  trips = (end - first.first_day).ceil_div(rhythm.cycle())
   prove every trip: TripNumber {
     (trip - first.first_trip < trips)
-      == (first.first_day + (trip - first.first_trip) * rhythm.cycle()
-        < last.end_of(last.last_trip))
+      == (first.first_day + (trip - first.first_trip) * rhythm.cycle() < end)
   }
 
-  Pattern { parts: [Part { ..first, last_trip, rhythm }] }
+  last_trip = first.first_trip + trips - 1
+  if last_trip >= endless { return open }
+  Pattern { parts: [Part { ..first, last_trip, rhythm }] }.ending(end)
 }
 
 // A number of days. A negative one makes trips earlier.
@@ -410,6 +439,18 @@ pub fn Pattern.changed(self, from: CalendarDay, change: Change) -> Pattern {
     }
   }
 
+  // An end sets the pattern's end, and only a shift moves it. A rhythm may run out of trip numbers
+  // first, but only far past the calendar.
+  claim if succeeds and change is :end and result.parts.size > 0 { result.end() == from }
+  claim if succeeds and @end() is some(end) {
+    match change {
+      :split => result.end() == end
+      :shift(shift) => result.end() == end + shift
+      :rhythm(_) => result.end() == end or result.has(endless)
+      :end => from < end
+    }
+  }
+
   first = @first_trip_from(from) else fail Refusal.no_trips
   (earlier, onward) = @cut(first)
   prove every trip: TripNumber {
@@ -426,7 +467,16 @@ pub fn Pattern.changed(self, from: CalendarDay, change: Change) -> Pattern {
     :split => onward
     :shift(shift) => onward.shifted(shift)
     :rhythm(rhythm) => onward.with_rhythm(rhythm)
-    :end => Pattern { parts: [] }
+    :end => {
+      prove if earlier.parts.last() is some(last) {
+        start = last.start_of(last.last_trip)
+        earlier.sails(last.last_trip, start)
+          and not earlier.sails(last.last_trip, start - 1)
+          and @span_of(last.last_trip)?.start == start
+      }
+
+      return earlier.ending(from)
+    }
   }
 
   prove every part in replacement.parts { part.first_day >= replacement.parts[0].first_day }
@@ -438,14 +488,24 @@ pub fn Pattern.changed(self, from: CalendarDay, change: Change) -> Pattern {
 pub proof fn end_outlasts_rhythm(
   open: Pattern,
   end: CalendarDay,
+  ended: Pattern,
   from: CalendarDay,
   rhythm: Rhythm,
+  retimed: Pattern,
   trip: TripNumber,
 ) {
-  claim if open.changed(end, :end) returns ended
-      and ended.changed(from, :rhythm(rhythm)) returns retimed
-      and retimed.span_of(trip) is some(span) {
-    span.start < end
+  require open.changed(end, :end) returns first and first == ended
+  require ended.changed(from, :rhythm(rhythm)) returns second and second == retimed
+  claim if retimed.span_of(trip) is some(span) { span.start < end }
+
+  prove ended.end() == end
+
+  if retimed.span_of(trip) is some(span) {
+    prove span.has(span.start) and not span.has(span.start - 1)
+    prove retimed.sails(trip, span.start) and not retimed.sails(trip, span.start - 1)
+    if ended.span_of(trip) is some(was) {
+      prove was.has(was.start) and ended.sails(trip, was.start) and was.start < end
+    }
   }
 }
 

@@ -69,7 +69,7 @@ test "an ended pattern finishes the trip that's under way" {
   expect starts(ended.changed(day(0), :shift(10))) == [10, 38, 66]
 }
 
-test "a new rhythm doesn't start trips after an ended pattern's last day" {
+test "a new rhythm doesn't start trips after a pattern's end" {
   ended = fortnights().changed(day(60), :end)
   expect starts(ended.changed(day(0), :rhythm(rhythm(7, 7)))) == [0, 14, 28, 42, 56]
   expect starts(ended.changed(day(0), :rhythm(rhythm(35, 35)))) == [0]
