@@ -77,6 +77,18 @@ test "an edit is refused once a trip has been shifted across its date" {
   expect starts(race([onward(-10, :shift(-1)), onward(50, change)]))[..2] == [-1, 27]
 }
 
+test "a shift is refused if it takes a trip past an end that its author hasn't seen" {
+  expect race([onward(31, :end), onward(0, :shift(3))]) fails MergeRefusal.pattern_edited
+  expect starts(race([onward(31, :end), onward(0, :shift(2))])) == [2, 30]
+
+  // Neither of these would alone.
+  expect race([
+    onward(31, :end),
+    onward(0, :shift(2)),
+    onward(20, :shift(2)),
+  ]) fails MergeRefusal.pattern_edited
+}
+
 test "a new rhythm doesn't erase an edit that its author hasn't seen" {
   for unseen in [
     onward(70, :shift(3)),
