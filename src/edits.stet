@@ -34,6 +34,15 @@ pub fn merge(timeline: Timeline, wanted: Edit, revision: Int) -> Changed {
     identical(result, timeline.now.changed(made.from, made.change))
   }
 
+  // Nobody undoes an end that they haven't seen. If it still holds, it holds afterward.
+  claim if succeeds {
+    every step in timeline.unseen {
+      if step.made.change is :end and is_over_by(step.made.from, timeline.now.pattern) {
+        is_over_by(step.made.from, result.schedule.pattern)
+      }
+    }
+  }
+
   // It's accepted if it's valid today and clashes with no unseen edit, and only then.
   claim if wanted is :pattern(made) and timeline.is_consistent() {
     succeeds
@@ -189,6 +198,11 @@ spec fn Timeline.is_consistent(self) -> Bool {
 
 spec fn reaches(from: Int, pattern: Pattern, trip: TripNumber) -> Bool {
   pattern.span_of(trip) is some(span) and span.start >= from
+}
+
+// Whether all of the pattern's trips start before this day.
+spec fn is_over_by(day: Int, pattern: Pattern) -> Bool {
+  every trip: TripNumber { not reaches(day, pattern, trip) }
 }
 
 // Whether an edit from one day reaches every trip that an edit from another does.
