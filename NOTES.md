@@ -53,7 +53,8 @@ Editing from an old revision
 - An edit of the pattern is refused (`pattern_edited`) if it shifts from the same trip as an unseen
   shift. A rhythm is refused if it starts before an unseen shift, or no later than an unseen rhythm,
   even if it would change nothing. Unless it's a split, an edit is also refused if an unseen shift
-  took a trip across its date. Other edits apply in the order they arrive.
+  took a trip across its date, or if it would take the pattern's last trip to or past the date of an
+  unseen end. Other edits apply in the order they arrive.
 
 Reports
 - Every day that's asked about needs one person at sea, even before a job's first trip. A handover

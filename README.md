@@ -86,6 +86,7 @@ proved not to panic, and the rest isn't.
 - An edit of the pattern is accepted exactly if it's valid today and collides with no unseen edit,
   by the rule in NOTES.md. A new rhythm that's accepted straight after an unseen shift or rhythm
   leaves that edit's first trip starting on the day that it was given.
+- If a pattern's trips all start before the date of an unseen end, they still do after the edit.
 
 **The saved data** (src/state.stet), for every route. These are also checked at each change.
 - An exception that leaves its rotation is saved for its author in the same change. The one way round

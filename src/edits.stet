@@ -46,7 +46,9 @@ pub fn merge(timeline: Timeline, wanted: Edit, revision: Int) -> Changed {
   // It's accepted if it's valid today and clashes with no unseen edit, and only then.
   claim if wanted is :pattern(made) and timeline.is_consistent() {
     succeeds
-      == (not timeline.has_clash(made) and timeline.now.changed(made.from, made.change) succeeds)
+      == (not timeline.has_clash(made)
+        and timeline.now.changed(made.from, made.change) returns valid
+        and not timeline.outlasts_unseen_end(valid.schedule.pattern))
   }
 
   // An edit of a trip replaces no exception but the one that its author saw on that trip.
@@ -96,7 +98,9 @@ pub fn merge(timeline: Timeline, wanted: Edit, revision: Int) -> Changed {
     :trip(made) => merge_trip_edit(timeline, made, revision)
     :pattern(made) => {
       check_no_collision(timeline, made)
-      timeline.now.changed(made.from, made.change)
+      changed = timeline.now.changed(made.from, made.change)
+      if timeline.outlasts_unseen_end(changed.schedule.pattern) { fail MergeRefusal.pattern_edited }
+      changed
     }
   }
 }
@@ -267,6 +271,21 @@ fn collides(wanted: PatternEdit, unseen: Step, before: Pattern) -> Bool {
     (:rhythm(_), :rhythm(_)) => mine is some(first) and first <= theirs
     (:shift(_) | :end, :rhythm(_)) => false
   }
+}
+
+// Whether this pattern starts a trip on or after the date of an unseen end, when today's doesn't.
+fn Timeline.outlasts_unseen_end(self, pattern: Pattern) -> Bool {
+  claim result == any step in @unseen {
+    step.made.change is :end
+      and is_over_by(step.made.from, @now.pattern)
+      and not is_over_by(step.made.from, pattern)
+  }
+
+  @unseen.any(step => {
+    step.made.change is :end
+      and @now.pattern.first_trip_from(step.made.from) is none
+      and pattern.first_trip_from(step.made.from) is not none
+  })
 }
 
 proof fn dropped_stays_dropped(timeline: Timeline, trip: TripNumber, steps: Int, later: Int) {
