@@ -193,6 +193,37 @@ test "an edit from an old revision is merged, refused or returned" {
   })
 }
 
+test "when two coordinators cancel one trip, both hear that it's lost" {
+  coras_base = each(1, 2)
+  with_rotation((cora, rotation) => {
+    (dev, cancel) = (appoint("dev"), `{"type":"cancel","trip":3}`)
+    _ = send_edit(dev, rotation, 1, cancel, note: "Course")
+    expect send_edit(cora, rotation, coras_base, cancel, note: "Wedding").status() == 200
+
+    _ = send_edit(dev, rotation, 3, `{"type":"rhythm","days_at_sea":21,"days_at_home":21}`)
+    for (author, note) in [(dev, "Course"), (cora, "Wedding")] {
+      returned = author.get("/me/returned")
+      expect returned.int_at("items.size") == 1
+      expect returned.text_at("items.0.made_by.note") == note
+    }
+  })
+}
+
+test "taking back your own cancellation doesn't undo another's that you haven't seen" {
+  with_rotation((cora, rotation) => {
+    (dev, restore) = (appoint("dev"), `{"type":"restore","trip":3}`)
+    for author in [dev, cora] {
+      _ = send_edit(author, rotation, 1, `{"type":"cancel","trip":3}`)
+    }
+
+    expect send_edit(dev, rotation, 2, restore).status() == 409
+    expect not departures(cora, rotation).has("02-26")
+
+    expect send_edit(dev, rotation, 3, restore).status() == 200
+    expect departures(cora, rotation).has("02-26")
+  })
+}
+
 test "a new rhythm starts no trip after an end that its author hadn't seen" {
   with_rotation((cora, rotation) => {
     _ = send_edit(cora, rotation, 1, `{"type":"end","from":"2027-02-01"}`)
