@@ -352,13 +352,14 @@ pub State is saved_state.Stored {
       tx.keeps_rule("an exception that loses its trip goes back to its author", none_lost)
     proved require kept_exceptions
 
-    // A cancel or a move that comes too late for its trip isn't just dropped. An equal exception
-    // may stand in for it, and `merge` claims that that one is on the same trip.
+    // A cancel or a move is kept in its author's name, even if it comes too late for its trip, or
+    // someone else has made the same one.
     none_dropped = history.all_changes(before.history, ((id, number), _, added) => {
       revision = added else return true
       some(:trip(TripEdit { override: some(override), .. })) = revision.made_by else return true
-      revision.schedule.exceptions.any((_, exception) => exception.override == override)
-        or after.is_with_author(id, number)
+      revision.schedule.exceptions.any(
+        (_, exception) => exception.override == override and exception.revision == number
+      ) or after.is_with_author(id, number)
     })
 
     kept_new = tx.keeps_rule("a new exception is attached or returned", none_dropped)

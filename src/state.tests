@@ -149,7 +149,7 @@ test "a rotation stays within its limits" {
   })
 }
 
-// The last test sends random edits from old revisions, and keeps a plain log of what happened. It
+// The next test sends random edits from old revisions, and keeps a plain log of what happened. It
 // checks what the claims of `merge` take on trust: that it's given the right revision and the right
 // unseen edits, in order, and that it doesn't panic on them.
 
@@ -261,4 +261,21 @@ test "late edits are merged with their own rotation's history, and orphans reach
 
     expect state.returned.all().to_map() == returned
   }
+}
+
+// Nobody here has seen anyone's exception, so nobody may replace one.
+test "every accepted cancel or move comes back to its author in the end" (
+  turns: List<(Author, Move)>,
+) {
+  var state = State {}, accepted = List<(Text, Int)>()
+  add_rotation(edit state, "medic", "ann")
+  for (author, move) in turns + [(Author.cora, Move.end(-1))] {
+    wanted = edit_for(move)
+    base = if wanted is :trip(_) { 1 } else { state.last_revision }
+    sent = SentEdit { author: person(author.name), at: Moment.epoch(), base, wanted, note: "" }
+    saved = state.save_edit("medic ann", sent) catch _ { continue }
+    if move is :cancel(_) | :move(_, _) { accepted.push((author.name, saved.revision)) }
+  }
+
+  expect state.returned.all().keys() == accepted.sorted()
 }
