@@ -48,8 +48,8 @@ Editing a pattern
 Editing from an old revision
 - A trip's number is read as of `base`, and followed through the edits since. If the trip is gone, a
   cancel or a move is returned at once, and a restore is refused (`trip_gone`).
-- If someone has since given that trip another exception, the edit is refused (`trip_edited`). If
-  they did the same thing, it succeeds, and they stay the exception's author.
+- If someone has since given that trip another exception, the edit is refused (`trip_edited`),
+  unless it asks for the same thing.
 - An edit of the pattern is refused (`pattern_edited`) if it shifts from the same trip as an unseen
   shift. A rhythm is refused if it starts before an unseen shift, or no later than an unseen rhythm,
   even if it would change nothing. Unless it's a split, an edit is also refused if an unseen shift
@@ -68,6 +68,8 @@ Workers and authors
 - A worker's changes are the net difference for each rotation, and only within the dates asked for.
   So to look at new dates, leave out `since`. A `since` later than their last revision is refused.
 - Revisions are numbered in one series for all rotations, so a rotation's own numbers may skip.
+- A cancel or a move that repeats a trip's exception adds an author to it, with their own note. Each
+  of those edits is returned separately, and only someone who has seen them all may replace it.
 - A returned exception waits until its author dismisses it. They see it only while a coordinator.
 - Accounts, jobs and rotations are never renamed or deleted, and a job's minimum rest is fixed.
 
@@ -75,4 +77,5 @@ Limits
 - Dates are from 2000 to 2199, and a request lists at most 731 days. A trip, a rest or a shift is at
   most 365 days. A job's name is at most 200 bytes, and a note 1,000.
 - A job or a worker has at most 200 rotations. A rotation has at most 500 exceptions, 100 parts (each
-  edit from a date may add one) and 5,000 revisions, after which it can't be edited or ended.
+  edit from a date may add one) and 5,000 revisions, after which it can't be edited or ended. A
+  repeat counts as an exception.

@@ -41,7 +41,7 @@ This cancels Ann's second trip. Then someone who hasn't seen that shifts her pat
 | | `GET /jobs/:id/report?from&to` | `gaps`, `double_coverage` and `short_rests` |
 | | `GET /rotations/:id` | Its pattern and `revision` |
 | | `GET /rotations/:id/trips?from&to` | Its numbered trips, with exceptions applied |
-| | `GET /rotations/:id/exceptions` | Its canceled and moved trips |
+| | `GET /rotations/:id/exceptions` | Its canceled and moved trips, each `made_by` one edit and `also_made_by` any that repeated it |
 | | `POST /rotations/:id/edits`, `GET` the same | `base`, `action`, and an optional `note` |
 | | `GET /me/returned`, `DELETE /me/returned/:id` | Your exceptions that lost their trips |
 | The admin | `POST /roles` | `name`, and a `role` of `coordinator` or `worker` |
@@ -80,7 +80,8 @@ proved not to panic, and the rest isn't.
 
 **Merging** (src/edits.stet), given the revision that the author saw and the edits since
 - An edit of a trip lands on the trip that its author's became, or is set aside for them if there's
-  none. It changes no other trip, and replaces no exception but the one that they saw there.
+  none. It changes no other trip, and replaces no exception but the one that they saw there. If it
+  repeats that trip's exception, the earlier authors stay and this one is added.
 - It's accepted unless the trip wasn't in their revision or is past the calendar, it restores a trip
   that's gone, or it disagrees with an exception that they hadn't seen.
 - An edit of the pattern is accepted exactly if it's valid today and collides with no unseen edit,
@@ -89,9 +90,9 @@ proved not to panic, and the rest isn't.
 - If a pattern's trips all start before the date of an unseen end, they still do after the edit.
 
 **The saved data** (src/state.stet), for every route. These are also checked at each change.
-- An exception that leaves its rotation is saved for its author in the same change. The one way round
-  that is an edit of a trip, which may replace one exception.
-- A cancel or a move is saved for its author, unless the rotation then has such an exception.
+- An exception that leaves its rotation is saved for each of its authors in the same change. The one
+  way round that is an edit of a trip, which may replace one exception.
+- A cancel or a move that's accepted is on a trip in its author's name, or is returned to them.
 - Only coordinators change jobs, rotations and returned exceptions. No revision is ever edited or
   removed, and only its author dismisses a returned exception.
 

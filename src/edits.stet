@@ -55,6 +55,7 @@ pub fn merge(timeline: Timeline, wanted: Edit, revision: Int) -> Changed {
   claim if succeeds and wanted is :trip(made) {
     every trip, exception in timeline.now.exceptions {
       result.schedule.exceptions.get(trip) == exception
+        or is_repeated(exception, result.schedule.exceptions.get(trip), revision)
         or timeline.seen.exceptions.get(made.trip) == exception
     }
   }
@@ -82,10 +83,10 @@ pub fn merge(timeline: Timeline, wanted: Edit, revision: Int) -> Changed {
     }
   }
 
-  // The exception is its author's, unless someone else made the same one first.
+  // The exception is its author's. If others made the same one first, it stays theirs too.
   claim if succeeds and wanted is :trip(made) and timeline.fate_of(made.trip) is :became(trip) {
-    if timeline.has_unseen_exception(made.trip, trip) {
-      result.schedule.exceptions.get(trip) == timeline.now.exceptions.get(trip)
+    if timeline.now.exceptions.get(trip) is some(theirs) and theirs.override == made.override {
+      is_repeated(theirs, result.schedule.exceptions.get(trip), revision)
     } else {
       made.override is none or result.schedule.exceptions.get(trip)?.revision == revision
     }
@@ -103,6 +104,14 @@ pub fn merge(timeline: Timeline, wanted: Edit, revision: Int) -> Changed {
       changed
     }
   }
+}
+
+// Whether `now` is the same exception as `was`, with one more edit that asked for it.
+spec fn is_repeated(was: Exception, now: Exception?, revision: Int) -> Bool {
+  now is some(kept)
+    and kept.override == was.override
+    and kept.revision == was.revision
+    and kept.repeats == was.repeats + [revision]
 }
 
 spec fn Timeline.has_unseen_exception(self, seen_trip: TripNumber, trip: TripNumber) -> Bool {
@@ -180,13 +189,16 @@ fn merge_trip_edit(timeline: Timeline, wanted: TripEdit, revision: Int) -> Chang
     }
     :became(trip) => {
       theirs = now.exceptions.get(trip)
-      if theirs is none or theirs == seen.exceptions.get(wanted.trip) {
-        return Changed { schedule: now.with_exception(trip, new), orphans: [] }
+      if theirs is some(same) and same.override == wanted.override {
+        repeated = Exception { ..same, repeats: same.repeats + [revision] }
+        return Changed { schedule: now.with_exception(trip, repeated), orphans: [] }
       }
 
-      // Someone else got there first. If they did the same thing, theirs stands.
-      if theirs?.override != wanted.override { fail MergeRefusal.trip_edited }
-      Changed { schedule: now, orphans: [] }
+      if theirs is not none and theirs != seen.exceptions.get(wanted.trip) {
+        fail MergeRefusal.trip_edited
+      }
+
+      Changed { schedule: now.with_exception(trip, new), orphans: [] }
     }
   }
 }

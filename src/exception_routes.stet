@@ -26,7 +26,7 @@ fn origin(state: State, rotation: Str, revision: Int) -> Origin {
 }
 
 // `planned` is the dates that the pattern gives the trip.
-data AttachedView { trip: Int, planned: Dates, made_by: Origin }
+data AttachedView { trip: Int, planned: Dates, made_by: Origin, also_made_by: List<Origin> }
 data AttachedList is Json { revision: Int, items: List<AttachedView> }
 
 fn list_attached(_: Staff<Text>, request: Request, id: Str) -> AttachedList {
@@ -38,6 +38,7 @@ fn list_attached(_: Staff<Text>, request: Request, id: Str) -> AttachedList {
         trip,
         planned: dates_of(planned),
         made_by: origin(state, id, exception.revision),
+        also_made_by: exception.repeats.map(revision => origin(state, id, revision)),
       }
     })
 

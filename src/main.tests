@@ -219,6 +219,9 @@ test "taking back your own cancellation doesn't undo another's that you haven't 
     expect send_edit(dev, rotation, 2, restore).status() == 409
     expect not departures(cora, rotation).has("02-26")
 
+    attached = dev.get("{rotation}/exceptions")
+    expect attached.text_at("items.0.made_by.author") == "dev"
+    expect attached.text_at("items.0.also_made_by.0.author") == "cora"
     expect send_edit(dev, rotation, 3, restore).status() == 200
     expect departures(cora, rotation).has("02-26")
   })

@@ -24,8 +24,8 @@ data Move =
 
 data Crewing { first_day: Date, at_sea: Length, at_home: Length, moves: List<Move> }
 
-// `dates` is none for a canceled trip.
-data Wish { revision: Int, dates: (Int, Int)? }
+// `revisions` are the edits that asked for it, and `dates` is none for a canceled trip.
+data Wish { revisions: List<Int>, dates: (Int, Int)? }
 data Row { start: Int, at_sea: Int, at_home: Int, wish: Wish? = none }
 
 fn Row.end(self) -> Int { @start + @at_sea }
@@ -56,9 +56,9 @@ type Tie {}
 
 fn Model.after(self, move: Move, revision: Int) -> Model {
   match move {
-    :cancel(number) => @with_wish(number, Wish { revision, dates: none })
+    :cancel(number) => @with_wish(number, Wish { revisions: [revision], dates: none })
     :move(number, start, length) =>
-      @with_wish(number, Wish { revision, dates: (start, start + length) })
+      @with_wish(number, Wish { revisions: [revision], dates: (start, start + length) })
     :restore(number) => @with_wish(number, none)
     :split(from) => @onward(from, rows => Model { rows: copy rows, end: @end })
     :shift(from, days) => @onward(from, rows => Model {
@@ -69,7 +69,7 @@ fn Model.after(self, move: Move, revision: Int) -> Model {
     :end(from) => @onward(from, rows => Model {
       rows: [],
       end: from,
-      returned: rows.filter_map(row => row.wish?.revision),
+      returned: rows.filter_map(row => row.wish).flat_map(wish => wish.revisions),
     })
   }
 }
@@ -77,7 +77,13 @@ fn Model.after(self, move: Move, revision: Int) -> Model {
 fn Model.with_wish(self, number: Int, wish: Wish?) -> Model {
   if number > @rows.size { fail Refused {} }
   var model = copy self
-  model.rows[number - 1].wish = wish
+  edit row = model.rows[number - 1]
+  row.wish = if row.wish is some(was) and wish is some(new) and was.dates == new.dates {
+    Wish { ..was, revisions: was.revisions + new.revisions }
+  } else {
+    wish
+  }
+
   model
 }
 
@@ -89,7 +95,7 @@ fn Model.onward(self, from: Int, change: fn([Row]) -> Model) -> Model {
   }
 
   for row in @rows {
-    if row.wish is some(wish) and later.returned.has(wish.revision) {
+    if row.wish is some(wish) and later.returned.has(wish.revisions[0]) {
       if wish.dates is some((start, _)) and start < from { fail Refused {} }
     }
   }
@@ -117,7 +123,7 @@ fn retimed(rows: [Row], end: Int, at_sea: Int, at_home: Int) -> Model {
     })
 
     match at {
-      none => model.returned.push(wish.revision)
+      none => model.returned.extend(wish.revisions)
       some(i) => {
         if model.rows[i].wish is not none { fail Tie {} }
         model.rows[i].wish = wish
@@ -165,7 +171,9 @@ fn play(crewing: Crewing) -> (Schedule, Model) {
 
     changed = merge(timeline, edit_for(move), revision)
     schedule = changed.schedule
-    returned += changed.orphans.map(orphan => orphan.exception.revision)
+    returned += changed.orphans.flat_map(
+      orphan => [orphan.exception.revision] + orphan.exception.repeats
+    )
     expect returned.sorted() == model.returned.sorted()
   }
 

@@ -6,8 +6,13 @@ import ./pattern { Change, Pattern, Refusal, Trip, TripNumber }
 // A moved trip has dates of its own, which no edit of the pattern shifts.
 pub type Override = canceled | moved(Span)
 
-// `revision` is the edit that made it, which has its author and their note.
-pub data Exception { override: Override, revision: Int }
+// `revision` is the edit that made it, which has its author and their note. `repeats` are the later
+// edits that asked for the same thing, and it belongs to their authors too.
+pub data Exception { override: Override, revision: Int, repeats: List<Int> = [] }
+
+pub fn Exception.is_from(self, revision: Int) -> Bool {
+  @revision == revision or @repeats.has(revision)
+}
 
 fn Exception.puts_at_sea(self, day: Int) -> Bool { @override is :moved(span) and span.has(day) }
 
@@ -96,6 +101,11 @@ pub fn Schedule.trips_in(self, window: Span) -> List<Trip> {
 
   trips.sort_by(trip => (trip.span.start, trip.number))
   trips
+}
+
+// Counts each exception once for every edit that asked for it.
+pub fn Schedule.count_with_repeats(self) -> Int {
+  @exceptions.map((_, exception) => 1 + exception.repeats.size).sum()
 }
 
 // Whether it's on any trip.

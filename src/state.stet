@@ -84,20 +84,21 @@ fn State.give_back(
   orphans: [Orphan],
   lost_at: Int,
 ) -> List<(Int, Returned)> {
-  claim every orphan in orphans { @is_with_author(rotation, orphan.exception.revision) }
+  claim every orphan in orphans { @is_with_authors(rotation, orphan.exception) }
   claim identical(self, State { ..old self, returned: @returned })
   claim every key: (Text, Int) {
     if (old @returned).row(key) is some(row) { @returned.row(key) == row }
   }
 
   var sent = List<(Int, Returned)>()
-  for orphan in orphans {
-    made_at = orphan.exception.revision
-    author = @history.read((rotation, made_at), row => row.author.id)
-      else panic("history is never removed")
-    returned = Returned { rotation, meant: orphan.meant, lost_at }
-    @returned.insert((author, made_at), returned)
-    sent.push((made_at, returned))
+  for Orphan { exception, meant } in orphans {
+    returned = Returned { rotation, meant, lost_at }
+    for made_at in [exception.revision] + exception.repeats {
+      author = @history.read((rotation, made_at), row => row.author.id)
+        else panic("history is never removed")
+      @returned.insert((author, made_at), returned)
+      sent.push((made_at, returned))
+    }
   }
 
   sent
@@ -139,11 +140,16 @@ fn State.is_with_author(self, rotation: Str, made_at: Int) -> Bool {
   @returned.get((author, made_at)) is some(row) and row.rotation == rotation
 }
 
+fn State.is_with_authors(self, rotation: Str, exception: Exception) -> Bool {
+  @is_with_author(rotation, exception.revision)
+    and exception.repeats.all(made_at => @is_with_author(rotation, made_at))
+}
+
 // Counts the exceptions in `was` that are neither in `now` nor back with their authors. Most keep
 // their trip's number, so that's tried first.
 fn State.count_lost(self, rotation: Str, was: Schedule, now: Schedule) -> Int {
   claim (result == 0) == every _, exception in was.exceptions {
-    now.has_exception(exception) or @is_with_author(rotation, exception.revision)
+    now.has_exception(exception) or @is_with_authors(rotation, exception)
   }
 
   claim every edited: TripNumber {
@@ -153,7 +159,7 @@ fn State.count_lost(self, rotation: Str, was: Schedule, now: Schedule) -> Int {
   var lost = 0
   for trip, exception in was.exceptions {
     is_kept = now.exceptions.get(trip) == exception or now.has_exception(exception)
-    if not is_kept and not @is_with_author(rotation, exception.revision) { lost += 1 }
+    if not is_kept and not @is_with_authors(rotation, exception) { lost += 1 }
   }
 
   lost
@@ -358,7 +364,7 @@ pub State is saved_state.Stored {
       revision = added else return true
       some(:trip(TripEdit { override: some(override), .. })) = revision.made_by else return true
       revision.schedule.exceptions.any(
-        (_, exception) => exception.override == override and exception.revision == number
+        (_, exception) => exception.override == override and exception.is_from(number)
       ) or after.is_with_author(id, number)
     })
 
@@ -388,7 +394,7 @@ pub State is saved_state.Stored {
 
     small_rotations = history.all_changes(before.history, ((id, _), _, added) => {
       history.count_under(id) <= 5_000
-        and (added?.schedule.exceptions.size else 0) <= 500
+        and (added?.schedule.count_with_repeats() else 0) <= 500
         and (added?.schedule.pattern.parts.size else 0) <= 100
     })
 

@@ -120,6 +120,12 @@ test "a new exception is attached or returned" {
 
   expect broken_by(move, unchanged) == rule
   expect broken_by(move, unchanged, [("dev", 4)]) == rule
+
+  // Dev's cancellation can't stand in for Cora's.
+  cancel = Edit.trip(TripEdit { trip: 2, override: :canceled })
+  shared = Exception { override: :canceled, revision: 3, repeats: [4] }
+  expect broken_by(cancel, unchanged.with_exception(2, shared)) is none
+  expect broken_by(cancel, unchanged) == rule
 }
 
 test "a job or a worker has at most 200 rotations" {
@@ -139,7 +145,13 @@ test "a rotation stays within its limits" {
 
   for part in 1..100 + extra { split = split.changed(day(28 * part), :split) }
 
-  for schedule in [excepted, Schedule(split)] {
+  repeated = Schedule(fortnights()).with_exception(1, Exception {
+    override: :canceled,
+    revision: 1,
+    repeats: List.filled(499 + extra, 1),
+  })
+
+  for schedule in [excepted, repeated, Schedule(split)] {
     large = Revision { ..revision(), schedule }
     expect is_allowed(state => { _ = state.add_revision("medic ann", large) }) == (extra == 0)
   }
@@ -251,11 +263,12 @@ test "late edits are merged with their own rotation's history, and orphans reach
     })
 
     for orphan in changed.orphans {
-      made_at = orphan.exception.revision
-      returned[(log[made_at - 1].author.name, made_at)] = Returned {
-        rotation: worker.name,
-        meant: orphan.meant,
-        lost_at: number,
+      for made_at in [orphan.exception.revision] + orphan.exception.repeats {
+        returned[(log[made_at - 1].author.name, made_at)] = Returned {
+          rotation: worker.name,
+          meant: orphan.meant,
+          lost_at: number,
+        }
       }
     }
 
