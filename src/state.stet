@@ -305,6 +305,8 @@ pub fn State.save_edit(edit self, rotation: Str, sent: SentEdit) -> SavedEdit {
   })
 
   returned = @give_back(rotation, changed.orphans, lost_at: revision)
+
+  // These are the two cases of the rule that no exception is lost.
   prove if wanted is :pattern(_) { @count_lost(rotation, timeline.now, merged) == 0 }
   prove @count_lost(rotation, timeline.now, merged) <= 1
   SavedEdit { revision, returned }
