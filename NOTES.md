@@ -8,9 +8,22 @@ The spec is a short brief. These are the readings that the owner should confirm.
   shift backward can, it's refused and not trimmed.
 - **Does a trip with its own dates move when the pattern shifts?** Here it keeps them, since someone
   chose them for a reason. If that squeezes a rest, the report shows it.
+- **Should an end drop a trip that was moved to after its date?** Here it goes by the planned dates.
+  If January 29's trip is moved to February 5, it still sails after an end from February 1, with no
+  warning, until someone cancels it. The end could be refused instead.
+- **Should a shift move a pattern's end?** Here it does, since a shift drops no trips. So whoever has
+  seen an end from February 1 may shift the last trip to February 3. That could be refused instead.
+- **Should an edit from a date collide with an unseen rhythm?** Here a late shift or end applies to
+  the new trips. If the rhythm took February 26's trip to February 24, an end from February 26 leaves
+  it sailing. It could be refused, as it is after an unseen shift.
 - **Which trip did an exception mean, once the rhythm changes?** Here it's the new trip that shares
   at least half of its own days, and half of the old trip's. With no such trip, the exception goes
   back to its author. So a worker may be at sea on days that a canceled trip had left free.
+- **Who looks after a former coordinator's exceptions?** Here they still go back to that person, who
+  can no longer see them. Only the reply to the edit shows them. They could go to the admin.
+- **Does a worker who is booked in two jobs at once cover both?** Here they do. The clash shows only
+  as a rest of 0 days on the day that they leave, so a report that starts a day later looks clean. It
+  could be listed on every day that it lasts.
 - **How short is a short rest?** Each job says. No legal minimum is built in.
 - **Who is a coordinator?** One server is one company. Its admin appoints coordinators, and each of
   them may edit every job. Anyone may sign up as a worker under a free name, so a coordinator should
@@ -61,8 +74,8 @@ Reports
   day with both partners aboard is double coverage. One worker in two rotations is one person.
 - A stretch of double coverage ends only when someone joins or leaves. Its workers are sorted by name.
 - A rest is the days at home between a worker's trips, in any job. Trips that touch or overlap have 0.
-- A job's report has the rests before and after its own trips that are under its own minimum, listed
-  by the day that the worker leaves again.
+- A job's report has the rests before and after its own trips that are under its own minimum, if the
+  worker leaves again within the dates asked for. They're listed by worker, and then by that day.
 
 Workers and authors
 - A worker's changes are the net difference for each rotation, and only within the dates asked for.
@@ -71,6 +84,7 @@ Workers and authors
 - A cancel or a move that repeats a trip's exception adds an author to it, with their own note. Each
   of those edits is returned separately, and only someone who has seen them all may replace it.
 - A returned exception waits until its author dismisses it. They see it only while a coordinator.
+  Its `lost_at` is the edit that dropped its trip, or its own revision if the trip was already gone.
 - Accounts, jobs and rotations are never renamed or deleted, and a job's minimum rest is fixed.
 
 Limits

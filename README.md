@@ -10,7 +10,7 @@ own changed dates. NOTES.md has the open questions and the finer rules.
     ADMIN_NAME=admin ADMIN_PASSWORD='a long password' tmp/main
 
 It listens on `HOST` and `PORT` (127.0.0.1:8080), and saves its data in `DATA` (data/). Every
-revision stays in memory too: a rotation that's at all of its limits takes about 200 MB.
+revision stays in memory too: a rotation that's at all of its limits takes about 300 MB.
 
 This cancels Ann's second trip. Then someone who hasn't seen that shifts her pattern by two days.
 
@@ -59,6 +59,8 @@ An edit's `base` is the revision that you were looking at, and its `action` is o
 | `rhythm` | `days_at_sea`, `days_at_home`, and maybe `from` | The same |
 | `split`, `end` | `from` | The trips from that date |
 
+`from` goes by the day that the pattern starts a trip, even if that trip has been moved.
+
 ## What's proved
 The proofs start after a request is read, and stop before its reply is written. They take the store's
 word for how its tables behave. They're about calls that return: applying an edit of the pattern is
@@ -102,7 +104,8 @@ proved not to panic, and the rest isn't.
   that the rules above speak of.
 - The gaps are exactly the days with nobody at sea, and the double coverage is exactly the days with
   two or more people. Each stretch names just those people, and ends only when one joins or leaves.
-- Given a worker's rotations, no short rest is missed or invented, and each has its true length.
+- Given a worker's rotations, no short rest before a departure on those dates is missed or invented,
+  and each has its true length.
 - Given a rotation's old and new schedules, the changed days are exactly those that differ.
 
 **Privacy** (src/privacy.stet)

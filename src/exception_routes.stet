@@ -46,7 +46,7 @@ fn list_attached(_: Staff<Text>, request: Request, id: Str) -> AttachedList {
   })
 }
 
-// `planned` is the dates of the trip that it lost, and `lost_at` is the revision that took it.
+// `planned` is the dates of the trip that it lost, and `lost_at` is the revision that returned it.
 pub data ReturnedView {
   id: Int,
   rotation: Text,

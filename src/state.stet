@@ -77,7 +77,7 @@ pub fn State.add_revision(edit self, rotation: Str, take revision: Revision) -> 
   @last_revision
 }
 
-// Sends exceptions back to their authors. `lost_at` is the revision that took their trips.
+// Sends exceptions back to their authors. `lost_at` is the revision that returns them.
 fn State.give_back(
   edit self,
   rotation: Str,
