@@ -2,7 +2,7 @@
 import tasks
 import server/access_test { Customer }
 import server/request_search
-import server/scenarios { TestClient, anonymous }
+import server/scenarios { Reply, TestClient, anonymous, wait }
 import server/two_worlds
 import ./scenes {
   add_job, add_rotation, admin_settings, appoint, departures, fortnights_from, log_in, send_edit,
@@ -397,15 +397,18 @@ test "a worker who asks during an edit hears of it exactly once" {
   })
 }
 
-// This tries a crash, a power loss, a full disk and a failed sync at each write.
-test "whatever fails, an exception is on its trip or returned, and a retry edits once" {
+// `with_faults` runs an edit that returns an exception.
+fn expect_all_or_nothing(with_faults: fn(TestClient, Str, Str) -> Reply) {
   with_rotation((cora, rotation) => {
     _ = send_edit(cora, rotation, 1, `{"type":"cancel","trip":3}`)
     (keyed, end) = (cora.with_header("idempotency-key", "k"), `{"type":"end","from":"2027-02-01"}`)
-    reply = simulate(() => send_edit(keyed, rotation, 2, end))
+    reply = with_faults(keyed, rotation, end)
+    if reply.end is :status(200) { expect cora.get(rotation).int_at("revision") == 3 }
 
+    // An edit that got an error may still be on its way to the disk, and could land between two
+    // reads.
+    wait(1m)
     is_saved = cora.get(rotation).int_at("revision") == 3
-    if reply.end is :status(200) { expect is_saved }
     expect cora.get("/me/returned").int_at("items.size") == if is_saved { 1 } else { 0 }
     expect cora.get("{rotation}/exceptions").int_at("items.size") == if is_saved { 0 } else { 1 }
 
@@ -413,6 +416,20 @@ test "whatever fails, an exception is on its trip or returned, and a retry edits
     expect cora.get("/me/returned").int_at("items.size") == 1
     expect departures(cora, rotation) == ["01-01", "01-29"]
   })
+}
+
+// This tries a crash, a power loss, a full disk and a failed sync at each write.
+test "whatever fails, an exception is on its trip or returned, and a retry edits once" {
+  expect_all_or_nothing((cora, rotation, end) => simulate(() => send_edit(cora, rotation, 2, end)))
+}
+
+test "an edit that's saved after its request has failed is saved whole, and once" {
+  expect_all_or_nothing(
+    (cora, rotation, end) => simulate(
+      replay: "task_panic(Disk.sync_yielding, 1), cancel(Disk.sync_yielding, 2), order(3407131530)",
+      () => send_edit(cora, rotation, 2, end),
+    )
+  )
 }
 
 test "a worker's replies don't change when their partner's trips do" {

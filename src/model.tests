@@ -60,16 +60,17 @@ fn Model.after(self, move: Move, revision: Int) -> Model {
     :move(number, start, length) =>
       @with_wish(number, Wish { revisions: [revision], dates: (start, start + length) })
     :restore(number) => @with_wish(number, none)
-    :split(from) => @onward(from, rows => Model { rows: copy rows, end: @end })
-    :shift(from, days) => @onward(from, rows => Model {
-      rows: rows.map(row => Row { ..row, start: row.start + days }),
+    :split(from) => @onward(from, Model { rows: @rows_from(from), end: @end })
+    :shift(from, days) => @onward(from, Model {
+      rows: @rows_from(from).map(row => Row { ..row, start: row.start + days }),
       end: @end + days,
     })
-    :rhythm(from, at_sea, at_home) => @onward(from, rows => retimed(rows, @end, at_sea, at_home))
-    :end(from) => @onward(from, rows => Model {
+    :rhythm(from, at_sea, at_home) =>
+      @onward(from, retimed(@rows_from(from), @end, at_sea, at_home))
+    :end(from) => @onward(from, Model {
       rows: [],
       end: from,
-      returned: rows.filter_map(row => row.wish).flat_map(wish => wish.revisions),
+      returned: @rows_from(from).filter_map(row => row.wish).flat_map(wish => wish.revisions),
     })
   }
 }
@@ -87,9 +88,11 @@ fn Model.with_wish(self, number: Int, wish: Wish?) -> Model {
   model
 }
 
-fn Model.onward(self, from: Int, change: fn([Row]) -> Model) -> Model {
+fn Model.rows_from(self, from: Int) -> List<Row> { @rows.filter(row => row.start >= from) }
+
+// Puts `later` in place of the trips from a date onward.
+fn Model.onward(self, from: Int, later: Model) -> Model {
   first = @rows.find_where(row => row.start >= from) else fail Refused {}
-  later = change(@rows[first..])
   if later.rows.first() is some(next) {
     if next.start < from or @rows[..first].any(row => row.end() > next.start) { fail Refused {} }
   }
@@ -246,4 +249,10 @@ test "a late cancellation ends up where the model takes one that came first" (
   }
 
   expect late.orphans.size == model.returned.size
+}
+
+test "a rhythm that makes two excepted trips into one is a tie" {
+  moves: List<Move> = [:rhythm(0, 1, 2), :cancel(3), :shift(12, -2), :cancel(2), :rhythm(0, 2, 1)]
+  (_, model) = play(Crewing { first_day: 8, at_sea: 1, at_home: 1, moves })
+  expect model.after(moves[4], 4) fails Tie {}
 }
