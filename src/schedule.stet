@@ -407,6 +407,14 @@ fn Schedule.reattached(self, change: Change, pattern: Pattern) -> Changed {
       }
     }
 
+    // Each trip that an exception has reached is taken. Without this, the proof needs a long
+    // search.
+    invariant every done, _ in @exceptions {
+      if not _rest.has(done) and follow(done, change, @pattern, pattern) is some(next) {
+        exceptions.has(next)
+      }
+    }
+
     invariant every orphan in orphans {
       any done, original in @exceptions {
         not _rest.has(done)
