@@ -3,34 +3,17 @@
 ## Open questions
 The spec is a short brief. These are the readings that the owner should confirm.
 
-- **Does "from a date onward" cut a trip that is under way?** Here it doesn't. The edit reaches the
-  trips that the pattern starts on or after the date. If it would still change an earlier day, as a
-  shift backward can, it's refused and not trimmed.
-- **Does a trip with its own dates move when the pattern shifts?** Here it keeps them, since someone
-  chose them for a reason. If that squeezes a rest, the report shows it.
 - **Should an end drop a trip that was moved to after its date?** Here it goes by the planned dates.
   If January 29's trip is moved to February 5, it still sails after an end from February 1, with no
   warning, until someone cancels it. The end could be refused instead.
-- **Should a shift move a pattern's end?** Here it does, since a shift drops no trips. So whoever has
-  seen an end from February 1 may shift the last trip to February 3. That could be refused instead.
 - **Should an edit from a date collide with an unseen rhythm?** Here a late shift or end applies to
   the new trips. If the rhythm took February 26's trip to February 24, an end from February 26 leaves
   it sailing. It could be refused, as it is after an unseen shift.
-- **Which trip did an exception mean, once the rhythm changes?** Here it's the new trip that shares
-  at least half of its own days, and half of the old trip's. With no such trip, the exception goes
-  back to its author. So a worker may be at sea on days that a canceled trip had left free.
 - **Who looks after a former coordinator's exceptions?** Here they still go back to that person, who
   can no longer see them. Only the reply to the edit shows them. They could go to the admin.
 - **Does a worker who is booked in two jobs at once cover both?** Here they do. The clash shows only
   as a rest of 0 days on the day that they leave, so a report that starts a day later looks clean. It
   could be listed on every day that it lasts.
-- **How short is a short rest?** Each job says. No legal minimum is built in.
-- **Who is a coordinator?** One server is one company. Its admin appoints coordinators, and each of
-  them may edit every job. Anyone may sign up as a worker under a free name, so a coordinator should
-  ask a worker for their account's name before giving them a rotation.
-- **May a worker know how busy the coordinators are?** Here all rotations share one series of
-  revision numbers, so the jumps in a worker's own show how many edits were made elsewhere. They
-  don't show whose, or any dates.
 
 ## Rules that must always hold
 1. An edit from a given date onward never changes an earlier day.
@@ -45,6 +28,9 @@ The spec is a short brief. These are the readings that the owner should confirm.
 
 ## Other rules
 Editing a pattern
+- An edit from a date reaches the trips that the pattern starts on or after it, and cuts none that's
+  under way. If it would still change an earlier day, as a shift backward can, it's refused.
+- A moved trip keeps its own dates when the pattern shifts.
 - An edit of the entire pattern changes past trips too. Dates in the past may be edited.
 - A shift is refused if a trip would start before the pattern's previous trip ends, even if that one
   is canceled or moved. A short rest, a gap or double coverage is only reported, and never refused.
@@ -54,8 +40,12 @@ Editing a pattern
 - A pattern ends on the date that it was ended from, or if it was created with a number of `trips`,
   after the last of those. A new rhythm has the trips that start before the end, and doesn't move it.
   Only a shift moves the end, along with the trips. For more trips, add a new rotation.
+- Whoever has seen an end may still move or shift trips past its date.
 - An edit is refused if it would drop a trip that was moved to before the edit's date.
 - Trips keep their numbers through a shift or a split, and a new rhythm may renumber those it reaches.
+- After a new rhythm, an exception is on the new trip that shares at least half of its own days, and
+  half of the old trip's. With no such trip it goes back to its author, so a worker may be at sea on
+  days that a canceled trip had left free.
 - If two exceptions mean the same new trip, one keeps it, and the other goes back to its author.
 
 Editing from an old revision
@@ -74,13 +64,17 @@ Reports
   day with both partners aboard is double coverage. One worker in two rotations is one person.
 - A stretch of double coverage ends only when someone joins or leaves. Its workers are sorted by name.
 - A rest is the days at home between a worker's trips, in any job. Trips that touch or overlap have 0.
+- Each job sets its own minimum rest. No legal minimum is built in.
 - A job's report has the rests before and after its own trips that are under its own minimum, if the
   worker leaves again within the dates asked for. They're listed by worker, and then by that day.
 
 Workers and authors
+- One server is one company. Its admin appoints coordinators, and each of them may edit every job.
+  Anyone may sign up as a worker under a free name, even one that looks like another's.
 - A worker's changes are the net difference for each rotation, and only within the dates asked for.
   So to look at new dates, leave out `since`. A `since` later than their last revision is refused.
 - Revisions are numbered in one series for all rotations, so a rotation's own numbers may skip.
+  The jumps show a worker how many edits were made elsewhere, but not whose, or any dates.
 - A cancel or a move that repeats a trip's exception adds an author to it, with their own note. Each
   of those edits is returned separately, and only someone who has seen them all may replace it.
 - A returned exception waits until its author dismisses it. They see it only while a coordinator.

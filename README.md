@@ -12,6 +12,10 @@ own changed dates. NOTES.md has the open questions and the finer rules.
 It listens on `HOST` and `PORT` (127.0.0.1:8080), and saves its data in `DATA` (data/). Every
 revision stays in memory too: a rotation that's at all of its limits takes about 300 MB.
 
+**Beware of look-alike names.** Anyone may sign up under a free name, and "аnn" with a Cyrillic "а" is
+another account than "ann". Whoever holds an account sees its dates, so ask a worker for their
+account's exact name before you give them a rotation or appoint them.
+
 This cancels Ann's second trip. Then someone who hasn't seen that shifts her pattern by two days.
 
     api() { curl -s "127.0.0.1:8080$1" -H "Authorization: Bearer $2" ${3:+--json "$3"}; echo; }
