@@ -1,12 +1,13 @@
 // These tests run the real server on a simulated network, disk and clock.
+import json
 import tasks
 import server/access_test { Customer }
 import server/request_search
 import server/scenarios { Reply, TestClient, anonymous, wait }
 import server/two_worlds
 import ./scenes {
-  add_job, add_rotation, admin_settings, appoint, departures, fortnights_from, log_in, send_edit,
-  sign_up,
+  add_job, add_rotation, admin_settings, appoint, departures, fortnights_from, ids_in, log_in,
+  send_edit, sign_up,
 }
 
 with scenarios
@@ -246,6 +247,75 @@ test "correcting a mistyped rhythm gives an ended pattern its own trips back" {
     _ = send_edit(cora, rotation, 2, mistyped)
     _ = send_edit(cora, rotation, 3, `{"type":"rhythm","days_at_sea":14,"days_at_home":14}`)
     expect departures(cora, rotation) == ["01-01", "01-29", "02-26"]
+  })
+}
+
+const end_in_february = `{"type":"end","from":"2027-02-01"}`
+
+// The dates are in 2027, as in "02-05".
+fn move_to(trip: Int, first_day: Str, last_day: Str) -> Text {
+  json.object()
+    .put("type", "move")
+    .put("trip", trip)
+    .put("first_day", "2027-{first_day}")
+    .put("last_day", "2027-{last_day}")
+    .finish()
+}
+
+fn expect_conflict(reply: Reply, code: Str) {
+  expect reply.status() == 409
+  expect reply.text_at("error") == code
+}
+
+test "an end is refused while a trip that it keeps is moved to after its date" {
+  with_rotation((cora, rotation) => {
+    dev = appoint("dev")
+    _ = send_edit(cora, rotation, 1, move_to(2, "02-05", "02-18"))
+    for base in [1, 2] {
+      refused = send_edit(dev, rotation, base, end_in_february)
+      expect_conflict(refused, "trip_after_end")
+      expect refused.text_at("message").contains("trip 2 ")
+    }
+
+    expect send_edit(dev, rotation, 2, `{"type":"cancel","trip":2}`).int_at("revision") == 3
+    expect send_edit(dev, rotation, 3, end_in_february).status() == 200
+    expect departures(dev, rotation) == ["01-01"]
+  })
+}
+
+test "an end names a trip that's moved to after its date, even if it has none to drop" {
+  with_server(() => {
+    (cora, dev, _) = (appoint("cora"), appoint("dev"), sign_up("ann"))
+    rotation = add_rotation(cora, add_job(cora, "Medic"), "ann", "2027-01-01", trips: 2)
+    expect_conflict(send_edit(dev, rotation, 1, end_in_february), "no_trips")
+
+    _ = send_edit(cora, rotation, 1, move_to(2, "02-05", "02-18"))
+    refused = send_edit(dev, rotation, 2, end_in_february)
+    expect_conflict(refused, "trip_after_end")
+    expect refused.text_at("message").contains("trip 2 ")
+  })
+}
+
+test "an end keeps a moved trip that leaves before its date, and returns one that it drops" {
+  with_rotation((cora, rotation) => {
+    _ = send_edit(cora, rotation, 1, move_to(2, "01-31", "02-13"))
+    _ = send_edit(cora, rotation, 2, move_to(3, "03-01", "03-14"))
+    expect send_edit(appoint("dev"), rotation, 3, end_in_february).status() == 200
+    expect departures(cora, rotation) == ["01-01", "01-31"]
+    expect ids_in(cora.get("/me/returned")) == [3]
+  })
+}
+
+test "only someone who has seen an end moves a trip past it" {
+  with_rotation((cora, rotation) => {
+    _ = send_edit(appoint("dev"), rotation, 1, end_in_february)
+    expect_conflict(send_edit(cora, rotation, 1, move_to(2, "02-01", "02-14")), "pattern_edited")
+
+    dropped = send_edit(cora, rotation, 1, move_to(3, "03-01", "03-14"))
+    expect dropped.int_at("revision") == 3 and dropped.int_at("returned.0.id") == 3
+
+    expect send_edit(cora, rotation, 3, move_to(2, "02-01", "02-14")).status() == 200
+    expect departures(cora, rotation) == ["01-01", "02-01"]
   })
 }
 

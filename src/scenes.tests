@@ -27,18 +27,24 @@ pub fn add_job(coordinator: TestClient, name: Str) -> Text {
 }
 
 // Two weeks on and two weeks off.
-pub fn fortnights_from(worker: Str, first_day: Str) -> Text {
-  json.object()
+pub fn fortnights_from(worker: Str, first_day: Str, trips: Int? = none) -> Text {
+  body = json.object()
     .put("worker", worker)
     .put("first_day", first_day)
     .put("days_at_sea", 14)
     .put("days_at_home", 14)
-    .finish()
+  if trips is some(count) { body.put("trips", count).finish() } else { body.finish() }
 }
 
 // Returns the path of a new rotation.
-pub fn add_rotation(coordinator: TestClient, job: Str, worker: Str, first_day: Str) -> Text {
-  reply = coordinator.post("{job}/rotations", fortnights_from(worker, first_day))
+pub fn add_rotation(
+  coordinator: TestClient,
+  job: Str,
+  worker: Str,
+  first_day: Str,
+  trips: Int? = none,
+) -> Text {
+  reply = coordinator.post("{job}/rotations", fortnights_from(worker, first_day, trips))
   "/rotations/{reply.text_at("id")}"
 }
 
@@ -46,6 +52,11 @@ pub fn add_rotation(coordinator: TestClient, job: Str, worker: Str, first_day: S
 pub fn departures(coordinator: TestClient, rotation: Str) -> List<Text> {
   reply = coordinator.get("{rotation}/trips?from=2027-01-01&to=2027-04-30")
   List.filled_by(reply.int_at("trips.size"), i => Text(reply.text_at("trips.{i}.first_day")[5..]))
+}
+
+// Returns the ids on a page of returned exceptions. Each is the revision that made its exception.
+pub fn ids_in(page: Reply) -> List<Int> {
+  List.filled_by(page.int_at("items.size"), i => page.int_at("items.{i}.id"))
 }
 
 pub fn send_edit(
