@@ -43,6 +43,17 @@ pub fn merge(timeline: Timeline, wanted: Edit, revision: Int) -> Changed {
     }
   }
 
+  // Nor does any edit send the worker to sea after such an end, by whatever means.
+  claim if succeeds {
+    every step in timeline.unseen {
+      if step.made.change is :end
+          and is_over_by(step.made.from, timeline.now.pattern)
+          and timeline.now.all_leave_before(step.made.from) {
+        result.schedule.all_leave_before(step.made.from)
+      }
+    }
+  }
+
   // It's accepted if it's valid today and clashes with no unseen edit, and only then.
   claim if wanted is :pattern(made) and timeline.is_consistent() {
     succeeds

@@ -57,6 +57,13 @@ pub spec fn Schedule.span_of(self, trip: TripNumber) -> Span? {
   }
 }
 
+// Whether every trip that sails, moved or not, starts before this day.
+pub spec fn Schedule.all_leave_before(self, day: Int) -> Bool {
+  every trip: TripNumber {
+    if @span_of(trip) is some(span) { span.start < day }
+  }
+}
+
 // Returns the trips that really have a day at sea in the window, in the order that they start.
 pub fn Schedule.trips_in(self, window: Span) -> List<Trip> {
   // It lists each such trip once, with all of its days, and lists no other.
@@ -245,6 +252,9 @@ pub fn Schedule.changed(self, from: CalendarDay, change: Change) -> Changed {
     result.orphans.is_empty()
       and every day: Day { result.schedule.is_at_sea(day) == @is_at_sea(day) }
   }
+
+  // Just after an end, no trip leaves on or after its date.
+  claim if succeeds and change is :end { result.schedule.all_leave_before(from) }
 
   // No exception is lost. It's on the trip that its own became, or else it's an orphan.
   claim if succeeds {
