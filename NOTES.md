@@ -3,9 +3,6 @@
 ## Open questions
 The spec is a short brief. These are the readings that the owner should confirm.
 
-- **Should an end drop a trip that was moved to after its date?** Here it goes by the planned dates.
-  If January 29's trip is moved to February 5, it still sails after an end from February 1, with no
-  warning, until someone cancels it. The end could be refused instead.
 - **Should an edit from a date collide with an unseen rhythm?** Here a late shift or end applies to
   the new trips. If the rhythm took February 26's trip to February 24, an end from February 26 leaves
   it sailing. It could be refused, as it is after an unseen shift.
@@ -25,6 +22,7 @@ The spec is a short brief. These are the readings that the owner should confirm.
 6. As a worker, I'm told of exactly those of my days that changed.
 7. Only coordinators edit rotations, and a worker sees nobody's dates but their own.
 8. A valid edit that collides with no other is accepted, within the limits below.
+9. Just after an end is accepted, no trip of that rotation leaves on or after its date, moved or not.
 
 ## Other rules
 Editing a pattern
@@ -40,6 +38,9 @@ Editing a pattern
 - A pattern ends on the date that it was ended from, or if it was created with a number of `trips`,
   after the last of those. A new rhythm has the trips that start before the end, and doesn't move it.
   Only a shift moves the end, along with the trips. For more trips, add a new rotation.
+- An end is refused (`trip_after_end`) if it would keep a trip that was moved to start on or after its
+  date. The message has the lowest such trip, by its number in the latest revision. This takes the
+  place of `no_trips`, and any other refusal comes first, even that of a rotation's 5,001st revision.
 - Whoever has seen an end may still move or shift trips past its date.
 - An edit is refused if it would drop a trip that was moved to before the edit's date.
 - Trips keep their numbers through a shift or a split, and a new rhythm may renumber those it reaches.
@@ -53,6 +54,8 @@ Editing from an old revision
   cancel or a move is returned at once, and a restore is refused (`trip_gone`).
 - If someone has since given that trip another exception, the edit is refused (`trip_edited`),
   unless it asks for the same thing.
+- Otherwise a move is refused (`pattern_edited`) if its trip is still there, and would start on or
+  after the date of an unseen end. That goes even for one that repeats the trip's exception.
 - An edit of the pattern is refused (`pattern_edited`) if it shifts from the same trip as an unseen
   shift. A rhythm is refused if it starts before an unseen shift, or no later than an unseen rhythm,
   even if it would change nothing. Unless it's a split, an edit is also refused if an unseen shift

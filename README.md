@@ -63,7 +63,9 @@ An edit's `base` is the revision that you were looking at, and its `action` is o
 | `rhythm` | `days_at_sea`, `days_at_home`, and maybe `from` | The same |
 | `split`, `end` | `from` | The trips from that date |
 
-`from` goes by the day that the pattern starts a trip, even if that trip has been moved.
+`from` goes by the day that the pattern starts a trip, even if that trip has been moved. So an end is
+refused (`trip_after_end`) while it would keep a trip that was moved to its date or later. Cancel or
+move that trip first.
 
 ## What's proved
 The proofs start after a request is read, and stop before its reply is written. They take the store's
@@ -76,24 +78,28 @@ proved not to panic, and the rest isn't.
   other trip that the shift reaches moves by just that much.
 - A split leaves exactly the same days at sea. An end drops the trips that it reaches, and a new
   rhythm gives them the dates that NOTES.md describes.
+- Just after an end, no trip leaves on or after its date, moved or not.
 - A new rhythm starts no trip on or after a pattern's end, and leaves that end where it was.
 - Each exception ends up on the trip that its own became, or is set aside for its author. It's set
   aside only if that trip is gone, or another exception that meant it is there. A trip whose dates
   didn't change keeps its exception.
 - It's refused only if it reaches no trip, a shift would start a trip before the edit's date, during
-  the previous trip or outside the calendar, or a trip that was moved to before that date would be
-  dropped or would compete with another exception for one trip.
+  the previous trip or outside the calendar, a trip that was moved to before that date would be
+  dropped or would compete with another exception for one trip, or an end would keep a trip that was
+  moved to its date or later. That last refusal has the lowest such trip.
 
 **Merging** (src/edits.stet), given the revision that the author saw and the edits since
 - An edit of a trip lands on the trip that its author's became, or is set aside for them if there's
   none. It changes no other trip, and replaces no exception but the one that they saw there. If it
   repeats that trip's exception, the earlier authors stay and this one is added.
 - It's accepted unless the trip wasn't in their revision or is past the calendar, it restores a trip
-  that's gone, or it disagrees with an exception that they hadn't seen.
+  that's gone, it disagrees with an exception that they hadn't seen, or it moves a surviving trip to
+  the date of an unseen end or later.
 - An edit of the pattern is accepted exactly if it's valid today and collides with no unseen edit,
   by the rule in NOTES.md. A new rhythm that's accepted straight after an unseen shift or rhythm
   leaves that edit's first trip starting on the day that it was given.
-- If a pattern's trips all start before the date of an unseen end, they still do after the edit.
+- If a pattern's trips all start before the date of an unseen end, they still do after the edit. If
+  the moved trips all start before it too, so do they.
 
 **The saved data** (src/state.stet), for every route. These are also checked at each change.
 - An exception that leaves its rotation is saved for each of its authors in the same change. The one

@@ -8,7 +8,7 @@ import ./edits { MergeRefusal }
 import ./exception_routes { returned_view, ReturnedView }
 import ./paging { Page, PageQuery }
 import ./pattern { Refusal }
-import ./state { author_of, database, Note, SentEdit }
+import ./state { author_of, database, Note, rotation_limits, SentEdit }
 
 pub fn add_routes(edit router: http.Router<Text>) {
   router.write("POST /rotations/:id/edits", make_edit)
@@ -28,6 +28,9 @@ fn make_edit(caller: Staff<Text>, request: Request, id: Str, new: NewEdit) -> Re
       fail match e {
         error.Error(failure) => failure
         MergeRefusal(refusal) => merge_error(refusal)
+        // Every other refusal comes before this one, and the rules only see edits that get past it.
+        Refusal(:trip_after_end(_)) if state.is_out_of_revisions(id) =>
+          error.conflict("{rotation_limits}")
         Refusal(refusal) => refusal_error(refusal)
       }
     }
@@ -63,6 +66,10 @@ fn refusal_error(refusal: Refusal) -> error.Error {
     )
     :outside_calendar =>
       error.conflict("a trip would start outside the years 2000 to 2199", code: "outside_calendar")
+    :trip_after_end(trip) => error.conflict(
+      "trip {trip} was moved to start on or after that date, so cancel it or move it first",
+      code: "trip_after_end",
+    )
   }
 }
 

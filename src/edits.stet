@@ -130,15 +130,22 @@ spec fn Timeline.has_unseen_exception(self, seen_trip: TripNumber, trip: TripNum
 }
 
 // An edit of a trip is valid if its author saw that trip within the calendar, unless it restores
-// one that's gone, or disagrees with an exception that they haven't seen.
+// one that's gone, disagrees with an exception that they haven't seen, or moves the trip past an
+// end that they haven't seen.
 spec fn Timeline.allows(self, made: TripEdit) -> Bool {
   @seen.pattern.span_of(made.trip) is some(planned)
     and planned.start <= latest_day
     and match @trip_after(@unseen.size, made.trip) {
       none => made.override is not none
-      some(trip) => not @has_unseen_exception(made.trip, trip)
-        or @now.exceptions.get(trip)?.override == made.override
+      some(trip) => not @moves_past_unseen_end(made)
+        and (not @has_unseen_exception(made.trip, trip)
+          or @now.exceptions.get(trip)?.override == made.override)
     }
+}
+
+spec fn Timeline.moves_past_unseen_end(self, made: TripEdit) -> Bool {
+  made.override is some(:moved(span))
+    and any step in @unseen { step.made.change is :end and span.start >= step.made.from }
 }
 
 // What a trip had become after this many of the unseen edits.
@@ -188,7 +195,7 @@ spec fn Timeline.only_shifted(self) -> Bool {
 }
 
 fn merge_trip_edit(timeline: Timeline, wanted: TripEdit, revision: Int) -> Changed {
-  Timeline { seen, now, .. } = timeline
+  Timeline { seen, unseen, now } = timeline
   planned = seen.pattern.span_of(wanted.trip) else fail MergeRefusal.no_such_trip
   if planned.start > latest_day { fail Refusal.outside_calendar }
 
@@ -200,16 +207,20 @@ fn merge_trip_edit(timeline: Timeline, wanted: TripEdit, revision: Int) -> Chang
     }
     :became(trip) => {
       theirs = now.exceptions.get(trip)
-      if theirs is some(same) and same.override == wanted.override {
-        repeated = Exception { ..same, repeats: same.repeats + [revision] }
-        return Changed { schedule: now.with_exception(trip, repeated), orphans: [] }
-      }
-
-      if theirs is not none and theirs != seen.exceptions.get(wanted.trip) {
+      merged = if theirs is some(same) and same.override == wanted.override {
+        some(Exception { ..same, repeats: same.repeats + [revision] })
+      } else if theirs is none or theirs == seen.exceptions.get(wanted.trip) {
+        new
+      } else {
         fail MergeRefusal.trip_edited
       }
 
-      Changed { schedule: now.with_exception(trip, new), orphans: [] }
+      if wanted.override is some(:moved(span))
+          and unseen.any(step => step.made.change is :end and span.start >= step.made.from) {
+        fail MergeRefusal.pattern_edited
+      }
+
+      Changed { schedule: now.with_exception(trip, merged), orphans: [] }
     }
   }
 }

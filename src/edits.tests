@@ -89,6 +89,14 @@ test "a shift is refused if it takes a trip past an end that its author hasn't s
   ]) fails MergeRefusal.pattern_edited
 }
 
+test "a move is refused if it takes a trip past an end that its author hasn't seen" {
+  (end, late) = (onward(31, :end), move(2, span(31, 45)))
+  expect race([end, late]) fails MergeRefusal.pattern_edited
+  expect starts(race([end, move(2, span(30, 45))])) == [0, 30]
+  expect race([end, cancel(2), late]) fails MergeRefusal.trip_edited
+  expect race([end, onward(20, :end), late]).orphans.size == 1
+}
+
 test "a new rhythm doesn't erase an edit that its author hasn't seen" {
   for unseen in [
     onward(70, :shift(3)),

@@ -316,6 +316,9 @@ test "only someone who has seen an end moves a trip past it" {
 
     expect send_edit(cora, rotation, 3, move_to(2, "02-01", "02-14")).status() == 200
     expect departures(cora, rotation) == ["01-01", "02-01"]
+
+    // Asking for what's already there doesn't make up for not having seen the end.
+    expect_conflict(send_edit(cora, rotation, 1, move_to(2, "02-01", "02-14")), "pattern_edited")
   })
 }
 

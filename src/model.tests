@@ -67,11 +67,16 @@ fn Model.after(self, move: Move, revision: Int) -> Model {
     })
     :rhythm(from, at_sea, at_home) =>
       @onward(from, retimed(@rows_from(from), @end, at_sea, at_home))
-    :end(from) => @onward(from, Model {
-      rows: [],
-      end: from,
-      returned: @rows_from(from).filter_map(row => row.wish).flat_map(wish => wish.revisions),
-    })
+    :end(from) => {
+      ended = @onward(from, Model {
+        rows: [],
+        end: from,
+        returned: @rows_from(from).filter_map(row => row.wish).flat_map(wish => wish.revisions),
+      })
+
+      if ended.trips().any(((start, _, _)) => start >= from) { fail Refused {} }
+      ended
+    }
   }
 }
 

@@ -372,7 +372,12 @@ pub type Shift = Int where -365 <= it <= 365
 
 pub type Change = split | shift(Shift) | rhythm(Rhythm) | end
 
-pub type Refusal = no_trips | changes_earlier_day | overlaps_previous_trip | outside_calendar
+pub type Refusal =
+  | no_trips
+  | changes_earlier_day
+  | overlaps_previous_trip
+  | outside_calendar
+  | trip_after_end(TripNumber)
 
 // Why a change has to be refused, or none if it's valid.
 pub spec fn Pattern.refusal(self, from: CalendarDay, change: Change) -> Refusal? {

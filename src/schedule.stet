@@ -223,6 +223,22 @@ spec fn Schedule.is_gone_or_shared(self, trip: TripNumber, change: Change, after
   }
 }
 
+// Whether an end from this day would keep the trip, though it was moved to start then or later.
+fn Schedule.is_moved_past(self, trip: TripNumber, end: CalendarDay) -> Bool {
+  @exceptions.get(trip)?.override is some(:moved(moved))
+    and @pattern.span_of(trip) is some(planned)
+    and planned.start < end <= moved.start
+}
+
+fn Schedule.lowest_moved_past(self, end: CalendarDay) -> TripNumber? {
+  claim if result is some(lowest) { @is_moved_past(lowest, end) }
+  claim every trip: TripNumber {
+    if @is_moved_past(trip, end) { result is some(lowest) and lowest <= trip }
+  }
+
+  @exceptions.keys().filter(trip => @is_moved_past(trip, end)).min()
+}
+
 // Changes the pattern from a day onward, and reattaches each exception to the trip that it meant.
 pub fn Schedule.changed(self, from: CalendarDay, change: Change) -> Changed {
   // An edit from a given date onward never changes an earlier day.
@@ -303,9 +319,18 @@ pub fn Schedule.changed(self, from: CalendarDay, change: Change) -> Changed {
   // `Pattern.changed` says which trips each kind of change leaves.
   claim if succeeds { result.schedule.pattern == @pattern.changed(from, change) }
 
-  // It's refused if the pattern refuses it, and otherwise only to keep a moved trip's earlier days.
-  claim if @pattern.refusal(from, change) is some(expected) { fails reason and reason == expected }
-  claim if fails reason and @pattern.changed(from, change) returns after {
+  // It's refused if the pattern refuses it. Otherwise it's refused only to keep a moved trip's
+  // earlier days, or because a moved trip would sail after an end.
+  spec late_trip = if change is :end { @lowest_moved_past(from) } else { none }
+  claim if @pattern.refusal(from, change) is some(expected) {
+    fails reason
+      and if late_trip is none { reason == expected } else { reason is :trip_after_end(_) }
+  }
+
+  claim if fails reason and reason is :trip_after_end(trip) { late_trip == trip }
+  claim if fails reason
+      and reason is not :trip_after_end(_)
+      and @pattern.changed(from, change) returns after {
     reason is :changes_earlier_day
       and change is :rhythm(_) | :end
       and any trip, exception in @exceptions {
@@ -317,7 +342,11 @@ pub fn Schedule.changed(self, from: CalendarDay, change: Change) -> Changed {
 
   claim never panics
 
-  pattern = @pattern.changed(from, change)
+  outlasting = if change is :end { @lowest_moved_past(from) } else { none }
+  pattern = @pattern.changed(from, change) catch :no_trips {
+    fail if outlasting is some(trip) { Refusal.trip_after_end(trip) } else { Refusal.no_trips }
+  }
+
   if change is :split | :shift(_) {
     return Changed { schedule: Schedule { pattern, exceptions: @exceptions }, orphans: [] }
   }
@@ -351,6 +380,8 @@ pub fn Schedule.changed(self, from: CalendarDay, change: Change) -> Changed {
   ) {
     fail Refusal.changes_earlier_day
   }
+
+  if outlasting is some(trip) { fail Refusal.trip_after_end(trip) }
 
   prove every trip: TripNumber {
     if trip < first {

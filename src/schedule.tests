@@ -82,3 +82,12 @@ test "an edit can't drop a trip that was moved to before its date" {
   expect early.changed(day(51), :end) fails :changes_earlier_day
   expect early.changed(day(50), :end).orphans.size == 1
 }
+
+test "an end names the lowest trip that would outlast it, unless it's refused for another reason" {
+  late =
+    Schedule(fortnights()).overriding(2, :moved(span(50, 55))).overriding(1, :moved(span(51, 54)))
+  expect late.changed(day(50), :end) fails :trip_after_end(1)
+  expect late.with_exception(1, none).changed(day(50), :end) fails :trip_after_end(2)
+  expect spans(late.changed(day(52), :end).schedule) == [span(50, 55), span(51, 54)]
+  expect late.overriding(3, :moved(span(45, 48))).changed(day(50), :end) fails :changes_earlier_day
+}

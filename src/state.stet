@@ -68,6 +68,15 @@ pub fn author_of(tx: Tx) -> Person {
   Person { id: member.id, name: member.name }
 }
 
+const max_revisions = 5_000
+
+pub const rotation_limits: Literal =
+  "A rotation can have at most 5,000 revisions, 500 exceptions and 100 parts."
+
+pub fn State.is_out_of_revisions(self, rotation: Str) -> Bool {
+  @history.count_under(rotation) >= max_revisions
+}
+
 fn State.next_revision(self) -> Int { @last_revision + 1 }
 
 // Returns the new revision's number.
@@ -395,15 +404,11 @@ pub State is saved_state.Stored {
     )
 
     small_rotations = history.all_changes(before.history, ((id, _), _, added) => {
-      history.count_under(id) <= 5_000
+      history.count_under(id) <= max_revisions
         and (added?.schedule.count_with_repeats() else 0) <= 500
         and (added?.schedule.pattern.parts.size else 0) <= 100
     })
 
-    tx.guard_rule(
-      "a rotation stays within its limits",
-      small_rotations,
-      message: "A rotation can have at most 5,000 revisions, 500 exceptions and 100 parts.",
-    )
+    tx.guard_rule("a rotation stays within its limits", small_rotations, message: rotation_limits)
   }
 }
