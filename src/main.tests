@@ -371,6 +371,41 @@ test "a job's report has each worker's short rests once, by that job's own minim
   })
 }
 
+// An entry of `double_booked`. `other_job` is a path, and the days are in January 2027.
+fn booked(worker: Str, other_job: Str, first_day: Int, last_day: Int) -> Text {
+  json.object()
+    .put("worker", worker)
+    .put("other_job", other_job.trim_prefix("/jobs/"))
+    .put("first_day", january(first_day))
+    .put("last_day", january(last_day))
+    .finish()
+}
+
+fn january(day: Int) -> Text { "2027-01-{day.zero_pad(2)}" }
+
+fn double_booked(coordinator: TestClient, job: Str, from: Int, to: Int) -> Text {
+  coordinator.get("{job}/report?from={january(from)}&to={january(to)}").json_at("double_booked")
+}
+
+test "both jobs' reports show a worker who is at sea in the two at once" {
+  with_server(() => {
+    (cora, _) = (appoint("cora"), sign_up("bob"))
+    (medic, cook) = (add_job(cora, "Medic"), add_job(cora, "Cook"))
+    _ = add_rotation(cora, medic, "bob", "2027-01-01")
+    extra = add_rotation(cora, cook, "bob", "2027-01-10", trips: 1)
+    for (job, other) in [(medic, cook), (cook, medic)] {
+      expect double_booked(cora, job, 11, 20) == "[{booked("bob", other, 11, 14)}]"
+      expect double_booked(cora, job, 1, 20) == "[{booked("bob", other, 10, 14)}]"
+      expect double_booked(cora, job, 15, 20) == "[]"
+    }
+
+    _ = send_edit(cora, extra, 2, `{"type":"cancel","trip":1}`)
+    for job in [medic, cook] {
+      for from in [1, 11, 15] { expect double_booked(cora, job, from, 20) == "[]" }
+    }
+  })
+}
+
 test "a worker fetches their own trips, and then only what has changed" {
   with_server(() => {
     (cora, ann, bo) = (appoint("cora"), sign_up("ann"), sign_up("bo"))
