@@ -406,6 +406,70 @@ test "both jobs' reports show a worker who is at sea in the two at once" {
   })
 }
 
+// There are few of each, so that trips often meet.
+type Worker = ann | bo
+type JobNumber = Int where 0 <= it <= 2
+type Date = Int where 1 <= it <= 16
+type Override = canceled | moved(Date, Date)
+
+// A rotation that has one trip of 14 days, early in January.
+data Booking { worker: Worker, job: JobNumber, first_day: Date, override: Override? }
+
+fn Booking.is_at_sea(self, day: Int) -> Bool {
+  match @override {
+    none => @first_day <= day < @first_day + 14
+    some(:canceled) => false
+    some(:moved(a, b)) => min(a, b) <= day <= max(a, b)
+  }
+}
+
+fn Booking.save(self, cora: TestClient, jobs: [Text]) {
+  rotation = add_rotation(cora, jobs[@job], @worker.name, january(@first_day), trips: 1)
+  action = match @override {
+    none => return
+    some(:canceled) => Text(`{"type":"cancel","trip":1}`)
+    some(:moved(a, b)) => move_to(1, january(min(a, b))[5..], january(max(a, b))[5..])
+  }
+
+  expect send_edit(cora, rotation, cora.get(rotation).int_at("revision"), action).status() == 200
+}
+
+test "a report has just the days on which a worker is also at sea in another job" (
+  bookings: [Booking; 8],
+  from: Date,
+  length: Date,
+) {
+  set_time_limit(5m)
+  with_server(() => {
+    (cora, _, _) = (appoint("cora"), sign_up("bo"), sign_up("ann"))
+    jobs = ["Medic", "Cook", "Diver"].map(name => add_job(cora, name)).sorted()
+    for booking in bookings { booking.save(cora, jobs) }
+
+    to = from + length - 1
+    var expected = List<Text>()
+    for worker in Worker.all {
+      own = bookings.filter(booking => booking.worker == worker)
+      for first in from..=to {
+        for other in 1..=2 {
+          if first > from and is_in_both(own, other, first - 1) { continue }
+          var end = first
+          while end <= to and is_in_both(own, other, end) { end += 1 }
+          if end > first {
+            expected.push(booked(worker.name, jobs[other], first, end - 1))
+          }
+        }
+      }
+    }
+
+    expect double_booked(cora, jobs[0], from, to) == "[{expected.join(",")}]"
+  })
+}
+
+// Whether these are at sea in job 0 and in the other.
+fn is_in_both(bookings: [Booking], other: Int, day: Int) -> Bool {
+  [0, other].all(job => bookings.any(booking => booking.job == job and booking.is_at_sea(day)))
+}
+
 test "a worker fetches their own trips, and then only what has changed" {
   with_server(() => {
     (cora, ann, bo) = (appoint("cora"), sign_up("ann"), sign_up("bo"))
