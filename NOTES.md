@@ -8,9 +8,6 @@ The spec is a short brief. These are the readings that the owner should confirm.
   it sailing. It could be refused, as it is after an unseen shift.
 - **Who looks after a former coordinator's exceptions?** Here they still go back to that person, who
   can no longer see them. Only the reply to the edit shows them. They could go to the admin.
-- **Does a worker who is booked in two jobs at once cover both?** Here they do. The clash shows only
-  as a rest of 0 days on the day that they leave, so a report that starts a day later looks clean. It
-  could be listed on every day that it lasts.
 
 ## Rules that must always hold
 1. An edit from a given date onward never changes an earlier day.
@@ -23,6 +20,8 @@ The spec is a short brief. These are the readings that the owner should confirm.
 7. Only coordinators edit rotations, and a worker sees nobody's dates but their own.
 8. A valid edit that collides with no other is accepted, within the limits below.
 9. Just after an end is accepted, no trip of that rotation leaves on or after its date, moved or not.
+10. The report shows every day asked about on which a worker is at sea in this job and another, and
+    invents none.
 
 ## Other rules
 Editing a pattern
@@ -70,6 +69,9 @@ Reports
 - Each job sets its own minimum rest. No legal minimum is built in.
 - A job's report has the rests before and after its own trips that are under its own minimum, if the
   worker leaves again within the dates asked for. They're listed by worker, and then by that day.
+- A worker who is at sea in two jobs covers both, and no edit is refused for it. An entry of
+  `double_booked` is a longest stretch with one other job, cut to the dates asked for. Entries are
+  sorted by the worker's name, then first day, then `other_job`. Two rotations in one job make none.
 
 Workers and authors
 - One server is one company. Its admin appoints coordinators, and each of them may edit every job.
@@ -90,3 +92,5 @@ Limits
 - A job or a worker has at most 200 rotations. A rotation has at most 500 exceptions, 100 parts (each
   edit from a date may add one) and 5,000 revisions, after which it can't be edited or ended. A
   repeat counts as an exception.
+- A report that needs over 256 MiB gets 507, as one with a million double bookings does. Ask for
+  fewer days.

@@ -2,8 +2,8 @@
 
 An HTTP service where coordinators edit repeating crew rotations: one trip, every trip from a date
 onward, or the entire pattern. It merges their edits, keeps each exception on the trip that it meant
-or returns it to its author, and reports gaps, double coverage and short rests. Workers fetch their
-own changed dates. NOTES.md has the open questions and the finer rules.
+or returns it to its author, and reports gaps, double coverage, short rests and workers who are in two
+jobs at once. Workers fetch their own changed dates. NOTES.md has the open questions and the finer rules.
 
 ## Running it
     stet build
@@ -42,7 +42,7 @@ This cancels Ann's second trip. Then someone who hasn't seen that shifts her pat
 | | `POST /logout` | |
 | Coordinators | `POST /jobs`, `GET /jobs` | `name` and `min_rest_days` |
 | | `POST /jobs/:id/rotations`, `GET` the same | `worker`, `first_day`, `days_at_sea`, `days_at_home`, and `trips` if it ends |
-| | `GET /jobs/:id/report?from&to` | `gaps`, `double_coverage` and `short_rests` |
+| | `GET /jobs/:id/report?from&to` | `gaps`, `double_coverage`, `short_rests`, and `double_booked`, whose entries have `worker`, `other_job`, `first_day` and `last_day` |
 | | `GET /rotations/:id` | Its pattern and `revision` |
 | | `GET /rotations/:id/trips?from&to` | Its numbered trips, with exceptions applied |
 | | `GET /rotations/:id/exceptions` | Its canceled and moved trips, each `made_by` one edit and `also_made_by` any that repeated it |
@@ -116,6 +116,8 @@ proved not to panic, and the rest isn't.
   two or more people. Each stretch names just those people, and ends only when one joins or leaves.
 - Given a worker's rotations, no short rest before a departure on those dates is missed or invented,
   and each has its true length.
+- Given a worker's rotations, their double bookings have exactly the days on which they're at sea in
+  this job and the other that's named. No stretch is cut in two. Their order is only tested.
 - Given a rotation's old and new schedules, the changed days are exactly those that differ.
 
 **Privacy** (src/privacy.stet)

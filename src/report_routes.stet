@@ -5,6 +5,7 @@ import json { Json }
 import time
 import server/http { Request, Staff }
 import server/verbs { Verbs }
+import ./bookings { double_bookings }
 import ./coverage { coverage_of }
 import ./dates { Dates, dates_of, Window }
 import ./days { date_of }
@@ -15,28 +16,35 @@ pub fn add_routes(edit router: http.Router<Text>) { router.read("GET /jobs/:id/r
 
 data DoubleView { dates: format.Flat<Dates>, workers: List<Text> }
 data RestView { worker: Text, departs: time.Date, days_at_home: Int }
+data BookingView { worker: Text, other_job: Text, dates: format.Flat<Dates> }
 
 data Report is Json {
   gaps: List<Dates>,
   double_coverage: List<DoubleView>,
   short_rests: List<RestView>,
+  double_booked: List<BookingView>,
 }
 
 fn report(_: Staff<Text>, request: Request, id: Str, window: Window) -> Report {
   span = window.span()
   database.read(request, state => {
     min_rest = error.found(state.jobs.get(id)).min_rest_days
-    var rests = List<RestView>()
+    var rests = List<RestView>(), booked = List<BookingView>()
     for worker in state.workers_in(id) {
-      for ShortRest { departs, days_at_home } in short_rests(
-        state.duties_of(worker.id),
-        id,
-        min_rest,
-        span,
-      ) {
+      duties = state.duties_of(worker.id)
+      for ShortRest { departs, days_at_home } in short_rests(duties, id, min_rest, span) {
         rests.push(RestView { worker: worker.name, departs: date_of(departs), days_at_home })
       }
+
+      booked += double_bookings(duties, id, span).map(booking => BookingView {
+        worker: worker.name,
+        other_job: booking.other_job,
+        dates: format.Flat(dates_of(booking.span)),
+      })
     }
+
+    // The sort is stable, so each worker's bookings keep their order.
+    booked.sort_by(booking => booking.worker[..])
 
     coverage = coverage_of(state.duties_in(id), span)
     Report {
@@ -46,6 +54,7 @@ fn report(_: Staff<Text>, request: Request, id: Str, window: Window) -> Report {
         workers: run.value,
       }),
       short_rests: rests,
+      double_booked: booked,
     }
   })
 }

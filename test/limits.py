@@ -102,6 +102,14 @@ def check():
     assert sorted((len(item["added"]), len(item["removed"])) for item in changes) == [(0, 366), (365, 366)]
     assert len(call(ann, f"/me/changes?{WINDOW}")["items"]) == 199
 
+    # Bo is at sea in 200 jobs at once. Ann's 200 rotations are all in one.
+    assert report["double_booked"] == []
+    call(None, "/join", {"name": "bo", "password": "bo's password"})
+    for _ in range(200):
+        job = "/jobs/" + call(admin, "/jobs", {"name": "j", "min_rest_days": 1}, 201)["id"]
+        call(admin, f"{job}/rotations", dict(Rotation.BODY, worker="bo"), 201)
+    assert len(call(admin, f"{job}/report?{WINDOW}")["double_booked"]) == 199 * 366
+
     server.terminate()
     assert server.wait(30) == 0, "the server didn't stop cleanly"
 
