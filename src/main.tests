@@ -322,6 +322,33 @@ test "only someone who has seen an end moves a trip past it" {
   })
 }
 
+test "a late end or shift is refused if an unseen rhythm took its trip to before its date" {
+  with_rotation((cora, rotation) => {
+    dev = appoint("dev")
+    _ = send_edit(cora, rotation, 1, `{"type":"rhythm","days_at_sea":14,"days_at_home":13}`)
+    for late in [
+      `{"type":"end","from":"2027-02-26"}`,
+      `{"type":"shift","from":"2027-02-26","days":2}`,
+    ] {
+      expect_conflict(send_edit(dev, rotation, 1, late), "pattern_edited")
+    }
+
+    expect send_edit(dev, rotation, 1, `{"type":"shift","days":2}`).int_at("revision") == 3
+    expect departures(dev, rotation)[..3] == ["01-03", "01-30", "02-26"]
+  })
+}
+
+test "a late end is accepted if an unseen rhythm left the trips before its date alone" {
+  with_rotation((cora, rotation) => {
+    longer = `{"type":"rhythm","from":"2027-02-26","days_at_sea":21,"days_at_home":21}`
+    _ = send_edit(cora, rotation, 1, longer)
+    end = `{"type":"end","from":"2027-02-26"}`
+    expect send_edit(appoint("dev"), rotation, 1, end).status() == 200
+    expect cora.get("{rotation}/trips?from=2027-01-20&to=2027-12-31").json_at("trips")
+      == `[{"trip":2,"first_day":"2027-01-29","last_day":"2027-02-11"}]`
+  })
+}
+
 test "a job's report shows the gaps and double coverage that a shift leaves" {
   with_server(() => {
     (cora, _, _) = (appoint("cora"), sign_up("ann"), sign_up("bo"))
