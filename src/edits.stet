@@ -365,3 +365,23 @@ pub proof fn late_rhythm_undoes_nothing(
     }
   }
 }
+
+// An unseen rhythm hides no days from a late end or shift. If one gets past it, then the trips that
+// it doesn't reach are at sea, from its date on, on just the days that its author knew of.
+pub proof fn late_edit_misses_nothing(
+  wanted: PatternEdit,
+  unseen: Step,
+  before: Pattern,
+  day: Int,
+) {
+  require wanted.change is :end | :shift(_), unseen.made.change is :rhythm(_)
+  require before.first_trip_from(unseen.made.from) is not none
+  require not collides(wanted, unseen, before), day >= wanted.from
+  claim sails_unreached(wanted.from, unseen.after, day) == sails_unreached(wanted.from, before, day)
+}
+
+spec fn sails_unreached(from: Int, pattern: Pattern, day: Int) -> Bool {
+  any trip: TripNumber {
+    pattern.sails(trip, day) and not reaches(from, pattern, trip)
+  }
+}
