@@ -3,9 +3,6 @@
 ## Open questions
 The spec is a short brief. These are the readings that the owner should confirm.
 
-- **Should an edit from a date collide with an unseen rhythm?** Here a late shift or end applies to
-  the new trips. If the rhythm took February 26's trip to February 24, an end from February 26 leaves
-  it sailing. It could be refused, as it is after an unseen shift.
 - **Who looks after a former coordinator's exceptions?** Here they still go back to that person, who
   can no longer see them. Only the reply to the edit shows them. They could go to the admin.
 
@@ -59,7 +56,10 @@ Editing from an old revision
   shift. A rhythm is refused if it starts before an unseen shift, or no later than an unseen rhythm,
   even if it would change nothing. Unless it's a split, an edit is also refused if an unseen shift
   took a trip across its date, or if it would take the pattern's last trip to or past the date of an
-  unseen end. Other edits apply in the order they arrive.
+  unseen end.
+- An end or a shift is also refused (`pattern_edited`) if the last trip that starts before its date
+  has other planned dates just after an unseen rhythm than the last such trip had just before it. If
+  no trip starts before its date, there's no such clash. Other edits apply in the order they arrive.
 
 Reports
 - Every day that's asked about needs one person at sea, even before a job's first trip. A handover

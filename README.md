@@ -98,6 +98,8 @@ proved not to panic, and the rest isn't.
 - An edit of the pattern is accepted exactly if it's valid today and collides with no unseen edit,
   by the rule in NOTES.md. A new rhythm that's accepted straight after an unseen shift or rhythm
   leaves that edit's first trip starting on the day that it was given.
+- If an end or a shift gets past an unseen rhythm, that rhythm added and removed no planned day at
+  sea, from the edit's date on, among the trips that start before it.
 - If a pattern's trips all start before the date of an unseen end, they still do after the edit. If
   the moved trips all start before it too, so do they.
 

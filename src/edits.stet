@@ -254,6 +254,19 @@ spec fn Step.takes_trip_across(self, day: Int, before: Pattern) -> Bool {
   any trip: TripNumber { reaches(day, before, trip) != reaches(day, @after, trip) }
 }
 
+// Whether these are the dates of the last trip that an edit from this day doesn't reach.
+spec fn is_last_before(from: Int, pattern: Pattern, span: Span) -> Bool {
+  span.start < from
+    and (any trip: TripNumber { pattern.span_of(trip) == span })
+    and reaches_all(from, span.start + 1, pattern)
+}
+
+spec fn Step.changes_last_before(self, day: Int, before: Pattern) -> Bool {
+  any span: Span {
+    is_last_before(day, before, span) != is_last_before(day, @after, span)
+  }
+}
+
 // The rule in NOTES.md, in terms of the trips that each edit reaches.
 spec fn clashes(wanted: PatternEdit, unseen: Step, before: Pattern) -> Bool {
   covers_theirs = reaches_all(wanted.from, unseen.made.from, before)
@@ -262,7 +275,8 @@ spec fn clashes(wanted: PatternEdit, unseen: Step, before: Pattern) -> Bool {
     :shift(_) => (wanted.change is not :split and unseen.takes_trip_across(wanted.from, before))
       or (wanted.change is :shift(_) and covers_theirs and is_within_theirs)
       or (wanted.change is :rhythm(_) and not is_within_theirs)
-    :rhythm(_) => wanted.change is :rhythm(_) and covers_theirs
+    :rhythm(_) => (wanted.change is :rhythm(_) and covers_theirs)
+      or (wanted.change is :shift(_) | :end and unseen.changes_last_before(wanted.from, before))
     :split | :end => false
   }
 }
@@ -303,7 +317,10 @@ fn collides(wanted: PatternEdit, unseen: Step, before: Pattern) -> Bool {
     // A new rhythm replaces later shifts and rhythms.
     (:rhythm(_), :shift(_)) => has_crossed or (mine is some(first) and first < theirs)
     (:rhythm(_), :rhythm(_)) => mine is some(first) and first <= theirs
-    (:shift(_) | :end, :rhythm(_)) => false
+
+    // A new rhythm renumbers trips, so this goes by their dates.
+    (:shift(_) | :end, :rhythm(_)) =>
+      unseen.after.last_trip_before(wanted.from)?.span != before.last_trip_before(wanted.from)?.span
   }
 }
 

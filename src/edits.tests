@@ -107,9 +107,27 @@ test "a new rhythm doesn't erase an edit that its author hasn't seen" {
   }
 
   expect starts(race([onward(20, :shift(3)), onward(20, three_weeks)])) == [0, 31, 73, 115]
-  expect starts(race([onward(20, three_weeks), onward(70, :shift(3))])) == [0, 28, 73, 115]
+  expect starts(race([onward(20, three_weeks), onward(28, :shift(3))])) == [0, 31, 73, 115]
   expect starts(race([onward(20, three_weeks), onward(70, :rhythm(rhythm(14, 14)))]))
     == [0, 28, 70, 98]
+}
+
+test "an end or a shift is refused once a rhythm has changed the last trip before its date" {
+  change = each(Change.shift(3), :end)
+
+  // Trip 2 was days 28 to 41, and is now a week longer. Trip 3 has left day 56 for day 70.
+  for from in [29, 56, 70] {
+    expect race([onward(20, three_weeks), onward(from, change)]) fails MergeRefusal.pattern_edited
+    expect starts(race([onward(20, three_weeks), onward(from, :split)])) == [0, 28, 70, 112]
+  }
+
+  // Days 84 to 97 were trip 4, and are now trip 3.
+  expect starts(race([onward(0, :rhythm(rhythm(14, 28))), onward(100, change)])) == [0, 42, 84]
+}
+
+test "a rhythm is compared with the pattern just before it, and not with the author's" {
+  edits = [onward(0, :shift(2)), onward(50, three_weeks), onward(50, :end)]
+  expect starts(race(edits)) == [2, 30]
 }
 
 test "a trip has to be in the pattern, and within the calendar" {

@@ -209,6 +209,23 @@ pub fn Pattern.first_trip_from(self, from: CalendarDay) -> TripNumber? {
   part.first_trip_from(from)
 }
 
+// Returns the last trip that starts before this day. An edit from that day stops just short of it.
+pub fn Pattern.last_trip_before(self, from: CalendarDay) -> Trip? {
+  claim if result is some(last) {
+    @span_of(last.number) == last.span and last.span.start < from
+  }
+
+  claim every trip: TripNumber {
+    if @span_of(trip) is some(span) and span.start < from {
+      result is some(last) and (trip == last.number or span.end <= last.span.start)
+    }
+  }
+
+  part = try @parts.last_where(each => each.first_day < from)
+  number = min(part.first_trip + (from - 1 - part.first_day) / part.rhythm.cycle(), part.last_trip)
+  Trip { number, span: part.span_of(number) }
+}
+
 // Returns the trips before `first`, and the rest.
 fn Pattern.cut(self, first: TripNumber) -> (Pattern, Pattern) {
   require @has(first)

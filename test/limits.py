@@ -83,7 +83,7 @@ def check():
     busy.edit(type="split", **{"from": date(600)}, status=409)
     for _ in range(4399):
         busy.edit(type="rhythm", days_at_sea=1, days_at_home=1)
-    assert busy.edit(type="end", **{"from": date(1)}, status=409)["error"] == "trip_after_end"
+    assert busy.edit(base=busy.first, type="end", **{"from": date(1)}, status=409)["error"] == "trip_after_end"
     busy.edit(base=busy.first, type="restore", trip=600)
     full = busy.edit(type="restore", trip=600, status=409)
     assert busy.edit(type="end", **{"from": date(1)}, status=409) == full, full
