@@ -3,11 +3,11 @@ import json
 import tasks
 import server/access_test { Customer }
 import server/request_search
-import server/scenarios { Reply, TestClient, anonymous, wait }
+import server/scenarios { Reply, TestClient, anonymous, kill, start, wait }
 import server/two_worlds
 import ./scenes {
   add_job, add_rotation, admin_settings, appoint, departures, fortnights_from, ids_in, log_in,
-  send_edit, sign_up,
+  send_edit, set_role, sign_up,
 }
 
 with scenarios
@@ -225,6 +225,37 @@ test "taking back your own cancellation doesn't undo another's that you haven't 
     expect attached.text_at("items.0.also_made_by.0.author") == "cora"
     expect send_edit(dev, rotation, 3, restore).status() == 200
     expect departures(cora, rotation).has("02-26")
+  })
+}
+
+test "the admin looks after a former coordinator's returned exceptions, until she's back" {
+  with_rotation((cora, rotation) => {
+    (admin, dev) = (log_in("admin"), appoint("dev"))
+    _ = send_edit(cora, rotation, 1, `{"type":"cancel","trip":3}`)
+    _ = send_edit(cora, rotation, 2, `{"type":"cancel","trip":4}`)
+    _ = send_edit(dev, rotation, 3, `{"type":"cancel","trip":5}`)
+    set_role(admin, "cora", "worker")
+    ended = send_edit(dev, rotation, 4, end_in_february)
+
+    waiting = admin.get("/returned")
+    expect ids_in(waiting) == [2, 3]
+    expect waiting.json_at("items.0") == ended.json_at("returned.0")
+    for (client, status) in [(dev, 403), (cora, 403), (anonymous(), 401)] {
+      expect client.get("/returned").status() == status
+      expect client.delete("/returned/2").status() == status
+    }
+
+    expect admin.delete("/returned/2").status() == 204
+    for id in ["4", "2", "1", "99", "-1", "x"] {
+      expect admin.delete("/returned/{id}").status() == 404
+    }
+
+    kill()
+    start([])
+    set_role(admin, "cora", "coordinator")
+    expect ids_in(cora.get("/me/returned")) == [3] and ids_in(dev.get("/me/returned")) == [4]
+    expect admin.get("/returned").body == `{"items":[],"next":null}`
+    expect admin.delete("/returned/3").status() == 404
   })
 }
 

@@ -10,9 +10,13 @@ pub fn sign_up(name: Str) -> TestClient {
 
 pub fn appoint(name: Str) -> TestClient {
   coordinator = sign_up(name)
-  role = json.object().put("name", name).put("role", "coordinator").finish()
-  expect log_in("admin").post("/roles", role).status() == 204
+  set_role(log_in("admin"), name, "coordinator")
   coordinator
+}
+
+pub fn set_role(admin: TestClient, name: Str, role: Str) {
+  body = json.object().put("name", name).put("role", role).finish()
+  expect admin.post("/roles", body).status() == 204
 }
 
 pub fn log_in(name: Str) -> TestClient {
