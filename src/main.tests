@@ -259,6 +259,79 @@ test "the admin looks after a former coordinator's returned exceptions, until sh
   })
 }
 
+type Author = cora | dev | admin
+
+// The last two pick from all of the exceptions that were ever returned.
+data Event =
+  | loses_exception(Author)
+  | changes_role(Author)
+  | dismisses_as_own(Author, u8)
+  | dismisses_as_admin(Author, u8)
+
+// Reads a list of returned exceptions in pages of two.
+fn all_ids(client: TestClient, path: Str) -> List<Int> {
+  var ids = List<Int>(), cursor = ""
+  loop {
+    page = client.get("{path}?limit=2&cursor={cursor}")
+    expect ids_in(page).size <= 2
+    ids += ids_in(page)
+    if page.json_at("next") == "null" { return ids }
+    cursor = page.text_at("next")
+  }
+}
+
+test "a returned exception is always in one person's list, and only they dismiss it" (
+  events: [Event; 10],
+) {
+  set_time_limit(5m)
+  with_rotation((cora, rotation) => {
+    admin = log_in("admin")
+    clients = [cora, appoint("dev"), admin]
+    _ = send_edit(admin, rotation, 1, end_in_february)
+
+    var serves = [true; 3], made = List<Int>(), waiting = List<(Int, Author)>()
+    opening = [Author.dev, :cora, :admin, :dev].map(author => Event.loses_exception(author))
+    for event in opening + events {
+      match event {
+        :loses_exception(who) => if serves[Int(who)] {
+          id = send_edit(clients[Int(who)], rotation, 1, `{"type":"cancel","trip":3}`)
+            .int_at("revision")
+          made.push(id)
+          waiting.push((id, who))
+        }
+        :changes_role(who) => if who != :admin {
+          serves[Int(who)] = not serves[Int(who)]
+          set_role(admin, who.name, if serves[Int(who)] { "coordinator" } else { "worker" })
+        }
+        :dismisses_as_own(who, pick) | :dismisses_as_admin(who, pick) => {
+          id = made[pick % made.size]
+          (path, may_ask, is_theirs) = if event is :dismisses_as_own(_, _) {
+            ("/me/returned", serves[Int(who)], waiting.has((id, who)))
+          } else {
+            (
+              "/returned",
+              who == :admin,
+              waiting.any(((other, author)) => other == id and not serves[Int(author)]),
+            )
+          }
+
+          status = clients[Int(who)].delete("{path}/{id}").status()
+          expect status == if not may_ask { 403 } else if is_theirs { 204 } else { 404 }
+          if status == 204 { waiting.retain(((other, _)) => other != id) }
+        }
+      }
+
+      for who in Author.all.filter(author => serves[Int(author)]) {
+        own = waiting.filter(((_, author)) => author == who)
+        expect all_ids(clients[Int(who)], "/me/returned") == own.map(((id, _)) => id)
+      }
+
+      left = waiting.filter(((_, author)) => not serves[Int(author)])
+      expect all_ids(admin, "/returned") == left.map(((id, _)) => id)
+    }
+  })
+}
+
 test "a new rhythm starts no trip after an end that its author hadn't seen" {
   with_rotation((cora, rotation) => {
     _ = send_edit(cora, rotation, 1, `{"type":"end","from":"2027-02-01"}`)
