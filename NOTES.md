@@ -1,10 +1,7 @@
 # Notes
 
 ## Open questions
-The spec is a short brief. These are the readings that the owner should confirm.
-
-- **Who looks after a former coordinator's exceptions?** Here they still go back to that person, who
-  can no longer see them. Only the reply to the edit shows them. They could go to the admin.
+None.
 
 ## Rules that must always hold
 1. An edit from a given date onward never changes an earlier day.
@@ -19,6 +16,8 @@ The spec is a short brief. These are the readings that the owner should confirm.
 9. Just after an end is accepted, no trip of that rotation leaves on or after its date, moved or not.
 10. The report shows every day asked about on which a worker is at sea in this job and another, and
     invents none.
+11. Every returned exception can be read by its author or by the admin until it's dismissed, and
+    nobody dismisses a serving coordinator's but that coordinator.
 
 ## Other rules
 Editing a pattern
@@ -82,8 +81,10 @@ Workers and authors
   The jumps show a worker how many edits were made elsewhere, but not whose, or any dates.
 - A cancel or a move that repeats a trip's exception adds an author to it, with their own note. Each
   of those edits is returned separately, and only someone who has seen them all may replace it.
-- A returned exception waits until its author dismisses it. They see it only while a coordinator.
-  Its `lost_at` is the edit that dropped its trip, or its own revision if the trip was already gone.
+- A returned exception waits until it's dismissed. While its author is only a worker, the admin alone
+  lists and dismisses it. If they're appointed again, it's theirs alone once more.
+- Returned exceptions are listed by `id`, which is the revision that made each. `lost_at` is the edit
+  that dropped its trip, or its own revision if the trip was already gone.
 - Accounts, jobs and rotations are never renamed or deleted, and a job's minimum rest is fixed.
 
 Limits

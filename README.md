@@ -3,7 +3,7 @@
 An HTTP service where coordinators edit repeating crew rotations: one trip, every trip from a date
 onward, or the entire pattern. It merges their edits, keeps each exception on the trip that it meant
 or returns it to its author, and reports gaps, double coverage, short rests and workers who are in two
-jobs at once. Workers fetch their own changed dates. NOTES.md has the open questions and the finer rules.
+jobs at once. Workers fetch their own changed dates. NOTES.md has the finer rules.
 
 ## Running it
     stet build
@@ -49,6 +49,7 @@ This cancels Ann's second trip. Then someone who hasn't seen that shifts her pat
 | | `POST /rotations/:id/edits`, `GET` the same | `base`, `action`, and an optional `note` |
 | | `GET /me/returned`, `DELETE /me/returned/:id` | Your exceptions that lost their trips |
 | The admin | `POST /roles` | `name`, and a `role` of `coordinator` or `worker` |
+| | `GET /returned`, `DELETE /returned/:id` | The returned exceptions of everyone who is now only a worker |
 
 Ranges of dates include both ends. Jobs, edits and returned exceptions come in pages, by `limit` and
 `cursor`. Send an `Idempotency-Key` header to make an edit safe to retry.
@@ -108,7 +109,8 @@ proved not to panic, and the rest isn't.
   way round that is an edit of a trip, which may replace one exception.
 - A cancel or a move that's accepted is on a trip in its author's name, or is returned to them.
 - Only coordinators change jobs, rotations and returned exceptions. No revision is ever edited or
-  removed, and only its author dismisses a returned exception.
+  removed. A returned exception is dismissed only by its author, or by the admin if its author is
+  only a worker.
 
 **The answers,** within the dates asked for
 - The lookups find exactly a job's or a worker's rotations, at the right revisions.
@@ -137,6 +139,8 @@ A change that would pass a limit on rotations, revisions, exceptions or parts is
 - On the whole server: reading requests, passing the right values to the proved code, turning its
   results into replies, and which error a refused edit gets. So are edits at the same time, crashes,
   bad disks, and that a worker can't read a coordinator's routes.
+- On the whole server, with random cases: that each returned exception is in its author's list or the
+  admin's as roles change, and that a report has each worker's double bookings, in order.
 - In two worlds, with and without a shift of one worker's pattern: that no route tells their partner
   anything different.
 - On the built program, in test/limits.py: the limits, and restarting after a kill.

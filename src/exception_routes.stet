@@ -1,18 +1,20 @@
 // The routes that show exceptions: those on a rotation's trips, and those that came back to their
-// authors.
+// authors. The admin stands in for an author who is no longer a coordinator.
 import error
 import json { Json }
 import server/http { Request, Response, Staff }
-import server/verbs { Verbs }
+import server/verbs { HasRole, Verbs }
 import ./actions { Action, action_of }
 import ./dates { Dates, dates_of }
 import ./paging { Page, PageQuery }
-import ./state { database, Returned, State }
+import ./state { admin_role, database, is_only_worker, Returned, State }
 
 pub fn add_routes(edit router: http.Router<Text>) {
   router.read("GET /rotations/:id/exceptions", list_attached)
   router.read("GET /me/returned", list_returned)
   router.write("DELETE /me/returned/:id", dismiss)
+  router.read("GET /returned", list_for_workers)
+  router.write("DELETE /returned/:id", dismiss_for_worker)
 }
 
 // The edit that made an exception, as it was sent. Its trip may have another number by now.
@@ -82,6 +84,32 @@ fn dismiss(caller: Staff<Text>, request: Request, id: Int) -> Response {
   database.write(request, caller, (state, tx) => {
     if not state.returned.has((tx.user_id, id)) { fail error.not_found() }
     state.returned.remove((tx.user_id, id))
+    http.empty(204)
+  })
+}
+
+type Admin = HasRole<Text, admin_role>
+
+fn list_for_workers(_: Admin, request: Request, query: PageQuery) -> Page<ReturnedView> {
+  members = database.members()
+  database.read(request, state => {
+    oldest_first = state.returned.all_by(it => it.id)
+    page = oldest_first.page(query.cursor, query.limit, ((author, id), row) => {
+      if is_only_worker(members, author) { some(returned_view(state, id, row)) } else { none }
+    })
+
+    Page { items: page.items, next: page.next }
+  })
+}
+
+fn dismiss_for_worker(admin: Admin, request: Request, id: Int) -> Response {
+  database.write(request, admin.caller, (state, tx) => {
+    // The rules go by the role that the caller has when the change is made.
+    if tx.role < admin_role { fail error.forbidden() }
+
+    (author, _) = error.found(state.returned.all_with_key(it => it.id, id).keys().first())
+    if not is_only_worker(tx.members, author) { fail error.not_found() }
+    state.returned.remove((author, id))
     http.empty(204)
   })
 }

@@ -684,6 +684,23 @@ test "when two coordinators make the same shift at once, it's made once" {
   })
 }
 
+test "the admin can't dismiss an exception once its author has it back" {
+  with_rotation((cora, rotation) => {
+    admin = log_in("admin")
+    _ = send_edit(cora, rotation, 1, `{"type":"cancel","trip":3}`)
+    _ = send_edit(cora, rotation, 2, end_in_february)
+    set_role(admin, "cora", "worker")
+    takers = simulate(only: [], () => tasks.map_index(3, i => {
+      if i > 0 { return admin.delete("/returned/2").status() == 204 }
+      set_role(admin, "cora", "coordinator")
+      ids_in(cora.get("/me/returned")) == [2]
+    }))
+
+    expect takers.count(has_it => has_it) == 1
+    expect ids_in(cora.get("/me/returned")).has(2) == takers[0]
+  })
+}
+
 test "a worker who asks during an edit hears of it exactly once" {
   with_rotation((cora, rotation) => {
     (ann, changes) = (log_in("ann"), "/me/changes?from=2027-01-01&to=2027-04-30&since=")
@@ -760,6 +777,7 @@ fn set_up_worker(name: Str) -> Customer {
   (worker, coordinator) = (sign_up(name), appoint("{name}-boss"))
   job = add_job(coordinator, "Medic {name}")
   rotation = add_rotation(coordinator, job, name, "2027-01-01")
+  first_revision = coordinator.get(rotation).int_at("revision")
   for action in [
     `{"type":"rhythm","days_at_sea":14,"days_at_home":21}`,
     `{"type":"split","from":"2027-03-01"}`,
@@ -773,6 +791,10 @@ fn set_up_worker(name: Str) -> Customer {
     expect send_edit(coordinator, rotation, base, action, note: "About {name}").status() == 200
   }
 
+  // A former coordinator leaves an exception for the admin.
+  _ = send_edit(appoint("{name}-former"), rotation, first_revision, `{"type":"cancel","trip":20}`)
+  set_role(log_in("admin"), "{name}-former", "worker")
+
   window = "from=2027-01-01&to=2027-04-30"
   for path in ["{job}/report", "{rotation}/trips"] {
     expect coordinator.get("{path}?{window}").status() == 200
@@ -783,7 +805,8 @@ fn set_up_worker(name: Str) -> Customer {
   Customer {
     people: [worker],
     staff: [log_in("admin"), coordinator],
-    staff_only: ["/jobs/*", "/rotations/*", "/me/returned/*", "/roles"],
+    staff_only: ["/jobs/*", "/rotations/*", "/me/returned/*", "/returned/*", "/roles"],
+    refused: [(coordinator, "/returned/*")],
   }
 }
 

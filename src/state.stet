@@ -1,5 +1,6 @@
 // The stored data, and the rules that every change to it follows.
 import error
+import server/members { Members }
 import server/saved_state { Tx }
 import server/store
 import ./coverage { Duty }
@@ -12,6 +13,12 @@ import ./schedule { Exception, Orphan, Schedule }
 // A member's role is 0 for a worker. A higher role includes the lower ones.
 pub const coordinator_role = 1
 pub const admin_role = 2
+
+// The admin looks after the returned exceptions of such a member, who can't see them.
+pub fn is_only_worker(members: Members, id: Str) -> Bool {
+  member = members.get(id) else panic("accounts are never removed")
+  member.role < coordinator_role
+}
 
 pub type JobName = Text where 1 <= it.size <= 200
 
@@ -44,8 +51,15 @@ pub data Revision {
   schedule: Schedule,
 }
 
-// An exception that lost its trip, and waits for its author to dismiss it.
+// An exception that lost its trip, and waits to be dismissed.
 pub data Returned { rotation: Text, meant: Span, lost_at: Int }
+
+// A returned exception's id is the revision that made it.
+pub data ReturnedIndexes { id: store.Index<Int> }
+
+pub ReturnedIndexes is store.Indexes<(Text, Int), Returned> {
+  fn add_keys(edit self, key: (Text, Int), _returned: Returned) { @id.add(key.1) }
+}
 
 pub type State {
   pub jobs: store.Table<Text, Job> = store.Table(),
@@ -57,7 +71,7 @@ pub type State {
   pub readonly last_revision: Int = 0,
 
   // By the exception's author and the revision that made it.
-  pub returned: store.Table<(Text, Int), Returned> = store.Table(),
+  pub returned: store.Table<(Text, Int), Returned, store.InMemory, ReturnedIndexes> = store.Table(),
 }
 
 pub State is store.Tables
@@ -382,11 +396,16 @@ pub State is saved_state.Stored {
     kept_new = tx.keeps_rule("a new exception is attached or returned", none_dropped)
     proved require kept_new
 
-    only_authors = returned.all_changes(
-      before.returned,
-      ((author, _), was, _) => was is none or author == tx.user_id,
+    only_authors = returned.all_changes(before.returned, ((author, _), was, _) => {
+      was is none
+        or author == tx.user_id
+        or (tx.role >= admin_role and is_only_worker(tx.members, author))
+    })
+
+    kept_returned = tx.keeps_rule(
+      "only its author, or the admin for a worker, dismisses a returned exception",
+      only_authors,
     )
-    kept_returned = tx.keeps_rule("only its author dismisses a returned exception", only_authors)
     proved require kept_returned
 
     few_rotations = rotations.all_new_values(

@@ -42,11 +42,24 @@ test "only coordinators make changes" {
     == (role > 0)
 }
 
-test "only its author dismisses a returned exception" {
+test "a coordinator dismisses only their own returned exceptions" {
   expect is_allowed(state => state.returned.remove(("cora", 1)))
   expect not is_allowed(state => state.returned.remove(("dev", 1)))
   expect is_allowed(state => state.returned.insert(("dev", 2), lost()))
   expect not is_allowed(role: 0, state => state.returned.insert(("dev", 2), lost()))
+}
+
+test "the admin dismisses another's returned exception only if they're a worker" {
+  (role, authors_role) = (each(0..=admin_role), each(0..=admin_role))
+  var before = State {}, tx = saved_state.fake_tx("cora", Moment.epoch(), role)
+  author = members.add_account(edit tx, "dev", members.no_password(), database).id
+  members.set_role(edit tx, author, authors_role, members.allowed_by_app(), database)
+  before.returned.insert((author, 1), lost())
+
+  var after = copy before
+  after.returned.remove((author, 1))
+  saved_state.run_rules(before, after, edit tx)
+  expect (tx.broken_rule is none) == (role == admin_role and authors_role == 0)
 }
 
 test "history is never rewritten" {

@@ -23,18 +23,18 @@ def start():
     connection = http.client.HTTPConnection("127.0.0.1", int(os.environ["PORT"]), timeout=60)
 
 
-def call(token, path, body=None, status=200):
+def call(token, path, body=None, status=200, method=None):
     headers = {"content-type": "application/json"}
     if token:
         headers["authorization"] = f"Bearer {token}"
     began = time.monotonic()
-    connection.request("POST" if body else "GET", path, body and json.dumps(body), headers)
+    connection.request(method or ("POST" if body else "GET"), path, body and json.dumps(body), headers)
     reply = connection.getresponse()
     text = reply.read()
     if (took := time.monotonic() - began) > 0.1:
         print(f"{took:.2f} s and {len(text)} bytes for {path}")
     assert reply.status == status, (path, body, reply.status, text[:300])
-    return json.loads(text)
+    return text and json.loads(text)
 
 
 class Rotation:
@@ -44,12 +44,12 @@ class Rotation:
 
     def __init__(self, admin, job):
         created = call(admin, f"{job}/rotations", self.BODY, 201)
-        self.admin, self.path = admin, f"/rotations/{created['id']}"
+        self.author, self.path = admin, f"/rotations/{created['id']}"
         self.first = self.latest = created["revision"]
 
     def edit(self, base=None, status=200, **action):
         body = {"base": base or self.latest, "action": action, "note": "n" * 1000}
-        reply = call(self.admin, f"{self.path}/edits", body, status)
+        reply = call(self.author, f"{self.path}/edits", body, status)
         self.latest = reply.get("revision", self.latest)
         return reply
 
@@ -72,10 +72,15 @@ def check():
     seen = call(ann, f"/me/trips?{WINDOW}")
     assert [len(item["trips"]) for item in seen["items"]] == [366] * 200
 
-    # One edit returns every exception.
+    # One edit returns every exception, to Cora, who is then made a worker.
+    cora = call(None, "/join", {"name": "cora", "password": "cora password"})["token"]
+    call(admin, "/roles", {"name": "cora", "role": "coordinator"}, 204)
+    ended.author = cora
     ended.fill()
     assert len(ended.edit(type="end", **{"from": date(0)})["returned"]) == 500
-    assert len(call(admin, "/me/returned?limit=200")["items"]) == 200
+    returned = call(cora, "/me/returned?limit=200")["items"]
+    assert len(returned) == 200
+    call(admin, "/roles", {"name": "cora", "role": "worker"}, 204)
 
     # The last of a rotation's 5,000 revisions is merged from its first, past 4,498 pattern edits.
     busy.fill()
@@ -93,6 +98,8 @@ def check():
     server.wait()
     start()
 
+    assert call(admin, "/returned?limit=200")["items"] == returned
+    call(admin, f"/returned/{returned[0]['id']}", status=204, method="DELETE")
     assert call(admin, busy.path)["revision"] == busy.latest
     assert len(call(admin, f"{busy.path}/exceptions")["items"]) == 500
     assert len(call(admin, f"{busy.path}/trips?{WINDOW}")["trips"]) == 365
