@@ -49,8 +49,8 @@ Editing from an old revision
   cancel or a move is returned at once, and a restore is refused (`trip_gone`).
 - If someone has since given that trip another exception, the edit is refused (`trip_edited`),
   unless it asks for the same thing.
-- Otherwise a move is refused (`pattern_edited`) if its trip is still there, and would start on or
-  after the date of an unseen end. That goes even for one that repeats the trip's exception.
+- A move is refused (`pattern_edited`) if its trip is still there, and would start on or after the
+  date of an unseen end, even if it repeats the trip's exception. Other refusals and limits come first.
 - An edit of the pattern is refused (`pattern_edited`) if it shifts from the same trip as an unseen
   shift. A rhythm is refused if it starts before an unseen shift, or no later than an unseen rhythm,
   even if it would change nothing. Unless it's a split, an edit is also refused if an unseen shift

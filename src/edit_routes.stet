@@ -27,10 +27,15 @@ fn make_edit(caller: Staff<Text>, request: Request, id: Str, new: NewEdit) -> Re
     saved = state.save_edit(id, sent) catch e {
       fail match e {
         error.Error(failure) => failure
-        MergeRefusal(refusal) => merge_error(refusal)
-        // Every other refusal comes before this one, and the rules only see edits that get past it.
-        Refusal(:trip_after_end(_)) if state.is_out_of_revisions(id) =>
+
+        // A rotation's limits come before these two refusals. They come after the others, since the
+        // rules only see an edit that has been merged.
+        MergeRefusal(:moved_past_end(schedule)) if not state.has_room_for(id, schedule) =>
           error.conflict("{rotation_limits}")
+        Refusal(:trip_after_end(_)) if not state.has_room_for(id, state.current(id).schedule) =>
+          error.conflict("{rotation_limits}")
+
+        MergeRefusal(refusal) => merge_error(refusal)
         Refusal(refusal) => refusal_error(refusal)
       }
     }
@@ -46,7 +51,7 @@ fn merge_error(refusal: MergeRefusal) -> error.Error {
     :trip_gone => error.conflict("that trip is no longer in the pattern", code: "trip_gone")
     :trip_edited =>
       error.conflict("that trip was edited after your base revision", code: "trip_edited")
-    :pattern_edited => error.conflict(
+    :pattern_edited | :moved_past_end(_) => error.conflict(
       "this collides with an edit of the pattern after your base revision",
       code: "pattern_edited",
     )

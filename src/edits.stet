@@ -17,7 +17,13 @@ pub data Step { made: PatternEdit, after: Pattern }
 // A rotation as an edit's author saw it, the edits of its pattern since then, and as it is now.
 pub data Timeline { seen: Schedule, unseen: List<Step>, now: Schedule }
 
-pub type MergeRefusal = no_such_trip | trip_gone | trip_edited | pattern_edited
+// `moved_past_end` has the schedule that the move would have left.
+pub type MergeRefusal =
+  | no_such_trip
+  | trip_gone
+  | trip_edited
+  | pattern_edited
+  | moved_past_end(Schedule)
 
 // Makes an edit in today's schedule. `revision` is the number that it will be saved under.
 pub fn merge(timeline: Timeline, wanted: Edit, revision: Int) -> Changed {
@@ -215,12 +221,13 @@ fn merge_trip_edit(timeline: Timeline, wanted: TripEdit, revision: Int) -> Chang
         fail MergeRefusal.trip_edited
       }
 
+      schedule = now.with_exception(trip, merged)
       if wanted.override is some(:moved(span))
           and unseen.any(step => step.made.change is :end and span.start >= step.made.from) {
-        fail MergeRefusal.pattern_edited
+        fail MergeRefusal.moved_past_end(schedule)
       }
 
-      Changed { schedule: now.with_exception(trip, merged), orphans: [] }
+      Changed { schedule, orphans: [] }
     }
   }
 }

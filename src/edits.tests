@@ -91,7 +91,7 @@ test "a shift is refused if it takes a trip past an end that its author hasn't s
 
 test "a move is refused if it takes a trip past an end that its author hasn't seen" {
   (end, late) = (onward(31, :end), move(2, span(31, 45)))
-  expect race([end, late]) fails MergeRefusal.pattern_edited
+  expect race([end, late]) fails MergeRefusal.moved_past_end(_)
   expect starts(race([end, move(2, span(30, 45))])) == [0, 30]
   expect race([end, cancel(2), late]) fails MergeRefusal.trip_edited
   expect race([end, onward(20, :end), late]).orphans.size == 1

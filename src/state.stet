@@ -82,13 +82,16 @@ pub fn author_of(tx: Tx) -> Person {
   Person { id: member.id, name: member.name }
 }
 
-const max_revisions = 5_000
-
 pub const rotation_limits: Literal =
   "A rotation can have at most 5,000 revisions, 500 exceptions and 100 parts."
 
-pub fn State.is_out_of_revisions(self, rotation: Str) -> Bool {
-  @history.count_under(rotation) >= max_revisions
+fn is_within_limits(revisions: Int, schedule: Schedule) -> Bool {
+  revisions <= 5_000 and schedule.count_with_repeats() <= 500 and schedule.pattern.parts.size <= 100
+}
+
+// Whether the limits would let this schedule be saved as the rotation's next revision.
+pub fn State.has_room_for(self, rotation: Str, schedule: Schedule) -> Bool {
+  is_within_limits(@history.count_under(rotation) + 1, schedule)
 }
 
 fn State.next_revision(self) -> Int { @last_revision + 1 }
@@ -423,9 +426,8 @@ pub State is saved_state.Stored {
     )
 
     small_rotations = history.all_changes(before.history, ((id, _), _, added) => {
-      history.count_under(id) <= max_revisions
-        and (added?.schedule.count_with_repeats() else 0) <= 500
-        and (added?.schedule.pattern.parts.size else 0) <= 100
+      revision = added else return true
+      is_within_limits(history.count_under(id), revision.schedule)
     })
 
     tx.guard_rule("a rotation stays within its limits", small_rotations, message: rotation_limits)

@@ -38,12 +38,12 @@ def call(token, path, body=None, status=200, method=None):
 
 
 class Rotation:
-    """Ann is at sea every other day, so trip n is on day 2n - 2."""
+    """Its worker is at sea every other day, so trip n is on day 2n - 2."""
 
     BODY = {"worker": "ann", "first_day": date(0), "days_at_sea": 1, "days_at_home": 1}
 
-    def __init__(self, admin, job):
-        created = call(admin, f"{job}/rotations", self.BODY, 201)
+    def __init__(self, admin, job, worker="ann"):
+        created = call(admin, f"{job}/rotations", dict(self.BODY, worker=worker), 201)
         self.author, self.path = admin, f"/rotations/{created['id']}"
         self.first = self.latest = created["revision"]
 
@@ -114,8 +114,18 @@ def check():
     call(None, "/join", {"name": "bo", "password": "bo's password"})
     for _ in range(200):
         job = "/jobs/" + call(admin, "/jobs", {"name": "j", "min_rest_days": 1}, 201)["id"]
-        call(admin, f"{job}/rotations", dict(Rotation.BODY, worker="bo"), 201)
+        Rotation(admin, job, worker="bo")
     assert len(call(admin, f"{job}/report?{WINDOW}")["double_booked"]) == 199 * 366
+
+    # A late move past an end is refused for the limit first, if it would add a 501st exception.
+    call(None, "/join", {"name": "cy", "password": "cy's password"})
+    crowded = Rotation(admin, job, worker="cy")
+    crowded.fill()
+    filled = crowded.latest
+    crowded.edit(type="end", **{"from": date(1100)})
+    late = {"base": filled, "status": 409, "type": "move", "first_day": date(1100), "last_day": date(1100)}
+    assert crowded.edit(trip=501, **late) == full
+    assert crowded.edit(trip=500, **late)["error"] == "pattern_edited"
 
     server.terminate()
     assert server.wait(30) == 0, "the server didn't stop cleanly"
