@@ -101,8 +101,8 @@ proved not to panic, and the rest isn't.
   leaves that edit's first trip starting on the day that it was given.
 - If an end or a shift gets past an unseen rhythm, that rhythm added and removed no planned day at
   sea, from the edit's date on, among the trips that start before it.
-- If a pattern's trips all start before the date of an unseen end, they still do after the edit. If
-  the moved trips all start before it too, so do they.
+- If a pattern's trips all start before the date of an unseen end, they still do after the edit.
+  If no moved trip leaves on or after that date either, then no trip at all does afterward.
 
 **The saved data** (src/state.stet), for every route. These are also checked at each change.
 - An exception that leaves its rotation is saved for each of its authors in the same change. The one

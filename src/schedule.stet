@@ -225,6 +225,11 @@ spec fn Schedule.is_gone_or_shared(self, trip: TripNumber, change: Change, after
 
 // Whether an end from this day would keep the trip, though it was moved to start then or later.
 fn Schedule.is_moved_past(self, trip: TripNumber, end: CalendarDay) -> Bool {
+  claim result
+    == (@span_of(trip) is some(span)
+      and span.start >= end
+      and not (@pattern.first_trip_from(end) is some(dropped) and trip >= dropped))
+
   @exceptions.get(trip)?.override is some(:moved(moved))
     and @pattern.span_of(trip) is some(planned)
     and planned.start < end <= moved.start

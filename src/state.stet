@@ -332,8 +332,10 @@ pub fn State.save_edit(edit self, rotation: Str, sent: SentEdit) -> SavedEdit {
 
   returned = @give_back(rotation, changed.orphans, lost_at: revision)
 
-  // These are the two cases of the rule that no exception is lost.
+  // The rule that no exception is lost has two cases. An edit of the pattern loses none.
   prove if wanted is :pattern(_) { @count_lost(rotation, timeline.now, merged) == 0 }
+
+  // An edit of a trip replaces at most one.
   prove @count_lost(rotation, timeline.now, merged) <= 1
   SavedEdit { revision, returned }
 }
