@@ -1,7 +1,9 @@
 # Notes
 
 ## Open questions
-None.
+- A job's rhythm can take a partner's first trip from before some date to after it. Should a late
+  rhythm from that date be refused? It would replace the whole of the rhythm that its author hasn't
+  seen, so it's read as starting "no later than an unseen rhythm", and gets `pattern_edited`.
 
 ## Rules that must always hold
 1. An edit from a given date onward never changes an earlier day.
@@ -18,6 +20,11 @@ None.
     invents none.
 11. Every returned exception can be read by its author or by the admin until it's dismissed, and
     nobody dismisses a serving coordinator's but that coordinator.
+12. An edit of a job is saved for all of its rotations or for none, even across a crash, and nobody
+    reads it half done.
+13. After a job's rhythm, its planned trips leave no day uncovered, from the first partner's start
+    until one of those patterns ends.
+14. A preview changes nothing, and shows exactly what the edit would do if sent next.
 
 ## Other rules
 Editing a pattern
@@ -29,7 +36,7 @@ Editing a pattern
   is canceled or moved. A short rest, a gap or double coverage is only reported, and never refused.
 - A shift is refused if a part of the pattern that it moves would start outside the calendar.
 - A new rhythm starts with the first trip that it reaches, and replaces all later shifts and rhythms.
-  If those trips already have that rhythm, nothing changes.
+  If those trips already have that rhythm, nothing changes, unless it's a job's rhythm.
 - A pattern ends on the date that it was ended from, or if it was created with a number of `trips`,
   after the last of those. A new rhythm has the trips that start before the end, and doesn't move it.
   Only a shift moves the end, along with the trips. For more trips, add a new rotation.
@@ -59,6 +66,27 @@ Editing from an old revision
 - An end or a shift is also refused (`pattern_edited`) if the last trip that starts before its date
   has other planned dates just after an unseen rhythm than the last such trip had just before it. If
   no trip starts before its date, there's no such clash. Other edits apply in the order they arrive.
+
+Editing a job
+- Each chosen rotation takes the action as it would alone, and one that would answer `no_trips` is
+  skipped. If all are, that's the answer. Any other refusal, or a rotation's limit, refuses the whole
+  edit with the oldest such rotation's error, whose message has its id and its worker.
+- Edited rotations get consecutive revisions, oldest first. The reply has the last of those, and all
+  of the returned exceptions, by id.
+- `base` is a revision of any of the job's rotations, chosen or not, and each one's edits after that
+  number are unseen. A chosen rotation that was created after it refuses (`pattern_edited`), even if
+  the edit reaches none of its trips. So does one with an unseen edit that collides.
+- A job's rhythm makes partners take turns. They're the chosen rotations in which it reaches a trip,
+  in order of that trip's planned start, and then oldest first. The first keeps its start, and each
+  next one starts a step later: the days at sea and at home, divided by the number of partners.
+- The step must be whole, and a trip must last one step or up to two days more. Otherwise the answer
+  is `uneven_turns`, ahead of any rotation's refusal. A lone partner always gets that.
+- It lays the trips out afresh, and counts as one new rhythm on each rotation. An exception goes by
+  its trip's old dates and the final ones. No end moves, so a partner whose turn would start on or
+  after their end loses the trips that the edit reaches.
+- A start during the pattern's previous trip, or outside the calendar, is refused as a shift's is.
+- A job's rhythm also collides with an unseen shift from a partner's same trip.
+- A preview is refused just as its edit would be. It neither uses nor uses up an `Idempotency-Key`.
 
 Reports
 - Every day that's asked about needs one person at sea, even before a job's first trip. A handover
