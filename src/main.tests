@@ -88,6 +88,20 @@ test "a rotation needs a job, a worker and dates that make sense" {
   })
 }
 
+test "a job's revision is the latest of its rotations', or 0" {
+  with_server(() => {
+    (cora, _) = (appoint("cora"), sign_up("ann"))
+    (medic, cook) = (add_job(cora, "Medic"), add_job(cora, "Cook"))
+    oldest = add_rotation(cora, medic, "ann", "2027-01-01")
+    _ = add_rotation(cora, medic, "cora", "2027-01-15")
+    expect cora.get("{cook}/rotations").body == `{"revision":0,"items":[]}`
+
+    _ = send_edit(cora, oldest, 1, `{"type":"cancel","trip":3}`)
+    _ = add_rotation(cora, cook, "ann", "2027-01-15")
+    expect cora.get("{medic}/rotations").int_at("revision") == 3
+  })
+}
+
 // Cora is a coordinator, and Ann's rotation is at revision 1. Its trips start on January 1 and 29,
 // February 26, March 26 and April 23.
 fn with_rotation(scene: fn(TestClient, Str)) {

@@ -81,13 +81,16 @@ fn create(caller: Staff<Text>, request: Request, id: Str, new: NewRotation) -> R
 }
 
 data RotationSummary is Json { id: Text, worker: Text }
-data RotationList is Json { items: List<RotationSummary> }
+
+// `revision` is the `base` for an edit of the job. It's 0 if the job has no rotations.
+data RotationList is Json { revision: Int, items: List<RotationSummary> }
 
 fn list(_: Staff<Text>, request: Request, id: Str) -> RotationList {
   database.read(request, state => {
     if not state.jobs.has(id) { fail error.not_found() }
     rotations = state.rotations.all_with_key(it => it.job, id).to_list()
     RotationList {
+      revision: rotations.map(((key, _)) => state.current(key).revision).max() else 0,
       items: rotations.map(((key, rotation)) => RotationSummary {
         id: key,
         worker: rotation.worker.name,
