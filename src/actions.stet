@@ -65,8 +65,9 @@ pub fn action_of(made: Edit) -> Action {
         :split => :split(FromDate { from: date })
         :end => :end(FromDate { from: date })
         :shift(days) => :shift(NewShift { from: unless_entire, days })
-        :rhythm(Rhythm { days_at_sea, days_at_home }) =>
-          :rhythm(NewRhythm { from: unless_entire, days_at_sea, days_at_home })
+        :rhythm(Rhythm { days_at_sea, days_at_home })
+          | :turn(Rhythm { days_at_sea, days_at_home }, _) =>
+            :rhythm(NewRhythm { from: unless_entire, days_at_sea, days_at_home })
       }
     }
   }

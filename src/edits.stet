@@ -274,6 +274,13 @@ spec fn Step.changes_last_before(self, day: Int, before: Pattern) -> Bool {
   }
 }
 
+// Whether it's a turn that left its first trip starting on or after this day.
+spec fn Step.is_turn_from(self, day: Int, before: Pattern) -> Bool {
+  @made.change is :turn(_, _)
+    and before.first_trip_from(@made.from) is some(first)
+    and reaches(day, @after, first)
+}
+
 // The rule in NOTES.md, in terms of the trips that each edit reaches.
 spec fn clashes(wanted: PatternEdit, unseen: Step, before: Pattern) -> Bool {
   covers_theirs = reaches_all(wanted.from, unseen.made.from, before)
@@ -282,7 +289,9 @@ spec fn clashes(wanted: PatternEdit, unseen: Step, before: Pattern) -> Bool {
     :shift(_) => (wanted.change is not :split and unseen.takes_trip_across(wanted.from, before))
       or (wanted.change is :shift(_) and covers_theirs and is_within_theirs)
       or (wanted.change is :rhythm(_) and not is_within_theirs)
-    :rhythm(_) => (wanted.change is :rhythm(_) and covers_theirs)
+      or (wanted.change is :turn(_, _) and covers_theirs)
+    :rhythm(_) | :turn(_, _) => (wanted.change is :rhythm(_) | :turn(_, _)
+        and (covers_theirs or unseen.is_turn_from(wanted.from, before)))
       or (wanted.change is :shift(_) | :end and unseen.changes_last_before(wanted.from, before))
     :split | :end => false
   }
@@ -323,10 +332,16 @@ fn collides(wanted: PatternEdit, unseen: Step, before: Pattern) -> Bool {
 
     // A new rhythm replaces later shifts and rhythms.
     (:rhythm(_), :shift(_)) => has_crossed or (mine is some(first) and first < theirs)
-    (:rhythm(_), :rhythm(_)) => mine is some(first) and first <= theirs
+    (:rhythm(_) | :turn(_, _), :rhythm(_)) => mine is some(first) and first <= theirs
+
+    // A turn may change its first trip's start. So it would undo a shift from that trip too, and it
+    // may have put that trip within a later rhythm's reach.
+    (:turn(_, _), :shift(_)) => has_crossed or (mine is some(first) and first <= theirs)
+    (:rhythm(_) | :turn(_, _), :turn(_, _)) => (mine is some(first) and first <= theirs)
+      or (unseen.after.span_of(theirs) is some(given) and given.start >= wanted.from)
 
     // A new rhythm renumbers trips, so this goes by their dates.
-    (:shift(_) | :end, :rhythm(_)) =>
+    (:shift(_) | :end, :rhythm(_) | :turn(_, _)) =>
       unseen.after.last_trip_before(wanted.from)?.span != before.last_trip_before(wanted.from)?.span
   }
 }
@@ -361,7 +376,7 @@ pub proof fn late_rhythm_undoes_nothing(
   after: Pattern,
   merged: Pattern,
 ) {
-  require wanted.change is :rhythm(_)
+  require wanted.change is :rhythm(_) | :turn(_, _)
   require before.changed(unseen.from, unseen.change) returns theirs and theirs == after
   require after.changed(wanted.from, wanted.change) returns mine and mine == merged
   require not collides(wanted, Step { made: unseen, after }, before)
@@ -369,7 +384,7 @@ pub proof fn late_rhythm_undoes_nothing(
       and after.span_of(first) is some(given) {
     match unseen.change {
       :shift(_) => merged.sails(first, given.start) and not merged.sails(first, given.start - 1)
-      :rhythm(_) => every day: Int { merged.sails(first, day) == given.has(day) }
+      :rhythm(_) | :turn(_, _) => every day: Int { merged.sails(first, day) == given.has(day) }
       :split | :end => true
     }
   }
@@ -398,7 +413,7 @@ pub proof fn late_edit_misses_nothing(
   before: Pattern,
   day: Int,
 ) {
-  require wanted.change is :end | :shift(_), unseen.made.change is :rhythm(_)
+  require wanted.change is :end | :shift(_), unseen.made.change is :rhythm(_) | :turn(_, _)
   require before.first_trip_from(unseen.made.from) is not none
   require not collides(wanted, unseen, before), day >= wanted.from
   claim sails_unreached(wanted.from, unseen.after, day) == sails_unreached(wanted.from, before, day)

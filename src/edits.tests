@@ -1,4 +1,4 @@
-import ./samples { day, fortnights, rhythm, span }
+import ./samples { day, fortnights, rhythm, span, turn }
 
 fn cancel(trip: TripNumber) -> Edit { :trip(TripEdit { trip, override: :canceled }) }
 
@@ -33,7 +33,10 @@ fn starts(changed: Changed) -> List<Int> {
 
 test "a cancellation and an edit of the pattern give the same result in either order" {
   trip_edit = cancel(each(1..=6))
-  pattern_edit = onward(each(-5, 20, 50), each(:split, :shift(28), :shift(-3), three_weeks, :end))
+  pattern_edit = onward(
+    each(-5, 20, 50),
+    each(:split, :shift(28), :shift(-3), three_weeks, turn(21, 21, 63), :end),
+  )
   first = race([trip_edit, pattern_edit])
   second = race([pattern_edit, trip_edit])
   expect first.schedule.trips_in(span(0, 400)) == second.schedule.trips_in(span(0, 400))
@@ -123,6 +126,27 @@ test "an end or a shift is refused once a rhythm has changed the last trip befor
 
   // Days 84 to 97 were trip 4, and are now trip 3.
   expect starts(race([onward(0, :rhythm(rhythm(14, 28))), onward(100, change)])) == [0, 42, 84]
+}
+
+test "a turn collides with what a rhythm does, and with a shift from its own trip" {
+  late = onward(20, turn(21, 21, 35))
+  expect starts(race([onward(-5, :shift(1)), late])) == [1, 35, 77, 119]
+
+  unseen = onward(each(20, 70), each(:shift(3), three_weeks, turn(7, 7, 90)))
+  expect race([unseen, late]) fails MergeRefusal.pattern_edited
+}
+
+test "an unseen turn counts as a rhythm, and not as a shift" {
+  unseen = onward(20, turn(21, 21, 35))
+  expect starts(race([unseen, onward(20, :shift(2))])) == [0, 37, 79]
+  expect race([unseen, onward(30, each(:shift(2), :end))]) fails MergeRefusal.pattern_edited
+}
+
+test "a late rhythm doesn't replace a turn that was taken past its date" {
+  // Trip 2 has left day 28 for day 35.
+  (unseen, weekly) = (onward(20, turn(21, 21, 35)), Change.rhythm(rhythm(7, 7)))
+  expect race([unseen, onward(each(28, 29, 35), weekly)]) fails MergeRefusal.pattern_edited
+  expect starts(race([unseen, onward(36, weekly)])) == [0, 35, 77, 91, 105, 119]
 }
 
 test "a rhythm is compared with the pattern just before it, and not with the author's" {

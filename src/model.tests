@@ -4,13 +4,14 @@ import ./coverage { Duty }
 import ./edits { Edit, merge, PatternEdit, Step, Timeline, TripEdit }
 import ./pattern { Pattern, Rhythm }
 import ./rests { short_rests }
-import ./samples { day, rhythm, span }
+import ./samples { day, rhythm, span, turn }
 import ./schedule { Schedule }
 
 // The inputs are small, so that trips often meet. Days count from the tests' new year.
 type Date = Int where 0 <= it <= 50
 type Length = Int where 1 <= it <= 6
 type Days = Int where -8 <= it <= 8
+type Delay = Int where 0 <= it <= 12
 type Number = Int where 1 <= it <= 8
 
 data Move =
@@ -19,6 +20,7 @@ data Move =
   | restore(Number)
   | shift(Date, Days)
   | rhythm(Date, Length, Length)
+  | turn(Date, Length, Length, Delay)
   | split(Date)
   | end(Date)
 
@@ -67,6 +69,8 @@ fn Model.after(self, move: Move, revision: Int) -> Model {
     })
     :rhythm(from, at_sea, at_home) =>
       @onward(from, retimed(@rows_from(from), @end, at_sea, at_home))
+    :turn(from, at_sea, at_home, delay) =>
+      @onward(from, laid_out(@rows_from(from), from + delay, @end, at_sea, at_home))
     :end(from) => {
       ended = @onward(from, Model {
         rows: [],
@@ -116,7 +120,11 @@ fn retimed(rows: [Row], end: Int, at_sea: Int, at_home: Int) -> Model {
     return Model { rows: copy rows, end }
   }
 
-  var model = Model { rows: [], end }, start = rows[0].start
+  laid_out(rows, rows[0].start, end, at_sea, at_home)
+}
+
+fn laid_out(rows: [Row], first_day: Int, end: Int, at_sea: Int, at_home: Int) -> Model {
+  var model = Model { rows: [], end }, start = first_day
   while start < end {
     model.rows.push(Row { start, at_sea, at_home })
     start += at_sea + at_home
@@ -151,6 +159,8 @@ fn edit_for(move: Move) -> Edit {
     :shift(from, days) => :pattern(PatternEdit { from: day(from), change: :shift(days) })
     :rhythm(from, at_sea, at_home) =>
       :pattern(PatternEdit { from: day(from), change: :rhythm(rhythm(at_sea, at_home)) })
+    :turn(from, at_sea, at_home, delay) =>
+      :pattern(PatternEdit { from: day(from), change: turn(at_sea, at_home, from + delay) })
     :split(from) => :pattern(PatternEdit { from: day(from), change: :split })
     :end(from) => :pattern(PatternEdit { from: day(from), change: :end })
   }

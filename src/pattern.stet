@@ -349,12 +349,17 @@ spec fn Pattern.sails_in_rhythm(
 ) -> Bool {
   if @has_rhythm_from(rhythm, first) { return @sails(trip, day) }
   first_span = @span_of(first) else return false
-  start = first_span.start + (trip - first) * (rhythm.days_at_sea + rhythm.days_at_home)
+  @sails_afresh(rhythm, first_span.start, trip - first, day)
+}
+
+// Whether a rhythm that's laid out from `first_day` has a trip after this many cycles, which starts
+// before the pattern's end and is at sea on this day.
+spec fn Pattern.sails_afresh(self, rhythm: Rhythm, first_day: Int, cycles: Int, day: Int) -> Bool {
+  start = first_day + cycles * (rhythm.days_at_sea + rhythm.days_at_home)
   @lasts_until(start) and start <= day < start + rhythm.days_at_sea
 }
 
-// Lays a new rhythm from the first trip's first day. If the pattern ends, the new one has the trips
-// that start before its end.
+// Lays a new rhythm from the first trip's first day.
 fn Pattern.with_rhythm(self, rhythm: Rhythm) -> Pattern {
   require @parts.size > 0
   claim result.parts.size > 0
@@ -370,7 +375,24 @@ fn Pattern.with_rhythm(self, rhythm: Rhythm) -> Pattern {
   // Restating the rhythm isn't a change, so it mustn't undo any shifts.
   if @parts.all(part => part.rhythm == rhythm) { return self }
 
-  first = @parts[0]
+  @laid_out(rhythm, @parts[0].first_day)
+}
+
+// Replaces every trip. If the pattern ends, the new one has the trips that start before its end.
+fn Pattern.laid_out(self, rhythm: Rhythm, first_day: Day) -> Pattern {
+  require @parts.size > 0
+  require if @end() is some(end) { first_day < end }
+  claim result.parts.size > 0
+  claim result.parts[0].first_trip == @parts[0].first_trip
+  claim result.parts[0].first_day == first_day
+  claim result.end() == @end() or result.has(endless)
+  claim every trip: TripNumber, day: Int {
+    if trip >= @parts[0].first_trip {
+      result.sails(trip, day) == @sails_afresh(rhythm, first_day, trip - @parts[0].first_trip, day)
+    }
+  }
+
+  first = Part { ..@parts[0], first_day }
   open = Pattern { parts: [Part { ..first, last_trip: endless, rhythm }] }
   end = @end() else return open
   trips = (end - first.first_day).ceil_div(rhythm.cycle())
@@ -387,7 +409,9 @@ fn Pattern.with_rhythm(self, rhythm: Rhythm) -> Pattern {
 // A number of days. A negative one makes trips earlier.
 pub type Shift = Int where -365 <= it <= 365
 
-pub type Change = split | shift(Shift) | rhythm(Rhythm) | end
+// A turn is one partner's share of a job's rhythm. It's a new rhythm whose first trip starts on the
+// given day.
+pub type Change = split | shift(Shift) | rhythm(Rhythm) | end | turn(Rhythm, Int)
 
 pub type Refusal =
   | no_trips
@@ -399,11 +423,16 @@ pub type Refusal =
 // Why a change has to be refused, or none if it's valid.
 pub spec fn Pattern.refusal(self, from: CalendarDay, change: Change) -> Refusal? {
   first = @first_trip_from(from) else return :no_trips
-  :shift(days) = change else return none
-  start = (try @span_of(first)).start + days
-  leaves_calendar = not (earliest_day <= start <= latest_day) or any part in @parts {
-    part.first_trip > first and part.first_day + days > latest_day
+  start = match change {
+    :shift(days) => (try @span_of(first)).start + days
+    :turn(_, first_day) => first_day
+    :split | :rhythm(_) | :end => return none
   }
+
+  leaves_calendar = not (earliest_day <= start <= latest_day)
+    or (change is :shift(days) and any part in @parts {
+      part.first_trip > first and part.first_day + days > latest_day
+    })
 
   if leaves_calendar { return :outside_calendar }
   if start < from { return :changes_earlier_day }
@@ -461,6 +490,15 @@ pub fn Pattern.changed(self, from: CalendarDay, change: Change) -> Pattern {
     }
   }
 
+  // A turn lays those trips out afresh from its own day, whatever rhythm they had.
+  claim if succeeds and change is :turn(rhythm, start) and @first_trip_from(from) is some(first) {
+    every trip: TripNumber, day: Int {
+      if trip >= first {
+        result.sails(trip, day) == @sails_afresh(rhythm, start, trip - first, day)
+      }
+    }
+  }
+
   // An end sets the pattern's end, and only a shift moves it. A rhythm may run out of trip numbers
   // first, but only far past the calendar.
   claim if succeeds and change is :end and result.parts.size > 0 { result.end() == from }
@@ -469,6 +507,7 @@ pub fn Pattern.changed(self, from: CalendarDay, change: Change) -> Pattern {
       :split => result.end() == end
       :shift(shift) => result.end() == end + shift
       :rhythm(_) => result.end() == end or result.has(endless)
+      :turn(_, _) => result.end() == end or result.has(endless) or result.parts.is_empty()
       :end => from < end
     }
   }
@@ -489,6 +528,11 @@ pub fn Pattern.changed(self, from: CalendarDay, change: Change) -> Pattern {
     :split => onward
     :shift(shift) => onward.shifted(shift)
     :rhythm(rhythm) => onward.with_rhythm(rhythm)
+    :turn(rhythm, start) => {
+      first_day = CalendarDay.of(start) else fail Refusal.outside_calendar
+      if @end() is some(end) and end <= first_day { return earlier.ending(end) }
+      onward.laid_out(rhythm, first_day)
+    }
     :end => {
       prove if earlier.parts.last() is some(last) {
         start = last.start_of(last.last_trip)
@@ -512,12 +556,13 @@ pub proof fn end_outlasts_rhythm(
   end: CalendarDay,
   ended: Pattern,
   from: CalendarDay,
-  rhythm: Rhythm,
+  change: Change,
   retimed: Pattern,
   trip: TripNumber,
 ) {
+  require change is :rhythm(_) | :turn(_, _)
   require open.changed(end, :end) returns first and first == ended
-  require ended.changed(from, :rhythm(rhythm)) returns second and second == retimed
+  require ended.changed(from, change) returns second and second == retimed
   claim if retimed.span_of(trip) is some(span) { span.start < end }
 
   prove ended.end() == end

@@ -1,4 +1,4 @@
-import ./samples { day, fortnights, rhythm, span }
+import ./samples { day, fortnights, rhythm, span, turn }
 
 test "a pattern repeats from its first day" {
   trips = [-1, 0, 13, 14, 27, 28].map(offset => fortnights().trip_on(day(offset)) else 0)
@@ -73,6 +73,30 @@ test "a new rhythm doesn't start trips after a pattern's end" {
   ended = fortnights().changed(day(60), :end)
   expect starts(ended.changed(day(0), :rhythm(rhythm(7, 7)))) == [0, 14, 28, 42, 56]
   expect starts(ended.changed(day(0), :rhythm(rhythm(35, 35)))) == [0]
+}
+
+test "a turn starts on its own day, and replaces later shifts even in the same rhythm" {
+  shifted = fortnights().changed(day(80), :shift(3))
+  expect starts(shifted.changed(day(20), turn(14, 14, 28))) == starts(fortnights())
+  expect starts(shifted.changed(day(20), turn(21, 21, 35))) == [0, 35, 77, 119]
+}
+
+test "a turn starts after the trip before it, and within the calendar" {
+  expect fortnights().changed(day(1), turn(7, 7, 14)).span_of(2) == span(14, 21)
+  expect fortnights().changed(day(1), turn(7, 7, 13)) fails :overlaps_previous_trip
+
+  last = days.latest_day
+  expect fortnights().changed(day(1), :turn(rhythm(7, 7), last)).trip_on(last) == 2
+  expect fortnights().changed(day(1), :turn(rhythm(7, 7), last + 1)) fails :outside_calendar
+}
+
+test "a turn that comes after a pattern's end has no trips, and doesn't move the end" {
+  ended = fortnights().changed(day(60), :end)
+  expect starts(ended.changed(day(30), turn(21, 21, 59))) == [0, 28, 59]
+
+  missed = ended.changed(day(30), turn(21, 21, 60))
+  expect starts(missed) == [0, 28] and missed.end() == day(60)
+  expect ended.changed(day(0), turn(21, 21, 60)).parts.is_empty()
 }
 
 type Date = Int where 0 <= it <= 100

@@ -160,7 +160,7 @@ pub fn follow(trip: TripNumber, change: Change, before: Pattern, after: Pattern)
   }
 
   // Otherwise it goes by the dates, and finds a match whenever there is one.
-  claim if change is :rhythm(_) | :end and before.span_of(trip) is some(was) {
+  claim if change is :rhythm(_) | :turn(_, _) | :end and before.span_of(trip) is some(was) {
     if result is some(next) {
       after.span_of(next) is some(now) and is_same_trip(was, now)
     } else {
@@ -311,7 +311,7 @@ pub fn Schedule.changed(self, from: CalendarDay, change: Change) -> Changed {
   }
 
   // So however trips are matched, one whose dates haven't changed keeps its exception.
-  claim if succeeds and change is :rhythm(_) | :end {
+  claim if succeeds and change is :rhythm(_) | :turn(_, _) | :end {
     every trip, exception in @exceptions {
       every next: TripNumber {
         if result.schedule.pattern.span_of(next) == @pattern.span_of(trip) {
@@ -337,7 +337,7 @@ pub fn Schedule.changed(self, from: CalendarDay, change: Change) -> Changed {
       and reason is not :trip_after_end(_)
       and @pattern.changed(from, change) returns after {
     reason is :changes_earlier_day
-      and change is :rhythm(_) | :end
+      and change is :rhythm(_) | :turn(_, _) | :end
       and any trip, exception in @exceptions {
         exception.override is :moved(span)
           and span.start < from
@@ -499,7 +499,7 @@ proof fn earlier_trips_stay(
   before: Pattern,
   after: Pattern,
 ) {
-  require change is :rhythm(_) | :end
+  require change is :rhythm(_) | :turn(_, _) | :end
   require every earlier: TripNumber, day: Int {
     if earlier < first { after.sails(earlier, day) == before.sails(earlier, day) }
   }
@@ -537,7 +537,7 @@ proof fn same_dates_same_trip(
   before: Pattern,
   after: Pattern,
 ) {
-  require change is :rhythm(_) | :end
+  require change is :rhythm(_) | :turn(_, _) | :end
   require before.has(trip), before.has(other), after.span_of(next) == before.span_of(trip)
   claim (follow(other, change, before, after) == next) == (other == trip)
 

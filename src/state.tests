@@ -2,7 +2,7 @@
 // would notice if a rule were weakened or removed.
 import ./edits { PatternEdit }
 import ./pattern { Change }
-import ./samples { day, fortnights, rhythm, span }
+import ./samples { day, fortnights, rhythm, span, turn }
 
 fn person(name: Str) -> Person { Person { id: name, name } }
 
@@ -193,6 +193,7 @@ data Move =
   | restore(Number)
   | shift(Week, Days)
   | rhythm(Week, Weeks, Weeks)
+  | turn(Week, Weeks, Week)
   | split(Week)
   | end(Week)
 
@@ -206,6 +207,7 @@ fn edit_for(move: Move) -> Edit {
     :restore(trip) => :trip(TripEdit { trip, override: none })
     :shift(week, days) => onward(week, :shift(days))
     :rhythm(week, at_sea, at_home) => onward(week, :rhythm(rhythm(7 * at_sea, 7 * at_home)))
+    :turn(week, length, start) => onward(week, turn(7 * length, 7 * length, 7 * start))
     :split(week) => onward(week, :split)
     :end(week) => onward(week, :end)
   }
