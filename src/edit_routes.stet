@@ -9,7 +9,7 @@ import ./exception_routes { returned_view, ReturnedView }
 import ./paging { Page, PageQuery }
 import ./pattern { Refusal }
 import ./refusals { first_reason }
-import ./state { author_of, database, Note, SentEdit }
+import ./state { author_of, database, Note, SavedEdit, SentEdit, State }
 
 pub fn add_routes(edit router: http.Router<Text>) {
   router.write("POST /rotations/:id/edits", make_edit)
@@ -19,7 +19,13 @@ pub fn add_routes(edit router: http.Router<Text>) {
 // `base` is the revision that the coordinator was looking at.
 data NewEdit is Json { base: Int, action: Action, note: Note = "" }
 
-data EditResult is Json { revision: Int, returned: List<ReturnedView> }
+pub data EditResult { revision: Int, returned: List<ReturnedView> }
+pub EditResult is Json
+
+pub fn edit_result(state: State, saved: SavedEdit) -> EditResult {
+  returned = saved.returned.map(((made_at, row)) => returned_view(state, made_at, row))
+  EditResult { revision: saved.revision, returned }
+}
 
 fn make_edit(caller: Staff<Text>, request: Request, id: Str, new: NewEdit) -> Response {
   wanted = new.action.to_edit()
@@ -33,8 +39,7 @@ fn make_edit(caller: Staff<Text>, request: Request, id: Str, new: NewEdit) -> Re
       }
     }
 
-    returned = saved.returned.map(((made_at, row)) => returned_view(state, made_at, row))
-    http.json_of(200, EditResult { revision: saved.revision, returned })
+    http.json_of(200, edit_result(state, saved))
   })
 }
 

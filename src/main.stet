@@ -12,6 +12,7 @@ import server/saved_state
 import ./accounts
 import ./edit_routes
 import ./exception_routes
+import ./job_edit_routes
 import ./job_routes
 import ./privacy
 import ./report_routes
@@ -24,6 +25,7 @@ fn add_routes(edit router: http.Router<Text>) {
   job_routes.add_routes(edit router)
   rotation_routes.add_routes(edit router)
   edit_routes.add_routes(edit router)
+  job_edit_routes.add_routes(edit router)
   exception_routes.add_routes(edit router)
   report_routes.add_routes(edit router)
   worker_routes.add_routes(edit router)

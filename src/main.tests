@@ -792,6 +792,8 @@ fn set_up_worker(name: Str) -> Customer {
   job = add_job(coordinator, "Medic {name}")
   rotation = add_rotation(coordinator, job, name, "2027-01-01")
   first_revision = coordinator.get(rotation).int_at("revision")
+  split = `{"type":"split","from":"2027-03-01"}`
+  expect send_edit(coordinator, job, first_revision, split).status() == 200
   for action in [
     `{"type":"rhythm","days_at_sea":14,"days_at_home":21}`,
     `{"type":"split","from":"2027-03-01"}`,

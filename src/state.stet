@@ -5,10 +5,10 @@ import server/saved_state { Tx }
 import server/store
 import ./coverage { Duty }
 import ./days { Span }
-import ./edits { Edit, merge, Step, Timeline, TripEdit }
+import ./edits { Edit, merge, PatternEdit, Step, Timeline, TripEdit }
 import ./pattern { TripNumber }
 import ./rests { RestDays }
-import ./schedule { Exception, Orphan, Schedule }
+import ./schedule { Changed, Exception, Orphan, Schedule }
 
 // A member's role is 0 for a worker. A higher role includes the lower ones.
 pub const coordinator_role = 1
@@ -94,7 +94,7 @@ pub fn State.has_room_for(self, rotation: Str, schedule: Schedule) -> Bool {
   is_within_limits(@history.count_under(rotation) + 1, schedule)
 }
 
-fn State.next_revision(self) -> Int { @last_revision + 1 }
+pub fn State.next_revision(self) -> Int { @last_revision + 1 }
 
 // Returns the new revision's number.
 pub fn State.add_revision(edit self, rotation: Str, take revision: Revision) -> Int {
@@ -193,7 +193,7 @@ fn State.count_lost(self, rotation: Str, was: Schedule, now: Schedule) -> Int {
 
 // Returns the rotation as it was at any revision in the series, or none if that's before it was
 // created.
-fn State.as_of(self, rotation: Str, revision: Size) -> Current? {
+pub fn State.as_of(self, rotation: Str, revision: Size) -> Current? {
   claim @is_last_by(revision, rotation, result)
 
   so_far = @history.all().under(rotation).before((rotation, revision + 1))
@@ -338,6 +338,34 @@ pub fn State.save_edit(edit self, rotation: Str, sent: SentEdit) -> SavedEdit {
   // An edit of a trip replaces at most one.
   prove @count_lost(rotation, timeline.now, merged) <= 1
   SavedEdit { revision, returned }
+}
+
+// What an edit of a job makes of one of its rotations.
+pub data Share { rotation: Text, made: PatternEdit, changed: Changed }
+
+// Gives each share the next revision. Returns the last of those, and the returned exceptions by id.
+pub fn State.save_together(
+  edit self,
+  shares: [Share],
+  author: Person,
+  at: Moment,
+  note: Note,
+) -> SavedEdit {
+  var returned = List<(Int, Returned)>()
+  for Share { rotation, made, changed } in shares {
+    revision = @add_revision(rotation, Revision {
+      author,
+      at,
+      made_by: :pattern(made),
+      note,
+      schedule: changed.schedule,
+    })
+
+    returned += @give_back(rotation, changed.orphans, lost_at: revision)
+  }
+
+  returned.sort_by_int(((made_at, _)) => made_at)
+  SavedEdit { revision: @last_revision, returned }
 }
 
 // Whether two states have the same jobs and rotations, and the same history for this worker's. A

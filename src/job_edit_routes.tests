@@ -1,0 +1,164 @@
+// These tests run the real server. Their dates are in 2027.
+import json
+import tasks
+import server/scenarios { Reply, TestClient }
+import ./main
+import ./scenes {
+  add_job, add_rotation, admin_settings, appoint, departures, log_in, send_edit, sign_up,
+}
+
+with scenarios
+
+// Cora is a coordinator. The rest are the paths of a job and of its two rotations.
+data Crew { cora: TestClient, job: Text, ann: Text, bob: Text }
+
+// Ann has 14/14 from January 5 (revision 1), and Bob from January 19 (revision 2).
+fn with_crew(scene: fn(Crew)) {
+  scenarios.run(main.main, settings: admin_settings, () => {
+    (cora, _, _) = (appoint("cora"), sign_up("ann"), sign_up("bob"))
+    job = add_job(cora, "Medic")
+    ann = add_rotation(cora, job, "ann", "2027-01-05")
+    bob = add_rotation(cora, job, "bob", "2027-01-19")
+    scene(Crew { cora, job, ann, bob })
+  })
+}
+
+fn Crew.add_cyd(self, trips: Int? = none) -> Text {
+  _ = sign_up("cyd")
+  add_rotation(@cora, @job, "cyd", "2027-04-13", trips)
+}
+
+fn Crew.revision(self) -> Int { @cora.get("{@job}/rotations").int_at("revision") }
+
+// Edits the job or one rotation, from its latest revision.
+fn Crew.send(self, path: Str, action: Str) -> Reply {
+  base = if path == @job { @revision() } else { @cora.get(path).int_at("revision") }
+  send_edit(@cora, path, base, action)
+}
+
+fn Crew.report(self) -> Text {
+  @cora.get("{@job}/report?from=2027-01-05&to=2027-12-31").body
+}
+
+fn id_of(rotation: Str) -> Text { rotation.trim_prefix("/rotations/") }
+
+fn body(base: Int, action: Str, rotations: [Text]) -> Text {
+  ids = json.encode(rotations.map(path => id_of(path)))
+  "\{\"base\":{base},\"action\":{action},\"rotations\":{ids}}"
+}
+
+fn cancel(trip: Int) -> Text {
+  json.object().put("type", "cancel").put("trip", trip).finish()
+}
+
+fn shift(days: Int, from: Str) -> Text {
+  json.object().put("type", "shift").put("from", "2027-{from}").put("days", days).finish()
+}
+
+const end_in_march = `{"type":"end","from":"2027-03-01"}`
+
+fn expect_error(reply: Reply, status: Int, code: Str) {
+  expect reply.status() == status
+  expect reply.text_at("error") == code
+}
+
+fn expect_refused_by(reply: Reply, rotation: Str, worker: Str, code: Str) {
+  expect_error(reply, 409, code)
+  expect reply.text_at("message").starts_with("rotation {id_of(rotation)} of {worker}: ")
+}
+
+test "a job's shift moves every partner, and a split skips one who has no trips left" {
+  with_crew(crew => {
+    Crew { cora, job, ann, bob } = crew
+    _ = crew.send(bob, cancel(4))
+    cyd = crew.add_cyd(trips: 1)
+    expect send_edit(cora, job, 4, shift(2, "03-01"), note: "Flights").int_at("revision") == 7
+    expect departures(cora, ann) == ["01-05", "02-02", "03-04", "04-01", "04-29"]
+    expect departures(cora, bob) == ["01-19", "02-16", "03-18"]
+    expect cora.get("{cyd}/trips?from=2027-01-01&to=2027-12-31").json_at("trips")
+      == `[{"trip":1,"first_day":"2027-04-15","last_day":"2027-04-28"}]`
+    expect crew.report()
+      == `{"gaps":[{"first_day":"2027-03-02","last_day":"2027-03-03"}],"double_coverage":[],"short_rests":[],"double_booked":[]}`
+
+    for at, rotation in [ann, bob, cyd] {
+      listed = cora.get("{rotation}/edits")
+      expect listed.int_at("items.0.revision") == 5 + at
+      expect listed.json_at("items.0.action") == shift(2, "03-01")
+      expect listed.text_at("items.0.author") == "cora"
+        and listed.text_at("items.0.note") == "Flights"
+    }
+
+    expect crew.send(job, `{"type":"split","from":"2027-05-01"}`).int_at("revision") == 9
+    expect cora.get(cyd).int_at("revision") == 7
+  })
+}
+
+test "one partner's refusal refuses the job's edit" {
+  with_crew(crew => {
+    Crew { cora, job, ann, bob } = crew
+    expect_refused_by(crew.send(job, shift(-2, "03-15")), bob, "bob", "changes_earlier_day")
+    expect departures(cora, ann).has("03-30") and crew.revision() == 2
+
+    _ = crew.send(bob, `{"type":"move","trip":2,"first_day":"2027-03-03","last_day":"2027-03-10"}`)
+    expect_refused_by(crew.send(job, end_in_march), bob, "bob", "trip_after_end")
+    _ = crew.send(bob, cancel(2))
+    expect crew.send(job, end_in_march).int_at("revision") == 6
+    expect_error(crew.send(job, end_in_march), 409, "no_trips")
+  })
+}
+
+test "the oldest rotation comes first, however they're listed" {
+  with_crew(crew => {
+    Crew { cora, job, ann, bob } = crew
+    refused = cora.post("{job}/edits", body(2, shift(-20, "03-01"), [bob, ann]))
+    expect_refused_by(refused, ann, "ann", "changes_earlier_day")
+
+    for (rotation, trip) in [(bob, 5), (ann, 5), (bob, 4)] { _ = crew.send(rotation, cancel(trip)) }
+    ended = cora.post("{job}/edits", body(5, end_in_march, [bob, ann]))
+    expect cora.get(ann).int_at("revision") == 6 and cora.get(bob).int_at("revision") == 7
+    expect [0, 1, 2].map(i => ended.int_at("returned.{i}.id")) == [3, 4, 5]
+    expect ended.json_at("returned") == cora.get("/me/returned").json_at("items")
+  })
+}
+
+test "a job's late edit collides with each rotation's unseen edits" {
+  with_crew(crew => {
+    Crew { cora, job, bob, .. } = crew
+    _ = crew.send(bob, shift(1, "03-01"))
+    expect_refused_by(send_edit(cora, job, 2, shift(2, "03-01")), bob, "bob", "pattern_edited")
+    expect crew.revision() == 3
+  })
+}
+
+test "a rotation that the author hasn't seen refuses, unless it's left out" {
+  with_crew(crew => {
+    Crew { cora, job, ann, bob } = crew
+    (cyd, late) = (crew.add_cyd(), shift(2, "03-01"))
+    expect_refused_by(send_edit(cora, job, 2, late), cyd, "cyd", "pattern_edited")
+    expect cora.post("{job}/edits", body(2, late, [ann, bob])).int_at("revision") == 5
+
+    // The base needn't be a chosen rotation's.
+    expect cora.post("{job}/edits", body(4, late, [cyd])).int_at("revision") == 6
+  })
+}
+
+test "a job's edit needs a coordinator, an edit of the pattern, and its own rotations and base" {
+  with_crew(crew => {
+    Crew { cora, job, ann, .. } = crew
+    expect send_edit(log_in("ann"), job, 2, end_in_march).status() == 403
+    expect send_edit(cora, "/jobs/none", 2, end_in_march).status() == 404
+    expect crew.send(job, cancel(1)).status() == 400
+
+    cook = add_rotation(cora, add_job(cora, "Cook"), "ann", "2027-01-05")
+    lists: List<List<Text>> = [[], [ann, ann], [ann, cook], ["none"]]
+    for rotations in lists {
+      expect cora.post("{job}/edits", body(2, end_in_march, rotations)).status() == 400
+    }
+
+    for base in [-1, 0, 3, 4, Int.max_value()] {
+      expect_error(send_edit(cora, job, base, end_in_march), 400, "no_such_revision")
+    }
+
+    expect crew.revision() == 2
+  })
+}
