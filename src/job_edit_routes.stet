@@ -9,6 +9,7 @@ import ./job_edits { JobEdit, plan, RefusedBy }
 import ./pattern { Refusal }
 import ./refusals { Reason }
 import ./state { author_of, database, Note, Share, State }
+import ./turns { UnevenTurns }
 
 pub fn add_routes(edit router: http.Router<Text>) {
   router.write("POST /jobs/:id/edits", make_edit)
@@ -37,6 +38,10 @@ fn plan_or_refuse(state: State, sent: JobEdit) -> List<Share> {
     fail match e {
       error.Error(failure) => failure
       Refusal(refusal) => Reason.pattern(refusal).to_error()
+      UnevenTurns(_) => error.conflict(
+        "the days at sea and at home must divide evenly among the partners, and a trip must last one share or up to two days more",
+        code: "uneven_turns",
+      )
 
       // Workers choose their own names, so one that isn't a plain word is quoted.
       RefusedBy(by) => by.reason.to_error(error.any_text("rotation {by.rotation} of {by.worker}: "))

@@ -40,6 +40,20 @@ fn Crew.report(self) -> Text {
   @cora.get("{@job}/report?from=2027-01-05&to=2027-12-31").body
 }
 
+// Returns a rotation's trips from March to May.
+fn Crew.trips(self, rotation: Str) -> List<Text> {
+  stretches(@cora.get("{rotation}/trips?{spring}"), "trips")
+}
+
+const spring = "from=2027-03-01&to=2027-05-31"
+
+// Reads a list of stretches, each as "03-02 03-22".
+fn stretches(reply: Reply, path: Str) -> List<Text> {
+  List.filled_by(reply.int_at("{path}.size"), i => {
+    ["first_day", "last_day"].map(end => Text(reply.text_at("{path}.{i}.{end}")[5..])).join(" ")
+  })
+}
+
 fn id_of(rotation: Str) -> Text { rotation.trim_prefix("/rotations/") }
 
 fn body(base: Int, action: Str, rotations: [Text]) -> Text {
@@ -53,6 +67,15 @@ fn cancel(trip: Int) -> Text {
 
 fn shift(days: Int, from: Str) -> Text {
   json.object().put("type", "shift").put("from", "2027-{from}").put("days", days).finish()
+}
+
+fn rhythm(days_at_sea: Int, days_at_home: Int, from: Str = "03-01") -> Text {
+  json.object()
+    .put("type", "rhythm")
+    .put("from", "2027-{from}")
+    .put("days_at_sea", days_at_sea)
+    .put("days_at_home", days_at_home)
+    .finish()
 }
 
 const end_in_march = `{"type":"end","from":"2027-03-01"}`
@@ -125,7 +148,11 @@ test "a job's late edit collides with each rotation's unseen edits" {
   with_crew(crew => {
     Crew { cora, job, bob, .. } = crew
     _ = crew.send(bob, shift(1, "03-01"))
-    expect_refused_by(send_edit(cora, job, 2, shift(2, "03-01")), bob, "bob", "pattern_edited")
+    for late in [shift(2, "03-01"), rhythm(21, 21)] {
+      expect_refused_by(send_edit(cora, job, 2, late), bob, "bob", "pattern_edited")
+    }
+
+    expect_error(send_edit(cora, job, 2, rhythm(21, 14)), 409, "uneven_turns")
     expect crew.revision() == 3
   })
 }
@@ -160,5 +187,61 @@ test "a job's edit needs a coordinator, an edit of the pattern, and its own rota
     }
 
     expect crew.revision() == 2
+  })
+}
+
+test "a job's rhythm makes partners take turns, and a late cancel finds its trip" {
+  with_crew(crew => {
+    Crew { cora, job, ann, bob } = crew
+    expect crew.send(job, rhythm(21, 21)).int_at("revision") == 4
+    expect crew.trips(ann) == ["03-02 03-22", "04-13 05-03", "05-25 06-14"]
+    expect crew.trips(bob) == ["02-16 03-01", "03-23 04-12", "05-04 05-24"]
+    expect crew.report() == `{"gaps":[],"double_coverage":[],"short_rests":[],"double_booked":[]}`
+    expect cora.get("{bob}/edits").json_at("items.0.action") == rhythm(21, 21)
+
+    expect send_edit(cora, bob, 2, cancel(5)).int_at("returned.size") == 0
+    expect crew.trips(bob) == ["02-16 03-01", "03-23 04-12"]
+  })
+}
+
+test "the partner who was next to leave takes the first turn" {
+  with_crew(crew => {
+    _ = crew.send(crew.job, rhythm(21, 21, from: "03-10"))
+    expect crew.trips(crew.ann)[..2] == ["03-02 03-15", "04-06 04-26"]
+    expect crew.trips(crew.bob)[1] == "03-16 04-05"
+  })
+}
+
+test "turns may overlap for a handover" {
+  with_crew(crew => {
+    _ = crew.send(crew.job, rhythm(22, 20))
+    expect crew.trips(crew.ann)[0] == "03-02 03-23" and crew.trips(crew.bob)[1] == "03-23 04-13"
+  })
+}
+
+test "restating a job's rhythm puts its partners back in step" {
+  with_crew(crew => {
+    Crew { cora, job, ann, bob } = crew
+    years = [ann, bob].map(rotation => "{rotation}/trips?from=2027-01-01&to=2028-12-31")
+    at_first = years.map(path => cora.get(path).json_at("trips"))
+    _ = crew.send(bob, shift(3, "03-01"))
+    _ = crew.send(ann, shift(1, "04-20"))
+    expect crew.send(job, rhythm(14, 14)).int_at("revision") == 6
+    expect years.map(path => cora.get(path).json_at("trips")) == at_first
+  })
+}
+
+test "a job's rhythm has to divide evenly among its partners" {
+  with_crew(crew => {
+    Crew { job, ann, bob, .. } = crew
+    for uneven in [rhythm(21, 14), rhythm(14, 28)] {
+      expect_error(crew.send(job, uneven), 409, "uneven_turns")
+    }
+
+    cyd = crew.add_cyd()
+    expect_error(crew.send(job, rhythm(21, 21)), 409, "uneven_turns")
+    expect crew.send(job, rhythm(14, 28)).int_at("revision") == 6
+    expect crew.trips(ann)[..2] == ["03-02 03-15", "04-13 04-26"]
+    expect crew.trips(bob)[1] == "03-16 03-29" and crew.trips(cyd)[0] == "03-30 04-12"
   })
 }

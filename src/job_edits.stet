@@ -6,6 +6,7 @@ import ./pattern { Refusal }
 import ./refusals { first_reason, Reason }
 import ./schedule { Changed }
 import ./state { Share, State }
+import ./turns { changes_for }
 
 // `base` is a revision of any of the job's rotations. With no `rotations`, they're all chosen.
 pub data JobEdit { job: Text, base: Int, wanted: PatternEdit, rotations: List<Text>? }
@@ -23,9 +24,11 @@ pub fn plan(state: State, sent: JobEdit) -> List<Share> {
     fail error.bad_request("base isn't a revision of this job", code: "no_such_revision")
   }
 
+  PatternEdit { from, change } = sent.wanted
+  changes = changes_for(duties.map(duty => duty.schedule.pattern), from, change)
   var shares = List<Share>()
-  for Duty { rotation, worker, .. } in duties {
-    made = sent.wanted
+  for at, Duty { rotation, worker, .. } in duties {
+    made = PatternEdit { from, change: changes[at] }
     match outcome(state, rotation, sent.base, made) {
       :edited(changed) => shares.push(Share { rotation, made, changed })
       :skipped => {}
