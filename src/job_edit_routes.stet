@@ -1,18 +1,24 @@
-// The route that edits a job's rotations together.
+// The routes that edit a job's rotations together, and that show what such an edit would do.
 import error
 import json { Json }
 import server/http { Request, Response, Staff }
 import server/verbs { Verbs }
 import ./actions { Action }
+import ./changes { difference }
+import ./dates { Dates, dates_of, Window }
+import ./days { CalendarSpan }
 import ./edit_routes { edit_result }
+import ./exception_routes { ReturnedView }
 import ./job_edits { JobEdit, plan, RefusedBy }
 import ./pattern { Refusal }
 import ./refusals { Reason }
-import ./state { author_of, database, Note, Share, State }
+import ./report_routes { Report, report_on }
+import ./state { author_of, caller_in, database, Note, Share, State }
 import ./turns { UnevenTurns }
 
 pub fn add_routes(edit router: http.Router<Text>) {
   router.write("POST /jobs/:id/edits", make_edit)
+  router.read("POST /jobs/:id/preview", preview)
 }
 
 data NewJobEdit is Json { base: Int, action: Action, note: Note = "", rotations: List<Text>? }
@@ -31,6 +37,46 @@ fn make_edit(caller: Staff<Text>, request: Request, id: Str, new: NewJobEdit) ->
     saved = state.save_together(shares, author_of(tx), tx.now, new.note)
     http.json_of(200, edit_result(state, saved))
   })
+}
+
+data ChangedDays { rotation: Text, worker: Text, added: List<Dates>, removed: List<Dates> }
+data Preview is Json { returned: List<ReturnedView>, report: Report, changes: List<ChangedDays> }
+
+// It makes the edit itself, in a copy of the state that's then dropped, so the two can't disagree.
+fn preview(
+  caller: Staff<Text>,
+  request: Request,
+  id: Str,
+  window: Window,
+  new: NewJobEdit,
+) -> Preview {
+  (sent, span) = (new.to_edit(id), window.span())
+  (author, now) = (caller_in(database.members(), caller.id), Clock.now())
+  database.read(request, state => {
+    shares = plan_or_refuse(state, sent)
+    var after = copy state
+
+    // allow(lost-edit): a preview is a dry run.
+    saved = after.save_together(shares, author, now, new.note)
+    Preview {
+      returned: edit_result(after, saved).returned,
+      report: report_on(after, id, span),
+      changes: shares.filter_map(share => changed_days(state, share, span)),
+    }
+  })
+}
+
+// Returns none if none of the rotation's days in the window would change.
+fn changed_days(before: State, share: Share, window: CalendarSpan) -> ChangedDays? {
+  changed = difference(before.current(share.rotation).schedule, share.changed.schedule, window)
+  if changed.is_empty() { return none }
+  rotation = before.rotations.get(share.rotation) else panic("rotations are never removed")
+  ChangedDays {
+    rotation: share.rotation,
+    worker: rotation.worker.name,
+    added: changed.added.map(span => dates_of(span)),
+    removed: changed.removed.map(span => dates_of(span)),
+  }
 }
 
 fn plan_or_refuse(state: State, sent: JobEdit) -> List<Share> {

@@ -36,6 +36,10 @@ fn Crew.send(self, path: Str, action: Str) -> Reply {
   send_edit(@cora, path, base, action)
 }
 
+fn Crew.preview(self, client: TestClient, base: Int, action: Str) -> Reply {
+  client.post("{@job}/preview?{spring}", "\{\"base\":{base},\"action\":{action}}")
+}
+
 fn Crew.report(self) -> Text {
   @cora.get("{@job}/report?from=2027-01-05&to=2027-12-31").body
 }
@@ -119,7 +123,11 @@ test "a job's shift moves every partner, and a split skips one who has no trips 
 test "one partner's refusal refuses the job's edit" {
   with_crew(crew => {
     Crew { cora, job, ann, bob } = crew
-    expect_refused_by(crew.send(job, shift(-2, "03-15")), bob, "bob", "changes_earlier_day")
+    earlier = shift(-2, "03-15")
+    for reply in [crew.send(job, earlier), crew.preview(cora, 2, earlier)] {
+      expect_refused_by(reply, bob, "bob", "changes_earlier_day")
+    }
+
     expect departures(cora, ann).has("03-30") and crew.revision() == 2
 
     _ = crew.send(bob, `{"type":"move","trip":2,"first_day":"2027-03-03","last_day":"2027-03-10"}`)
@@ -173,6 +181,7 @@ test "a job's edit needs a coordinator, an edit of the pattern, and its own rota
   with_crew(crew => {
     Crew { cora, job, ann, .. } = crew
     expect send_edit(log_in("ann"), job, 2, end_in_march).status() == 403
+    expect crew.preview(log_in("ann"), 2, end_in_march).status() == 403
     expect send_edit(cora, "/jobs/none", 2, end_in_march).status() == 404
     expect crew.send(job, cancel(1)).status() == 400
 
@@ -233,15 +242,61 @@ test "restating a job's rhythm puts its partners back in step" {
 
 test "a job's rhythm has to divide evenly among its partners" {
   with_crew(crew => {
-    Crew { job, ann, bob, .. } = crew
+    Crew { cora, job, ann, bob } = crew
     for uneven in [rhythm(21, 14), rhythm(14, 28)] {
       expect_error(crew.send(job, uneven), 409, "uneven_turns")
     }
 
     cyd = crew.add_cyd()
     expect_error(crew.send(job, rhythm(21, 21)), 409, "uneven_turns")
+    expect cora.post("{job}/preview?{spring}", body(3, rhythm(21, 21), [ann, bob])).status() == 200
     expect crew.send(job, rhythm(14, 28)).int_at("revision") == 6
     expect crew.trips(ann)[..2] == ["03-02 03-15", "04-13 04-26"]
     expect crew.trips(bob)[1] == "03-16 03-29" and crew.trips(cyd)[0] == "03-30 04-12"
+  })
+}
+
+test "a preview saves nothing, and shows what the edit then does" {
+  with_crew(crew => {
+    Crew { cora, job, ann, bob } = crew
+    for trip in [3, 5] { _ = crew.send(bob, cancel(trip)) }
+
+    // The preview mustn't use up the edit's key.
+    dev = appoint("dev").with_header("idempotency-key", "k")
+    shown = crew.preview(dev, 2, rhythm(21, 21))
+    expect shown.int_at("returned.size") == 1
+    expect shown.json_at("returned.0.made_by.action") == cancel(3)
+    expect shown.json_at("report")
+      == `{"gaps":[{"first_day":"2027-05-04","last_day":"2027-05-24"}],"double_coverage":[],"short_rests":[],"double_booked":[]}`
+    expect stretches(shown, "changes.0.added") == ["03-16 03-22", "04-13 04-26"]
+    expect stretches(shown, "changes.0.removed") == ["03-30 04-12", "05-04 05-10"]
+    expect stretches(shown, "changes.1.added") == ["03-23 04-12"]
+    expect stretches(shown, "changes.1.removed") == ["04-13 04-26"]
+    expect crew.revision() == 4 and cora.get("/me/returned").int_at("items.size") == 0
+
+    saved = send_edit(dev, job, 2, rhythm(21, 21))
+    expect saved.int_at("revision") == 6 and saved.json_at("returned") == shown.json_at("returned")
+    expect cora.get("/me/returned").json_at("items") == shown.json_at("returned")
+    expect cora.get("{job}/report?{spring}").body == shown.json_at("report")
+    for at, (worker, rotation, since) in [("ann", ann, 1), ("bob", bob, 4)] {
+      expect shown.text_at("changes.{at}.worker") == worker
+      expect shown.text_at("changes.{at}.rotation") == id_of(rotation)
+      own = log_in(worker).get("/me/changes?{spring}&since={since}")
+      for list in ["added", "removed"] {
+        expect own.json_at("items.0.{list}") == shown.json_at("changes.{at}.{list}")
+      }
+    }
+  })
+}
+
+test "a preview takes a report's dates, and lists only the rotations that change within them" {
+  with_crew(crew => {
+    Crew { cora, job, ann, bob } = crew
+    shown = crew.preview(cora, 2, shift(1, "05-20"))
+    expect shown.int_at("changes.size") == 1 and shown.text_at("changes.0.worker") == "ann"
+
+    for dates in ["", "from=2027-01-02&to=2027-01-01", "from=2027-01-01&to=2029-01-01"] {
+      expect cora.post("{job}/preview?{dates}", body(2, end_in_march, [ann, bob])).status() == 400
+    }
   })
 }

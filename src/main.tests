@@ -792,8 +792,6 @@ fn set_up_worker(name: Str) -> Customer {
   job = add_job(coordinator, "Medic {name}")
   rotation = add_rotation(coordinator, job, name, "2027-01-01")
   first_revision = coordinator.get(rotation).int_at("revision")
-  split = `{"type":"split","from":"2027-03-01"}`
-  expect send_edit(coordinator, job, first_revision, split).status() == 200
   for action in [
     `{"type":"rhythm","days_at_sea":14,"days_at_home":21}`,
     `{"type":"split","from":"2027-03-01"}`,
@@ -812,6 +810,20 @@ fn set_up_worker(name: Str) -> Customer {
   set_role(log_in("admin"), "{name}-former", "worker")
 
   window = "from=2027-01-01&to=2027-04-30"
+  partner = add_rotation(coordinator, job, name, "2027-01-15")
+  ids = json.encode([rotation, partner].map(path => Text(path.trim_prefix("/rotations/"))))
+  for action in [
+    `{"type":"rhythm","from":"2027-03-01","days_at_sea":21,"days_at_home":21}`,
+    `{"type":"shift","from":"2027-03-01","days":1}`,
+    `{"type":"split","from":"2027-04-01"}`,
+    `{"type":"end","from":"2027-05-01"}`,
+  ] {
+    base = coordinator.get("{job}/rotations").int_at("revision")
+    body = "\{\"base\":{base},\"action\":{action},\"note\":\"\",\"rotations\":{ids}}"
+    expect coordinator.post("{job}/preview?{window}", body).status() == 200
+    expect send_edit(coordinator, job, base, action).status() == 200
+  }
+
   for path in ["{job}/report", "{rotation}/trips"] {
     expect coordinator.get("{path}?{window}").status() == 200
   }
@@ -832,6 +844,7 @@ test "no route lets a worker edit, or see another's dates" {
 }
 
 test "no sequence of requests breaks a rule or panics" (seed: request_search.Seed) {
+  set_time_limit(5m)
   request_search.run(with_server, seed, set_up_worker)
 }
 

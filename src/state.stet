@@ -77,8 +77,10 @@ pub type State {
 pub State is store.Tables
 
 // The member that a change is made for.
-pub fn author_of(tx: Tx) -> Person {
-  member = tx.members.get(tx.user_id) else panic("the caller is a member")
+pub fn author_of(tx: Tx) -> Person { caller_in(tx.members, tx.user_id) }
+
+pub fn caller_in(members: Members, id: Str) -> Person {
+  member = members.get(id) else panic("the caller is a member")
   Person { id: member.id, name: member.name }
 }
 
