@@ -122,4 +122,4 @@ Limits
   edit from a date may add one) and 5,000 revisions, after which it can't be edited or ended. A
   repeat counts as an exception.
 - A report that needs over 256 MiB gets 507, as one with a million double bookings does. Ask for
-  fewer days.
+  fewer days. An edit of a job, or a preview with its report, may use 1 GiB.

@@ -17,8 +17,12 @@ import ./state { author_of, caller_in, database, Note, Share, State }
 import ./turns { UnevenTurns }
 
 pub fn add_routes(edit router: http.Router<Text>) {
-  router.write("POST /jobs/:id/edits", make_edit)
-  router.read("POST /jobs/:id/preview", preview)
+  // One request does the work of up to 200 edits. Under the usual limits, the largest would pass
+  // their previews and then be stopped.
+  router.with(http.Options { cpu: 30s, memory: 1 << 30 }, group => {
+    group.write("POST /jobs/:id/edits", make_edit)
+    group.read("POST /jobs/:id/preview", preview)
+  })
 }
 
 data NewJobEdit is Json { base: Int, action: Action, note: Note = "", rotations: List<Text>? }

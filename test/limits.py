@@ -44,7 +44,8 @@ class Rotation:
 
     def __init__(self, admin, job, worker="ann"):
         created = call(admin, f"{job}/rotations", dict(self.BODY, worker=worker), 201)
-        self.author, self.path = admin, f"/rotations/{created['id']}"
+        self.job, self.id = job, created["id"]
+        self.author, self.path = admin, f"/rotations/{self.id}"
         self.first = self.latest = created["revision"]
 
     def edit(self, base=None, status=200, **action):
@@ -59,6 +60,36 @@ class Rotation:
             self.edit(type="split", **{"from": date(6 * part)})
         for trip in range(1, 501):
             self.edit(type="move", trip=trip, first_day=date(2 * trip - 1), last_day=date(2 * trip - 1))
+
+
+def check_job_edits(admin, rotations, full):
+    """Of these 200, the first has 5,000 revisions and refuses with `full`. The second has no trips."""
+    busy, job = rotations[0], rotations[0].job
+    others = [rotation.id for rotation in rotations[1:]]
+
+    def edit(chosen, status=200, **action):
+        body = {"base": call(admin, f"{job}/rotations")["revision"], "action": action, "rotations": chosen}
+        shown = call(admin, f"{job}/preview?{WINDOW}", body, status)
+        reply = call(admin, f"{job}/edits", body, status)
+        if status == 200:
+            assert shown["returned"] == reply["returned"]
+            assert shown["report"] == call(admin, f"{job}/report?{WINDOW}")
+        else:
+            assert shown == reply and call(admin, f"{job}/rotations")["revision"] == body["base"]
+        return reply
+
+    def refused_by(rotation):
+        return dict(full, message=f"rotation {rotation.id} of ann: {full['message']}")
+
+    assert edit(others + [busy.id], 409, type="shift", days=1) == refused_by(busy)
+
+    # The limit comes before `trip_after_end` here too.
+    assert edit(others + [busy.id], 409, type="end", **{"from": date(1)}) == refused_by(busy)
+
+    rotations[-1].fill()
+    assert edit(others, 409, type="split", **{"from": date(600)}) == refused_by(rotations[-1])
+    assert len(edit(others, type="rhythm", days_at_sea=1, days_at_home=197)["returned"]) == 500
+    assert call(admin, f"{job}/report?{WINDOW}")["gaps"] == []
 
 
 def check():
@@ -126,6 +157,8 @@ def check():
     late = {"base": filled, "status": 409, "type": "move", "first_day": date(1100), "last_day": date(1100)}
     assert crowded.edit(trip=501, **late) == full
     assert crowded.edit(trip=500, **late)["error"] == "pattern_edited"
+
+    check_job_edits(admin, rotations, full)
 
     server.terminate()
     assert server.wait(30) == 0, "the server didn't stop cleanly"
