@@ -1,7 +1,7 @@
 // These tests run the real server. Their dates are in 2027.
 import json
 import tasks
-import server/scenarios { Reply, TestClient }
+import server/scenarios { Reply, TestClient, wait }
 import ./main
 import ./scenes {
   add_job, add_rotation, admin_settings, appoint, departures, log_in, send_edit, sign_up,
@@ -299,4 +299,110 @@ test "a preview takes a report's dates, and lists only the rotations that change
       expect cora.post("{job}/preview?{dates}", body(2, end_in_march, [ann, bob])).status() == 400
     }
   })
+}
+
+// This tries a crash, a power loss, a full disk and a failed sync at each write.
+test "whatever fails, a job's edit is saved for both partners or neither, and a retry edits once" {
+  with_crew(crew => {
+    Crew { cora, job, ann, bob } = crew
+    _ = crew.send(bob, cancel(3))
+    keyed = cora.with_header("idempotency-key", "k")
+    reply = simulate(() => send_edit(keyed, job, 3, rhythm(21, 21)))
+
+    // An edit that got an error may still be on its way to the disk.
+    if reply.end is not :status(200) { wait(1m) }
+    revisions = [ann, bob].map(rotation => cora.get(rotation).int_at("revision"))
+    is_saved = reply.end is :status(200) or revisions != [1, 3]
+    if is_saved { expect revisions == [4, 5] }
+    expect cora.get("/me/returned").int_at("items.size") == if is_saved { 1 } else { 0 }
+
+    expect send_edit(keyed, job, 3, rhythm(21, 21)).int_at("revision") == 5
+    expect crew.revision() == 5 and crew.trips(bob)[1] == "03-23 04-12"
+  })
+}
+
+test "when two coordinators send a job one rhythm, it's made once, and nobody reads it half done" {
+  with_crew(crew => {
+    clients = [crew.cora, appoint("dev")]
+    replies = simulate(only: [], () => tasks.map_index(5, i => {
+      if i < 2 { return send_edit(clients[i], crew.job, 2, rhythm(21, 21)) }
+      crew.cora.get("{crew.job}/{if i == 2 { "rotations" } else { "report" }}?{spring}")
+    }))
+
+    expect replies[..2].map(reply => reply.status()).sorted() == [200, 409]
+    expect replies[2].int_at("revision") is 2 | 4
+    expect replies[3..].all(report => report.json_at("gaps") == "[]")
+    expect crew.revision() == 4
+  })
+}
+
+// There are few of each, so that edits often meet.
+type Target = job | ann | bob
+type DayOfMonth = Int where 1 <= it <= 31
+type Days = Int where -5 <= it <= 16
+type Step = Int where 3 <= it <= 30
+type Few = Int where 0 <= it <= 3
+data Move = cancel(Few) | shift(DayOfMonth, Days) | rhythm(DayOfMonth, Step, Few) | end(DayOfMonth)
+
+fn action_for(move: Move) -> Text {
+  match move {
+    :cancel(trip) => cancel(trip + 2)
+    :shift(from, days) => shift(days, "03-{from.zero_pad(2)}")
+    :rhythm(from, step, handover) =>
+      rhythm(step + handover, step - handover, "03-{from.zero_pad(2)}")
+    :end(from) =>
+      json.object().put("type", "end").put("from", "2027-05-{from.zero_pad(2)}").finish()
+  }
+}
+
+test "after any edits, a preview changes nothing and agrees with its edit" (
+  moves: [(Target, Move, Few); 6],
+) {
+  set_time_limit(5m)
+  with_crew(crew => {
+    Crew { cora, job, ann, bob } = crew
+    workers = ["ann", "bob"].map(name => log_in(name))
+
+    // Ann's other job adds short rests and double bookings to the report.
+    _ = add_rotation(cora, add_job(cora, "Cook"), "ann", "2027-03-25", trips: 2)
+    for (target, move, lag) in moves {
+      action = action_for(move)
+      if target != :job {
+        _ = crew.send(if target == :ann { ann } else { bob }, action)
+      } else {
+        expect_preview_agrees(crew, workers, crew.revision() - lag, action)
+      }
+    }
+
+    expect_preview_agrees(crew, workers, crew.revision(), rhythm(21, 21))
+  })
+}
+
+fn expect_preview_agrees(crew: Crew, workers: [TestClient], base: Int, action: Str) {
+  before = crew.revision()
+  seen = workers.map(worker => worker.get("/me/trips?{spring}").int_at("revision"))
+  shown = crew.preview(crew.cora, base, action)
+  expect crew.revision() == before
+
+  saved = send_edit(crew.cora, crew.job, base, action)
+  expect saved.status() == shown.status()
+  if saved.status() != 200 {
+    expect saved.body == shown.body and crew.revision() == before
+    return
+  }
+
+  expect saved.json_at("returned") == shown.json_at("returned")
+  expect crew.cora.get("{crew.job}/report?{spring}").body == shown.json_at("report")
+  var listed = 0
+  for at, worker in workers {
+    own = worker.get("/me/changes?{spring}&since={seen[at]}")
+    if own.int_at("items.size") == 0 { continue }
+    for field in ["rotation", "added", "removed"] {
+      expect own.json_at("items.0.{field}") == shown.json_at("changes.{listed}.{field}")
+    }
+
+    listed += 1
+  }
+
+  expect shown.int_at("changes.size") == listed
 }

@@ -821,7 +821,15 @@ fn set_up_worker(name: Str) -> Customer {
     base = coordinator.get("{job}/rotations").int_at("revision")
     body = "\{\"base\":{base},\"action\":{action},\"note\":\"\",\"rotations\":{ids}}"
     expect coordinator.post("{job}/preview?{window}", body).status() == 200
-    expect send_edit(coordinator, job, base, action).status() == 200
+
+    // The search can't replay a list of ids, so only the last edit has one.
+    saved = if action.contains("end") {
+      coordinator.post("{job}/edits", body)
+    } else {
+      send_edit(coordinator, job, base, action)
+    }
+
+    expect saved.status() == 200
   }
 
   for path in ["{job}/report", "{rotation}/trips"] {

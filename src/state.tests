@@ -4,6 +4,8 @@ import ./edits { PatternEdit }
 import ./pattern { Change }
 import ./samples { day, fortnights, rhythm, span, turn }
 
+pub fn empty_state() -> State { State {} }
+
 fn person(name: Str) -> Person { Person { id: name, name } }
 
 fn revision() -> Revision {
