@@ -401,6 +401,7 @@ pub proof fn late_rhythm_undoes_nothing(
 
     if unseen.change is :shift(_) {
       prove after.first_trip_from(wanted.from) is some(reached) and first <= reached
+      prove if wanted.change is :turn(_, _) { after.first_trip_from(wanted.from) != first }
     }
   }
 }

@@ -413,6 +413,13 @@ pub type Shift = Int where -365 <= it <= 365
 // given day.
 pub type Change = split | shift(Shift) | rhythm(Rhythm) | end | turn(Rhythm, Int)
 
+// Whether it's a turn that would be at sea on this day, if its pattern never ended.
+pub spec fn Change.is_turn_on(self, day: Int) -> Bool {
+  self is :turn(rhythm, start)
+    and start <= day
+    and (day - start) % rhythm.cycle() < rhythm.days_at_sea
+}
+
 pub type Refusal =
   | no_trips
   | changes_earlier_day
@@ -572,6 +579,41 @@ pub proof fn end_outlasts_rhythm(
     prove retimed.sails(trip, span.start) and not retimed.sails(trip, span.start - 1)
     if ended.span_of(trip) is some(was) {
       prove was.has(was.start) and ended.sails(trip, was.start) and was.start < end
+    }
+  }
+}
+
+// Whether this day is before the end that a pattern had, and its new trips haven't run out of
+// numbers.
+pub spec fn goes_on_until(day: Int, before: Pattern, after: Pattern) -> Bool {
+  before.lasts_until(day) and not (after.span_of(endless) is some(last) and last.start < day)
+}
+
+// A partner is at sea on every day of their turns, until their pattern ends.
+pub proof fn turn_is_taken(
+  before: Pattern,
+  from: CalendarDay,
+  change: Change,
+  after: Pattern,
+  day: CalendarDay,
+) {
+  require before.changed(from, change) returns changed and changed == after
+  claim if change.is_turn_on(day) and goes_on_until(day, before, after) {
+    after.trip_on(day) is not none
+  }
+
+  if change is :turn(rhythm, start)
+      and change.is_turn_on(day)
+      and before.lasts_until(day)
+      and before.first_trip_from(from) is some(first) {
+    trip = first + (day - start) / rhythm.cycle()
+    if trip <= endless {
+      prove before.sails_afresh(rhythm, start, trip - first, day)
+      prove after.sails(trip, day)
+    } else {
+      last_start = start + (endless - first) * rhythm.cycle()
+      prove last_start < day
+      prove after.sails(endless, last_start)
     }
   }
 }

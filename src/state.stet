@@ -6,7 +6,7 @@ import server/store
 import ./coverage { Duty }
 import ./days { Span }
 import ./edits { Edit, merge, PatternEdit, Step, Timeline, TripEdit }
-import ./pattern { TripNumber }
+import ./pattern { Pattern, TripNumber }
 import ./rests { RestDays }
 import ./schedule { Changed, Exception, Orphan, Schedule }
 
@@ -159,6 +159,10 @@ fn State.latest(self, rotation: Str) -> Current? {
   Current { revision, schedule: row.schedule }
 }
 
+pub spec fn State.pattern_of(self, rotation: Str) -> Pattern? {
+  @latest(rotation)?.schedule.pattern
+}
+
 // Fails with 404 if there's no such rotation.
 pub fn State.current(self, rotation: Str) -> Current { error.found(@latest(rotation)) }
 
@@ -250,6 +254,7 @@ spec fn State.has_duty(self, duty: Duty) -> Bool {
 }
 
 pub fn State.duties_in(self, job: Str) -> List<Duty> {
+  claim if succeeds { result.strictly_sorted((a, b) => a.rotation < b.rotation) }
   claim if succeeds {
     (every duty in result { @has_duty(duty) }) and every id: Text {
       result.any(duty => duty.rotation == id) == (@rotations.row(id)?.job == job)
@@ -345,6 +350,16 @@ pub fn State.save_edit(edit self, rotation: Str, sent: SentEdit) -> SavedEdit {
 // What an edit of a job makes of one of its rotations.
 pub data Share { rotation: Text, made: PatternEdit, changed: Changed }
 
+// Whether each of the rotation's exceptions is still on a trip in the share, or is one of its
+// orphans.
+pub spec fn State.loses_nothing_in(self, rotation: Str, changed: Changed) -> Bool {
+  current = @latest(rotation) else return false
+  every _, exception in current.schedule.exceptions {
+    changed.schedule.has_exception(exception)
+      or changed.orphans.any(orphan => orphan.exception == exception)
+  }
+}
+
 // Gives each share the next revision. Returns the last of those, and the returned exceptions by id.
 pub fn State.save_together(
   edit self,
@@ -353,8 +368,44 @@ pub fn State.save_together(
   at: Moment,
   note: Note,
 ) -> SavedEdit {
+  // Every share is saved as it was planned, in order, in its author's name.
+  spec before = old @last_revision
+  claim result.revision == before + shares.size and @last_revision == result.revision
+  claim every i, share in shares {
+    @history.row((share.rotation, before + 1 + i)) is some(row)
+      and row.author == author
+      and row.note == note
+      and row.made_by == :pattern(share.made)
+      and identical(row.schedule, share.changed.schedule)
+  }
+
+  // No other revision is added or changed.
+  claim every id: Text, number: Int {
+    identical(@history.row((id, number)), (old @history).row((id, number)))
+      or ((old @history).row((id, number)) is none
+        and before < number <= before + shares.size
+        and shares[number - before - 1].rotation == id)
+  }
+
+  // Nor is anything else, except that each orphan goes back to its authors.
+  claim identical(@jobs, old @jobs) and identical(@rotations, old @rotations)
+  claim every key: (Text, Int) {
+    if (old @returned).row(key) is some(row) { @returned.row(key) == row }
+  }
+
+  claim every share in shares {
+    every orphan in share.changed.orphans { @is_with_authors(share.rotation, orphan.exception) }
+  }
+
   var returned = List<(Int, Returned)>()
-  for Share { rotation, made, changed } in shares {
+  for done, Share { rotation, made, changed } in shares {
+    invariant every i in 0..done {
+      every orphan in shares[i].changed.orphans {
+        @is_with_authors(shares[i].rotation, orphan.exception)
+      }
+    }
+
+    spec earlier = self
     revision = @add_revision(rotation, Revision {
       author,
       at,
@@ -364,10 +415,30 @@ pub fn State.save_together(
     })
 
     returned += @give_back(rotation, changed.orphans, lost_at: revision)
+    prove every id: Text, exception: Exception {
+      if earlier.is_with_authors(id, exception) { @is_with_authors(id, exception) }
+    } by {
+      stays_with_authors(earlier, self, id, exception)
+    }
   }
 
   returned.sort_by_int(((made_at, _)) => made_at)
   SavedEdit { revision: @last_revision, returned }
+}
+
+// Adding rows takes no returned exception from its authors.
+proof fn stays_with_authors(before: State, after: State, rotation: Str, exception: Exception) {
+  require every key: (Text, Int) {
+    if before.history.row(key) is some(row) { after.history.row(key)?.author == row.author }
+  }
+
+  require every key: (Text, Int) {
+    if before.returned.row(key) is some(row) { after.returned.row(key) == row }
+  }
+
+  claim if before.is_with_authors(rotation, exception) {
+    after.is_with_authors(rotation, exception)
+  }
 }
 
 // Whether two states have the same jobs and rotations, and the same history for this worker's. A
