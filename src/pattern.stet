@@ -609,10 +609,8 @@ pub proof fn turn_is_taken(
     trip = first + (day - start) / rhythm.cycle()
     if trip <= endless {
       prove before.sails_afresh(rhythm, start, trip - first, day)
-      prove after.sails(trip, day)
     } else {
       last_start = start + (endless - first) * rhythm.cycle()
-      prove last_start < day
       prove after.sails(endless, last_start)
     }
   }

@@ -398,13 +398,7 @@ pub fn State.save_together(
   }
 
   var returned = List<(Int, Returned)>()
-  for done, Share { rotation, made, changed } in shares {
-    invariant every i in 0..done {
-      every orphan in shares[i].changed.orphans {
-        @is_with_authors(shares[i].rotation, orphan.exception)
-      }
-    }
-
+  for Share { rotation, made, changed } in shares {
     spec earlier = self
     revision = @add_revision(rotation, Revision {
       author,
