@@ -3,14 +3,16 @@
 An HTTP service where coordinators edit repeating crew rotations: one trip, every trip from a date
 onward, or the entire pattern. It merges their edits, keeps each exception on the trip that it meant
 or returns it to its author, and reports gaps, double coverage, short rests and workers who are in two
-jobs at once. Workers fetch their own changed dates. NOTES.md has the finer rules.
+jobs at once. A job's partners can be edited together, with a preview. Workers fetch their own changed
+dates. NOTES.md has the finer rules.
 
 ## Running it
     stet build
     ADMIN_NAME=admin ADMIN_PASSWORD='a long password' tmp/main
 
 It listens on `HOST` and `PORT` (127.0.0.1:8080), and saves its data in `DATA` (data/). Every
-revision stays in memory too: a rotation that's at all of its limits takes about 300 MB.
+revision stays in memory too: a rotation that's at all of its limits takes about 300 MB. Once a
+job's rhythm has been saved, a build that doesn't have edits of jobs can't open the data.
 
 **Beware of look-alike names.** Anyone may sign up under a free name, and "аnn" with a Cyrillic "а" is
 another account than "ann". Whoever holds an account sees its dates, so ask a worker for their
@@ -41,7 +43,9 @@ This cancels Ann's second trip. Then someone who hasn't seen that shifts her pat
 | | `GET /me/changes?since&from&to` | Your days at sea that were `added` or `removed` after that revision |
 | | `POST /logout` | |
 | Coordinators | `POST /jobs`, `GET /jobs` | `name` and `min_rest_days` |
-| | `POST /jobs/:id/rotations`, `GET` the same | `worker`, `first_day`, `days_at_sea`, `days_at_home`, and `trips` if it ends |
+| | `POST /jobs/:id/rotations`, `GET` the same | `worker`, `first_day`, `days_at_sea`, `days_at_home`, and `trips` if it ends. The list has the job's latest `revision`, or 0 |
+| | `POST /jobs/:id/edits` | `base`, `action`, and optionally `note` and `rotations`, for the last `revision` and what's `returned` |
+| | `POST /jobs/:id/preview?from&to` | The same, for `returned`, `report`, and `changes`, whose entries have `rotation`, `worker`, `added` and `removed`. It saves nothing |
 | | `GET /jobs/:id/report?from&to` | `gaps`, `double_coverage`, `short_rests`, and `double_booked`, whose entries have `worker`, `other_job`, `first_day` and `last_day` |
 | | `GET /rotations/:id` | Its pattern and `revision` |
 | | `GET /rotations/:id/trips?from&to` | Its numbered trips, with exceptions applied |
@@ -68,6 +72,11 @@ An edit's `base` is the revision that you were looking at, and its `action` is o
 refused (`trip_after_end`) while it would keep a trip that was moved to its date or later. Cancel or
 move that trip first.
 
+An edit of a job is a `shift`, `rhythm`, `split` or `end` of all of its rotations, or of those whose ids
+are in `rotations`. One that would answer `no_trips` is skipped. If any other refuses, nothing is
+saved, and the message names it. A job's rhythm makes the partners take turns, so with 21/21 the second
+leaves 21 days after the first. A rhythm that they can't share evenly gets `uneven_turns`.
+
 ## What's proved
 The proofs start after a request is read, and stop before its reply is written. They take the store's
 word for how its tables behave. They're about calls that return: applying an edit of the pattern is
@@ -84,10 +93,10 @@ proved not to panic, and the rest isn't.
 - Each exception ends up on the trip that its own became, or is set aside for its author. It's set
   aside only if that trip is gone, or another exception that meant it is there. A trip whose dates
   didn't change keeps its exception.
-- It's refused only if it reaches no trip, a shift would start a trip before the edit's date, during
-  the previous trip or outside the calendar, a trip that was moved to before that date would be
-  dropped or would compete with another exception for one trip, or an end would keep a trip that was
-  moved to its date or later. That last refusal has the lowest such trip.
+- It's refused only if it reaches no trip, a shift or a partner's turn would start a trip before the
+  edit's date, during the previous trip or outside the calendar, a trip that was moved to before that
+  date would be dropped or would compete with another exception for one trip, or an end would keep a
+  trip that was moved to its date or later. That last refusal has the lowest such trip.
 
 **Merging** (src/edits.stet), given the revision that the author saw and the edits since
 - An edit of a trip lands on the trip that its author's became, or is set aside for them if there's
@@ -103,6 +112,17 @@ proved not to panic, and the rest isn't.
   sea, from the edit's date on, among the trips that start before it.
 - If a pattern's trips all start before the date of an unseen end, they still do after the edit.
   If no moved trip leaves on or after that date either, then no trip at all does afterward.
+
+**An edit of a job** (src/job_edits.stet, src/turns.stet, src/state.stet)
+- If it's accepted, it edits every chosen rotation in which it reaches a trip, and no other. Each gets
+  an edit of the pattern from that date. A shift, a split or an end is just the one that was sent.
+- Those edits are saved under consecutive revisions, in the order of the rotations' ids, with their
+  author and note. No other revision is added or changed.
+- Given the partners' patterns, oldest first, their turns start a step apart, in the order that
+  NOTES.md gives. A rhythm is found uneven exactly by the rule there.
+- After a job's rhythm, its planned trips leave no day of the calendar uncovered, from the first
+  partner's start until one of those patterns ends or reaches its trip 100,000. A canceled or moved
+  trip can still leave a gap.
 
 **The saved data** (src/state.stet), for every route. These are also checked at each change.
 - An exception that leaves its rotation is saved for each of its authors in the same change. The one
@@ -131,6 +151,7 @@ proved not to panic, and the rest isn't.
 
 ## What's only checked as it runs
 A change that would pass a limit on rotations, revisions, exceptions or parts is refused as it's saved.
+An edit of a job, and its preview, check each rotation's limits before that.
 
 ## What's only tested
 - Against a plain log, on random edits from old revisions: finding the revision that an author saw
@@ -141,6 +162,11 @@ A change that would pass a limit on rotations, revisions, exceptions or parts is
   bad disks, and that a worker can't read a coordinator's routes.
 - On the whole server, with random cases: that each returned exception is in its author's list or the
   admin's as roles change, and that a report has each worker's double bookings, in order.
+- That a valid edit of a job is accepted, which edits its `base` leaves unseen, and that a refusal names
+  the oldest rotation. A job's rhythm is compared with trips that are dealt out to random partners.
+- On the whole server: that an edit of a job is saved whole or not at all, through crashes and bad
+  disks, and is never read half done. With random edits, that a preview changes nothing and agrees with
+  the edit that follows. It runs the edit's own code on a copy, in a route that isn't allowed to save.
 - In two worlds, with and without a shift of one worker's pattern: that no route tells their partner
   anything different.
 - On the built program, in test/limits.py: the limits, and restarting after a kill.
