@@ -805,6 +805,10 @@ fn set_up_worker(name: Str) -> Customer {
     expect send_edit(coordinator, rotation, base, action, note: "About {name}").status() == 200
   }
 
+  // Without an example, the searches take minutes to find an exception that can be dismissed.
+  late = send_edit(coordinator, rotation, first_revision, `{"type":"cancel","trip":20}`)
+  expect coordinator.delete("/me/returned/{late.int_at("returned.0.id")}").status() == 204
+
   // A former coordinator leaves an exception for the admin.
   _ = send_edit(appoint("{name}-former"), rotation, first_revision, `{"type":"cancel","trip":20}`)
   set_role(log_in("admin"), "{name}-former", "worker")
