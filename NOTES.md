@@ -1,9 +1,10 @@
 # Notes
 
 ## Open questions
-- A job's rhythm can take a partner's first trip from before some date to after it. Should a late
-  rhythm from that date be refused? It would replace the whole of the rhythm that its author hasn't
-  seen, so it's read as starting "no later than an unseen rhythm", and gets `pattern_edited`.
+- With `until_relieved`, the outgoing trip's new last day can change a day before `from`: say Bob came
+  home on February 26, and the shift is from March 1. The ticket would move his trip, but rule 1
+  forbids that, so the whole edit is refused (`changes_earlier_day`). Should the shift be saved
+  without the move instead?
 
 ## Rules that must always hold
 1. An edit from a given date onward never changes an earlier day.
@@ -25,6 +26,9 @@
 13. After a job's rhythm, its planned trips leave no day uncovered, from the first partner's start
     until one of those patterns ends.
 14. A preview changes nothing, and shows exactly what the edit would do if sent next.
+15. Where partners were back to back with no exceptions, a shift of them all with `until_relieved`
+    leaves no gap and no double coverage at the crew change.
+16. Such a shift and its move are saved together or not at all, and the preview shows both.
 
 ## Other rules
 Editing a pattern
@@ -63,6 +67,8 @@ Editing from an old revision
   even if it would change nothing. Unless it's a split, an edit is also refused if an unseen shift
   took a trip across its date, or if it would take the pattern's last trip to or past the date of an
   unseen end.
+- A rhythm is also refused (`pattern_edited`) if a job's unseen rhythm took the rotation's first turn
+  from before its date to that date or later.
 - An end or a shift is also refused (`pattern_edited`) if the last trip that starts before its date
   has other planned dates just after an unseen rhythm than the last such trip had just before it. If
   no trip starts before its date, there's no such clash. Other edits apply in the order they arrive.
@@ -87,6 +93,19 @@ Editing a job
 - A start during the pattern's previous trip, or outside the calendar, is refused as a shift's is.
 - A job's rhythm also collides with an unseen shift from a partner's same trip.
 - A preview is refused just as its edit would be. It neither uses nor uses up an `Idempotency-Key`.
+
+Shifting a job with `until_relieved`
+- Of the chosen rotations' trips that leave before `from`, as workers see them, the outgoing one is the
+  last to come home. A tie goes to the oldest rotation, and then the lowest trip. A rotation that the
+  shift skips counts too. It goes by today's trips, however old `base` is.
+- Its last day moves by the shift's days. That's saved as a move, with the edit's author and note,
+  under one more revision, which the reply has. With no outgoing trip, or 0 days, there's no move.
+- Like any move, it replaces an earlier move of that trip that its author has seen, whoever made it.
+- The shift's refusals come first. Then the move refuses the whole edit, naming its rotation and
+  worker, for the first of these: the trip would have no days or over 365, or end outside the calendar
+  (`trip_length`); it has an unseen exception (`trip_edited`); a day of it before `from` would be added
+  or removed (`changes_earlier_day`); the rotation's limits, counting both the shift and the move; it
+  starts on or after the date of an unseen end (`pattern_edited`).
 
 Reports
 - Every day that's asked about needs one person at sea, even before a job's first trip. A handover
