@@ -36,9 +36,10 @@ pub fn plan(state: State, sent: JobEdit) -> List<Share> {
   claim if succeeds {
     every share in result {
       sent.chooses(state, share.rotation)
-        and share.made.from == sent.wanted.from
-        and (share.made == sent.wanted or sent.wanted.change is :rhythm(_))
-        and outcome(state, share.rotation, sent.base, share.made) returns :edited(changed)
+        and share.made is :pattern(made)
+        and made.from == sent.wanted.from
+        and (made == sent.wanted or sent.wanted.change is :rhythm(_))
+        and outcome(state, share.rotation, sent.base, made) returns :edited(changed)
         and identical(changed, share.changed)
     }
   }
@@ -80,24 +81,27 @@ pub fn plan(state: State, sent: JobEdit) -> List<Share> {
     invariant every share in shares {
       any i in 0..at {
         share.rotation == duties[i].rotation
-          and share.made == PatternEdit { from, change: changes[i] }
+          and share.made == :pattern(PatternEdit { from, change: changes[i] })
       }
     }
 
     invariant every share in shares {
-      outcome(state, share.rotation, sent.base, share.made) returns :edited(changed)
+      share.made is :pattern(its_edit)
+        and outcome(state, share.rotation, sent.base, its_edit) returns :edited(changed)
         and identical(changed, share.changed)
     }
 
     invariant every i in 0..at {
-      changes[i] == change or any share in shares { share.made.change == changes[i] }
+      changes[i] == change or any share in shares {
+        share.made == :pattern(PatternEdit { from, change: changes[i] })
+      }
     }
 
     invariant shares.strictly_sorted((a, b) => a.rotation < b.rotation)
 
     made = PatternEdit { from, change: changes[at] }
     match outcome(state, rotation, sent.base, made) {
-      :edited(changed) => shares.push(Share { rotation, made, changed })
+      :edited(changed) => shares.push(Share { rotation, made: :pattern(made), changed })
       :skipped => {}
       :refused(reason) => fail RefusedBy { rotation, worker, reason }
     }
@@ -107,13 +111,15 @@ pub fn plan(state: State, sent: JobEdit) -> List<Share> {
 
   prove every day: CalendarDay {
     every share in shares {
-      if needs_cover(day, state, shares) and share.made.change.is_turn_on(day) {
+      if needs_cover(day, state, shares)
+          and share.made is :pattern(made)
+          and made.change.is_turn_on(day) {
         share.changed.schedule.pattern.trip_on(day) is not none
       }
     }
   } by {
-    if state.pattern_of(share.rotation) is some(was) {
-      turn_is_taken(was, from, share.made.change, share.changed.schedule.pattern, day)
+    if state.pattern_of(share.rotation) is some(was) and share.made is :pattern(its_edit) {
+      turn_is_taken(was, from, its_edit.change, share.changed.schedule.pattern, day)
     }
   }
 
@@ -129,7 +135,9 @@ pub fn plan(state: State, sent: JobEdit) -> List<Share> {
 // Whether a partner was to have left by this day, and none of their patterns has ended.
 spec fn needs_cover(day: Int, before: State, shares: [Share]) -> Bool {
   (any share in shares {
-    before.pattern_of(share.rotation) is some(was) and has_left_by(day, was, share.made.from)
+    before.pattern_of(share.rotation) is some(was)
+      and share.made is :pattern(made)
+      and has_left_by(day, was, made.from)
   })
     and every share in shares {
       before.pattern_of(share.rotation) is some(was)

@@ -5,7 +5,7 @@ import server/saved_state { Tx }
 import server/store
 import ./coverage { Duty }
 import ./days { Span }
-import ./edits { Edit, merge, PatternEdit, Step, Timeline, TripEdit }
+import ./edits { Edit, merge, Step, Timeline, TripEdit }
 import ./pattern { Pattern, TripNumber }
 import ./rests { RestDays }
 import ./schedule { Changed, Exception, Orphan, Schedule }
@@ -347,8 +347,8 @@ pub fn State.save_edit(edit self, rotation: Str, sent: SentEdit) -> SavedEdit {
   SavedEdit { revision, returned }
 }
 
-// What an edit of a job makes of one of its rotations.
-pub data Share { rotation: Text, made: PatternEdit, changed: Changed }
+// One of the revisions that an edit of a job makes.
+pub data Share { rotation: Text, made: Edit, changed: Changed }
 
 // Whether each of the rotation's exceptions is still on a trip in the share, or is one of its
 // orphans.
@@ -375,7 +375,7 @@ pub fn State.save_together(
     @history.row((share.rotation, before + 1 + i)) is some(row)
       and row.author == author
       and row.note == note
-      and row.made_by == :pattern(share.made)
+      and row.made_by == share.made
       and identical(row.schedule, share.changed.schedule)
   }
 
@@ -403,7 +403,7 @@ pub fn State.save_together(
     revision = @add_revision(rotation, Revision {
       author,
       at,
-      made_by: :pattern(made),
+      made_by: made,
       note,
       schedule: changed.schedule,
     })
