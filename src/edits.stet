@@ -201,7 +201,7 @@ spec fn Timeline.only_shifted(self) -> Bool {
 }
 
 fn merge_trip_edit(timeline: Timeline, wanted: TripEdit, revision: Int) -> Changed {
-  Timeline { seen, unseen, now } = timeline
+  Timeline { seen, now, .. } = timeline
   planned = seen.pattern.span_of(wanted.trip) else fail MergeRefusal.no_such_trip
   if planned.start > latest_day { fail Refusal.outside_calendar }
 
@@ -222,14 +222,17 @@ fn merge_trip_edit(timeline: Timeline, wanted: TripEdit, revision: Int) -> Chang
       }
 
       schedule = now.with_exception(trip, merged)
-      if wanted.override is some(:moved(span))
-          and unseen.any(step => step.made.change is :end and span.start >= step.made.from) {
+      if wanted.override is some(:moved(span)) and timeline.has_unseen_end_by(span.start) {
         fail MergeRefusal.moved_past_end(schedule)
       }
 
       Changed { schedule, orphans: [] }
     }
   }
+}
+
+pub fn Timeline.has_unseen_end_by(self, day: Int) -> Bool {
+  @unseen.any(step => step.made.change is :end and day >= step.made.from)
 }
 
 // A shift adds and drops no trips. `Pattern.changed` claims that of each one that it makes.

@@ -3,7 +3,7 @@ import error
 import json { Json }
 import server/http { Request, Response, Staff }
 import server/verbs { Verbs }
-import ./actions { Action }
+import ./actions { Action, NewShift }
 import ./changes { difference }
 import ./dates { Dates, dates_of, Window }
 import ./days { CalendarSpan }
@@ -25,13 +25,24 @@ pub fn add_routes(edit router: http.Router<Text>) {
   })
 }
 
-data NewJobEdit is Json { base: Int, action: Action, note: Note = "", rotations: List<Text>? }
+data NewJobEdit is Json {
+  base: Int,
+  action: Action,
+  note: Note = "",
+  rotations: List<Text>?,
+  until_relieved: Bool = false,
+}
 
 fn NewJobEdit.to_edit(self, job: Str) -> JobEdit {
   :pattern(wanted) = @action.to_edit()
     else fail error.with_field(error.bad_request("must be a shift, rhythm, split or end"), "action")
 
-  JobEdit { job, base: @base, wanted, rotations: @rotations }
+  if @until_relieved and @action is not :shift(NewShift { from: some(_), .. }) {
+    why = error.bad_request("may be true only for a shift from a date")
+    fail error.with_field(why, "until_relieved")
+  }
+
+  JobEdit { job, base: @base, wanted, rotations: @rotations, until_relieved: @until_relieved }
 }
 
 fn make_edit(caller: Staff<Text>, request: Request, id: Str, new: NewJobEdit) -> Response {
@@ -62,21 +73,25 @@ fn preview(
 
     // allow(lost-edit): a preview is a dry run.
     saved = after.save_together(shares, author, now, new.note)
+
+    // The outgoing trip's move comes last, and may be its rotation's second share.
+    var edited = shares.map(share => share.rotation).sorted()
+    edited.dedup()
     Preview {
       returned: edit_result(after, saved).returned,
       report: report_on(after, id, span),
-      changes: shares.filter_map(share => changed_days(state, share, span)),
+      changes: edited.filter_map(rotation => changed_days(state, after, rotation, span)),
     }
   })
 }
 
 // Returns none if none of the rotation's days in the window would change.
-fn changed_days(before: State, share: Share, window: CalendarSpan) -> ChangedDays? {
-  changed = difference(before.current(share.rotation).schedule, share.changed.schedule, window)
+fn changed_days(before: State, after: State, id: Str, window: CalendarSpan) -> ChangedDays? {
+  changed = difference(before.current(id).schedule, after.current(id).schedule, window)
   if changed.is_empty() { return none }
-  rotation = before.rotations.get(share.rotation) else panic("rotations are never removed")
+  rotation = before.rotations.get(id) else panic("rotations are never removed")
   ChangedDays {
-    rotation: share.rotation,
+    rotation: id,
     worker: rotation.worker.name,
     added: changed.added.map(span => dates_of(span)),
     removed: changed.removed.map(span => dates_of(span)),

@@ -406,3 +406,185 @@ fn expect_preview_agrees(crew: Crew, workers: [TestClient], base: Int, action: S
 
   expect shown.int_at("changes.size") == listed
 }
+
+// The rest are about `until_relieved`.
+
+fn relief_body(base: Int, action: Str, until_relieved: Bool = true) -> Text {
+  "\{\"base\":{base},\"action\":{action},\"note\":\"weather\",\"until_relieved\":{until_relieved}}"
+}
+
+// With no base, it's sent from the job's latest revision.
+fn Crew.relieve(self, action: Str, base: Int? = none) -> Reply {
+  @cora.post("{@job}/edits", relief_body(base else @revision(), action))
+}
+
+fn Crew.preview_relief(self, action: Str, dates: Str = early_march) -> Reply {
+  @cora.post("{@job}/preview?{dates}", relief_body(@revision(), action))
+}
+
+fn Crew.exceptions(self, rotation: Str) -> Reply { @cora.get("{rotation}/exceptions") }
+
+fn move(trip: Int, first_day: Str, last_day: Str) -> Text {
+  json.object()
+    .put("type", "move")
+    .put("trip", trip)
+    .put("first_day", "2027-{first_day}")
+    .put("last_day", "2027-{last_day}")
+    .finish()
+}
+
+const early_march = "from=2027-03-01&to=2027-03-10"
+const empty_report = `{"gaps":[],"double_coverage":[],"short_rests":[],"double_booked":[]}`
+const gap_in_march = `{"gaps":[{"first_day":"2027-03-02","last_day":"2027-03-03"}],"double_coverage":[],"short_rests":[],"double_booked":[]}`
+
+test "the outgoing worker stays until relieved, by a move that can be restored" {
+  with_crew(crew => {
+    Crew { cora, ann, bob, .. } = crew
+    expect crew.relieve(shift(2, "03-01")).body == `{"revision":5,"returned":[]}`
+    expect crew.trips(bob)[..2] == ["02-16 03-03", "03-18 03-31"]
+    expect crew.trips(ann)[0] == "03-04 03-17" and crew.report() == empty_report
+
+    (listed, moved) = (crew.exceptions(bob), move(2, "02-16", "03-03"))
+    expect listed.int_at("items.size") == 1
+    expect listed.json_at("items.0.made_by")
+      == "\{\"revision\":5,\"author\":\"cora\",\"action\":{moved},\"note\":\"weather\"}"
+    edits = cora.get("{bob}/edits")
+    expect [0, 1].map(i => edits.json_at("items.{i}.action")) == [moved, shift(2, "03-01")]
+
+    _ = crew.send(bob, `{"type":"restore","trip":2}`)
+    expect crew.report() == gap_in_march
+  })
+}
+
+test "a preview shows both the shift and its move" {
+  with_crew(crew => {
+    shown = crew.preview_relief(shift(2, "03-01"))
+    expect shown.json_at("report") == empty_report and shown.int_at("changes.size") == 2
+    expect [0, 1].map(i => shown.text_at("changes.{i}.worker")) == ["ann", "bob"]
+    expect [0, 1].map(i => stretches(shown, "changes.{i}.removed")) == [["03-02 03-03"], []]
+    expect [0, 1].map(i => stretches(shown, "changes.{i}.added")) == [[], ["03-02 03-03"]]
+    expect crew.revision() == 2
+  })
+}
+
+test "a second delay keeps the outgoing worker aboard for longer" {
+  with_crew(crew => {
+    expect crew.relieve(shift(2, "03-01")).int_at("revision") == 5
+    expect crew.relieve(shift(1, "03-03")).int_at("revision") == 8
+    expect crew.trips(crew.bob)[0] == "02-16 03-04" and crew.trips(crew.ann)[0] == "03-05 03-18"
+    expect crew.report() == empty_report
+  })
+}
+
+test "an earlier relief brings the outgoing worker home early" {
+  with_crew(crew => {
+    _ = crew.relieve(shift(-2, "02-25"))
+    expect stretches(crew.cora.get("{crew.bob}/trips?from=2027-02-16&to=2027-03-01"), "trips")
+      == ["02-16 02-27"]
+    expect crew.trips(crew.ann)[0] == "02-28 03-13" and crew.report() == empty_report
+  })
+}
+
+test "a stand-in whom the shift skips stays until relieved" {
+  with_crew(crew => {
+    _ = crew.send(crew.bob, cancel(4))
+    cyd = crew.add_cyd(trips: 1)
+    expect crew.relieve(shift(2, "04-20")).int_at("revision") == 7
+    expect crew.cora.get(cyd).int_at("revision") == 7 and crew.trips(cyd) == ["04-13 04-28"]
+    expect departures(crew.cora, crew.ann).last() == "04-29" and crew.report() == empty_report
+  })
+}
+
+test "a handover is kept when the relief is late" {
+  with_crew(crew => {
+    job = add_job(crew.cora, "Cook")
+    rotations = [("cyd", "2027-01-05"), ("dee", "2027-01-19")].map(((worker, first_day)) => {
+      _ = sign_up(worker)
+      new = json.object()
+        .put("worker", worker)
+        .put("first_day", first_day)
+        .put("days_at_sea", 15)
+        .put("days_at_home", 13)
+      "/rotations/{crew.cora.post("{job}/rotations", new.finish()).text_at("id")}"
+    })
+
+    cooks = Crew { ..crew, job, ann: rotations[0], bob: rotations[1] }
+    _ = cooks.relieve(shift(2, "03-01"))
+    expect cooks.trips(rotations[1])[0] == "02-16 03-04"
+    expect crew.cora.get("{job}/report?{early_march}").body
+      == `{"gaps":[],"double_coverage":[{"first_day":"2027-03-04","last_day":"2027-03-04","workers":["cyd","dee"]}],"short_rests":[],"double_booked":[]}`
+  })
+}
+
+test "there's no move with no outgoing trip, with no days, or unless it's asked for" {
+  (action, until_relieved) = each(
+    (shift(2, "01-01"), true),
+    (Text(`{"type":"shift","from":"2000-01-01","days":2}`), true),
+    (shift(0, "03-01"), true),
+    (shift(2, "03-01"), false),
+  )
+
+  with_crew(crew => {
+    Crew { cora, job, ann, bob } = crew
+    expect cora.post("{job}/edits", relief_body(2, action, until_relieved)).int_at("revision") == 4
+    expect [ann, bob].all(rotation => crew.exceptions(rotation).int_at("items.size") == 0)
+    if not until_relieved { expect crew.report() == gap_in_march }
+  })
+}
+
+test "only a shift from a date takes until_relieved" {
+  with_crew(crew => {
+    for action in [
+      Text(`{"type":"split","from":"2027-03-01"}`),
+      `{"type":"shift","days":2}`,
+      rhythm(21, 21),
+      end_in_march,
+    ] {
+      expect crew.relieve(action).status() == 400 and crew.preview_relief(action).status() == 400
+    }
+
+    expect crew.revision() == 2
+  })
+}
+
+test "nobody is kept aboard for more than 365 days" {
+  with_crew(crew => {
+    for reply in [crew.relieve(shift(352, "03-01")), crew.preview_relief(shift(352, "03-01"))] {
+      expect_refused_by(reply, crew.bob, "bob", "trip_length")
+    }
+
+    expect crew.revision() == 2
+    expect crew.relieve(shift(351, "03-01")).status() == 200
+  })
+}
+
+test "the outgoing trip's move changes no day before the shift's date" {
+  with_crew(crew => {
+    // Bob would be at sea on February 28 again.
+    _ = crew.send(crew.bob, move(2, "02-16", "02-27"))
+    expect_refused_by(crew.relieve(shift(2, "03-01")), crew.bob, "bob", "changes_earlier_day")
+    expect crew.preview_relief(shift(2, "02-28")).status() == 200
+    expect crew.preview_relief(shift(0, "03-01")).status() == 200
+
+    // He would lose February 26.
+    expect_refused_by(crew.relieve(shift(-2, "02-27")), crew.bob, "bob", "changes_earlier_day")
+    expect crew.preview_relief(shift(-2, "02-26")).status() == 200
+    expect crew.revision() == 3
+  })
+}
+
+test "the outgoing trip's move replaces only an exception that its author has seen" {
+  with_crew(crew => {
+    (bob, delay, longer) = (crew.bob, shift(2, "03-01"), move(2, "02-15", "03-01"))
+    expect send_edit(appoint("dev"), bob, 2, longer).int_at("revision") == 3
+    expect_refused_by(crew.relieve(delay, base: 2), bob, "bob", "trip_edited")
+
+    expect send_edit(appoint("eve"), bob, 2, longer).int_at("revision") == 4
+    expect_refused_by(crew.relieve(delay, base: 3), bob, "bob", "trip_edited")
+
+    // An unseen exception to another trip is no obstacle.
+    _ = crew.send(bob, cancel(3))
+    expect crew.relieve(delay, base: 4).body == `{"revision":8,"returned":[]}`
+    expect crew.trips(bob)[..2] == ["02-15 03-03", "04-15 04-28"]
+  })
+}

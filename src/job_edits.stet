@@ -5,12 +5,19 @@ import ./days { CalendarDay }
 import ./edits { merge, MergeRefusal, PatternEdit }
 import ./pattern { goes_on_until, Refusal, turn_is_taken }
 import ./refusals { first_reason, Reason }
+import ./relief { move_after, Outgoing, outgoing_among, PlannedShift }
 import ./schedule { Changed }
 import ./state { Share, State }
 import ./turns { changes_for, has_left_by }
 
 // `base` is a revision of any of the job's rotations. With no `rotations`, they're all chosen.
-pub data JobEdit { job: Text, base: Int, wanted: PatternEdit, rotations: List<Text>? }
+pub data JobEdit {
+  job: Text,
+  base: Int,
+  wanted: PatternEdit,
+  rotations: List<Text>?,
+  until_relieved: Bool = false,
+}
 
 spec fn JobEdit.chooses(self, state: State, id: Text) -> Bool {
   state.rotations.row(id)?.job == @job and (@rotations?.has(id) else true)
@@ -19,9 +26,29 @@ spec fn JobEdit.chooses(self, state: State, id: Text) -> Bool {
 // `worker` is a name.
 pub data RefusedBy { rotation: Text, worker: Text, reason: Reason }
 
-// Returns what the edit makes of each rotation that isn't skipped, oldest first. Every refusal
-// comes from here, before anything is saved.
+// Returns the revisions that the edit makes, in order. Every refusal comes from here, before
+// anything is saved.
 pub fn plan(state: State, sent: JobEdit) -> List<Share> {
+  var shares = plan_patterns(state, sent)
+  if plan_move(state, sent, shares) is some(move) { shares.push(move) }
+  shares
+}
+
+// Returns the move that keeps the outgoing worker aboard until relieved, if the edit has one.
+fn plan_move(state: State, sent: JobEdit, shares: [Share]) -> Share? {
+  PatternEdit { from, change: :shift(days) } = sent.wanted else return none
+  if not sent.until_relieved or days == 0 { return none }
+  duties = chosen(state.duties_in(sent.job), sent.rotations)
+  Outgoing { at, trip } = try outgoing_among(duties, from)
+  Duty { rotation, worker, .. } = duties[at]
+  shift = PlannedShift { base: sent.base, from, days, shares }
+  move_after(state, shift, rotation, trip) catch Reason(reason) {
+    fail RefusedBy { rotation, worker, reason }
+  }
+}
+
+// Returns what the action makes of each rotation that isn't skipped, oldest first.
+fn plan_patterns(state: State, sent: JobEdit) -> List<Share> {
   // It's all or nothing: each chosen rotation has a share, unless it would answer `no_trips`.
   claim if succeeds {
     not result.is_empty() and every id: Text {

@@ -4,7 +4,7 @@ import ./edits { MergeRefusal }
 import ./pattern { Refusal }
 import ./state { rotation_limits, State }
 
-pub type Reason = merge(MergeRefusal) | pattern(Refusal) | over_limits
+pub type Reason = merge(MergeRefusal) | pattern(Refusal) | over_limits | trip_length
 
 // A rotation's limits come before two of the refusals. They come after the others, since the rules
 // only see an edit that has been merged.
@@ -23,6 +23,10 @@ pub fn Reason.to_error(self, opening: Sentence = "") -> error.Error {
     :merge(refusal) => merge_wording(refusal)
     :pattern(refusal) => pattern_wording(refusal)
     :over_limits => Wording { message: "{rotation_limits}" }
+    :trip_length => Wording {
+      code: "trip_length",
+      message: "the outgoing trip would have no days or over 365, or end after the year 2199",
+    }
   }
 
   error.new(status, "{opening}{message}", code)

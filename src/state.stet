@@ -91,9 +91,9 @@ fn is_within_limits(revisions: Int, schedule: Schedule) -> Bool {
   revisions <= 5_000 and schedule.count_with_repeats() <= 500 and schedule.pattern.parts.size <= 100
 }
 
-// Whether the limits would let this schedule be saved as the rotation's next revision.
-pub fn State.has_room_for(self, rotation: Str, schedule: Schedule) -> Bool {
-  is_within_limits(@history.count_under(rotation) + 1, schedule)
+// Whether the limits would let this schedule be saved as the last of this many new revisions.
+pub fn State.has_room_for(self, rotation: Str, schedule: Schedule, revisions: Size = 1) -> Bool {
+  is_within_limits(@history.count_under(rotation) + revisions, schedule)
 }
 
 pub fn State.next_revision(self) -> Int { @last_revision + 1 }
