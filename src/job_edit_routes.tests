@@ -357,6 +357,7 @@ fn action_for(move: Move) -> Text {
 
 test "after any edits, a preview changes nothing and agrees with its edit" (
   moves: [(Target, Move, Few); 6],
+  until_relieved: Bool,
 ) {
   set_time_limit(5m)
   with_crew(crew => {
@@ -370,21 +371,23 @@ test "after any edits, a preview changes nothing and agrees with its edit" (
       if target != :job {
         _ = crew.send(if target == :ann { ann } else { bob }, action)
       } else {
-        expect_preview_agrees(crew, workers, crew.revision() - lag, action)
+        sent = relief_body(crew.revision() - lag, action, until_relieved and move is :shift(_, _))
+        expect_preview_agrees(crew, workers, sent)
       }
     }
 
-    expect_preview_agrees(crew, workers, crew.revision(), rhythm(21, 21))
+    expect_preview_agrees(crew, workers, relief_body(crew.revision(), rhythm(21, 21), false))
+    expect_preview_agrees(crew, workers, relief_body(crew.revision(), shift(2, "04-01")))
   })
 }
 
-fn expect_preview_agrees(crew: Crew, workers: [TestClient], base: Int, action: Str) {
+fn expect_preview_agrees(crew: Crew, workers: [TestClient], sent: Str) {
   before = crew.revision()
   seen = workers.map(worker => worker.get("/me/trips?{spring}").int_at("revision"))
-  shown = crew.preview(crew.cora, base, action)
+  shown = crew.cora.post("{crew.job}/preview?{spring}", sent)
   expect crew.revision() == before
 
-  saved = send_edit(crew.cora, crew.job, base, action)
+  saved = crew.cora.post("{crew.job}/edits", sent)
   expect saved.status() == shown.status()
   if saved.status() != 200 {
     expect saved.body == shown.body and crew.revision() == before
@@ -586,5 +589,92 @@ test "the outgoing trip's move replaces only an exception that its author has se
     _ = crew.send(bob, cancel(3))
     expect crew.relieve(delay, base: 4).body == `{"revision":8,"returned":[]}`
     expect crew.trips(bob)[..2] == ["02-15 03-03", "04-15 04-28"]
+  })
+}
+
+test "a late shift finds the outgoing trip after an unseen rhythm has renumbered it" {
+  with_crew(crew => {
+    _ = crew.send(crew.bob, move(4, "04-12", "04-26"))
+    _ = crew.send(crew.bob, rhythm(14, 28, from: "01-01"))
+    expect crew.relieve(shift(2, "04-20"), base: 3).int_at("revision") == 7
+    expect crew.exceptions(crew.bob).json_at("items.0.made_by.action") == move(3, "04-12", "04-28")
+  })
+}
+
+test "an outgoing trip that starts after an unseen end isn't moved" {
+  with_crew(crew => {
+    _ = crew.send(crew.bob, `{"type":"end","from":"2027-02-17"}`)
+    _ = crew.send(crew.bob, shift(1, "02-01"))
+    expect_refused_by(crew.relieve(shift(2, "03-01"), base: 2), crew.bob, "bob", "pattern_edited")
+    expect crew.relieve(shift(2, "03-01"), base: 3).int_at("revision") == 6
+  })
+}
+
+test "the shift's refusals come before the move's" {
+  with_crew(crew => {
+    // Each would also leave Bob's trip with no days, or with too many.
+    expect_refused_by(crew.relieve(shift(-14, "03-01")), crew.ann, "ann", "changes_earlier_day")
+    _ = crew.send(crew.job, end_in_march)
+    expect_error(crew.relieve(shift(352, "03-01")), 409, "no_trips")
+  })
+}
+
+test "the outgoing trip keeps a day, and ends within the calendar" {
+  with_crew(crew => {
+    Crew { cora, job, bob, .. } = crew
+    _ = crew.send(job, end_in_march)
+    _ = add_rotation(cora, job, "ann", "2199-12-20", trips: 1)
+    expect_refused_by(crew.relieve(shift(-14, "02-17")), bob, "bob", "trip_length")
+    expect crew.preview_relief(shift(-13, "02-17")).status() == 200
+
+    // This trip's last day is December 29.
+    last = add_rotation(cora, job, "bob", "2199-12-16", trips: 1)
+    delay = `{"type":"shift","from":"2199-12-17","days":3}`
+    expect_refused_by(crew.relieve(delay), last, "bob", "trip_length")
+    expect crew.relieve(delay.replace(":3", ":2")).status() == 200
+  })
+}
+
+test "a preview lists a skipped rotation's move in that rotation's place" {
+  with_crew(crew => {
+    _ = crew.send(crew.ann, `{"type":"end","from":"2027-03-10"}`)
+    shown = crew.preview_relief(shift(2, "03-10"), spring)
+    expect [0, 1].map(i => shown.text_at("changes.{i}.worker")) == ["ann", "bob"]
+    expect stretches(shown, "changes.0.added") == ["03-16 03-17"]
+  })
+}
+
+test "whatever fails, a shift and its move are saved together or not at all, and a retry edits once" {
+  with_crew(crew => {
+    keyed = Crew { ..crew, cora: crew.cora.with_header("idempotency-key", "k") }
+    reply = simulate(() => keyed.relieve(shift(2, "03-01"), base: 2))
+
+    // An edit that got an error may still be on its way to the disk.
+    if reply.end is not :status(200) { wait(1m) }
+    revisions = [crew.ann, crew.bob].map(rotation => crew.cora.get(rotation).int_at("revision"))
+    if reply.end is :status(200) or revisions != [1, 2] { expect revisions == [3, 5] }
+    expect crew.report() == empty_report
+
+    expect keyed.relieve(shift(2, "03-01"), base: 2).int_at("revision") == 5
+    expect crew.revision() == 5 and crew.trips(crew.bob)[0] == "02-16 03-03"
+  })
+}
+
+test "of edits that race for the outgoing trip, one is made, and nobody reads a gap" {
+  with_crew(crew => {
+    (dev, eve) = (Crew { ..crew, cora: appoint("dev") }, appoint("eve"))
+    replies = simulate(only: [], () => tasks.map_index(5, i => match i {
+      0 => crew.relieve(shift(2, "03-01"), base: 2)
+      1 => dev.relieve(shift(3, "03-01"), base: 2)
+      2 => send_edit(eve, crew.bob, 2, move(2, "02-16", "03-05"))
+      else => crew.cora.get("{crew.job}/report?{spring}")
+    }))
+
+    expect replies[..3].map(reply => reply.status()).sorted() == [200, 409, 409]
+    for at, last_day in ["03-03", "03-04", "03-05"] {
+      if replies[at].status() == 200 { expect crew.trips(crew.bob)[0] == "02-16 {last_day}" }
+    }
+
+    expect replies[3..].all(report => report.json_at("gaps") == "[]")
   })
 }

@@ -1,7 +1,8 @@
+import ./edits { TripEdit }
 import ./pattern { Pattern }
 import ./samples { day, rhythm, span }
 import ./schedule { Schedule }
-import ./state { empty_state, Job, Person, Revision, Rotation }
+import ./state { empty_state, Job, Person, Revision, Rotation, SentEdit }
 
 // The inputs are small, so that starts often tie, and turns often meet an end or an earlier trip.
 type Date = Int where 0 <= it <= 20
@@ -77,4 +78,89 @@ test "a job's rhythm deals trips to its partners in turn" (
     trips = state.current("{at}").schedule.trips_in(span(0, 200))
     expect trips.map(trip => trip.span) == dates.map(((start, end)) => span(start, end))
   }
+}
+
+type Position = Int where 0 <= it <= 3
+type Delay = Int where -4 <= it <= 4
+
+// With no dates, the trip is canceled.
+data Excepted { at: Position, trip: Days, dates: (Date, Days)? }
+data Sailing { at: Int, trip: Int, start: Int, end: Int }
+
+// Returns every trip as workers see it, by rotation and then number.
+fn sailings(state: State) -> List<Sailing> {
+  var all = List<Sailing>()
+  for at in 0..4 {
+    for trip in state.current("{at}").schedule.trips_in(span(0, 200)) {
+      all.push(Sailing { at, trip: trip.number, start: trip.span.start, end: trip.span.end })
+    }
+  }
+
+  all.sorted_by(sailing => (sailing.at, sailing.trip))
+}
+
+// The expected trips are worked out from the ticket, starting with those of the plain shift.
+test "until_relieved changes just the outgoing trip's last day" (
+  crew: [Hired; 4],
+  exceptions: [Excepted; 3],
+  left_out: Position?,
+  from: Date,
+  days: Delay,
+) {
+  (cora, now) = (Person { id: "cora", name: "cora" }, Moment.epoch())
+  var state = state_with(crew, cora)
+  for Excepted { at, trip, dates } in exceptions {
+    if trip > crew[at].trips { continue }
+    made = match dates {
+      some((start, length)) => TripEdit { trip, override: :moved(span(start, start + length)) }
+      none => TripEdit { trip, override: :canceled }
+    }
+
+    base = state.current("{at}").revision
+    _ = state.save_edit("{at}", SentEdit {
+      author: cora,
+      at: now,
+      base,
+      wanted: :trip(made),
+      note: "",
+    })
+  }
+
+  plain = JobEdit {
+    job: "medic",
+    base: state.last_revision,
+    wanted: PatternEdit { from: day(from), change: :shift(days) },
+    rotations: [0, 1, 2, 3].filter(at => at != left_out).map(at => "{at}"),
+  }
+
+  relieved = JobEdit { ..plain, until_relieved: true }
+  shares = plan(state, plain) catch _ {
+    expect plan(state, relieved) fails _
+    return
+  }
+
+  var shifted = copy state
+  var revision = shifted.save_together(shares, cora, now, "").revision
+  var expected = sailings(shifted)
+  aboard = expected.filter(sailing => sailing.at != left_out and sailing.start < day(from))
+  outgoing = aboard.first_where(sailing => aboard.all(other => other.end <= sailing.end))
+  if days != 0 and outgoing is some(was) {
+    end = was.end + days
+    if end <= was.start {
+      expect plan(state, relieved) fails RefusedBy { reason: :trip_length, .. }
+      return
+    }
+
+    if List.filled_by(from, i => day(i)).any(date => (date < was.end) != (date < end)) {
+      expect plan(state, relieved) fails RefusedBy { reason: :pattern(:changes_earlier_day), .. }
+      return
+    }
+
+    expected =
+      expected.map(sailing => if sailing == was { Sailing { ..was, end } } else { sailing })
+    revision += 1
+  }
+
+  expect state.save_together(plan(state, relieved), cora, now, "").revision == revision
+  expect sailings(state) == expected
 }

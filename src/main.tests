@@ -815,6 +815,13 @@ fn set_up_worker(name: Str) -> Customer {
 
   window = "from=2027-01-01&to=2027-04-30"
   partner = add_rotation(coordinator, job, name, "2027-01-15")
+  for route in ["preview?{window}", "edits"] {
+    base = coordinator.get("{job}/rotations").int_at("revision")
+    delay = `{"type":"shift","from":"2027-02-20","days":1}`
+    body = "\{\"base\":{base},\"action\":{delay},\"until_relieved\":true}"
+    expect coordinator.post("{job}/{route}", body).status() == 200
+  }
+
   ids = json.encode([rotation, partner].map(path => Text(path.trim_prefix("/rotations/"))))
   for action in [
     `{"type":"rhythm","from":"2027-03-01","days_at_sea":21,"days_at_home":21}`,
@@ -823,7 +830,7 @@ fn set_up_worker(name: Str) -> Customer {
     `{"type":"end","from":"2027-05-01"}`,
   ] {
     base = coordinator.get("{job}/rotations").int_at("revision")
-    body = "\{\"base\":{base},\"action\":{action},\"note\":\"\",\"rotations\":{ids}}"
+    body = "\{\"base\":{base},\"action\":{action},\"note\":\"\",\"rotations\":{ids},\"until_relieved\":false}"
     expect coordinator.post("{job}/preview?{window}", body).status() == 200
 
     // The search can't replay a list of ids, so only the last edit has one.

@@ -92,6 +92,42 @@ def check_job_edits(admin, rotations, full):
     assert call(admin, f"{job}/report?{WINDOW}")["gaps"] == []
 
 
+def check_relief(admin, full):
+    """The outgoing trip's move counts toward its rotation's limits, on top of the shift."""
+    job = "/jobs/" + call(admin, "/jobs", {"name": "j", "min_rest_days": 1}, 201)["id"]
+    call(None, "/join", {"name": "di", "password": "di's password"})
+    rotations = [Rotation(admin, job, worker="di") for _ in range(200)]
+    crowded, worn = rotations[-2:]
+
+    def relieve(chosen, day, refused_by=None):
+        base = call(admin, f"{job}/rotations")["revision"]
+        action = {"type": "shift", "days": 2, "from": date(day)}
+        body = {"base": base, "action": action, "rotations": [one.id for one in chosen], "until_relieved": True}
+        status = 409 if refused_by else 200
+        shown, reply = call(admin, f"{job}/preview?{WINDOW}", body, status), call(admin, f"{job}/edits", body, status)
+        if refused_by:
+            assert shown == reply == dict(full, message=f"rotation {refused_by.id} of di: {full['message']}")
+        assert call(admin, f"{job}/rotations")["revision"] == base + (0 if refused_by else len(chosen) + 1)
+
+    # It may replace one of 500 exceptions, but not add another.
+    for trip in range(1, 501):
+        crowded.edit(type="move", trip=trip, first_day=date(0), last_day=date(0))
+    relieve([crowded], 1001, refused_by=crowded)
+    relieve([crowded], 1)
+
+    # Each rotation has 31,500 trips before this date, which is in 2199.
+    relieve(rotations, 63001)
+
+    # With 4,998 revisions there's room for both, and with 4,999 there isn't.
+    for _ in range(4996):
+        worn.edit(type="restore", trip=1)
+    action = {"type": "shift", "days": 2, "from": date(1)}
+    body = {"base": worn.latest, "action": action, "rotations": [worn.id], "until_relieved": True}
+    call(admin, f"{job}/preview?{WINDOW}", body)
+    worn.edit(type="restore", trip=1)
+    relieve([worn], 1, refused_by=worn)
+
+
 def check():
     admin = call(None, "/login", {"name": "admin", "password": "admin password"})["token"]
     ann = call(None, "/join", {"name": "ann", "password": "ann password"})["token"]
@@ -159,6 +195,7 @@ def check():
     assert crowded.edit(trip=500, **late)["error"] == "pattern_edited"
 
     check_job_edits(admin, rotations, full)
+    check_relief(admin, full)
 
     server.terminate()
     assert server.wait(30) == 0, "the server didn't stop cleanly"
