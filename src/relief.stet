@@ -1,8 +1,8 @@
 // How a job's shift keeps the outgoing worker aboard until their relief arrives.
 import ./coverage { Duty }
-import ./days { CalendarDay, latest_day, Span }
+import ./days { CalendarDay, Day, latest_day, Span }
 import ./edits { TripEdit }
-import ./pattern { Length, Shift, Trip }
+import ./pattern { Length, Shift, Trip, TripNumber }
 import ./refusals { Reason }
 import ./schedule { Changed, Exception, Schedule }
 import ./state { Share, State }
@@ -13,8 +13,19 @@ pub data Outgoing { at: Size, trip: Trip }
 // Of the trips that leave before `from`, returns the last to come home. The duties are oldest
 // first.
 pub fn outgoing_among(duties: [Duty], from: CalendarDay) -> Outgoing? {
+  claim if result is some(found) {
+    found.at < duties.size
+      and duties[found.at].schedule.span_of(found.trip.number) == found.trip.span
+      and found.trip.span.start < from
+  }
+
+  claim every at, duty in duties { is_ahead_of_all(result, at, duty.schedule, from) }
+
   var last: Outgoing? = none
   for at, duty in duties {
+    invariant if last is some(found) { found.at < at }
+    invariant every i in 0..at { is_ahead_of_all(last, i, duties[i].schedule, from) }
+
     trip = last_home(duty.schedule, from) else continue
     if last is some(older) and older.trip.span.end >= trip.span.end { continue }
     last = Outgoing { at, trip }
@@ -23,15 +34,84 @@ pub fn outgoing_among(duties: [Duty], from: CalendarDay) -> Outgoing? {
   last
 }
 
+// Whether none of a rotation's trips that leave before `from` comes home after `outgoing`. A tie
+// goes to the oldest rotation, and then the lowest trip.
+spec fn is_ahead_of_all(outgoing: Outgoing?, at: Int, schedule: Schedule, from: Int) -> Bool {
+  every number: TripNumber {
+    if schedule.span_of(number) is some(span) and span.start < from {
+      outgoing is some(found)
+        and span.end <= found.trip.span.end
+        and if span.end == found.trip.span.end {
+          found.at < at or (found.at == at and found.trip.number <= number)
+        }
+    }
+  }
+}
+
 fn last_home(schedule: Schedule, from: CalendarDay) -> Trip? {
+  claim if result is some(last) {
+    schedule.span_of(last.number) == last.span and last.span.start < from
+  }
+
+  claim every number: TripNumber {
+    if schedule.span_of(number) is some(span) and span.start < from {
+      result is some(last)
+        and (span.end < last.span.end or (span.end == last.span.end and last.number <= number))
+    }
+  }
+
   schedule.trips_in(Span { start: 0, end: from }).max_by(trip => (trip.span.end, -trip.number))
 }
 
 // A job's shift that hasn't been saved yet.
-pub data PlannedShift { base: Size, from: CalendarDay, days: Shift, shares: [Share] }
+pub data PlannedShift { base: Int, from: CalendarDay, days: Shift, shares: [Share] }
+
+// A rotation's schedule once these shares are saved.
+pub spec fn schedule_after(state: State, shares: [Share], rotation: Str) -> Schedule? {
+  last =
+    shares.last_where(share => share.rotation == rotation) else return state.schedule_of(rotation)
+  last.changed.schedule
+}
+
+// Whether the share moves the trip's last day by the shift's days, under the next revision, and
+// changes no other trip and no day before the shift's date.
+pub spec fn is_move_of(trip: Trip, share: Share, state: State, shift: PlannedShift) -> Bool {
+  :trip(TripEdit { trip: number, override: some(:moved(span)) }) = share.made else return false
+  shifted = schedule_after(state, shift.shares, share.rotation) else return false
+  Changed { schedule, orphans } = share.changed
+  number == trip.number
+    and span.start == trip.span.start
+    and span.end == trip.span.end + shift.days
+    and shift.from <= trip.span.end
+    and shift.from <= span.end
+    and schedule.exceptions.get(number) is some(move)
+    and move.override == :moved(span)
+    and move.revision == state.last_revision + shift.shares.size + 1
+    and orphans.is_empty()
+    and schedule.pattern == shifted.pattern
+    and every other: TripNumber {
+      other == number or schedule.exceptions.get(other) == shifted.exceptions.get(other)
+    }
+}
 
 // Returns the move of the outgoing trip's last day, which is saved straight after the shift.
 pub fn move_after(state: State, shift: PlannedShift, rotation: Str, trip: Trip) -> Share {
+  claim if succeeds {
+    result.rotation == rotation and is_move_of(trip, result, state, shift)
+  }
+
+  // The trip keeps 1 to 365 days, and ends within the calendar.
+  spec last_day = trip.span.end - 1 + shift.days
+  claim (fails Reason(:trip_length))
+    == not (trip.span.start <= last_day < trip.span.start + 365 and last_day <= latest_day)
+
+  // Nobody replaces an exception without having seen it.
+  claim if succeeds
+      and state.schedule_of(rotation) is some(now)
+      and now.exceptions.get(trip.number) is some(replaced) {
+    state.as_of(rotation, shift.base) is some(seen) and seen.schedule.has_exception(replaced)
+  }
+
   span = relieved(trip.span, shift.days) else fail Reason.trip_length
   seen = state.as_of(rotation, shift.base) else panic("an unseen rotation refuses the shift")
   timeline = state.timeline(rotation, seen.revision)
@@ -44,7 +124,7 @@ pub fn move_after(state: State, shift: PlannedShift, rotation: Str, trip: Trip) 
 
   if min(trip.span.end, span.end) < shift.from { fail Reason.pattern(:changes_earlier_day) }
 
-  (shifted, revisions) = match shift.shares.first_where(share => share.rotation == rotation) {
+  (shifted, revisions) = match shift.shares.last_where(share => share.rotation == rotation) {
     some(own) => (own.changed.schedule, 2)
     none => (timeline.now, 1)
   }
@@ -65,4 +145,33 @@ fn relieved(was: Span, days: Shift) -> Span? {
   end = was.end + days
   if Length.of(end - was.start) is none or end - 1 > latest_day { return none }
   Span { ..was, end }
+}
+
+// What a shift and its move do to the outgoing trip's rotation, which had the schedule `was`.
+pub proof fn move_changes_one_trip(
+  trip: Trip,
+  move: Share,
+  state: State,
+  shift: PlannedShift,
+  was: Schedule,
+) {
+  require is_move_of(trip, move, state, shift)
+  require was.span_of(trip.number) == trip.span, trip.span.start < shift.from
+  require schedule_after(state, shift.shares, move.rotation) is some(shifted)
+    and shifted.is_shift_of(was, shift.from, shift.days)
+    and every day: Day {
+      if day < shift.from { shifted.is_at_sea(day) == was.is_at_sea(day) }
+    }
+
+  claim move.changed.schedule.keeps_all_but(trip.number, was)
+  claim every day: Day {
+    if day < shift.from { move.changed.schedule.is_at_sea(day) == was.is_at_sea(day) }
+  }
+
+  prove schedule_after(state, shift.shares, move.rotation) is some(unmoved)
+    and every number: TripNumber, day: Day {
+      if day < shift.from {
+        move.changed.schedule.sails(number, day) == unmoved.sails(number, day)
+      }
+    }
 }

@@ -194,6 +194,15 @@ spec fn Schedule.moves_with_pattern(self, trip: TripNumber, from: Int) -> Bool {
   not @exceptions.has(trip) and @pattern.span_of(trip) is some(span) and span.start >= from
 }
 
+// Whether it's `was` with the same exceptions, and with the other trips from a day onward shifted.
+pub spec fn Schedule.is_shift_of(self, was: Schedule, from: Int, days: Int) -> Bool {
+  (every trip: TripNumber { @exceptions.get(trip) == was.exceptions.get(trip) })
+    and every trip: TripNumber, day: Int {
+      @sails(trip, day)
+        == was.sails(trip, if was.moves_with_pattern(trip, from) { day - days } else { day })
+    }
+}
+
 // Whether a trip is gone from `after`, or has become one with another whose exception was placed
 // there.
 spec fn Schedule.has_no_place(

@@ -163,6 +163,8 @@ pub spec fn State.pattern_of(self, rotation: Str) -> Pattern? {
   @latest(rotation)?.schedule.pattern
 }
 
+pub spec fn State.schedule_of(self, rotation: Str) -> Schedule? { @latest(rotation)?.schedule }
+
 // Fails with 404 if there's no such rotation.
 pub fn State.current(self, rotation: Str) -> Current { error.found(@latest(rotation)) }
 
