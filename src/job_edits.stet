@@ -372,7 +372,6 @@ pub proof fn partners_stay_back_to_back(
 
     prove from <= end + days
     prove (at == aboard.at) == (id == duties[aboard.at].rotation)
-    if move is some(last) { last_share_decides(state, shifts, last, id) }
     if schedule_after(state, shares, id) is some(after) {
       prove if move is some(last) and at == aboard.at {
         identical(after, last.changed.schedule)
@@ -396,17 +395,6 @@ pub proof fn partners_stay_back_to_back(
       }
     }
   }
-}
-
-proof fn last_share_decides(state: State, shares: [Share], last: Share, id: Text) {
-  claim identical(
-    schedule_after(state, shares + [last], id),
-    if last.rotation == id {
-      some(last.changed.schedule)
-    } else {
-      schedule_after(state, shares, id)
-    },
-  )
 }
 
 proof fn other_trip_stays_clear(

@@ -24,7 +24,6 @@ pub fn outgoing_among(duties: [Duty], from: CalendarDay) -> Outgoing? {
   var last: Outgoing? = none
   for at, duty in duties {
     invariant if last is some(found) { found.at < at }
-    invariant every i in 0..at { is_ahead_of_all(last, i, duties[i].schedule, from) }
 
     trip = last_home(duty.schedule, from) else continue
     if last is some(older) and older.trip.span.end >= trip.span.end { continue }
@@ -167,11 +166,4 @@ pub proof fn move_changes_one_trip(
   claim every day: Day {
     if day < shift.from { move.changed.schedule.is_at_sea(day) == was.is_at_sea(day) }
   }
-
-  prove schedule_after(state, shift.shares, move.rotation) is some(unmoved)
-    and every number: TripNumber, day: Day {
-      if day < shift.from {
-        move.changed.schedule.sails(number, day) == unmoved.sails(number, day)
-      }
-    }
 }
