@@ -44,7 +44,7 @@ This cancels Ann's second trip. Then someone who hasn't seen that shifts her pat
 | | `POST /logout` | |
 | Coordinators | `POST /jobs`, `GET /jobs` | `name` and `min_rest_days` |
 | | `POST /jobs/:id/rotations`, `GET` the same | `worker`, `first_day`, `days_at_sea`, `days_at_home`, and `trips` if it ends. The list has the job's latest `revision`, or 0 |
-| | `POST /jobs/:id/edits` | `base`, `action`, and optionally `note` and `rotations`, for the last `revision` and what's `returned` |
+| | `POST /jobs/:id/edits` | `base`, `action`, and optionally `note`, `rotations` and `until_relieved`, for the last `revision` and what's `returned` |
 | | `POST /jobs/:id/preview?from&to` | The same, for `returned`, `report`, and `changes`, whose entries have `rotation`, `worker`, `added` and `removed`. It saves nothing |
 | | `GET /jobs/:id/report?from&to` | `gaps`, `double_coverage`, `short_rests`, and `double_booked`, whose entries have `worker`, `other_job`, `first_day` and `last_day` |
 | | `GET /rotations/:id` | Its pattern and `revision` |
@@ -76,6 +76,12 @@ An edit of a job is a `shift`, `rhythm`, `split` or `end` of all of its rotation
 are in `rotations`. One that would answer `no_trips` is skipped. If any other refuses, nothing is
 saved, and the message names it. A job's rhythm makes the partners take turns, so with 21/21 the second
 leaves 21 days after the first. A rhythm that they can't share evenly gets `uneven_turns`.
+
+A job's `shift` that has a `from` may be sent with `"until_relieved": true`, beside `base`. Whoever is
+aboard then comes home that many days later or earlier too. That's saved as an ordinary move of their
+trip, under one more revision. The edit gets `trip_length` if the trip would have no days or over 365,
+or end outside the calendar. It gets `changes_earlier_day` if the move would change a day before `from`,
+so choose a date no later than the worker's first day at home, old or new.
 
 ## What's proved
 The proofs start after a request is read, and stop before its reply is written. They take the store's
@@ -113,16 +119,25 @@ proved not to panic, and the rest isn't.
 - If a pattern's trips all start before the date of an unseen end, they still do after the edit.
   If no moved trip leaves on or after that date either, then no trip at all does afterward.
 
-**An edit of a job** (src/job_edits.stet, src/turns.stet, src/state.stet)
-- If it's accepted, it edits every chosen rotation in which it reaches a trip, and no other. Each gets
-  an edit of the pattern from that date. A shift, a split or an end is just the one that was sent.
-- Those edits are saved under consecutive revisions, in the order of the rotations' ids, with their
-  author and note. No other revision is added or changed.
+**An edit of a job** (src/job_edits.stet, src/turns.stet, src/relief.stet, src/state.stet)
+- If it's accepted, it edits the pattern of every chosen rotation in which it reaches a trip, and no
+  other, from that date. A shift, a split or an end is just the one that was sent.
+- Those edits are saved under consecutive revisions, in the order of the rotations' ids, and then any
+  move of the outgoing trip, all with their author and note. No other revision is added or changed.
+- It changes no day before its date, even by that move.
 - Given the partners' patterns, oldest first, their turns start a step apart, in the order that
   NOTES.md gives. A rhythm is found uneven exactly by the rule there.
 - After a job's rhythm, its planned trips leave no day of the calendar uncovered, from the first
   partner's start until one of those patterns ends or reaches its trip 100,000. A canceled or moved
   trip can still leave a gap.
+- An accepted edit has a move exactly if it has `until_relieved`, shifts by some days, and has an
+  outgoing trip, by the rule in NOTES.md. The move changes that trip's last day by just those days,
+  and no other trip. The trip keeps 1 to 365 days and ends within the calendar.
+- Given the edit's `base`, that move replaces no exception that wasn't in the rotation then.
+- Say that one chosen trip is at sea on the day before `from`, no other shares a day with it, and none
+  has an exception. After an accepted shift with `until_relieved`, that trip is at sea alone until the
+  new crew change, and each later day has just the chosen trips of the day that it was shifted from.
+  So partners who were back to back still are.
 
 **The saved data** (src/state.stet), for every route. These are also checked at each change.
 - An exception that leaves its rotation is saved for each of its authors in the same change. The one
@@ -164,6 +179,8 @@ An edit of a job, and its preview, check each rotation's limits before that.
   admin's as roles change, and that a report has each worker's double bookings, in order.
 - That a valid edit of a job is accepted, which edits its `base` leaves unseen, and that a refusal names
   the oldest rotation. A job's rhythm is compared with trips that are dealt out to random partners.
+  A shift with `until_relieved` is compared with the plain shift, on random crews with exceptions. That
+  it's accepted when it should be, and the order of its move's refusals, are only tested.
 - On the whole server: that an edit of a job is saved whole or not at all, through crashes and bad
   disks, and is never read half done. With random edits, that a preview changes nothing and agrees with
   the edit that follows. It runs the edit's own code on a copy, in a route that isn't allowed to save.
