@@ -88,6 +88,9 @@ The proofs start after a request is read, and stop before its reply is written. 
 word for how its tables behave. They're about calls that return: applying an edit of the pattern is
 proved not to panic, and the rest isn't.
 
+The rules about an end cover only the rotations that it was saved in. A job's end skips one that has no
+trips to drop, so a later edit can still send that worker to sea after it (bug 1 in REVIEWS.md).
+
 **An edit of the pattern** (src/pattern.stet, src/schedule.stet)
 - An edit from a given date onward never changes whether the worker is at sea on an earlier day.
 - A canceled trip stays canceled when its pattern shifts, and a moved trip keeps its dates. Every
@@ -95,16 +98,22 @@ proved not to panic, and the rest isn't.
 - A split leaves exactly the same days at sea. An end drops the trips that it reaches, and a new
   rhythm gives them the dates that NOTES.md describes.
 - Just after an end, no trip leaves on or after its date, moved or not.
-- A new rhythm starts no trip on or after a pattern's end, and leaves that end where it was.
+- A new rhythm starts no trip on or after a pattern's end, and leaves that end where it was. That a
+  rotation created with `trips` ends after the last of them is only tested.
 - Each exception ends up on the trip that its own became, or is set aside for its author. It's set
   aside only if that trip is gone, or another exception that meant it is there. A trip whose dates
   didn't change keeps its exception.
-- It's refused only if it reaches no trip, a shift or a partner's turn would start a trip before the
-  edit's date, during the previous trip or outside the calendar, a trip that was moved to before that
-  date would be dropped or would compete with another exception for one trip, or an end would keep a
-  trip that was moved to its date or later. That last refusal has the lowest such trip.
+- It's refused only for one of these reasons:
+  - It reaches no trip.
+  - A shift or a job's rhythm would start a trip before the edit's date, during the previous trip or
+    outside the calendar.
+  - A trip that was moved to before that date would be dropped, or would become the same trip as one
+    with another exception.
+  - An end would keep a trip that was moved to its date or later. The refusal has the lowest such trip.
 
 **Merging** (src/edits.stet), given the revision that the author saw and the edits since
+
+An *unseen* edit is one that was saved in this rotation after the author's `base`.
 - An edit of a trip lands on the trip that its author's became, or is set aside for them if there's
   none. It changes no other trip, and replaces no exception but the one that they saw there. If it
   repeats that trip's exception, the earlier authors stay and this one is added.
@@ -114,8 +123,8 @@ proved not to panic, and the rest isn't.
 - An edit of the pattern is accepted exactly if it's valid today and collides with no unseen edit,
   by the rule in NOTES.md. A new rhythm that's accepted straight after an unseen shift or rhythm
   leaves that edit's first trip starting on the day that it was given.
-- If an end or a shift gets past an unseen rhythm, that rhythm added and removed no planned day at
-  sea, from the edit's date on, among the trips that start before it.
+- An end or a shift is refused if an unseen rhythm changed how far an earlier trip is planned to run
+  past the edit's date.
 - If a pattern's trips all start before the date of an unseen end, they still do after the edit.
   If no moved trip leaves on or after that date either, then no trip at all does afterward.
 
@@ -125,23 +134,28 @@ proved not to panic, and the rest isn't.
 - Those edits are saved under consecutive revisions, in the order of the rotations' ids, and then any
   move of the outgoing trip, all with their author and note. No other revision is added or changed.
 - It changes no day before its date, even by that move.
-- Given the partners' patterns, oldest first, their turns start a step apart, in the order that
-  NOTES.md gives. A rhythm is found uneven exactly by the rule there.
+- The turns worked out for a job's rhythm are evenly spaced, in the order that NOTES.md gives, and a
+  rhythm is found uneven exactly by the rule there. That each partner then gets their own turn, in the
+  rhythm that was sent, is only tested.
 - After a job's rhythm, its planned trips leave no day of the calendar uncovered, from the first
   partner's start until one of those patterns ends or reaches its trip 100,000. A canceled or moved
   trip can still leave a gap.
 - An accepted edit has a move exactly if it has `until_relieved`, shifts by some days, and has an
   outgoing trip, by the rule in NOTES.md. The move changes that trip's last day by just those days,
   and no other trip. The trip keeps 1 to 365 days and ends within the calendar.
-- Given the edit's `base`, that move replaces no exception that wasn't in the rotation then.
-- Say that one chosen trip is at sea on the day before `from`, no other shares a day with it, and none
-  has an exception. After an accepted shift with `until_relieved`, that trip is at sea alone until the
-  new crew change, and each later day has just the chosen trips of the day that it was shifted from.
-  So partners who were back to back still are.
+- Given the revision that its author saw, that move replaces no exception that they hadn't seen.
+- Partners who were back to back still are after a shift with `until_relieved`. Whoever was aboard on
+  the day before `from` stays until the new crew change, and the later trips all move together. This is
+  proved only if the outgoing trip has no handover days, and the chosen rotations have no exceptions
+  at all, even in the past. The move from an earlier `until_relieved` is an exception, so a second such
+  shift is only tested, and one from an earlier date can leave a gap.
+
+That a job's edit is refused when it collides with an unseen edit of a pattern is only tested.
 
 **The saved data** (src/state.stet), for every route. These are also checked at each change.
 - An exception that leaves its rotation is saved for each of its authors in the same change. The one
-  way round that is an edit of a trip, which may replace one exception.
+  way round that is an edit of a trip, which may replace one exception without returning it. The move
+  that `until_relieved` makes is such an edit.
 - A cancel or a move that's accepted is on a trip in its author's name, or is returned to them.
 - Only coordinators change jobs, rotations and returned exceptions. No revision is ever edited or
   removed. A returned exception is dismissed only by its author, or by the admin if its author is
@@ -154,7 +168,8 @@ proved not to panic, and the rest isn't.
 - The gaps are exactly the days with nobody at sea, and the double coverage is exactly the days with
   two or more people. Each stretch names just those people, and ends only when one joins or leaves.
 - Given a worker's rotations, no short rest before a departure on those dates is missed or invented,
-  and each has its true length.
+  and each has its true length. A rest counts as short if the worker leaves too soon after any earlier
+  trip, and either trip is in this job, even with another job's trip between them.
 - Given a worker's rotations, their double bookings have exactly the days on which they're at sea in
   this job and the other that's named. No stretch is cut in two. Their order is only tested.
 - Given a rotation's old and new schedules, the changed days are exactly those that differ.
