@@ -77,3 +77,64 @@ These follow NOTES.md or a claim, but could hurt a user.
 - A journal cut short, and a second server on the same data: neither starts. Data behind a link works.
 - A job of 200 rotations with 300 exceptions each. No report, preview or edit took over 2 s, even an end
   that returned them all, and a restart took 4 s. A retry of that end gets 409 `already_done`.
+
+## 2027-01-08, a second review, at 67614e0
+One new bug, and only in data that an early build saved. None was found in fresh data. The code hasn't
+changed, so the three above are still open. Each case starts as those do, and was seen on the built
+program.
+
+### Bugs
+**4. A worker is sent to sea after an end that an early build saved.** With the build of f1cd5fd, end
+Ann's rotation from March 5. Start today's build on that data, and give her rotation 10/8 from February 1.
+- Right: her last trip is February 20–March 1. Her history still lists the end from March 5, and NOTES.md
+  says "A new rhythm has the trips that start before the end". That's the answer if 8930458 or today's
+  build saved the end.
+- Seen: 200, and `/me/trips` shows her a new trip on March 10–19.
+- Such data also breaks rule 4. If Dev and then Cora canceled Bob's trip 5 under f1cd5fd, today's end of
+  his rotation from May 1 returns Cora's cancel and not Dev's. With fresh data it returns both.
+
+The message of 85a78af accepts the old ends, but README.md and NOTES.md warn of neither. If no build
+older than 9a00016 ever held real data, there's nothing to mend.
+
+### For the owner to decide
+These follow NOTES.md or a claim, but could hurt a user.
+- **A late shift moves an end that its author hasn't seen.** Cora ends the job from March 30. With `base`
+  2, Dev shifts it 10 days from March 1. Cora then gives it 7/7 from March 1. All get 200, and Bob sails
+  April 2–8. He doesn't if the shift arrives before the end. Unlike in bug 1, no rotation is skipped. No
+  route shows that the end is now April 9. Should an unseen end stay where it is?
+- **A job's rhythm can start a worker weeks before their rotation did.** Cancel Bob's trip 4, and give Cyd
+  a one-trip rotation for April 13–26. After 7/14 from March 1, she has two trips, March 16–22 and April
+  6–12, and none of the days that she was hired for. An earlier ticket asked for that of an endless
+  rotation. One worker's two rotations also count as two partners: end Bob's from June 8 and give him a
+  new one from that day, as NOTES.md advises, and 21/21 from March 1 gets `uneven_turns`.
+- **`until_relieved` can send a worker home before their relief arrives.** Move Ann's trip 3 to March 2–12,
+  which changes only its last day. A shift of −2 days from February 25 with `until_relieved` ends Bob's
+  trip on February 27, but Ann still leaves on March 2. The report shows the gap, which the plain shift
+  doesn't leave. Should the outgoing trip move when the relief's doesn't?
+- **A late edit's reply isn't a safe `base`.** Dev cancels Ann's trip 3, with the note "surgery". With
+  `base` 1, Cora cancels trip 5, and the reply has revision 4 and no sign of a merge. With `base` 4 she
+  moves trip 3. Ann sails, and nothing is returned to Dev. Should the reply say that there were unseen
+  edits, or README.md say to read the rotation again?
+- **A lost or stolen password can't be replaced.** No route changes one, and a restart ignores a new
+  `ADMIN_PASSWORD`, so the old one still works. A new `ADMIN_NAME` adds a second admin, who gets 403
+  `outranked` on demoting the first. README.md says none of this.
+- **The order of two exceptions can decide whether a rhythm is refused.** In Ann's rotation, shift −14 days
+  from January 19, move trip 1 to January 2–18, and cancel trip 2. Then 28/28 from January 5 gets 200. If
+  the cancel came before the move, it gets `changes_earlier_day`.
+
+### What else was tried, with no fault found
+- Data from each of the four saved layouts, after a clean stop and after a kill. Trips, histories,
+  returned exceptions, sessions and idempotency keys all carried over. An old build that can't read newer
+  data doesn't start, and does it no harm.
+- 22,500 random edits at both ends of the calendar and around a leap day, with lengths up to 365 and
+  trip numbers up to 100,000. None got a 500, and 45 restarts changed nothing. In 2,250 reports, the short
+  rests and double bookings matched those worked out separately from the listed trips.
+- A worker polling `/me/changes` while four callers edited, an author's role flipped, and he and the admin
+  both dismissed. Her changes added up to her trips, and each cancel was attached, waiting or dismissed once.
+- Writes refused by a limit on file size: 507, nothing half saved, and the retry worked after a restart.
+- Misspelled, misplaced and repeated fields, accented and non-Latin names, odd notes, one key from two
+  callers or after a demotion, dismissing while paging, and a logout followed by a kill.
+- 200 workers in a job, each with 500 moves that have 1,000-byte notes. No report, preview or job's edit
+  took a second, even an end that returned them all. It used 2.7 GB, and restarted in 5 s.
+- A one-day delay at every crew change. The 199th, in 2035, is refused for the limit of 100 parts. So is
+  a rhythm from that date, but the job can still be ended.
