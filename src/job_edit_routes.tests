@@ -82,6 +82,10 @@ fn rhythm(days_at_sea: Int, days_at_home: Int, from: Str = "03-01") -> Text {
     .finish()
 }
 
+fn end_from(from: Str) -> Text {
+  json.object().put("type", "end").put("from", "2027-{from}").finish()
+}
+
 const end_in_march = `{"type":"end","from":"2027-03-01"}`
 
 fn expect_error(reply: Reply, status: Int, code: Str) {
@@ -256,6 +260,37 @@ test "a job's rhythm has to divide evenly among its partners" {
   })
 }
 
+test "the earlier of two ends holds through a new rhythm, even if it dropped no trip" {
+  (dates, is_whole_job) = (each(["03-30", "03-10"], ["03-10", "03-30"]), each(true, false))
+  with_crew(crew => {
+    target = if is_whole_job { crew.job } else { crew.ann }
+    revisions = dates.map(from => crew.send(target, end_from(from)).int_at("revision"))
+    expect crew.send(target, rhythm(7, 7, from: "02-01")).status() == 200
+    expect crew.trips(crew.ann).last() == "03-02 03-08"
+    if is_whole_job { expect crew.trips(crew.bob).last() == "03-09 03-15" }
+    expect revisions == if is_whole_job { [4, 6] } else { [3, 4] }
+  })
+}
+
+test "a job's late shift doesn't get past an end that dropped none of a partner's trips" {
+  with_crew(crew => {
+    for from in ["03-30", "03-10"] { _ = crew.send(crew.job, end_from(from)) }
+    late = send_edit(appoint("dev"), crew.job, 4, shift(10, "02-10"))
+    expect_refused_by(late, crew.ann, "ann", "pattern_edited")
+  })
+}
+
+test "a stand-in's late move or shift doesn't get past an end that came after her last trip" {
+  late = each(move(1, "05-03", "05-16"), `{"type":"shift","days":20}`)
+  with_crew(crew => {
+    _ = crew.send(crew.bob, cancel(4))
+    cyd = crew.add_cyd(trips: 1)
+    ended = crew.send(crew.job, end_from("05-01"))
+    expect_error(send_edit(appoint("dev"), cyd, 4, late), 409, "pattern_edited")
+    expect ended.int_at("revision") == 7
+  })
+}
+
 test "a preview saves nothing, and shows what the edit then does" {
   with_crew(crew => {
     Crew { cora, job, ann, bob } = crew
@@ -350,8 +385,7 @@ fn action_for(move: Move) -> Text {
     :shift(from, days) => shift(days, "03-{from.zero_pad(2)}")
     :rhythm(from, step, handover) =>
       rhythm(step + handover, step - handover, "03-{from.zero_pad(2)}")
-    :end(from) =>
-      json.object().put("type", "end").put("from", "2027-05-{from.zero_pad(2)}").finish()
+    :end(from) => end_from("05-{from.zero_pad(2)}")
   }
 }
 
