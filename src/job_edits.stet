@@ -127,6 +127,17 @@ fn plan_patterns(state: State, sent: JobEdit) -> List<Share> {
     }
   }
 
+  // An end ends every chosen rotation, whatever trips it has.
+  claim if succeeds and sent.wanted.change is :end {
+    every id: Text {
+      if sent.chooses(state, id) {
+        any share in result {
+          share.rotation == id and share.changed.schedule.ends_by(sent.wanted.from)
+        }
+      }
+    }
+  }
+
   // No other has one, and each is what that rotation would make of the edit alone.
   claim if succeeds {
     every share in result {

@@ -339,6 +339,17 @@ spec fn Pattern.lasts_until(self, day: Int) -> Bool {
   day < end
 }
 
+// Whether the pattern starts no trip on or after this day, and no new rhythm could. One that has
+// run out of trip numbers by then has no end to look at, but the calendar is too short for that.
+pub spec fn Pattern.ends_by(self, day: Int) -> Bool {
+  claim every trip: TripNumber {
+    if result and @span_of(trip) is some(span) { span.start < day }
+  }
+
+  last = @parts.last() else return true
+  if @end() is some(end) { end <= day } else { last.start_of(endless) < day }
+}
+
 // What a new rhythm from trip `first` means for that trip and later ones.
 spec fn Pattern.sails_in_rhythm(
   self,

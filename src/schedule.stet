@@ -64,6 +64,11 @@ pub spec fn Schedule.all_leave_before(self, day: Int) -> Bool {
   }
 }
 
+// Whether no trip leaves on or after this day, and only a move or a shift could change that.
+pub spec fn Schedule.ends_by(self, day: Int) -> Bool {
+  @pattern.ends_by(day) and @all_leave_before(day)
+}
+
 // Returns the trips that really have a day at sea in the window, in the order that they start.
 pub fn Schedule.trips_in(self, window: Span) -> List<Trip> {
   // It lists each such trip once, with all of its days, and lists no other.
@@ -283,8 +288,9 @@ pub fn Schedule.changed(self, from: CalendarDay, change: Change) -> Changed {
       and every day: Day { result.schedule.is_at_sea(day) == @is_at_sea(day) }
   }
 
-  // Just after an end, no trip leaves on or after its date.
-  claim if succeeds and change is :end { result.schedule.all_leave_before(from) }
+  // Just after an end, no trip leaves on or after its date. It counts even with no trips to drop.
+  claim if succeeds and change is :end { result.schedule.ends_by(from) }
+  claim if fails reason and change is :end { reason is not :no_trips }
 
   // No exception is lost. It's on the trip that its own became, or else it's an orphan.
   claim if succeeds {
