@@ -41,12 +41,13 @@ Editing a pattern
 - A shift is refused if a part of the pattern that it moves would start outside the calendar.
 - A new rhythm starts with the first trip that it reaches, and replaces all later shifts and rhythms.
   If those trips already have that rhythm, nothing changes, unless it's a job's rhythm.
-- A pattern ends on the date that it was ended from, or if it was created with a number of `trips`,
-  after the last of those. A new rhythm has the trips that start before the end, and doesn't move it.
-  Only a shift moves the end, along with the trips. For more trips, add a new rotation.
+- A pattern that was created with a number of `trips` ends after the last of those. An end is saved
+  even with no trips to drop, and the pattern then ends on its date, or on its old end if that's earlier.
+- A new rhythm has the trips that start before the pattern's end, and doesn't move it. A shift moves
+  it along with the trips. For more trips, add a new rotation.
 - An end is refused (`trip_after_end`) if it would keep a trip that was moved to start on or after its
-  date. The message has the lowest such trip, by its number in the latest revision. This takes the
-  place of `no_trips`, and any other refusal comes first, even that of a rotation's 5,001st revision.
+  date. The message has the lowest such trip, by its number in the latest revision. Any other refusal
+  comes first, even that of a rotation's 5,001st revision.
 - Whoever has seen an end may still move or shift trips past its date.
 - An edit is refused if it would drop a trip that was moved to before the edit's date.
 - Trips keep their numbers through a shift or a split, and a new rhythm may renumber those it reaches.
@@ -75,8 +76,8 @@ Editing from an old revision
 
 Editing a job
 - Each chosen rotation takes the action as it would alone, and one that would answer `no_trips` is
-  skipped. If all are, that's the answer. Any other refusal, or a rotation's limit, refuses the whole
-  edit with the oldest such rotation's error, whose message has its id and its worker.
+  skipped, so an end skips none. If all are, that's the answer. Any other refusal, or a rotation's limit,
+  refuses the whole edit with the oldest such rotation's error, whose message has its id and its worker.
 - Edited rotations get consecutive revisions, oldest first. The reply has the last of those, and all
   of the returned exceptions, by id.
 - `base` is a revision of any of the job's rotations, chosen or not, and each one's edits after that

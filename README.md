@@ -70,7 +70,7 @@ An edit's `base` is the revision that you were looking at, and its `action` is o
 
 `from` goes by the day that the pattern starts a trip, even if that trip has been moved. So an end is
 refused (`trip_after_end`) while it would keep a trip that was moved to its date or later. Cancel or
-move that trip first.
+move that trip first. An end is saved even where it has no trips to drop, and never answers `no_trips`.
 
 An edit of a job is a `shift`, `rhythm`, `split` or `end` of all of its rotations, or of those whose ids
 are in `rotations`. One that would answer `no_trips` is skipped. If any other refuses, nothing is
@@ -88,23 +88,21 @@ The proofs start after a request is read, and stop before its reply is written. 
 word for how its tables behave. They're about calls that return: applying an edit of the pattern is
 proved not to panic, and the rest isn't.
 
-The rules about an end cover only the rotations that it was saved in. A job's end skips one that has no
-trips to drop, so a later edit can still send that worker to sea after it (bug 1 in REVIEWS.md).
-
 **An edit of the pattern** (src/pattern.stet, src/schedule.stet)
 - An edit from a given date onward never changes whether the worker is at sea on an earlier day.
 - A canceled trip stays canceled when its pattern shifts, and a moved trip keeps its dates. Every
   other trip that the shift reaches moves by just that much.
 - A split leaves exactly the same days at sea. An end drops the trips that it reaches, and a new
   rhythm gives them the dates that NOTES.md describes.
-- Just after an end, no trip leaves on or after its date, moved or not.
+- Just after an end, no trip leaves on or after its date, moved or not. The pattern ends on that date,
+  or on its old end if that's earlier.
 - A new rhythm starts no trip on or after a pattern's end, and leaves that end where it was. That a
   rotation created with `trips` ends after the last of them is only tested.
 - Each exception ends up on the trip that its own became, or is set aside for its author. It's set
   aside only if that trip is gone, or another exception that meant it is there. A trip whose dates
   didn't change keeps its exception.
 - It's refused only for one of these reasons:
-  - It reaches no trip.
+  - It reaches no trip, and isn't an end.
   - A shift or a job's rhythm would start a trip before the edit's date, during the previous trip or
     outside the calendar.
   - A trip that was moved to before that date would be dropped, or would become the same trip as one
@@ -129,8 +127,9 @@ An *unseen* edit is one that was saved in this rotation after the author's `base
   If no moved trip leaves on or after that date either, then no trip at all does afterward.
 
 **An edit of a job** (src/job_edits.stet, src/turns.stet, src/relief.stet, src/state.stet)
-- If it's accepted, it edits the pattern of every chosen rotation in which it reaches a trip, and no
-  other, from that date. A shift, a split or an end is just the one that was sent.
+- If it's accepted, it edits the pattern of every chosen rotation in which it reaches a trip, from that
+  date. An end ends every chosen rotation, and no other rotation is edited. A shift, a split or an end is
+  just the one that was sent.
 - Those edits are saved under consecutive revisions, in the order of the rotations' ids, and then any
   move of the outgoing trip, all with their author and note. No other revision is added or changed.
 - It changes no day before its date, even by that move.

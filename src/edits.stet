@@ -317,8 +317,9 @@ fn check_no_collision(timeline: Timeline, wanted: PatternEdit) {
 fn collides(wanted: PatternEdit, unseen: Step, before: Pattern) -> Bool {
   claim if unseen.is_consistent(before) { result == clashes(wanted, unseen, before) }
 
+  if unseen.made.change is :end { return false }
   mine = before.first_trip_from(wanted.from)
-  theirs = before.first_trip_from(unseen.made.from) else panic("a saved edit reached a trip")
+  theirs = before.first_trip_from(unseen.made.from) else panic("only an end may reach no trip")
 
   // If a trip was shifted across the date, the edit would reach other trips than were meant.
   has_crossed = unseen.after.first_trip_from(wanted.from) != mine

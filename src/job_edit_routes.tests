@@ -138,7 +138,8 @@ test "one partner's refusal refuses the job's edit" {
     expect_refused_by(crew.send(job, end_in_march), bob, "bob", "trip_after_end")
     _ = crew.send(bob, cancel(2))
     expect crew.send(job, end_in_march).int_at("revision") == 6
-    expect_error(crew.send(job, end_in_march), 409, "no_trips")
+    expect crew.send(job, end_in_march).int_at("revision") == 8
+    expect_error(crew.send(job, shift(2, "03-01")), 409, "no_trips")
   })
 }
 

@@ -405,12 +405,13 @@ test "an end names a trip that's moved to after its date, even if it has none to
   with_server(() => {
     (cora, dev, _) = (appoint("cora"), appoint("dev"), sign_up("ann"))
     rotation = add_rotation(cora, add_job(cora, "Medic"), "ann", "2027-01-01", trips: 2)
-    expect_conflict(send_edit(dev, rotation, 1, end_in_february), "no_trips")
-
     _ = send_edit(cora, rotation, 1, move_to(2, "02-05", "02-18"))
     refused = send_edit(dev, rotation, 2, end_in_february)
     expect_conflict(refused, "trip_after_end")
     expect refused.text_at("message").contains("trip 2 ")
+
+    _ = send_edit(cora, rotation, 2, `{"type":"restore","trip":2}`)
+    expect send_edit(dev, rotation, 3, end_in_february).int_at("revision") == 4
   })
 }
 
@@ -826,15 +827,17 @@ fn set_up_worker(name: Str) -> Customer {
   for action in [
     `{"type":"rhythm","from":"2027-03-01","days_at_sea":21,"days_at_home":21}`,
     `{"type":"shift","from":"2027-03-01","days":1}`,
-    `{"type":"split","from":"2027-04-01"}`,
     `{"type":"end","from":"2027-05-01"}`,
+
+    // The access test repeats the last edit from its old base, and only a split never collides.
+    `{"type":"split","from":"2027-04-01"}`,
   ] {
     base = coordinator.get("{job}/rotations").int_at("revision")
     body = "\{\"base\":{base},\"action\":{action},\"note\":\"\",\"rotations\":{ids},\"until_relieved\":false}"
     expect coordinator.post("{job}/preview?{window}", body).status() == 200
 
     // The search can't replay a list of ids, so only the last edit has one.
-    saved = if action.contains("end") {
+    saved = if action.contains("split") {
       coordinator.post("{job}/edits", body)
     } else {
       send_edit(coordinator, job, base, action)

@@ -72,11 +72,13 @@ fn Model.after(self, move: Move, revision: Int) -> Model {
     :turn(from, at_sea, at_home, delay) =>
       @onward(from, laid_out(@rows_from(from), from + delay, @end, at_sea, at_home))
     :end(from) => {
-      ended = @onward(from, Model {
-        rows: [],
-        end: from,
-        returned: @rows_from(from).filter_map(row => row.wish).flat_map(wish => wish.revisions),
-      })
+      (dropped, end) = (@rows_from(from), min(@end, from))
+      returned = dropped.filter_map(row => row.wish).flat_map(wish => wish.revisions)
+      ended = if dropped.is_empty() {
+        Model { ..self, end }
+      } else {
+        @onward(from, Model { rows: [], end, returned })
+      }
 
       if ended.trips().any(((start, _, _)) => start >= from) { fail Refused {} }
       ended

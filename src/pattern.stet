@@ -440,6 +440,7 @@ pub type Refusal =
 
 // Why a change has to be refused, or none if it's valid.
 pub spec fn Pattern.refusal(self, from: CalendarDay, change: Change) -> Refusal? {
+  if change is :end { return none }
   first = @first_trip_from(from) else return :no_trips
   start = match change {
     :shift(days) => (try @span_of(first)).start + days
@@ -470,7 +471,7 @@ pub fn Pattern.changed(self, from: CalendarDay, change: Change) -> Pattern {
   // No earlier day changes, and no earlier trip does, even if it's still under way.
   claim if succeeds {
     every trip: TripNumber, day: Int {
-      if day < from or (@first_trip_from(from) is some(first) and trip < first) {
+      if day < from or not (@first_trip_from(from) is some(first) and trip >= first) {
         result.sails(trip, day) == @sails(trip, day)
       }
     }
@@ -517,20 +518,28 @@ pub fn Pattern.changed(self, from: CalendarDay, change: Change) -> Pattern {
     }
   }
 
-  // An end sets the pattern's end, and only a shift moves it. A rhythm may run out of trip numbers
-  // first, but only far past the calendar.
-  claim if succeeds and change is :end and result.parts.size > 0 { result.end() == from }
+  // An end sets the pattern's end, unless it has an earlier one, and only a shift moves it. A
+  // pattern may run out of trip numbers first, but only far past the calendar.
+  claim if succeeds and change is :end { result.ends_by(from) }
+  claim if succeeds and change is :end and result.parts.size > 0 and not result.has(endless) {
+    result.end() == if @end() is some(end) and end < from { end } else { from }
+  }
+
   claim if succeeds and @end() is some(end) {
     match change {
       :split => result.end() == end
       :shift(shift) => result.end() == end + shift
       :rhythm(_) => result.end() == end or result.has(endless)
       :turn(_, _) => result.end() == end or result.has(endless) or result.parts.is_empty()
-      :end => from < end
+      :end => from < end or @first_trip_from(from) is none
     }
   }
 
-  first = @first_trip_from(from) else fail Refusal.no_trips
+  first = @first_trip_from(from) else {
+    if change is not :end { fail Refusal.no_trips }
+    return @ending(min(@end() else from, from))
+  }
+
   (earlier, onward) = @cut(first)
   prove every trip: TripNumber {
     if trip < first and @span_of(trip) is some(span) {
@@ -579,11 +588,11 @@ pub proof fn end_outlasts_rhythm(
   trip: TripNumber,
 ) {
   require change is :rhythm(_) | :turn(_, _)
-  require open.changed(end, :end) returns first and first == ended
+  require open.changed(end, :end) returns first and first == ended and not ended.has(endless)
   require ended.changed(from, change) returns second and second == retimed
   claim if retimed.span_of(trip) is some(span) { span.start < end }
 
-  prove ended.end() == end
+  prove ended.end() is some(own) and own <= end
 
   if retimed.span_of(trip) is some(span) {
     prove span.has(span.start) and not span.has(span.start - 1)

@@ -1,7 +1,7 @@
 // A pattern together with the exceptions to its trips.
 import server/store
 import ./days { CalendarDay, Day, Span }
-import ./pattern { Change, Pattern, Refusal, Trip, TripNumber }
+import ./pattern { Change, endless, Pattern, Refusal, Trip, TripNumber }
 
 // A moved trip has dates of its own, which no edit of the pattern shifts.
 pub type Override = canceled | moved(Span)
@@ -342,11 +342,7 @@ pub fn Schedule.changed(self, from: CalendarDay, change: Change) -> Changed {
   // It's refused if the pattern refuses it. Otherwise it's refused only to keep a moved trip's
   // earlier days, or because a moved trip would sail after an end.
   spec late_trip = if change is :end { @lowest_moved_past(from) } else { none }
-  claim if @pattern.refusal(from, change) is some(expected) {
-    fails reason
-      and if late_trip is none { reason == expected } else { reason is :trip_after_end(_) }
-  }
-
+  claim if @pattern.refusal(from, change) is some(expected) { fails reason and reason == expected }
   claim if fails reason and reason is :trip_after_end(trip) { late_trip == trip }
   claim if fails reason
       and reason is not :trip_after_end(_)
@@ -362,16 +358,12 @@ pub fn Schedule.changed(self, from: CalendarDay, change: Change) -> Changed {
 
   claim never panics
 
-  outlasting = if change is :end { @lowest_moved_past(from) } else { none }
-  pattern = @pattern.changed(from, change) catch :no_trips {
-    fail if outlasting is some(trip) { Refusal.trip_after_end(trip) } else { Refusal.no_trips }
-  }
-
+  pattern = @pattern.changed(from, change)
   if change is :split | :shift(_) {
     return Changed { schedule: Schedule { pattern, exceptions: @exceptions }, orphans: [] }
   }
 
-  spec first = @pattern.first_trip_from(from) else 1
+  spec first: Int = @pattern.first_trip_from(from) else (endless + 1)
   prove every trip: TripNumber {
     if @pattern.has(trip) {
       keeps_side(trip, follow(trip, change, @pattern, pattern), first)
@@ -401,7 +393,7 @@ pub fn Schedule.changed(self, from: CalendarDay, change: Change) -> Changed {
     fail Refusal.changes_earlier_day
   }
 
-  if outlasting is some(trip) { fail Refusal.trip_after_end(trip) }
+  if change is :end and @lowest_moved_past(from) is some(trip) { fail Refusal.trip_after_end(trip) }
 
   prove every trip: TripNumber {
     if trip < first {
@@ -503,13 +495,13 @@ fn Schedule.reattached(self, change: Change, pattern: Pattern) -> Changed {
 }
 
 // A trip before `first` stays itself, and no other trip becomes one of those.
-spec fn keeps_side(trip: TripNumber, next: TripNumber?, first: TripNumber) -> Bool {
+spec fn keeps_side(trip: TripNumber, next: TripNumber?, first: Int) -> Bool {
   if trip < first { next == trip } else { (next else first) >= first }
 }
 
 proof fn earlier_trips_stay(
   trip: TripNumber,
-  first: TripNumber,
+  first: Int,
   change: Change,
   before: Pattern,
   after: Pattern,
