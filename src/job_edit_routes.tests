@@ -292,6 +292,38 @@ test "a stand-in's late move or shift doesn't get past an end that came after he
   })
 }
 
+test "a shift moves a job's end only if its author has seen that end" {
+  (base, bobs_last) = each((2, "03-19 03-25"), (4, "04-02 04-08"))
+  with_crew(crew => {
+    _ = crew.send(crew.job, end_from("03-30"))
+    expect send_edit(appoint("dev"), crew.job, base, shift(10, "03-01")).status() == 200
+    _ = crew.send(crew.job, rhythm(7, 7))
+    expect crew.trips(crew.ann).last() == "03-26 04-01"
+    expect crew.trips(crew.bob).last() == bobs_last
+  })
+}
+
+test "a late shift backward leaves an unseen end where it is" {
+  with_crew(crew => {
+    _ = crew.send(crew.ann, end_from("03-30"))
+    expect send_edit(appoint("dev"), crew.ann, 1, shift(-10, "02-18")).status() == 200
+    _ = crew.send(crew.ann, rhythm(7, 7, from: "02-18"))
+    expect crew.trips(crew.ann).last() == "03-20 03-26"
+  })
+}
+
+test "a late shift moves an earlier end no further than an unseen one" {
+  with_crew(crew => {
+    _ = crew.send(crew.bob, cancel(4))
+    cyd = crew.add_cyd(trips: 1)
+    _ = crew.send(crew.job, end_from("05-01"))
+    _ = send_edit(appoint("dev"), cyd, 4, `{"type":"shift","days":10}`)
+    expect crew.trips(cyd) == ["04-23 05-06"]
+    _ = crew.send(cyd, `{"type":"rhythm","days_at_sea":2,"days_at_home":2}`)
+    expect crew.trips(cyd) == ["04-23 04-24", "04-27 04-28"]
+  })
+}
+
 test "a preview saves nothing, and shows what the edit then does" {
   with_crew(crew => {
     Crew { cora, job, ann, bob } = crew
