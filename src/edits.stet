@@ -1,6 +1,6 @@
 // Edits of a rotation, and how one is merged with those that its author hadn't seen.
 import ./days { CalendarDay, latest_day, Span }
-import ./pattern { Change, Pattern, Refusal, TripNumber }
+import ./pattern { Change, endless, Pattern, Refusal, TripNumber }
 import ./schedule { Changed, Exception, follow, Orphan, Override, Schedule }
 
 // With no override, it restores the trip to the pattern's dates.
@@ -56,6 +56,15 @@ pub fn merge(timeline: Timeline, wanted: Edit, revision: Int) -> Changed {
           and is_over_by(step.made.from, timeline.now.pattern)
           and timeline.now.all_leave_before(step.made.from) {
         result.schedule.all_leave_before(step.made.from)
+      }
+    }
+  }
+
+  // An end holds through every edit, except a move or a shift by someone who has seen it.
+  claim if succeeds and not timeline.now.pattern.has(endless) {
+    every end: CalendarDay {
+      if timeline.now.ends_by(end) and not timeline.may_pass(end, wanted) {
+        result.schedule.ends_by(end)
       }
     }
   }
@@ -121,6 +130,20 @@ pub fn merge(timeline: Timeline, wanted: Edit, revision: Int) -> Changed {
       changed
     }
   }
+}
+
+// Whether the edit is a move or a shift, and its author has seen every end from this day.
+spec fn Timeline.may_pass(self, end: Int, wanted: Edit) -> Bool {
+  is_move_or_shift = match wanted {
+    :trip(made) => made.override is some(:moved(_))
+    :pattern(made) => made.change is :shift(_)
+  }
+
+  is_move_or_shift and not @has_unseen_end_on(end)
+}
+
+spec fn Timeline.has_unseen_end_on(self, day: Int) -> Bool {
+  any step in @unseen { step.made.change is :end and step.made.from == day }
 }
 
 // Whether `now` is the same exception as `was`, with one more edit that asked for it.

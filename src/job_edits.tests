@@ -1,4 +1,4 @@
-import ./edits { TripEdit }
+import ./edits { Edit, TripEdit }
 import ./pattern { Pattern }
 import ./samples { day, rhythm, span }
 import ./schedule { Schedule }
@@ -163,4 +163,79 @@ test "until_relieved changes just the outgoing trip's last day" (
 
   expect state.save_together(plan(state, relieved), cora, now, "").revision == revision
   expect sailings(state) == expected
+}
+
+type Lag = Int where 0 <= it <= 6
+
+data Move =
+  | cancel(Days)
+  | move(Days, Date)
+  | restore(Days)
+  | shift(Date, Delay)
+  | rhythm(Date, Days)
+  | split(Date)
+  | end(Date)
+
+// With no `partner`, an edit of the pattern is the job's. `lag` is how many revisions are unseen.
+data Sent { partner: Bool?, lag: Lag, move: Move, until_relieved: Bool }
+
+fn Move.to_edit(self) -> Edit {
+  match self {
+    :cancel(trip) => :trip(TripEdit { trip, override: :canceled })
+    :move(trip, start) => :trip(TripEdit { trip, override: :moved(span(start, start + 4)) })
+    :restore(trip) => :trip(TripEdit { trip, override: none })
+    :shift(from, days) => :pattern(PatternEdit { from: day(from - 4), change: :shift(days) })
+    :rhythm(from, days) =>
+      :pattern(PatternEdit { from: day(from), change: :rhythm(rhythm(days, days)) })
+    :split(from) => :pattern(PatternEdit { from: day(from), change: :split })
+    :end(from) => :pattern(PatternEdit { from: day(from + 10), change: :end })
+  }
+}
+
+// Sends an edit to a job of two rotations. Returns its base and the rotations that it was for.
+fn send(edit state: State, sent: Sent, author: Person) -> (Int, List<Text>) {
+  (wanted, at) = (sent.move.to_edit(), Moment.epoch())
+  seen = max(state.last_revision - sent.lag, 2)
+  if sent.partner is none and wanted is :pattern(made) {
+    until_relieved = sent.until_relieved and made.change is :shift(_)
+    whole = JobEdit { job: "medic", base: seen, wanted: made, rotations: none, until_relieved }
+    _ = state.save_together(plan(state, whole), author, at, "")
+    return (seen, ["0", "1"])
+  }
+
+  id: Text = if sent.partner == true { "1" } else { "0" }
+  base = state.as_of(id, seen)?.revision else panic("both were created by then")
+  _ = state.save_edit(id, SentEdit { author, at, base, wanted, note: "" })
+  (base, [id])
+}
+
+data Ended { rotation: Text, from: Int, revision: Int }
+
+test "nobody leaves after an end, until someone who has seen it moves or shifts their trips" (
+  crew: [Hired; 2],
+  edits: [Sent; 12],
+) {
+  cora = Person { id: "cora", name: "cora" }
+  var state = state_with(crew, cora), ends = List<Ended>()
+  for sent in edits {
+    (base, rotations) = send(edit state, sent, cora) catch _ { continue }
+    if sent.move is :move(_, _) | :shift(_, _) {
+      ends.retain(end => base < end.revision or not rotations.has(end.rotation))
+    }
+
+    if sent.move.to_edit() is :pattern(PatternEdit { from, change: :end }) {
+      for rotation in rotations {
+        ends.push(Ended { rotation, from, revision: state.current(rotation).revision })
+      }
+    }
+
+    // The densest rhythm shows what a later one could add.
+    for Ended { rotation, from, .. } in ends {
+      now = state.current(rotation).schedule
+      dense = now.changed(day(-60), :rhythm(rhythm(1, 1))).schedule catch _ { now }
+      for schedule in [now, dense] {
+        expect schedule.trips_in(span(0, 200)).all(trip => trip.span.start < from)
+      }
+    }
+  }
 }
