@@ -16,7 +16,8 @@
 6. As a worker, I'm told of exactly those of my days that changed.
 7. Only coordinators edit rotations, and a worker sees nobody's dates but their own.
 8. A valid edit that collides with no other is accepted, within the limits below.
-9. Just after an end is accepted, no trip of that rotation leaves on or after its date, moved or not.
+9. No trip of an ended rotation leaves on or after that end's date, moved or not, unless someone who
+   has seen the end then moves or shifts its trips.
 10. The report shows every day asked about on which a worker is at sea in this job and another, and
     invents none.
 11. Every returned exception can be read by its author or by the admin until it's dismissed, and
@@ -68,6 +69,8 @@ Editing from an old revision
   even if it would change nothing. Unless it's a split, an edit is also refused if an unseen shift
   took a trip across its date, or if it would take the pattern's last trip to or past the date of an
   unseen end.
+- A pattern that ends on the date of an unseen end still does after a shift, forward or backward. If it
+  ends before that date, its end moves with the trips, but not past the earliest such date.
 - A rhythm is also refused (`pattern_edited`) if a job's unseen rhythm took the rotation's first turn
   from before its date to that date or later.
 - An end or a shift is also refused (`pattern_edited`) if the last trip that starts before its date

@@ -125,6 +125,9 @@ An *unseen* edit is one that was saved in this rotation after the author's `base
   past the edit's date.
 - If a pattern's trips all start before the date of an unseen end, they still do after the edit.
   If no moved trip leaves on or after that date either, then no trip at all does afterward.
+- If a pattern ends by some date and no trip leaves on or after it, both are still so after any edit but
+  a move or a shift. They're still so after those too, if an end from that date is unseen.
+- A shift moves the pattern's end with the trips, but neither off nor past the date of an unseen end.
 
 **An edit of a job** (src/job_edits.stet, src/turns.stet, src/relief.stet, src/state.stet)
 - If it's accepted, it edits the pattern of every chosen rotation in which it reaches a trip, from that

@@ -1,7 +1,9 @@
 // Edits of a rotation, and how one is merged with those that its author hadn't seen.
 import ./days { CalendarDay, latest_day, Span }
-import ./pattern { Change, endless, Pattern, Refusal, TripNumber }
-import ./schedule { Changed, Exception, follow, Orphan, Override, Schedule }
+import ./pattern { Change, endless, keeps_its_end, Pattern, Refusal, Shift, TripNumber }
+import ./schedule {
+  Changed, Exception, follow, moved_trips_stay_before, Orphan, Override, Schedule,
+}
 
 // With no override, it restores the trip to the pattern's dates.
 pub data TripEdit { trip: TripNumber, override: Override? }
@@ -35,9 +37,22 @@ pub fn merge(timeline: Timeline, wanted: Edit, revision: Int) -> Changed {
     }
   }
 
-  // However old its base is, an edit of the pattern does just what `Schedule.changed` does.
+  // However old its base is, an edit of the pattern does to the trips what `Schedule.changed` does.
   claim if succeeds and wanted is :pattern(made) {
-    identical(result, timeline.now.changed(made.from, made.change))
+    is_merge_of(made, timeline.now.changed(made.from, made.change), result)
+  }
+
+  // A shift moves the pattern's end with the trips, but neither off nor past an unseen end's date.
+  claim if succeeds
+      and wanted is :pattern(PatternEdit { change: :shift(days), .. })
+      and timeline.now.pattern.end() is some(was) {
+    result.schedule.pattern.end() is some(end)
+      and if timeline.has_unseen_end_on(was) {
+        end == was
+      } else {
+        (end == was + days or (was < end < was + days and timeline.has_unseen_end_on(end)))
+          and every date in was..end { not timeline.has_unseen_end_on(date) }
+      }
   }
 
   // Nobody undoes an end that they haven't seen. If it still holds, it holds afterward.
@@ -124,12 +139,98 @@ pub fn merge(timeline: Timeline, wanted: Edit, revision: Int) -> Changed {
   match wanted {
     :trip(made) => merge_trip_edit(timeline, made, revision)
     :pattern(made) => {
-      check_no_collision(timeline, made)
-      changed = timeline.now.changed(made.from, made.change)
-      if timeline.outlasts_unseen_end(changed.schedule.pattern) { fail MergeRefusal.pattern_edited }
-      changed
+      changed = merge_pattern_edit(timeline, made)
+      :shift(days) = made.change else return changed
+      end = timeline.end_that_stops(days) else return changed
+      Changed { ..changed, schedule: changed.schedule.ending(end) }
     }
   }
+}
+
+fn merge_pattern_edit(timeline: Timeline, wanted: PatternEdit) -> Changed {
+  claim if succeeds {
+    timeline.now.changed(wanted.from, wanted.change) returns alone and identical(result, alone)
+  }
+
+  claim if timeline.is_consistent() {
+    succeeds
+      == (not timeline.has_clash(wanted)
+        and timeline.now.changed(wanted.from, wanted.change) returns valid
+        and not timeline.outlasts_unseen_end(valid.schedule.pattern))
+  }
+
+  claim if succeeds {
+    every end: CalendarDay {
+      if timeline.has_unseen_end_on(end) and is_over_by(end, timeline.now.pattern) {
+        is_over_by(end, result.schedule.pattern)
+          and if timeline.now.all_leave_before(end) { result.schedule.all_leave_before(end) }
+      }
+    }
+  }
+
+  claim if succeeds and wanted.change is not :shift(_) and not timeline.now.pattern.has(endless) {
+    every end: CalendarDay {
+      if timeline.now.ends_by(end) { result.schedule.ends_by(end) }
+    }
+  }
+
+  claim if succeeds and wanted.change is :shift(days) and not timeline.now.pattern.has(endless) {
+    timeline.now.pattern.end() is some(was) and result.schedule.pattern.end() == was + days
+  }
+
+  check_no_collision(timeline, wanted)
+  changed = timeline.now.changed(wanted.from, wanted.change)
+  if timeline.outlasts_unseen_end(changed.schedule.pattern) { fail MergeRefusal.pattern_edited }
+
+  prove every end: CalendarDay {
+    if timeline.now.all_leave_before(end) and is_over_by(end, changed.schedule.pattern) {
+      changed.schedule.all_leave_before(end)
+    }
+  } by {
+    moved_trips_stay_before(timeline.now, wanted.from, wanted.change, changed, end)
+  }
+
+  prove every end: CalendarDay {
+    if wanted.change is not :shift(_)
+        and timeline.now.pattern.ends_by(end)
+        and not timeline.now.pattern.has(endless) {
+      changed.schedule.pattern.ends_by(end)
+    }
+  } by {
+    keeps_its_end(timeline.now.pattern, wanted.from, wanted.change, changed.schedule.pattern, end)
+  }
+
+  changed
+}
+
+// Whether `merged` is what the edit makes `alone`, except that a shift may leave another end.
+pub spec fn is_merge_of(made: PatternEdit, alone: Changed, merged: Changed) -> Bool {
+  identical(merged, alone)
+    or (made.change is :shift(_)
+      and merged.schedule.has_trips_of(alone.schedule)
+      and identical(merged, Changed { ..alone, schedule: merged.schedule }))
+}
+
+// Returns the date of the first unseen end that a shift would take the pattern's end off or past.
+fn Timeline.end_that_stops(self, days: Shift) -> CalendarDay? {
+  claim if result is some(date) {
+    @has_unseen_end_on(date)
+      and @now.pattern.end() is some(was)
+      and (date == was or was < date < was + days)
+  }
+
+  claim every date: Int {
+    if @has_unseen_end_on(date)
+        and @now.pattern.end() is some(was)
+        and (date == was or was < date < was + days) {
+      result is some(first) and first <= date
+    }
+  }
+
+  end = try @now.pattern.end()
+  dates =
+    @unseen.filter_map(step => if step.made.change is :end { some(step.made.from) } else { none })
+  dates.filter(date => date == end or end < date < end + days).min()
 }
 
 // Whether the edit is a move or a shift, and its author has seen every end from this day.

@@ -92,6 +92,31 @@ test "a shift is refused if it takes a trip past an end that its author hasn't s
   ]) fails MergeRefusal.pattern_edited
 }
 
+test "a late shift takes the pattern's end as far as the first unseen end, and no further" {
+  // Its second trip starts on day 28, and it ends on day 42.
+  seen = Schedule(Pattern(day(0), rhythm(14, 14), trips: 2))
+  ends = each([50, 46], [46, 50]).map(from => onward(from, :end))
+  for (days, end) in [(-3, 39), (0, 42), (3, 45), (4, 46), (10, 46)] {
+    expect race(ends + [onward(20, :shift(days))], seen).schedule.pattern.end() == day(end)
+  }
+
+  there_and_back = [onward(20, :shift(10)), onward(-10, :shift(-10))]
+  expect race(ends + there_and_back, seen).schedule.pattern.end() == day(46)
+}
+
+test "a late shift moves an end that has already been taken past the unseen one" {
+  made = PatternEdit { from: day(31), change: :end }
+  ended = fortnights().changed(made.from, made.change)
+  timeline = Timeline {
+    seen: Schedule(fortnights()),
+    unseen: [Step { made, after: ended }],
+    now: Schedule(ended.changed(day(20), :shift(1))),
+  }
+
+  days = each(-5, 1)
+  expect merge(timeline, onward(-10, :shift(days)), 4).schedule.pattern.end() == day(32 + days)
+}
+
 test "a move is refused if it takes a trip past an end that its author hasn't seen" {
   (end, late) = (onward(31, :end), move(2, span(31, 45)))
   expect race([end, late]) fails MergeRefusal.moved_past_end(_)

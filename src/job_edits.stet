@@ -2,7 +2,7 @@
 import error
 import ./coverage { Duty }
 import ./days { CalendarDay, Day, Span }
-import ./edits { merge, MergeRefusal, PatternEdit }
+import ./edits { is_merge_of, merge, MergeRefusal, PatternEdit }
 import ./pattern { goes_on_until, Refusal, Shift, TripNumber, turn_is_taken }
 import ./refusals { first_reason, Reason }
 import ./relief {
@@ -220,6 +220,20 @@ fn plan_patterns(state: State, sent: JobEdit) -> List<Share> {
 
   if shares.is_empty() { fail Refusal.no_trips }
 
+  prove every share in shares {
+    if change is :shift(days) and state.schedule_of(share.rotation) is some(was) {
+      share.changed.schedule.is_shift_of(was, from, days)
+    }
+  }
+
+  prove every id: Text {
+    if change is :shift(days)
+        and state.schedule_of(id) is some(was)
+        and was.pattern.first_trip_from(from) is none {
+      was.is_shift_of(was, from, days)
+    }
+  }
+
   prove every day: CalendarDay {
     every share in shares {
       if needs_cover(day, state, shares)
@@ -290,9 +304,13 @@ type Outcome = edited(Changed) | skipped | refused(Reason)
 fn outcome(state: State, rotation: Str, base: Size, made: PatternEdit) -> Outcome {
   claim if succeeds and result is :edited(changed) {
     state.current(rotation).schedule.changed(made.from, made.change) returns alone
-      and identical(changed, alone)
+      and is_merge_of(made, alone, changed)
       and state.has_room_for(rotation, changed.schedule)
       and state.loses_nothing_in(rotation, changed)
+  }
+
+  claim if succeeds and result is :edited(changed) and made.change is :shift(days) {
+    changed.schedule.is_shift_of(state.current(rotation).schedule, made.from, days)
   }
 
   claim if succeeds and result is :skipped {

@@ -88,7 +88,7 @@ pub fn Pattern.trip_on(self, day: Size) -> TripNumber? {
 pub fn Pattern.has(self, trip: Int) -> Bool { @parts.any(part => part.has(trip)) }
 
 // Returns the day from which no trip may start, or none if the pattern is endless or has no trips.
-fn Pattern.end(self) -> Int? {
+pub fn Pattern.end(self) -> Int? {
   claim every trip: TripNumber {
     if result is some(end) and @span_of(trip) is some(span) { span.start < end }
   }
@@ -275,7 +275,7 @@ fn Pattern.cut(self, first: TripNumber) -> (Pattern, Pattern) {
 }
 
 // Returns the same trips, in a pattern that ends on this day.
-fn Pattern.ending(self, end: Int) -> Pattern {
+pub fn Pattern.ending(self, end: Int) -> Pattern {
   require if @parts.last() is some(last) { last.start_of(last.last_trip) < end }
 
   Pattern { ..self, days_to_end: @parts.last().map(last => end - last.start_of(last.last_trip)) }
@@ -600,6 +600,25 @@ pub proof fn end_outlasts_rhythm(
     if ended.span_of(trip) is some(was) {
       prove was.has(was.start) and ended.sails(trip, was.start) and was.start < end
     }
+  }
+}
+
+// No change but a shift undoes an end.
+pub proof fn keeps_its_end(
+  before: Pattern,
+  from: CalendarDay,
+  change: Change,
+  after: Pattern,
+  end: CalendarDay,
+) {
+  require before.changed(from, change) returns changed and changed == after
+  claim if change is not :shift(_) and before.ends_by(end) and not before.has(endless) {
+    after.ends_by(end)
+  }
+
+  if after.parts.last() is some(last) and last.last_trip == endless {
+    prove after.sails(endless, last.start_of(endless))
+    prove not after.sails(endless, last.start_of(endless) - 1)
   }
 }
 

@@ -145,6 +145,27 @@ pub fn Schedule.with_exception(self, trip: TripNumber, exception: Exception?) ->
   Schedule { pattern: @pattern, exceptions }
 }
 
+// Returns the same trips, with a pattern that ends on this day.
+pub fn Schedule.ending(self, end: CalendarDay) -> Schedule {
+  require @pattern.first_trip_from(end) is none
+  claim result.has_trips_of(self)
+  claim if @pattern.end() is not none { result.pattern.end() == end }
+
+  Schedule { ..self, pattern: @pattern.ending(end) }
+}
+
+// Whether they're the same, except perhaps for the pattern's end.
+pub spec fn Schedule.has_trips_of(self, other: Schedule) -> Bool {
+  claim if result {
+    (every trip: TripNumber { @pattern.span_of(trip) == other.pattern.span_of(trip) })
+      and (every day: Int { @all_leave_before(day) == other.all_leave_before(day) })
+      and (every trip: TripNumber, day: Int { @sails(trip, day) == other.sails(trip, day) })
+      and every day: Day { @is_at_sea(day) == other.is_at_sea(day) }
+  }
+
+  identical(@pattern.parts, other.pattern.parts) and identical(@exceptions, other.exceptions)
+}
+
 // Whether two trips, one from before a new rhythm and one from after it, count as the same trip.
 // They have to share half the days of each, so that canceling a week can't cancel a month.
 fn is_same_trip(was: Span, now: Span) -> Bool {
@@ -492,6 +513,30 @@ fn Schedule.reattached(self, change: Change, pattern: Pattern) -> Changed {
   }
 
   Changed { schedule: Schedule { pattern, exceptions }, orphans }
+}
+
+// Only the pattern's own trips can be taken past a day, since a moved one keeps its dates.
+pub proof fn moved_trips_stay_before(
+  before: Schedule,
+  from: CalendarDay,
+  change: Change,
+  after: Changed,
+  day: CalendarDay,
+) {
+  require before.changed(from, change) returns changed and identical(changed, after)
+  claim if before.all_leave_before(day) and after.schedule.pattern.first_trip_from(day) is none {
+    after.schedule.all_leave_before(day)
+  }
+
+  if before.all_leave_before(day) {
+    prove every trip, exception in before.exceptions {
+      if exception.override is :moved(span) { before.span_of(trip) == span and span.start < day }
+    }
+
+    prove every _, exception in after.schedule.exceptions {
+      if exception.override is :moved(span) { span.start < day }
+    }
+  }
 }
 
 // A trip before `first` stays itself, and no other trip becomes one of those.
