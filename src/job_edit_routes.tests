@@ -1,7 +1,7 @@
 // These tests run the real server. Their dates are in 2027.
 import json
 import tasks
-import server/scenarios { Reply, TestClient, wait }
+import server/scenarios { Reply, TestClient, kill, start, wait }
 import ./main
 import ./scenes {
   add_job, add_rotation, admin_settings, appoint, departures, log_in, send_edit, sign_up,
@@ -69,6 +69,10 @@ fn cancel(trip: Int) -> Text {
   json.object().put("type", "cancel").put("trip", trip).finish()
 }
 
+fn restore(trip: Int) -> Text {
+  json.object().put("type", "restore").put("trip", trip).finish()
+}
+
 fn shift(days: Int, from: Str) -> Text {
   json.object().put("type", "shift").put("from", "2027-{from}").put("days", days).finish()
 }
@@ -91,6 +95,10 @@ const end_in_march = `{"type":"end","from":"2027-03-01"}`
 fn expect_error(reply: Reply, status: Int, code: Str) {
   expect reply.status() == status
   expect reply.text_at("error") == code
+}
+
+fn returned_ids(reply: Reply) -> List<Int> {
+  List.filled_by(reply.int_at("returned.size"), i => reply.int_at("returned.{i}.id"))
 }
 
 fn expect_refused_by(reply: Reply, rotation: Str, worker: Str, code: Str) {
@@ -321,6 +329,36 @@ test "a late shift moves an earlier end no further than an unseen one" {
     expect crew.trips(cyd) == ["04-23 05-06"]
     _ = crew.send(cyd, `{"type":"rhythm","days_at_sea":2,"days_at_home":2}`)
     expect crew.trips(cyd) == ["04-23 04-24", "04-27 04-28"]
+  })
+}
+
+test "a move returns the cancel that it replaces, and taking back your own returns nothing" {
+  with_crew(crew => {
+    (cora, dev, ann) = (crew.cora, appoint("dev"), crew.ann)
+    _ = send_edit(dev, ann, 1, cancel(3), note: "surgery")
+    expect send_edit(cora, ann, 1, cancel(5)).int_at("revision") == 4
+
+    moved = send_edit(cora, ann, 4, move(3, "03-03", "03-16"))
+    expect returned_ids(moved) == [3] and moved.int_at("returned.0.lost_at") == 5
+    expect moved.text_at("returned.0.made_by.note") == "surgery"
+    expect moved.json_at("returned.0.planned")
+      == `{"first_day":"2027-03-02","last_day":"2027-03-15"}`
+
+    for trip in [3, 5] { expect returned_ids(crew.send(ann, restore(trip))) == [] }
+    expect dev.get("/me/returned").json_at("items") == moved.json_at("returned")
+    expect cora.get("/me/returned").json_at("items") == "[]"
+  })
+}
+
+test "a shared cancel goes back to each of its authors but the one who restores the trip" {
+  (restorer, expected) = each(("cora", 5), ("dev", 3))
+  with_crew(crew => {
+    dev = appoint("dev")
+    for (author, trip) in [(crew.cora, 3), (crew.cora, 4), (dev, 3)] {
+      expect returned_ids(send_edit(author, crew.ann, 1, cancel(trip))) == []
+    }
+
+    expect returned_ids(send_edit(log_in(restorer), crew.ann, 5, restore(3))) == [expected]
   })
 }
 
@@ -656,6 +694,35 @@ test "the outgoing trip's move replaces only an exception that its author has se
     _ = crew.send(bob, cancel(3))
     expect crew.relieve(delay, base: 4).body == `{"revision":8,"returned":[]}`
     expect crew.trips(bob)[..2] == ["02-15 03-03", "04-15 04-28"]
+  })
+}
+
+test "a move that until_relieved replaces goes back to its author, as the preview says" {
+  with_crew(crew => {
+    (dev, delay) = (appoint("dev"), shift(2, "03-01"))
+    _ = send_edit(dev, crew.bob, 2, move(2, "02-17", "03-01"))
+    shown = crew.preview_relief(delay)
+    expect returned_ids(shown) == [3] and dev.get("/me/returned").json_at("items") == "[]"
+    expect returned_ids(Crew { ..crew, cora: dev }.preview_relief(delay)) == []
+
+    saved = crew.relieve(delay)
+    expect saved.int_at("revision") == 6 and crew.trips(crew.bob)[0] == "02-17 03-03"
+    expect saved.json_at("returned") == shown.json_at("returned")
+    expect saved.int_at("returned.0.lost_at") == 6
+    expect saved.json_at("returned.0.planned")
+      == `{"first_day":"2027-02-16","last_day":"2027-03-01"}`
+
+    kill()
+    start([])
+    expect dev.get("/me/returned").json_at("items") == saved.json_at("returned")
+  })
+}
+
+test "a replaced move has the dates that the shift has just planned for its trip" {
+  with_crew(crew => {
+    _ = send_edit(appoint("dev"), crew.ann, 1, move(3, "02-28", "03-15"))
+    expect crew.relieve(shift(2, "03-01")).json_at("returned.0.planned")
+      == `{"first_day":"2027-03-04","last_day":"2027-03-17"}`
   })
 }
 
