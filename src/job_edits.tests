@@ -2,7 +2,7 @@ import ./edits { Edit, TripEdit }
 import ./pattern { Pattern }
 import ./samples { day, rhythm, span }
 import ./schedule { Schedule }
-import ./state { empty_state, Job, Person, Revision, Rotation, SentEdit }
+import ./state { empty_state, Job, Person, Returned, Revision, Rotation, SentEdit }
 
 // The inputs are small, so that starts often tie, and turns often meet an end or an earlier trip.
 type Date = Int where 0 <= it <= 20
@@ -235,6 +235,45 @@ test "nobody leaves after an end, until someone who has seen it moves or shifts 
       dense = now.changed(day(-60), :rhythm(rhythm(1, 1))).schedule catch _ { now }
       for schedule in [now, dense] {
         expect schedule.trips_in(span(0, 200)).all(trip => trip.span.start < from)
+      }
+    }
+  }
+}
+
+// Returns the trip that each edit's exception is on, by that edit's revision.
+fn attached(state: State, rotation: Str) -> Map<Int, TripNumber> {
+  var trips = Map<Int, TripNumber>()
+  for trip, exception in state.current(rotation).schedule.exceptions {
+    for made_at in [exception.revision] + exception.repeats { trips[made_at] = trip }
+  }
+
+  trips
+}
+
+type Author = cora | dev | eve
+
+test "an exception that comes off its trip is returned, unless its own author replaced it" (
+  crew: [Hired; 2],
+  edits: [(Author, Sent); 20],
+) {
+  var state = state_with(crew, Person { id: "cora", name: "cora" }), authors = Map<Int, Text>()
+  for (sender, sent) in edits {
+    before = copy state
+    _ = send(edit state, sent, Person { id: sender.name, name: sender.name }) catch _ { continue }
+    authors[state.last_revision] = sender.name
+    for rotation in ["0", "1"] {
+      (was, now) = (before.current(rotation), state.current(rotation))
+      is_replaced = sent.move is not :rhythm(_, _) | :end(_)
+      planned = if is_replaced { now.schedule.pattern } else { was.schedule.pattern }
+      for made_at, trip in attached(before, rotation) {
+        waiting = state.returned.get((authors[made_at], made_at))
+        if attached(state, rotation).has(made_at)
+            or (is_replaced and authors[made_at] == sender.name) {
+          expect waiting is none
+        } else {
+          meant = planned.span_of(trip) else panic("every exception has a trip")
+          expect waiting == Returned { rotation, meant, lost_at: now.revision }
+        }
       }
     }
   }

@@ -14,6 +14,14 @@ pub fn Exception.is_from(self, revision: Int) -> Bool {
   @revision == revision or @repeats.has(revision)
 }
 
+// Whether `now` is still this exception, with all of its authors and perhaps more.
+pub fn Exception.is_kept_in(self, now: read Exception?) -> Bool {
+  now is some(kept)
+    and kept.override == @override
+    and kept.revision == @revision
+    and @repeats.all(made_at => kept.repeats.has(made_at))
+}
+
 fn Exception.puts_at_sea(self, day: Int) -> Bool { @override is :moved(span) and span.has(day) }
 
 pub type Schedule {

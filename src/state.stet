@@ -122,8 +122,7 @@ fn State.give_back(
   for Orphan { exception, meant } in orphans {
     returned = Returned { rotation, meant, lost_at }
     for made_at in [exception.revision] + exception.repeats {
-      author = @history.read((rotation, made_at), row => row.author.id)
-        else panic("history is never removed")
+      author = @author_at(rotation, made_at) else panic("history is never removed")
       @returned.insert((author, made_at), returned)
       sent.push((made_at, returned))
     }
@@ -168,15 +167,26 @@ pub spec fn State.schedule_of(self, rotation: Str) -> Schedule? { @latest(rotati
 // Fails with 404 if there's no such rotation.
 pub fn State.current(self, rotation: Str) -> Current { error.found(@latest(rotation)) }
 
+fn State.author_at(self, rotation: Str, revision: Int) -> Text? {
+  @history.read((rotation, revision), row => row.author.id)
+}
+
 // Whether the exception that was made at this revision is waiting for the member who made it.
 fn State.is_with_author(self, rotation: Str, made_at: Int) -> Bool {
-  author = @history.read((rotation, made_at), row => row.author.id) else return false
+  author = @author_at(rotation, made_at) else return false
   @returned.get((author, made_at)) is some(row) and row.rotation == rotation
 }
 
 fn State.is_with_authors(self, rotation: Str, exception: Exception) -> Bool {
   @is_with_author(rotation, exception.revision)
     and exception.repeats.all(made_at => @is_with_author(rotation, made_at))
+}
+
+// Whether it's waiting for each of its authors but `sender`, who is a member's id.
+fn State.is_with_others(self, rotation: Str, exception: Exception, sender: Str) -> Bool {
+  ([exception.revision] + exception.repeats).all(made_at => {
+    @author_at(rotation, made_at) == sender or @is_with_author(rotation, made_at)
+  })
 }
 
 // Counts the exceptions in `was` that are neither in `now` nor back with their authors. Most keep
@@ -472,13 +482,18 @@ pub State is saved_state.Stored {
     kept_past = tx.keeps_rule("history is never rewritten", past_is_fixed)
     proved require kept_past
 
-    // Only an edit of a trip may replace an exception, and then only one.
+    // Only an edit of a trip may replace an exception, and then only one. That goes back too, to
+    // everyone but the edit's own author.
     none_lost = history.all_changes(before.history, ((id, _), _, added) => {
       if not before.rotations.has(id) { return true }
       revision = added else return true
       was = before.latest(id) else return true
-      may_replace = if revision.made_by is some(:trip(_)) { 1 } else { 0 }
-      after.count_lost(id, was.schedule, revision.schedule) <= may_replace
+      lost = after.count_lost(id, was.schedule, revision.schedule)
+      if revision.made_by is not some(:trip(_)) { return lost == 0 }
+      lost <= 1 and was.schedule.exceptions.all((trip, exception) => {
+        exception.is_kept_in(revision.schedule.exceptions.get(trip))
+          or after.is_with_others(id, exception, revision.author.id)
+      })
     })
 
     kept_exceptions =

@@ -81,13 +81,14 @@ fn canceled(trips: [(TripNumber, Int)]) -> Schedule {
   schedule
 }
 
-// Dev canceled Ann's trips 1 and 2, at revisions 2 and 3. Returns the rule that Cora would break by
-// saving this as revision 4, and returning exceptions under these authors and revisions.
+// Dev canceled Ann's trips 1 and 2, at revisions 2 and 3. Returns the rule that `sender` would
+// break by saving this as revision 4, and returning exceptions under these authors and revisions.
 fn broken_by(
   made_by: Edit?,
   schedule: Schedule,
   returned: [(Text, Int)] = [],
   row: Returned = lost(),
+  sender: Str = "cora",
 ) -> Text? {
   var before = State {}
   add_rotation(edit before, "medic", "ann")
@@ -99,8 +100,14 @@ fn broken_by(
     })
   }
 
-  var after = copy before, tx = saved_state.fake_tx("cora", Moment.epoch(), coordinator_role)
-  _ = after.add_revision("medic ann", Revision { ..revision(), made_by, schedule })
+  var after = copy before, tx = saved_state.fake_tx(sender, Moment.epoch(), coordinator_role)
+  _ = after.add_revision("medic ann", Revision {
+    ..revision(),
+    author: person(sender),
+    made_by,
+    schedule,
+  })
+
   for key in returned { after.returned.insert(key, row) }
   saved_state.run_rules(before, after, edit tx)
   tx.broken_rule.map(failure => "{failure}")
@@ -121,8 +128,11 @@ test "an exception that loses its trip goes back to its author" {
   expect broken_by(end_all, canceled([]), [("dev", 3)]) == rule
 
   restore = Edit.trip(TripEdit { trip: 2, override: none })
-  expect broken_by(restore, one_left) is none
-  expect broken_by(restore, canceled([])) == rule
+  expect broken_by(restore, one_left, [("dev", 3)]) is none
+  expect broken_by(restore, one_left, sender: "dev") is none
+  expect broken_by(restore, one_left) == rule
+  expect broken_by(restore, one_left, [("cora", 3)]) == rule
+  expect broken_by(restore, canceled([]), sender: each("cora", "dev")) == rule
 }
 
 test "a new exception is attached or returned" {
