@@ -10,8 +10,8 @@
 1. An edit from a given date onward never changes an earlier day.
 2. A canceled trip stays canceled when its pattern shifts.
 3. Splitting a pattern without changing it yields exactly the same days at sea.
-4. My exception is never lost to an edit of the pattern. It's on the trip that I meant, or it comes
-   back to me. Nobody replaces it without having seen it.
+4. My exception is never lost to an edit of the pattern, or to anyone else's edit of any kind. It's on
+   the trip that I meant, or it comes back to me. Nobody replaces it from a `base` that doesn't have it.
 5. The report misses no gap, double coverage or short rest, and invents none.
 6. As a worker, I'm told of exactly those of my days that changed.
 7. Only coordinators edit rotations, and a worker sees nobody's dates but their own.
@@ -104,7 +104,8 @@ Shifting a job with `until_relieved`
   shift skips counts too. It goes by today's trips, however old `base` is.
 - Its last day moves by the shift's days. That's saved as a move, with the edit's author and note,
   under one more revision, which the reply has. With no outgoing trip, or 0 days, there's no move.
-- Like any move, it replaces an earlier move of that trip that its author has seen, whoever made it.
+- Like any move, it replaces an earlier move of that trip that its author has seen. If that's returned,
+  `planned` has the trip's planned dates after the shift.
 - The shift's refusals come first. Then the move refuses the whole edit, naming its rotation and
   worker, for the first of these: the trip would have no days or over 365, or end outside the calendar
   (`trip_length`); it has an unseen exception (`trip_edited`); a day of it before `from` would be added
@@ -132,10 +133,12 @@ Workers and authors
   The jumps show a worker how many edits were made elsewhere, but not whose, or any dates.
 - A cancel or a move that repeats a trip's exception adds an author to it, with their own note. Each
   of those edits is returned separately, and only someone who has seen them all may replace it.
+- An exception that a cancel, a move or a restore replaces or removes goes back to each of its authors
+  but the sender, with the trip's planned dates then. A repeat returns nothing.
 - A returned exception waits until it's dismissed. While its author is only a worker, the admin alone
   lists and dismisses it. If they're appointed again, it's theirs alone once more.
 - Returned exceptions are listed by `id`, which is the revision that made each. `lost_at` is the edit
-  that dropped its trip, or its own revision if the trip was already gone.
+  that dropped its trip, replaced it or removed it, or its own revision if the trip was already gone.
 - Accounts, jobs and rotations are never renamed or deleted, and a job's minimum rest is fixed.
 
 Limits

@@ -51,7 +51,7 @@ This cancels Ann's second trip. Then someone who hasn't seen that shifts her pat
 | | `GET /rotations/:id/trips?from&to` | Its numbered trips, with exceptions applied |
 | | `GET /rotations/:id/exceptions` | Its canceled and moved trips, each `made_by` one edit and `also_made_by` any that repeated it |
 | | `POST /rotations/:id/edits`, `GET` the same | `base`, `action`, and an optional `note` |
-| | `GET /me/returned`, `DELETE /me/returned/:id` | Your exceptions that lost their trips |
+| | `GET /me/returned`, `DELETE /me/returned/:id` | Your exceptions that lost their trips, or that someone else replaced or removed |
 | The admin | `POST /roles` | `name`, and a `role` of `coordinator` or `worker` |
 | | `GET /returned`, `DELETE /returned/:id` | The returned exceptions of everyone who is now only a worker |
 
@@ -114,7 +114,8 @@ proved not to panic, and the rest isn't.
 An *unseen* edit is one that was saved in this rotation after the author's `base`.
 - An edit of a trip lands on the trip that its author's became, or is set aside for them if there's
   none. It changes no other trip, and replaces no exception but the one that they saw there. If it
-  repeats that trip's exception, the earlier authors stay and this one is added.
+  repeats that trip's exception, the earlier authors stay and this one is added. Otherwise that
+  exception is set aside, with the trip's planned dates.
 - It's accepted unless the trip wasn't in their revision or is past the calendar, it restores a trip
   that's gone, it disagrees with an exception that they hadn't seen, or it moves a surviving trip to
   the date of an unseen end or later.
@@ -156,8 +157,8 @@ That a job's edit is refused when it collides with an unseen edit of a pattern i
 
 **The saved data** (src/state.stet), for every route. These are also checked at each change.
 - An exception that leaves its rotation is saved for each of its authors in the same change. The one
-  way round that is an edit of a trip, which may replace one exception without returning it. The move
-  that `until_relieved` makes is such an edit.
+  author who may be left out is the sender of an edit of a trip, which replaces at most one exception.
+  The move that `until_relieved` makes is such an edit. That its sender is left out is only tested.
 - A cancel or a move that's accepted is on a trip in its author's name, or is returned to them.
 - Only coordinators change jobs, rotations and returned exceptions. No revision is ever edited or
   removed. A returned exception is dismissed only by its author, or by the admin if its author is

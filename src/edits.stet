@@ -133,6 +133,18 @@ pub fn merge(timeline: Timeline, wanted: Edit, revision: Int) -> Changed {
     }
   }
 
+  // What it replaces or removes is set aside, with the trip's planned dates. A repeat sets nothing
+  // aside.
+  claim if succeeds and wanted is :trip(_) { result.accounts_for(timeline.now) }
+  claim if succeeds and wanted is :trip(made) {
+    if timeline.fate_of(made.trip) is :became(trip)
+        and timeline.now.exceptions.get(trip)?.override != made.override {
+      result.replaced == timeline.now.as_orphan(trip)
+    } else {
+      result.replaced is none
+    }
+  }
+
   // It's accepted if it's valid, and only then.
   claim if wanted is :trip(made) { succeeds == timeline.allows(made) }
 
@@ -337,9 +349,11 @@ fn merge_trip_edit(timeline: Timeline, wanted: TripEdit, revision: Int) -> Chang
     }
     :became(trip) => {
       theirs = now.exceptions.get(trip)
+      var replaced: Orphan? = none
       merged = if theirs is some(same) and same.override == wanted.override {
         some(Exception { ..same, repeats: same.repeats + [revision] })
       } else if theirs is none or theirs == seen.exceptions.get(wanted.trip) {
+        replaced = now.as_orphan(trip)
         new
       } else {
         fail MergeRefusal.trip_edited
@@ -350,7 +364,7 @@ fn merge_trip_edit(timeline: Timeline, wanted: TripEdit, revision: Int) -> Chang
         fail MergeRefusal.moved_past_end(schedule)
       }
 
-      Changed { schedule, orphans: [] }
+      Changed { schedule, orphans: [], replaced }
     }
   }
 }

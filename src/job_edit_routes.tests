@@ -692,7 +692,8 @@ test "the outgoing trip's move replaces only an exception that its author has se
 
     // An unseen exception to another trip is no obstacle.
     _ = crew.send(bob, cancel(3))
-    expect crew.relieve(delay, base: 4).body == `{"revision":8,"returned":[]}`
+    saved = crew.relieve(delay, base: 4)
+    expect saved.int_at("revision") == 8 and returned_ids(saved) == [3, 4]
     expect crew.trips(bob)[..2] == ["02-15 03-03", "04-15 04-28"]
   })
 }

@@ -97,7 +97,9 @@ fn plan_move(state: State, sent: JobEdit, shares: [Share]) -> Share? {
 
   claim if succeeds and result is some(move) { keeps_days_before(sent.wanted.from, state, move) }
   claim if succeeds and result is some(move) and state.schedule_of(move.rotation) is some(was) {
-    move.made is :trip(made) and move.changed.schedule.keeps_all_but(made.trip, was)
+    move.made is :trip(made)
+      and move.changed.schedule.keeps_all_but(made.trip, was)
+      and move.changed.accounts_for(was)
   }
 
   PatternEdit { from, change: :shift(days) } = sent.wanted else return none

@@ -33,7 +33,7 @@ data Row { start: Int, at_sea: Int, at_home: Int, wish: Wish? = none }
 fn Row.end(self) -> Int { @start + @at_sea }
 
 // No trip may start on or after `end`. `returned` has the revisions of the exceptions that went
-// back to their authors.
+// back to their authors. Each edit has an author of its own.
 data Model { rows: List<Row>, end: Int, returned: List<Int> = [] }
 
 // Returns the start, the end and the number of each trip that sails, in order.
@@ -90,10 +90,10 @@ fn Model.with_wish(self, number: Int, wish: Wish?) -> Model {
   if number > @rows.size { fail Refused {} }
   var model = copy self
   edit row = model.rows[number - 1]
-  row.wish = if row.wish is some(was) and wish is some(new) and was.dates == new.dates {
-    Wish { ..was, revisions: was.revisions + new.revisions }
-  } else {
-    wish
+  if row.wish is some(was) and wish is some(new) and was.dates == new.dates {
+    row.wish = Wish { ..was, revisions: was.revisions + new.revisions }
+  } else if replace(edit row.wish, wish) is some(replaced) {
+    model.returned += replaced.revisions
   }
 
   model
@@ -194,6 +194,10 @@ fn play(crewing: Crewing) -> (Schedule, Model) {
     returned += changed.orphans.flat_map(
       orphan => [orphan.exception.revision] + orphan.exception.repeats
     )
+    if changed.replaced?.exception is some(replaced) {
+      returned += [replaced.revision] + replaced.repeats
+    }
+
     expect returned.sorted() == model.returned.sorted()
   }
 

@@ -73,11 +73,12 @@ pub spec fn schedule_after(state: State, shares: [Share], rotation: Str) -> Sche
 }
 
 // Whether the share moves the trip's last day by the shift's days, under the next revision, and
-// changes no other trip and no day before the shift's date.
+// changes no other trip and no day before the shift's date. It sets aside any exception that it
+// replaces.
 pub spec fn is_move_of(trip: Trip, share: Share, state: State, shift: PlannedShift) -> Bool {
   :trip(TripEdit { trip: number, override: some(:moved(span)) }) = share.made else return false
   shifted = schedule_after(state, shift.shares, share.rotation) else return false
-  Changed { schedule, orphans } = share.changed
+  Changed { schedule, orphans, replaced } = share.changed
   number == trip.number
     and span.start == trip.span.start
     and span.end == trip.span.end + shift.days
@@ -87,6 +88,7 @@ pub spec fn is_move_of(trip: Trip, share: Share, state: State, shift: PlannedShi
     and move.override == :moved(span)
     and move.revision == state.last_revision + shift.shares.size + 1
     and orphans.is_empty()
+    and replaced == shifted.as_orphan(number)
     and schedule.pattern == shifted.pattern
     and every other: TripNumber {
       other == number or schedule.exceptions.get(other) == shifted.exceptions.get(other)
@@ -135,7 +137,7 @@ pub fn move_after(state: State, shift: PlannedShift, rotation: Str, trip: Trip) 
   Share {
     rotation,
     made: :trip(TripEdit { trip: trip.number, override: move.override }),
-    changed: Changed { schedule, orphans: [] },
+    changed: Changed { schedule, orphans: [], replaced: shifted.as_orphan(trip.number) },
   }
 }
 
@@ -163,6 +165,7 @@ pub proof fn move_changes_one_trip(
     }
 
   claim move.changed.schedule.keeps_all_but(trip.number, was)
+  claim move.changed.accounts_for(was)
   claim every day: Day {
     if day < shift.from { move.changed.schedule.is_at_sea(day) == was.is_at_sea(day) }
   }

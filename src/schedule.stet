@@ -222,7 +222,25 @@ fn trip_matching(was: Span, day: Size, pattern: Pattern) -> TripNumber? {
 // An exception that was left without a trip. `meant` is the dates that the pattern gave that trip.
 pub data Orphan { exception: Exception, meant: Span }
 
-pub data Changed { schedule: Schedule, orphans: List<Orphan> }
+// Returns the trip's exception as it would go back to its authors, or none if it has none.
+pub fn Schedule.as_orphan(self, trip: TripNumber) -> Orphan? {
+  claim result?.exception == @exceptions.get(trip)
+  claim if result is some(orphan) { @pattern.span_of(trip) == orphan.meant }
+
+  exception = try @exceptions.get(trip)
+  Orphan { exception, meant: @pattern.span_of(trip) else panic("every exception has a trip") }
+}
+
+// The `orphans` go back to all of their authors. `replaced` is the exception that an edit of a trip
+// replaced or removed, and goes back to all but that edit's own.
+pub data Changed { schedule: Schedule, orphans: List<Orphan>, replaced: Orphan? = none }
+
+// Whether each exception in `was` is still on its trip, or is the one that was replaced.
+pub spec fn Changed.accounts_for(self, was: Schedule) -> Bool {
+  every trip, exception in was.exceptions {
+    exception.is_kept_in(@schedule.exceptions.get(trip)) or @replaced?.exception == exception
+  }
+}
 
 spec fn Schedule.moves_with_pattern(self, trip: TripNumber, from: Int) -> Bool {
   not @exceptions.has(trip) and @pattern.span_of(trip) is some(span) and span.start >= from
@@ -333,6 +351,7 @@ pub fn Schedule.changed(self, from: CalendarDay, change: Change) -> Changed {
   // Nor is one made up or copied.
   claim if succeeds {
     result.schedule.exceptions.size + result.orphans.size == @exceptions.size
+      and result.replaced is none
   }
 
   claim if succeeds {
@@ -451,7 +470,7 @@ pub fn Schedule.changed(self, from: CalendarDay, change: Change) -> Changed {
 // Moves each exception to the trip that its own became in `pattern`, unless another got there
 // first.
 fn Schedule.reattached(self, change: Change, pattern: Pattern) -> Changed {
-  claim result.schedule.pattern == pattern
+  claim result.schedule.pattern == pattern and result.replaced is none
   claim result.schedule.exceptions.size + result.orphans.size == @exceptions.size
   claim every next, exception in result.schedule.exceptions {
     any trip, original in @exceptions {

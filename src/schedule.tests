@@ -24,7 +24,7 @@ test "a moved trip is at sea on its own dates, even out of order" {
 
 test "a canceled trip stays canceled, however far its pattern shifts" {
   shift = each(-10, 3, 28)
-  Changed { schedule, orphans } =
+  Changed { schedule, orphans, .. } =
     Schedule(fortnights()).overriding(3, :canceled).changed(day(15), :shift(shift))
   expect orphans.is_empty() and schedule.exceptions.keys() == [3]
   expect not schedule.is_at_sea(day(56 + shift)) and schedule.is_at_sea(day(28 + shift))
@@ -38,7 +38,7 @@ test "a moved trip keeps its dates when its pattern shifts" {
 
 test "after a new rhythm, an exception goes by its dates and not its number" {
   // Trip 4 was days 84 to 97. With three weeks on and off, that's within trip 3.
-  Changed { schedule, orphans } =
+  Changed { schedule, orphans, .. } =
     Schedule(fortnights()).overriding(4, :canceled).changed(day(0), :rhythm(rhythm(21, 21)))
   expect orphans.is_empty() and schedule.exceptions.keys() == [3]
   expect spans(schedule) == [span(0, 21), span(42, 63)]
@@ -46,7 +46,7 @@ test "after a new rhythm, an exception goes by its dates and not its number" {
 
 test "an exception that shares under half of a new trip is an orphan" {
   // Trip 3 was days 56 to 69, and the new trip 2 is days 42 to 62.
-  Changed { schedule, orphans } =
+  Changed { schedule, orphans, .. } =
     Schedule(fortnights()).overriding(3, :canceled).changed(day(0), :rhythm(rhythm(21, 21)))
   expect schedule.exceptions.is_empty()
   expect orphans
@@ -63,7 +63,7 @@ test "sharing exactly half is enough" {
 
 test "when two trips become one, the second exception is an orphan" {
   back_to_back = fortnights().changed(day(1), :shift(-14))
-  Changed { schedule, orphans } = Schedule(back_to_back)
+  Changed { schedule, orphans, .. } = Schedule(back_to_back)
     .overriding(1, :canceled)
     .overriding(2, :canceled)
     .changed(day(0), :rhythm(rhythm(28, 28)))
@@ -72,7 +72,7 @@ test "when two trips become one, the second exception is an orphan" {
 }
 
 test "ending a pattern orphans only the exceptions of the trips that it drops" {
-  Changed { schedule, orphans } =
+  Changed { schedule, orphans, .. } =
     Schedule(fortnights()).overriding(1, :canceled).overriding(3, :canceled).changed(day(30), :end)
   expect schedule.exceptions.keys() == [1] and orphans.map(orphan => orphan.meant) == [span(56, 70)]
 }

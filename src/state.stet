@@ -51,7 +51,7 @@ pub data Revision {
   schedule: Schedule,
 }
 
-// An exception that lost its trip, and waits to be dismissed.
+// An exception that lost its trip or was replaced, and waits to be dismissed.
 pub data Returned { rotation: Text, meant: Span, lost_at: Int }
 
 // A returned exception's id is the revision that made it.
@@ -105,30 +105,64 @@ pub fn State.add_revision(edit self, rotation: Str, take revision: Revision) -> 
   @last_revision
 }
 
-// Sends exceptions back to their authors. `lost_at` is the revision that returns them.
+// Sends back the exceptions that an edit by `sender` set aside. `lost_at` is that edit's revision.
 fn State.give_back(
   edit self,
   rotation: Str,
-  orphans: [Orphan],
+  changed: Changed,
+  sender: Str,
   lost_at: Int,
 ) -> List<(Int, Returned)> {
-  claim every orphan in orphans { @is_with_authors(rotation, orphan.exception) }
-  claim identical(self, State { ..old self, returned: @returned })
-  claim every key: (Text, Int) {
-    if (old @returned).row(key) is some(row) { @returned.row(key) == row }
-  }
+  claim every orphan in changed.orphans { @is_with_authors(rotation, orphan.exception) }
+  claim if changed.replaced is some(orphan) { @is_with_others(rotation, orphan.exception, sender) }
+  claim @only_returned_more(old self)
 
   var sent = List<(Int, Returned)>()
-  for Orphan { exception, meant } in orphans {
-    returned = Returned { rotation, meant, lost_at }
-    for made_at in [exception.revision] + exception.repeats {
-      author = @author_at(rotation, made_at) else panic("history is never removed")
-      @returned.insert((author, made_at), returned)
-      sent.push((made_at, returned))
-    }
+  for orphan in changed.orphans { sent += @give_to_authors(rotation, orphan, lost_at) }
+  if changed.replaced is some(orphan) {
+    sent += @give_to_authors(rotation, orphan, lost_at, left_out: sender)
   }
 
   sent
+}
+
+fn State.give_to_authors(
+  edit self,
+  rotation: Str,
+  orphan: Orphan,
+  lost_at: Int,
+  left_out: Str? = none,
+) -> List<(Int, Returned)> {
+  claim match left_out {
+    none => @is_with_authors(rotation, orphan.exception)
+    some(sender) => @is_with_others(rotation, orphan.exception, sender)
+  }
+
+  claim @only_returned_more(old self)
+
+  var sent = List<(Int, Returned)>()
+  returned = Returned { rotation, meant: orphan.meant, lost_at }
+  revisions = [orphan.exception.revision] + orphan.exception.repeats
+  for at, made_at in revisions {
+    invariant every done in revisions[..at] {
+      @is_with_author(rotation, done)
+        or (left_out is some(sender) and @author_at(rotation, done) == sender)
+    }
+
+    author = @author_at(rotation, made_at) else panic("history is never removed")
+    if author == left_out { continue }
+    @returned.insert((author, made_at), returned)
+    sent.push((made_at, returned))
+  }
+
+  sent
+}
+
+// Whether it's the same as `was`, except perhaps for more returned exceptions.
+spec fn State.only_returned_more(self, was: State) -> Bool {
+  identical(self, State { ..was, returned: @returned }) and every key: (Text, Int) {
+    if was.returned.row(key) is some(row) { @returned.row(key) == row }
+  }
 }
 
 pub data Current { revision: Int, schedule: Schedule }
@@ -324,7 +358,7 @@ pub data SentEdit { author: Person, at: Moment, base: Int, wanted: Edit, note: N
 // Each returned exception comes with the revision that made it.
 pub data SavedEdit { revision: Int, returned: List<(Int, Returned)> }
 
-// Merges an edit, adds the result to the history, and returns its orphans to their authors.
+// Merges an edit, adds the result to the history, and returns the exceptions that it sets aside.
 pub fn State.save_edit(edit self, rotation: Str, sent: SentEdit) -> SavedEdit {
   // What's saved is what `merge` made, under the number that it was given.
   claim if succeeds {
@@ -349,7 +383,7 @@ pub fn State.save_edit(edit self, rotation: Str, sent: SentEdit) -> SavedEdit {
     schedule: changed.schedule,
   })
 
-  returned = @give_back(rotation, changed.orphans, lost_at: revision)
+  returned = @give_back(rotation, changed, author.id, lost_at: revision)
 
   // The rule that no exception is lost has two cases. An edit of the pattern loses none.
   prove if wanted is :pattern(_) { @count_lost(rotation, timeline.now, merged) == 0 }
@@ -409,6 +443,12 @@ pub fn State.save_together(
     every orphan in share.changed.orphans { @is_with_authors(share.rotation, orphan.exception) }
   }
 
+  claim every share in shares {
+    if share.changed.replaced is some(orphan) {
+      @is_with_others(share.rotation, orphan.exception, author.id)
+    }
+  }
+
   var returned = List<(Int, Returned)>()
   for Share { rotation, made, changed } in shares {
     spec earlier = self
@@ -420,9 +460,17 @@ pub fn State.save_together(
       schedule: changed.schedule,
     })
 
-    returned += @give_back(rotation, changed.orphans, lost_at: revision)
+    returned += @give_back(rotation, changed, author.id, lost_at: revision)
     prove every id: Text, exception: Exception {
       if earlier.is_with_authors(id, exception) { @is_with_authors(id, exception) }
+    } by {
+      stays_with_authors(earlier, self, id, exception)
+    }
+
+    prove every id: Text, exception: Exception {
+      if earlier.is_with_others(id, exception, author.id) {
+        @is_with_others(id, exception, author.id)
+      }
     } by {
       stays_with_authors(earlier, self, id, exception)
     }
@@ -444,6 +492,12 @@ proof fn stays_with_authors(before: State, after: State, rotation: Str, exceptio
 
   claim if before.is_with_authors(rotation, exception) {
     after.is_with_authors(rotation, exception)
+  }
+
+  claim every sender: Text {
+    if before.is_with_others(rotation, exception, sender) {
+      after.is_with_others(rotation, exception, sender)
+    }
   }
 }
 

@@ -289,8 +289,11 @@ test "late edits are merged with their own rotation's history, and orphans reach
       schedule: changed.schedule,
     })
 
-    for orphan in changed.orphans {
+    var set_aside = changed.orphans
+    if changed.replaced is some(replaced) { set_aside.push(replaced) }
+    for orphan in set_aside {
       for made_at in [orphan.exception.revision] + orphan.exception.repeats {
+        if changed.replaced == orphan and log[made_at - 1].author == author { continue }
         returned[(log[made_at - 1].author.name, made_at)] = Returned {
           rotation: worker.name,
           meant: orphan.meant,
