@@ -40,6 +40,25 @@ test "only the admin appoints and dismisses coordinators" {
   })
 }
 
+fn credentials(name: Str) -> Text {
+  json.object().put("name", name).put("password", "a long password").finish()
+}
+
+test "a name with an @ can't sign up, and is told why" {
+  with_server(() => {
+    for name in ["dee@example.com", "dee@rig4"] {
+      refused = anonymous().post("/join", credentials(name))
+      expect refused.status() == 400
+      expect refused.text_at("error") == "bad_name" and refused.text_at("message").contains("@")
+      expect anonymous().post("/login", credentials(name)).status() == 401
+    }
+
+    (admin, _) = (log_in("admin"), sign_up("dee"))
+    _ = add_rotation(admin, add_job(admin, "Medic"), "dee", "2027-01-05")
+    set_role(admin, "dee", "coordinator")
+  })
+}
+
 test "jobs are listed in pages" {
   with_server(() => {
     cora = appoint("cora")
