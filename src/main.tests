@@ -59,6 +59,45 @@ test "a name with an @ can't sign up, and is told why" {
   })
 }
 
+// These are what a lookup might trim, fold or take for part of an address.
+const name_parts: List<Text> = [
+  "dee",
+  "Rig4",
+  "@",
+  "＠",
+  ".com",
+  "+",
+  " ",
+  "/",
+  "é",
+  "e\u{301}",
+  "İ",
+  "ß",
+]
+
+test "whoever signs up can be given a rotation and a role, by the name in their reply" (
+  drawn: [(u8, u8, u8); 20],
+  any_name: Text,
+) {
+  set_time_limit(5m)
+  names = drawn.map(((a, b, c)) => [a, b, c].map(at => name_parts[at % name_parts.size]).join(""))
+  with_server(() => {
+    admin = log_in("admin")
+    job = add_job(admin, "Medic")
+    for name in names + [any_name] {
+      joined = anonymous().post("/join", credentials(name))
+      if joined.status() != 200 {
+        expect joined.text_at("error") is "bad_name" | "taken"
+        continue
+      }
+
+      given = joined.text_at("name")
+      expect admin.post("{job}/rotations", fortnights_from(given, "2027-01-05")).status() == 201
+      set_role(admin, given, "coordinator")
+    }
+  })
+}
+
 test "jobs are listed in pages" {
   with_server(() => {
     cora = appoint("cora")
