@@ -30,6 +30,7 @@
 15. Where partners were back to back with no exceptions, a shift of them all with `until_relieved`
     leaves no gap and no double coverage at the crew change.
 16. Such a shift and its move are saved together or not at all, and the preview shows both.
+17. Whoever signs up can be given a rotation or a role, by the name in their reply.
 
 ## Other rules
 Editing a pattern
@@ -126,7 +127,7 @@ Reports
 
 Workers and authors
 - One server is one company. Its admin appoints coordinators, and each of them may edit every job.
-  Anyone may sign up as a worker under a free name, even one that looks like another's.
+  Anyone may sign up as a worker under a free name with no `@`, even one that looks like another's.
 - A worker's changes are the net difference for each rotation, and only within the dates asked for.
   So to look at new dates, leave out `since`. A `since` later than their last revision is refused.
 - Revisions are numbered in one series for all rotations, so a rotation's own numbers may skip.

@@ -37,7 +37,7 @@ This cancels Ann's second trip. Then someone who hasn't seen that shifts her pat
 ## Routes
 | Who | Route | What it takes or gives |
 |-|-|-|
-| Anyone | `POST /join`, `POST /login` | `name` and `password`, for a `token` |
+| Anyone | `POST /join`, `POST /login` | `name` and `password`, for a `token`. Joining under a name with an `@` gets 400 `bad_name` |
 | | `GET /healthz` | |
 | Signed in | `GET /me/trips?from&to` | Your trips, and their `revision` |
 | | `GET /me/changes?since&from&to` | Your days at sea that were `added` or `removed` after that revision |

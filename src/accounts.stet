@@ -19,7 +19,15 @@ pub fn add_routes(edit router: http.Router<Text>) {
 
 // server/members limits the rate of these two itself.
 fn join(_: Anyone<NoLimit>, request: Request) -> Response {
-  members.sign_up_by_name(request, database)
+  // `by_name` finds a name with an @ only once it's a confirmed address, and nothing confirms one.
+  login = members.login_in(request, "name")
+  error.check(
+    not login.name.has('@'),
+    "a name can't have an @, since an email address can't be given a rotation or a role",
+    code: "bad_name",
+  )
+
+  members.sign_up_and_log_in(request, login, database, (_, new) => new.to_member().to_response())
 }
 
 fn log_in(_: Anyone<NoLimit>, request: Request) -> Response {

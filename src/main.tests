@@ -59,6 +59,12 @@ test "a name with an @ can't sign up, and is told why" {
   })
 }
 
+test "an account that already has an @ in its name still logs in" {
+  scenarios.run(main, settings: ["ADMIN_NAME=dee@rig4", "ADMIN_PASSWORD=a long password"], () => {
+    expect anonymous().post("/login", credentials("dee@rig4")).status() == 200
+  })
+}
+
 // These are what a lookup might trim, fold or take for part of an address.
 const name_parts: List<Text> = [
   "dee",
