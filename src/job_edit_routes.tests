@@ -362,6 +362,16 @@ test "a shared cancel goes back to each of its authors but the one who restores 
   })
 }
 
+test "an edit of one rotation lists what it returns by id" {
+  with_crew(crew => {
+    for (author, trip) in [(crew.cora, 3), (crew.cora, 4), (appoint("dev"), 3)] {
+      _ = send_edit(author, crew.ann, 1, cancel(trip))
+    }
+
+    expect returned_ids(crew.send(crew.ann, end_in_march)) == [3, 4, 5]
+  })
+}
+
 test "a preview saves nothing, and shows what the edit then does" {
   with_crew(crew => {
     Crew { cora, job, ann, bob } = crew
