@@ -355,8 +355,12 @@ pub fn State.timeline(self, rotation: Str, base: Int) -> Timeline {
 // `base` is the revision that its author was looking at.
 pub data SentEdit { author: Person, at: Moment, base: Int, wanted: Edit, note: Note }
 
-// Each returned exception comes with the revision that made it.
-pub data SavedEdit { revision: Int, returned: List<(Int, Returned)> }
+// Each returned exception comes with its id, which is the revision that made it.
+pub type SavedEdit { pub readonly revision: Int, pub readonly returned: List<(Int, Returned)> }
+  // They're listed by id.
+  claim every j in 0..@returned.size {
+    every i in 0..j { @returned[i].0 <= @returned[j].0 }
+  }
 
 // Merges an edit, adds the result to the history, and returns the exceptions that it sets aside.
 pub fn State.save_edit(edit self, rotation: Str, sent: SentEdit) -> SavedEdit {
