@@ -176,6 +176,7 @@ That a job's edit is refused when it collides with an unseen edit of a pattern i
 - Given a worker's rotations, their double bookings have exactly the days on which they're at sea in
   this job and the other that's named. No stretch is cut in two. Their order is only tested.
 - Given a rotation's old and new schedules, the changed days are exactly those that differ.
+- The exceptions that an edit or a preview returns are in order of id.
 
 **Privacy** (src/privacy.stet)
 - No answer or refusal from `/me/trips` or `/me/changes` depends on anything in the history of

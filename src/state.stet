@@ -362,6 +362,11 @@ pub type SavedEdit { pub readonly revision: Int, pub readonly returned: List<(In
     every i in 0..j { @returned[i].0 <= @returned[j].0 }
   }
 
+fn SavedEdit.new(revision: Int, take returned: List<(Int, Returned)>) -> SavedEdit {
+  returned.sort_by_int(((made_at, _)) => made_at)
+  SavedEdit { revision, returned }
+}
+
 // Merges an edit, adds the result to the history, and returns the exceptions that it sets aside.
 pub fn State.save_edit(edit self, rotation: Str, sent: SentEdit) -> SavedEdit {
   // What's saved is what `merge` made, under the number that it was given.
@@ -373,6 +378,15 @@ pub fn State.save_edit(edit self, rotation: Str, sent: SentEdit) -> SavedEdit {
         row.schedule,
         merge((old self).timeline(rotation, sent.base), sent.wanted, result.revision).schedule,
       )
+  }
+
+  // A cancel or a move is on a trip in its author's name, or is back with them.
+  claim if succeeds and sent.wanted is :trip(TripEdit { override: some(override), .. }) {
+    @is_with_author(rotation, result.revision)
+      or (@history.row((rotation, result.revision)) is some(row)
+        and any _, exception in row.schedule.exceptions {
+          exception.override == override and exception.is_from(result.revision)
+        })
   }
 
   SentEdit { author, at, base, wanted, note } = sent
@@ -394,7 +408,7 @@ pub fn State.save_edit(edit self, rotation: Str, sent: SentEdit) -> SavedEdit {
 
   // An edit of a trip replaces at most one.
   prove @count_lost(rotation, timeline.now, merged) <= 1
-  SavedEdit { revision, returned }
+  SavedEdit(revision, returned)
 }
 
 // One of the revisions that an edit of a job makes.
@@ -480,8 +494,7 @@ pub fn State.save_together(
     }
   }
 
-  returned.sort_by_int(((made_at, _)) => made_at)
-  SavedEdit { revision: @last_revision, returned }
+  SavedEdit(@last_revision, returned)
 }
 
 // Adding rows takes no returned exception from its authors.
