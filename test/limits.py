@@ -91,6 +91,10 @@ def check_job_edits(admin, rotations, full):
     assert len(edit(others, type="rhythm", days_at_sea=1, days_at_home=197)["returned"]) == 500
     assert call(admin, f"{job}/report?{WINDOW}")["gaps"] == []
 
+    # An end gives each a revision, even when none has a trip left to drop.
+    ended = edit(others, type="end", **{"from": date(700)})["revision"]
+    assert edit(others, type="end", **{"from": date(701)})["revision"] == ended + len(others)
+
 
 def check_relief(admin, full):
     """The outgoing trip's move counts toward its rotation's limits, on top of the shift."""
@@ -126,6 +130,27 @@ def check_relief(admin, full):
     call(admin, f"{job}/preview?{WINDOW}", body)
     worn.edit(type="restore", trip=1)
     relieve([worn], 1, refused_by=worn)
+
+
+def check_replacing(admin, job):
+    """One restore returns a cancel that was made 500 times."""
+    eve = call(None, "/join", {"name": "eve", "password": "eve's password"})["token"]
+    call(admin, "/roles", {"name": "eve", "role": "coordinator"}, 204)
+    rotation = Rotation(eve, job, worker="cy")
+    made = [rotation.edit(type="cancel", trip=1)["revision"] for _ in range(500)]
+    rotation.author = admin
+    assert [one["id"] for one in rotation.edit(type="restore", trip=1)["returned"]] == made
+
+
+def check_unseen_ends(admin, job):
+    """A late shift is merged past 4,997 ends, and leaves the earliest of them in place."""
+    rotation = Rotation(admin, job, worker="cy")
+    for later in range(4997):
+        rotation.edit(type="end", **{"from": date(10 + later)})
+    rotation.edit(base=rotation.first, type="shift", days=-5)
+    rotation.edit(type="rhythm", days_at_sea=1, days_at_home=6)
+    trips = call(admin, f"{rotation.path}/trips?{WINDOW}")["trips"]
+    assert [trip["first_day"] for trip in trips] == [date(2), date(9)]
 
 
 def check():
@@ -196,6 +221,8 @@ def check():
 
     check_job_edits(admin, rotations, full)
     check_relief(admin, full)
+    check_replacing(admin, job)
+    check_unseen_ends(admin, job)
 
     server.terminate()
     assert server.wait(30) == 0, "the server didn't stop cleanly"
