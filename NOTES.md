@@ -1,10 +1,7 @@
 # Notes
 
 ## Open questions
-- With `until_relieved`, the outgoing trip's new last day can change a day before `from`: say Bob came
-  home on February 26, and the shift is from March 1. The ticket would move his trip, but rule 1
-  forbids that, so the whole edit is refused (`changes_earlier_day`). Should the shift be saved
-  without the move instead?
+None.
 
 ## Rules that must always hold
 1. An edit from a given date onward never changes an earlier day.

@@ -83,10 +83,21 @@ trip, under one more revision. The edit gets `trip_length` if the trip would hav
 or end outside the calendar. It gets `changes_earlier_day` if the move would change a day before `from`,
 so choose a date no later than the worker's first day at home, old or new.
 
+## Limits to know of
+- No password can be changed, and no admin demoted.
+- An `until_relieved` move keeps its dates through later edits, and is made even if the relief's trip
+  doesn't shift. Check the preview for gaps.
+- A job's rhythm counts every rotation that it reaches as a partner, and may start one before its first
+  day. Leave reliefs out by `rotations`.
+- An upgrade changes nothing that's saved. If an older build skipped a rotation in a job's end, or let a
+  late shift move an end, send that end again. An account that already has an `@` in its name can log
+  in, but its owner has to sign up again to be given work.
+
 ## What's proved
 The proofs start after a request is read, and stop before its reply is written. They take the store's
 word for how its tables behave. They're about calls that return: applying an edit of the pattern is
-proved not to panic, and the rest isn't.
+proved not to panic, and the rest isn't. The rules about a pattern's end leave out one that runs out of
+its 100,000 trip numbers first, which happens only far past the calendar.
 
 **An edit of the pattern** (src/pattern.stet, src/schedule.stet)
 - An edit from a given date onward never changes whether the worker is at sea on an earlier day.
@@ -153,7 +164,8 @@ An *unseen* edit is one that was saved in this rotation after the author's `base
   at all, even in the past. The move from an earlier `until_relieved` is an exception, so a second such
   shift is only tested, and one from an earlier date can leave a gap.
 
-That a job's edit is refused when it collides with an unseen edit of a pattern is only tested.
+That a job's edit is refused when it collides with an unseen edit of a pattern is only tested, and so is
+that its shift leaves an unseen end in place.
 
 **The saved data** (src/state.stet), for every route. These are also checked at each change.
 - An exception that leaves its rotation is saved for each of its authors in the same change. The one
@@ -191,6 +203,9 @@ An edit of a job, and its preview, check each rotation's limits before that.
 - Against a plain log, on random edits from old revisions: finding the revision that an author saw
   and the edits since, that a merged edit is then saved and not refused, and the dates that are saved
   with a returned exception. A plain model of the trips also checks the proved rules independently.
+- On random histories of late edits to a job and its rotations: that an end holds until someone who has
+  seen it moves or shifts trips, and that a replaced exception waits with the right dates and `lost_at`.
+- On the whole server, with random names: that whoever signs up can be given a rotation and a role.
 - On the whole server: reading requests, passing the right values to the proved code, turning its
   results into replies, and which error a refused edit gets. So are edits at the same time, crashes,
   bad disks, and that a worker can't read a coordinator's routes.
