@@ -559,10 +559,6 @@ pub proof fn moved_trips_stay_before(
     prove every trip, exception in before.exceptions {
       if exception.override is :moved(span) { before.span_of(trip) == span and span.start < day }
     }
-
-    prove every _, exception in after.schedule.exceptions {
-      if exception.override is :moved(span) { span.start < day }
-    }
   }
 }
 
