@@ -90,7 +90,7 @@ so choose a date no later than the worker's first day at home, old or new.
 - A job's rhythm counts every rotation that it reaches as a partner, and may start one before its first
   day. Leave reliefs out by `rotations`.
 - An upgrade changes nothing that's saved. If an older build skipped a rotation in a job's end, or let a
-  late shift move an end, send that end again. An account that already has an `@` in its name can log
+  late shift delay an end, send that end again. An account that already has an `@` in its name can log
   in, but its owner has to sign up again to be given work.
 
 ## What's proved

@@ -159,6 +159,7 @@ pub fn merge(timeline: Timeline, wanted: Edit, revision: Int) -> Changed {
   }
 }
 
+// Makes the edit as if it were the only one, unless it collides with an unseen edit or end.
 fn merge_pattern_edit(timeline: Timeline, wanted: PatternEdit) -> Changed {
   claim if succeeds {
     timeline.now.changed(wanted.from, wanted.change) returns alone and identical(result, alone)
@@ -455,6 +456,7 @@ fn check_no_collision(timeline: Timeline, wanted: PatternEdit) {
 fn collides(wanted: PatternEdit, unseen: Step, before: Pattern) -> Bool {
   claim if unseen.is_consistent(before) { result == clashes(wanted, unseen, before) }
 
+  // An end collides only with an edit's result, which is for `outlasts_unseen_end` to judge.
   if unseen.made.change is :end { return false }
   mine = before.first_trip_from(wanted.from)
   theirs = before.first_trip_from(unseen.made.from) else panic("only an end may reach no trip")

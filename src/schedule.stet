@@ -219,7 +219,7 @@ fn trip_matching(was: Span, day: Size, pattern: Pattern) -> TripNumber? {
   if is_same_trip(was, try pattern.span_of(trip)) { trip } else { none }
 }
 
-// An exception that was left without a trip. `meant` is the dates that the pattern gave that trip.
+// An exception that came off its trip. `meant` is the dates that the pattern gave that trip.
 pub data Orphan { exception: Exception, meant: Span }
 
 // Returns the trip's exception as it would go back to its authors, or none if it has none.
