@@ -1,5 +1,5 @@
 // Edits of a rotation, and how one is merged with those that its author hadn't seen.
-import ./days { CalendarDay, latest_day, Span }
+import ./days { CalendarDay, Day, latest_day, Span }
 import ./pattern { Change, endless, keeps_its_end, Pattern, Refusal, Shift, TripNumber }
 import ./schedule {
   Changed, Exception, follow, moved_trips_stay_before, Orphan, Override, Schedule,
@@ -40,6 +40,14 @@ pub fn merge(timeline: Timeline, wanted: Edit, revision: Int) -> Changed {
   // However old its base is, an edit of the pattern does to the trips what `Schedule.changed` does.
   claim if succeeds and wanted is :pattern(made) {
     is_merge_of(made, timeline.now.changed(made.from, made.change), result)
+  }
+
+  claim if succeeds and wanted is :pattern(PatternEdit { from, change: :shift(days) }) {
+    result.schedule.is_shift_of(timeline.now, from, days) and every day: Day {
+      if day < from {
+        result.schedule.is_at_sea(day) == timeline.now.is_at_sea(day)
+      }
+    }
   }
 
   // A shift moves the pattern's end with the trips, but neither off nor past an unseen end's date.
@@ -218,6 +226,8 @@ fn merge_pattern_edit(timeline: Timeline, wanted: PatternEdit) -> Changed {
 
 // Whether `merged` is what the edit makes `alone`, except that a shift may leave another end.
 pub spec fn is_merge_of(made: PatternEdit, alone: Changed, merged: Changed) -> Bool {
+  opaque
+
   identical(merged, alone)
     or (made.change is :shift(_)
       and merged.schedule.has_trips_of(alone.schedule)

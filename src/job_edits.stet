@@ -69,6 +69,23 @@ spec fn shifts_all_chosen(state: State, sent: JobEdit, shares: [Share]) -> Bool 
   }
 }
 
+proof fn skipped_count_as_shifted(state: State, sent: JobEdit, shares: [Share]) {
+  require every share in shares {
+    if sent.wanted.change is :shift(days) and state.schedule_of(share.rotation) is some(was) {
+      share.changed.schedule.is_shift_of(was, sent.wanted.from, days)
+    }
+  }
+
+  require every id: Text {
+    if sent.chooses(state, id) and state.schedule_of(id) is some(was) {
+      was.pattern.first_trip_from(sent.wanted.from) is none
+        or any share in shares { share.rotation == id }
+    }
+  }
+
+  claim shifts_all_chosen(state, sent, shares)
+}
+
 // Returns the move that keeps the outgoing worker aboard until relieved, if the edit has one.
 fn plan_move(state: State, sent: JobEdit, shares: [Share]) -> Share? {
   proved require shifts_all_chosen(state, sent, shares)
@@ -222,18 +239,20 @@ fn plan_patterns(state: State, sent: JobEdit) -> List<Share> {
 
   if shares.is_empty() { fail Refusal.no_trips }
 
-  prove every share in shares {
-    if change is :shift(days) and state.schedule_of(share.rotation) is some(was) {
-      share.changed.schedule.is_shift_of(was, from, days)
+  prove shifts_all_chosen(state, sent, shares) by {
+    prove every share in shares {
+      if change is :shift(days) and state.schedule_of(share.rotation) is some(was) {
+        share.changed.schedule.is_shift_of(was, from, days)
+      }
     }
-  }
 
-  prove every id: Text {
-    if change is :shift(days)
-        and state.schedule_of(id) is some(was)
-        and was.pattern.first_trip_from(from) is none {
-      was.is_shift_of(was, from, days)
+    prove every id: Text {
+      if sent.chooses(state, id) and state.schedule_of(id) is some(was) {
+        was.pattern.first_trip_from(from) is none or any share in shares { share.rotation == id }
+      }
     }
+
+    skipped_count_as_shifted(state, sent, shares)
   }
 
   prove every day: CalendarDay {
@@ -311,8 +330,15 @@ fn outcome(state: State, rotation: Str, base: Size, made: PatternEdit) -> Outcom
       and state.loses_nothing_in(rotation, changed)
   }
 
-  claim if succeeds and result is :edited(changed) and made.change is :shift(days) {
-    changed.schedule.is_shift_of(state.current(rotation).schedule, made.from, days)
+  claim if succeeds and result is :edited(changed) {
+    was = state.current(rotation).schedule
+    if made.change is :shift(days) {
+      changed.schedule.is_shift_of(was, made.from, days) and every day: Day {
+        if day < made.from { changed.schedule.is_at_sea(day) == was.is_at_sea(day) }
+      }
+    } else {
+      was.changed(made.from, made.change) returns alone and identical(changed, alone)
+    }
   }
 
   claim if succeeds and result is :skipped {

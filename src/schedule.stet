@@ -171,6 +171,10 @@ pub spec fn Schedule.has_trips_of(self, other: Schedule) -> Bool {
       and every day: Day { @is_at_sea(day) == other.is_at_sea(day) }
   }
 
+  claim every was: Schedule, from: Int, days: Int {
+    if result and other.is_shift_of(was, from, days) { @is_shift_of(was, from, days) }
+  }
+
   identical(@pattern.parts, other.pattern.parts) and identical(@exceptions, other.exceptions)
 }
 
