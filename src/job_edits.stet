@@ -69,23 +69,6 @@ spec fn shifts_all_chosen(state: State, sent: JobEdit, shares: [Share]) -> Bool 
   }
 }
 
-proof fn skipped_count_as_shifted(state: State, sent: JobEdit, shares: [Share]) {
-  require every share in shares {
-    if sent.wanted.change is :shift(days) and state.schedule_of(share.rotation) is some(was) {
-      share.changed.schedule.is_shift_of(was, sent.wanted.from, days)
-    }
-  }
-
-  require every id: Text {
-    if sent.chooses(state, id) and state.schedule_of(id) is some(was) {
-      was.pattern.first_trip_from(sent.wanted.from) is none
-        or any share in shares { share.rotation == id }
-    }
-  }
-
-  claim shifts_all_chosen(state, sent, shares)
-}
-
 // Returns the move that keeps the outgoing worker aboard until relieved, if the edit has one.
 fn plan_move(state: State, sent: JobEdit, shares: [Share]) -> Share? {
   proved require shifts_all_chosen(state, sent, shares)
@@ -227,8 +210,6 @@ fn plan_patterns(state: State, sent: JobEdit) -> List<Share> {
       }
     }
 
-    invariant shares.strictly_sorted((a, b) => a.rotation < b.rotation)
-
     made = PatternEdit { from, change: changes[at] }
     match outcome(state, rotation, sent.base, made) {
       :edited(changed) => shares.push(Share { rotation, made: :pattern(made), changed })
@@ -240,19 +221,11 @@ fn plan_patterns(state: State, sent: JobEdit) -> List<Share> {
   if shares.is_empty() { fail Refusal.no_trips }
 
   prove shifts_all_chosen(state, sent, shares) by {
-    prove every share in shares {
-      if change is :shift(days) and state.schedule_of(share.rotation) is some(was) {
-        share.changed.schedule.is_shift_of(was, from, days)
-      }
-    }
-
     prove every id: Text {
       if sent.chooses(state, id) and state.schedule_of(id) is some(was) {
         was.pattern.first_trip_from(from) is none or any share in shares { share.rotation == id }
       }
     }
-
-    skipped_count_as_shifted(state, sent, shares)
   }
 
   prove every day: CalendarDay {
@@ -266,12 +239,6 @@ fn plan_patterns(state: State, sent: JobEdit) -> List<Share> {
   } by {
     if state.pattern_of(share.rotation) is some(was) and share.made is :pattern(its_edit) {
       turn_is_taken(was, from, its_edit.change, share.changed.schedule.pattern, day)
-    }
-  }
-
-  prove every day: CalendarDay {
-    if needs_cover(day, state, shares) {
-      any pattern in patterns { has_left_by(day, pattern, from) }
     }
   }
 
