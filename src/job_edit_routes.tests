@@ -2,109 +2,13 @@
 import json
 import tasks
 import server/scenarios { Reply, TestClient, kill, start, wait }
-import ./main
 import ./scenes {
-  add_job, add_rotation, admin_settings, appoint, departures, log_in, send_edit, sign_up,
+  add_job, add_rotation, appoint, cancel, Crew, departures, early_march, edit_body, empty_report,
+  end_from, expect_error, expect_refused_by, id_of, ids_in, log_in, move, restore, rhythm,
+  send_edit, shift, sign_up, split_from, spring, stretches, with_crew,
 }
 
 with scenarios
-
-// Cora is a coordinator. The rest are the paths of a job and of its two rotations.
-data Crew { cora: TestClient, job: Text, ann: Text, bob: Text }
-
-// Ann has 14/14 from January 5 (revision 1), and Bob from January 19 (revision 2).
-fn with_crew(scene: fn(Crew)) {
-  scenarios.run(main.main, settings: admin_settings, () => {
-    (cora, _, _) = (appoint("cora"), sign_up("ann"), sign_up("bob"))
-    job = add_job(cora, "Medic")
-    ann = add_rotation(cora, job, "ann", "2027-01-05")
-    bob = add_rotation(cora, job, "bob", "2027-01-19")
-    scene(Crew { cora, job, ann, bob })
-  })
-}
-
-fn Crew.add_cyd(self, trips: Int? = none) -> Text {
-  _ = sign_up("cyd")
-  add_rotation(@cora, @job, "cyd", "2027-04-13", trips)
-}
-
-fn Crew.revision(self) -> Int { @cora.get("{@job}/rotations").int_at("revision") }
-
-// Edits the job or one rotation, from its latest revision.
-fn Crew.send(self, path: Str, action: Str) -> Reply {
-  base = if path == @job { @revision() } else { @cora.get(path).int_at("revision") }
-  send_edit(@cora, path, base, action)
-}
-
-fn Crew.preview(self, client: TestClient, base: Int, action: Str) -> Reply {
-  client.post("{@job}/preview?{spring}", "\{\"base\":{base},\"action\":{action}}")
-}
-
-fn Crew.report(self) -> Text {
-  @cora.get("{@job}/report?from=2027-01-05&to=2027-12-31").body
-}
-
-// Returns a rotation's trips from March to May.
-fn Crew.trips(self, rotation: Str) -> List<Text> {
-  stretches(@cora.get("{rotation}/trips?{spring}"), "trips")
-}
-
-const spring = "from=2027-03-01&to=2027-05-31"
-
-// Reads a list of stretches, each as "03-02 03-22".
-fn stretches(reply: Reply, path: Str) -> List<Text> {
-  List.filled_by(reply.int_at("{path}.size"), i => {
-    ["first_day", "last_day"].map(end => Text(reply.text_at("{path}.{i}.{end}")[5..])).join(" ")
-  })
-}
-
-fn id_of(rotation: Str) -> Text { rotation.trim_prefix("/rotations/") }
-
-fn body(base: Int, action: Str, rotations: [Text]) -> Text {
-  ids = json.encode(rotations.map(path => id_of(path)))
-  "\{\"base\":{base},\"action\":{action},\"rotations\":{ids}}"
-}
-
-fn cancel(trip: Int) -> Text {
-  json.object().put("type", "cancel").put("trip", trip).finish()
-}
-
-fn restore(trip: Int) -> Text {
-  json.object().put("type", "restore").put("trip", trip).finish()
-}
-
-fn shift(days: Int, from: Str) -> Text {
-  json.object().put("type", "shift").put("from", "2027-{from}").put("days", days).finish()
-}
-
-fn rhythm(days_at_sea: Int, days_at_home: Int, from: Str = "03-01") -> Text {
-  json.object()
-    .put("type", "rhythm")
-    .put("from", "2027-{from}")
-    .put("days_at_sea", days_at_sea)
-    .put("days_at_home", days_at_home)
-    .finish()
-}
-
-fn end_from(from: Str) -> Text {
-  json.object().put("type", "end").put("from", "2027-{from}").finish()
-}
-
-const end_in_march = `{"type":"end","from":"2027-03-01"}`
-
-fn expect_error(reply: Reply, status: Int, code: Str) {
-  expect reply.status() == status
-  expect reply.text_at("error") == code
-}
-
-fn returned_ids(reply: Reply) -> List<Int> {
-  List.filled_by(reply.int_at("returned.size"), i => reply.int_at("returned.{i}.id"))
-}
-
-fn expect_refused_by(reply: Reply, rotation: Str, worker: Str, code: Str) {
-  expect_error(reply, 409, code)
-  expect reply.text_at("message").starts_with("rotation {id_of(rotation)} of {worker}: ")
-}
 
 test "a job's shift moves every partner, and a split skips one who has no trips left" {
   with_crew(crew => {
@@ -127,7 +31,7 @@ test "a job's shift moves every partner, and a split skips one who has no trips 
         and listed.text_at("items.0.note") == "Flights"
     }
 
-    expect crew.send(job, `{"type":"split","from":"2027-05-01"}`).int_at("revision") == 9
+    expect crew.send(job, split_from("05-01")).int_at("revision") == 9
     expect cora.get(cyd).int_at("revision") == 7
   })
 }
@@ -142,11 +46,11 @@ test "one partner's refusal refuses the job's edit" {
 
     expect departures(cora, ann).has("03-30") and crew.revision() == 2
 
-    _ = crew.send(bob, `{"type":"move","trip":2,"first_day":"2027-03-03","last_day":"2027-03-10"}`)
-    expect_refused_by(crew.send(job, end_in_march), bob, "bob", "trip_after_end")
+    _ = crew.send(bob, move(2, "03-03", "03-10"))
+    expect_refused_by(crew.send(job, end_from("03-01")), bob, "bob", "trip_after_end")
     _ = crew.send(bob, cancel(2))
-    expect crew.send(job, end_in_march).int_at("revision") == 6
-    expect crew.send(job, end_in_march).int_at("revision") == 8
+    expect crew.send(job, end_from("03-01")).int_at("revision") == 6
+    expect crew.send(job, end_from("03-01")).int_at("revision") == 8
     expect_error(crew.send(job, shift(2, "03-01")), 409, "no_trips")
   })
 }
@@ -154,13 +58,13 @@ test "one partner's refusal refuses the job's edit" {
 test "the oldest rotation comes first, however they're listed" {
   with_crew(crew => {
     Crew { cora, job, ann, bob } = crew
-    refused = cora.post("{job}/edits", body(2, shift(-20, "03-01"), [bob, ann]))
+    refused = cora.post("{job}/edits", edit_body(2, shift(-20, "03-01"), rotations: [bob, ann]))
     expect_refused_by(refused, ann, "ann", "changes_earlier_day")
 
     for (rotation, trip) in [(bob, 5), (ann, 5), (bob, 4)] { _ = crew.send(rotation, cancel(trip)) }
-    ended = cora.post("{job}/edits", body(5, end_in_march, [bob, ann]))
+    ended = cora.post("{job}/edits", edit_body(5, end_from("03-01"), rotations: [bob, ann]))
     expect cora.get(ann).int_at("revision") == 6 and cora.get(bob).int_at("revision") == 7
-    expect [0, 1, 2].map(i => ended.int_at("returned.{i}.id")) == [3, 4, 5]
+    expect ids_in(ended, "returned") == [3, 4, 5]
     expect ended.json_at("returned") == cora.get("/me/returned").json_at("items")
   })
 }
@@ -169,11 +73,11 @@ test "a job's late edit collides with each rotation's unseen edits" {
   with_crew(crew => {
     Crew { cora, job, bob, .. } = crew
     _ = crew.send(bob, shift(1, "03-01"))
-    for late in [shift(2, "03-01"), rhythm(21, 21)] {
+    for late in [shift(2, "03-01"), rhythm(21, 21, "03-01")] {
       expect_refused_by(send_edit(cora, job, 2, late), bob, "bob", "pattern_edited")
     }
 
-    expect_error(send_edit(cora, job, 2, rhythm(21, 14)), 409, "uneven_turns")
+    expect_error(send_edit(cora, job, 2, rhythm(21, 14, "03-01")), 409, "uneven_turns")
     expect crew.revision() == 3
   })
 }
@@ -183,29 +87,32 @@ test "a rotation that the author hasn't seen refuses, unless it's left out" {
     Crew { cora, job, ann, bob } = crew
     (cyd, late) = (crew.add_cyd(), shift(2, "03-01"))
     expect_refused_by(send_edit(cora, job, 2, late), cyd, "cyd", "pattern_edited")
-    expect cora.post("{job}/edits", body(2, late, [ann, bob])).int_at("revision") == 5
+    expect cora.post("{job}/edits", edit_body(2, late, rotations: [ann, bob])).int_at("revision")
+      == 5
 
     // The base needn't be a chosen rotation's.
-    expect cora.post("{job}/edits", body(4, late, [cyd])).int_at("revision") == 6
+    expect cora.post("{job}/edits", edit_body(4, late, rotations: [cyd])).int_at("revision") == 6
   })
 }
 
 test "a job's edit needs a coordinator, an edit of the pattern, and its own rotations and base" {
   with_crew(crew => {
     Crew { cora, job, ann, .. } = crew
-    expect send_edit(log_in("ann"), job, 2, end_in_march).status() == 403
-    expect crew.preview(log_in("ann"), 2, end_in_march).status() == 403
-    expect send_edit(cora, "/jobs/none", 2, end_in_march).status() == 404
+    expect send_edit(log_in("ann"), job, 2, end_from("03-01")).status() == 403
+    expect crew.preview(log_in("ann"), 2, end_from("03-01")).status() == 403
+    expect send_edit(cora, "/jobs/none", 2, end_from("03-01")).status() == 404
     expect crew.send(job, cancel(1)).status() == 400
 
     cook = add_rotation(cora, add_job(cora, "Cook"), "ann", "2027-01-05")
     lists: List<List<Text>> = [[], [ann, ann], [ann, cook], ["none"]]
     for rotations in lists {
-      expect cora.post("{job}/edits", body(2, end_in_march, rotations)).status() == 400
+      expect cora.post("{job}/edits", edit_body(2, end_from("03-01"), rotations: rotations))
+          .status()
+        == 400
     }
 
     for base in [-1, 0, 3, 4, Int.max_value()] {
-      expect_error(send_edit(cora, job, base, end_in_march), 400, "no_such_revision")
+      expect_error(send_edit(cora, job, base, end_from("03-01")), 400, "no_such_revision")
     }
 
     expect crew.revision() == 2
@@ -215,11 +122,11 @@ test "a job's edit needs a coordinator, an edit of the pattern, and its own rota
 test "a job's rhythm makes partners take turns, and a late cancel finds its trip" {
   with_crew(crew => {
     Crew { cora, job, ann, bob } = crew
-    expect crew.send(job, rhythm(21, 21)).int_at("revision") == 4
+    expect crew.send(job, rhythm(21, 21, "03-01")).int_at("revision") == 4
     expect crew.trips(ann) == ["03-02 03-22", "04-13 05-03", "05-25 06-14"]
     expect crew.trips(bob) == ["02-16 03-01", "03-23 04-12", "05-04 05-24"]
-    expect crew.report() == `{"gaps":[],"double_coverage":[],"short_rests":[],"double_booked":[]}`
-    expect cora.get("{bob}/edits").json_at("items.0.action") == rhythm(21, 21)
+    expect crew.report() == empty_report
+    expect cora.get("{bob}/edits").json_at("items.0.action") == rhythm(21, 21, "03-01")
 
     expect send_edit(cora, bob, 2, cancel(5)).int_at("returned.size") == 0
     expect crew.trips(bob) == ["02-16 03-01", "03-23 04-12"]
@@ -228,7 +135,7 @@ test "a job's rhythm makes partners take turns, and a late cancel finds its trip
 
 test "the partner who was next to leave takes the first turn" {
   with_crew(crew => {
-    _ = crew.send(crew.job, rhythm(21, 21, from: "03-10"))
+    _ = crew.send(crew.job, rhythm(21, 21, "03-10"))
     expect crew.trips(crew.ann)[..2] == ["03-02 03-15", "04-06 04-26"]
     expect crew.trips(crew.bob)[1] == "03-16 04-05"
   })
@@ -236,7 +143,7 @@ test "the partner who was next to leave takes the first turn" {
 
 test "turns may overlap for a handover" {
   with_crew(crew => {
-    _ = crew.send(crew.job, rhythm(22, 20))
+    _ = crew.send(crew.job, rhythm(22, 20, "03-01"))
     expect crew.trips(crew.ann)[0] == "03-02 03-23" and crew.trips(crew.bob)[1] == "03-23 04-13"
   })
 }
@@ -248,7 +155,7 @@ test "restating a job's rhythm puts its partners back in step" {
     at_first = years.map(path => cora.get(path).json_at("trips"))
     _ = crew.send(bob, shift(3, "03-01"))
     _ = crew.send(ann, shift(1, "04-20"))
-    expect crew.send(job, rhythm(14, 14)).int_at("revision") == 6
+    expect crew.send(job, rhythm(14, 14, "03-01")).int_at("revision") == 6
     expect years.map(path => cora.get(path).json_at("trips")) == at_first
   })
 }
@@ -256,14 +163,17 @@ test "restating a job's rhythm puts its partners back in step" {
 test "a job's rhythm has to divide evenly among its partners" {
   with_crew(crew => {
     Crew { cora, job, ann, bob } = crew
-    for uneven in [rhythm(21, 14), rhythm(14, 28)] {
+    for uneven in [rhythm(21, 14, "03-01"), rhythm(14, 28, "03-01")] {
       expect_error(crew.send(job, uneven), 409, "uneven_turns")
     }
 
     cyd = crew.add_cyd()
-    expect_error(crew.send(job, rhythm(21, 21)), 409, "uneven_turns")
-    expect cora.post("{job}/preview?{spring}", body(3, rhythm(21, 21), [ann, bob])).status() == 200
-    expect crew.send(job, rhythm(14, 28)).int_at("revision") == 6
+    expect_error(crew.send(job, rhythm(21, 21, "03-01")), 409, "uneven_turns")
+    expect cora.post("{job}/preview?{spring}", edit_body(3, rhythm(21, 21, "03-01"), rotations: [
+      ann,
+      bob,
+    ])).status() == 200
+    expect crew.send(job, rhythm(14, 28, "03-01")).int_at("revision") == 6
     expect crew.trips(ann)[..2] == ["03-02 03-15", "04-13 04-26"]
     expect crew.trips(bob)[1] == "03-16 03-29" and crew.trips(cyd)[0] == "03-30 04-12"
   })
@@ -274,7 +184,7 @@ test "the earlier of two ends holds through a new rhythm, even if it dropped no 
   with_crew(crew => {
     target = if is_whole_job { crew.job } else { crew.ann }
     revisions = dates.map(from => crew.send(target, end_from(from)).int_at("revision"))
-    expect crew.send(target, rhythm(7, 7, from: "02-01")).status() == 200
+    expect crew.send(target, rhythm(7, 7, "02-01")).status() == 200
     expect crew.trips(crew.ann).last() == "03-02 03-08"
     if is_whole_job { expect crew.trips(crew.bob).last() == "03-09 03-15" }
     expect revisions == if is_whole_job { [4, 6] } else { [3, 4] }
@@ -290,7 +200,7 @@ test "a job's late shift doesn't get past an end that dropped none of a partner'
 }
 
 test "a stand-in's late move or shift doesn't get past an end that came after her last trip" {
-  late = each(move(1, "05-03", "05-16"), `{"type":"shift","days":20}`)
+  late = each(move(1, "05-03", "05-16"), shift(20))
   with_crew(crew => {
     _ = crew.send(crew.bob, cancel(4))
     cyd = crew.add_cyd(trips: 1)
@@ -305,7 +215,7 @@ test "a shift moves a job's end only if its author has seen that end" {
   with_crew(crew => {
     _ = crew.send(crew.job, end_from("03-30"))
     expect send_edit(appoint("dev"), crew.job, base, shift(10, "03-01")).status() == 200
-    _ = crew.send(crew.job, rhythm(7, 7))
+    _ = crew.send(crew.job, rhythm(7, 7, "03-01"))
     expect crew.trips(crew.ann).last() == "03-26 04-01"
     expect crew.trips(crew.bob).last() == bobs_last
   })
@@ -315,7 +225,7 @@ test "a late shift backward leaves an unseen end where it is" {
   with_crew(crew => {
     _ = crew.send(crew.ann, end_from("03-30"))
     expect send_edit(appoint("dev"), crew.ann, 1, shift(-10, "02-18")).status() == 200
-    _ = crew.send(crew.ann, rhythm(7, 7, from: "02-18"))
+    _ = crew.send(crew.ann, rhythm(7, 7, "02-18"))
     expect crew.trips(crew.ann).last() == "03-20 03-26"
   })
 }
@@ -325,9 +235,9 @@ test "a late shift moves an earlier end no further than an unseen one" {
     _ = crew.send(crew.bob, cancel(4))
     cyd = crew.add_cyd(trips: 1)
     _ = crew.send(crew.job, end_from("05-01"))
-    _ = send_edit(appoint("dev"), cyd, 4, `{"type":"shift","days":10}`)
+    _ = send_edit(appoint("dev"), cyd, 4, shift(10))
     expect crew.trips(cyd) == ["04-23 05-06"]
-    _ = crew.send(cyd, `{"type":"rhythm","days_at_sea":2,"days_at_home":2}`)
+    _ = crew.send(cyd, rhythm(2, 2))
     expect crew.trips(cyd) == ["04-23 04-24", "04-27 04-28"]
   })
 }
@@ -339,12 +249,15 @@ test "a move returns the cancel that it replaces, and taking back your own retur
     expect send_edit(cora, ann, 1, cancel(5)).int_at("revision") == 4
 
     moved = send_edit(cora, ann, 4, move(3, "03-03", "03-16"))
-    expect returned_ids(moved) == [3] and moved.int_at("returned.0.lost_at") == 5
+    expect ids_in(moved, "returned") == [3] and moved.int_at("returned.0.lost_at") == 5
     expect moved.text_at("returned.0.made_by.note") == "surgery"
     expect moved.json_at("returned.0.planned")
       == `{"first_day":"2027-03-02","last_day":"2027-03-15"}`
 
-    for trip in [3, 5] { expect returned_ids(crew.send(ann, restore(trip))) == [] }
+    for trip in [3, 5] {
+      expect ids_in(crew.send(ann, restore(trip)), "returned") == []
+    }
+
     expect dev.get("/me/returned").json_at("items") == moved.json_at("returned")
     expect cora.get("/me/returned").json_at("items") == "[]"
   })
@@ -355,10 +268,10 @@ test "a shared cancel goes back to each of its authors but the one who restores 
   with_crew(crew => {
     dev = appoint("dev")
     for (author, trip) in [(crew.cora, 3), (crew.cora, 4), (dev, 3)] {
-      expect returned_ids(send_edit(author, crew.ann, 1, cancel(trip))) == []
+      expect ids_in(send_edit(author, crew.ann, 1, cancel(trip)), "returned") == []
     }
 
-    expect returned_ids(send_edit(log_in(restorer), crew.ann, 5, restore(3))) == [expected]
+    expect ids_in(send_edit(log_in(restorer), crew.ann, 5, restore(3)), "returned") == [expected]
   })
 }
 
@@ -368,7 +281,7 @@ test "an edit of one rotation lists what it returns by id" {
       _ = send_edit(author, crew.ann, 1, cancel(trip))
     }
 
-    expect returned_ids(crew.send(crew.ann, end_in_march)) == [3, 4, 5]
+    expect ids_in(crew.send(crew.ann, end_from("03-01")), "returned") == [3, 4, 5]
   })
 }
 
@@ -379,7 +292,7 @@ test "a preview saves nothing, and shows what the edit then does" {
 
     // The preview mustn't use up the edit's key.
     dev = appoint("dev").with_header("idempotency-key", "k")
-    shown = crew.preview(dev, 2, rhythm(21, 21))
+    shown = crew.preview(dev, 2, rhythm(21, 21, "03-01"))
     expect shown.int_at("returned.size") == 1
     expect shown.json_at("returned.0.made_by.action") == cancel(3)
     expect shown.json_at("report")
@@ -390,7 +303,7 @@ test "a preview saves nothing, and shows what the edit then does" {
     expect stretches(shown, "changes.1.removed") == ["04-13 04-26"]
     expect crew.revision() == 4 and cora.get("/me/returned").int_at("items.size") == 0
 
-    saved = send_edit(dev, job, 2, rhythm(21, 21))
+    saved = send_edit(dev, job, 2, rhythm(21, 21, "03-01"))
     expect saved.int_at("revision") == 6 and saved.json_at("returned") == shown.json_at("returned")
     expect cora.get("/me/returned").json_at("items") == shown.json_at("returned")
     expect cora.get("{job}/report?{spring}").body == shown.json_at("report")
@@ -412,7 +325,10 @@ test "a preview takes a report's dates, and lists only the rotations that change
     expect shown.int_at("changes.size") == 1 and shown.text_at("changes.0.worker") == "ann"
 
     for dates in ["", "from=2027-01-02&to=2027-01-01", "from=2027-01-01&to=2029-01-01"] {
-      expect cora.post("{job}/preview?{dates}", body(2, end_in_march, [ann, bob])).status() == 400
+      expect cora.post("{job}/preview?{dates}", edit_body(2, end_from("03-01"), rotations: [
+        ann,
+        bob,
+      ])).status() == 400
     }
   })
 }
@@ -423,7 +339,7 @@ test "whatever fails, a job's edit is saved for both partners or neither, and a 
     Crew { cora, job, ann, bob } = crew
     _ = crew.send(bob, cancel(3))
     keyed = cora.with_header("idempotency-key", "k")
-    reply = simulate(() => send_edit(keyed, job, 3, rhythm(21, 21)))
+    reply = simulate(() => send_edit(keyed, job, 3, rhythm(21, 21, "03-01")))
 
     // An edit that got an error may still be on its way to the disk.
     if reply.end is not :status(200) { wait(1m) }
@@ -432,7 +348,7 @@ test "whatever fails, a job's edit is saved for both partners or neither, and a 
     if is_saved { expect revisions == [4, 5] }
     expect cora.get("/me/returned").int_at("items.size") == if is_saved { 1 } else { 0 }
 
-    expect send_edit(keyed, job, 3, rhythm(21, 21)).int_at("revision") == 5
+    expect send_edit(keyed, job, 3, rhythm(21, 21, "03-01")).int_at("revision") == 5
     expect crew.revision() == 5 and crew.trips(bob)[1] == "03-23 04-12"
   })
 }
@@ -441,7 +357,10 @@ test "when two coordinators send a job one rhythm, it's made once, and nobody re
   with_crew(crew => {
     clients = [crew.cora, appoint("dev")]
     replies = simulate(only: [], () => tasks.map_index(5, i => {
-      if i < 2 { return send_edit(clients[i], crew.job, 2, rhythm(21, 21)) }
+      if i < 2 {
+        return send_edit(clients[i], crew.job, 2, rhythm(21, 21, "03-01"))
+      }
+
       crew.cora.get("{crew.job}/{if i == 2 { "rotations" } else { "report" }}?{spring}")
     }))
 
@@ -486,13 +405,17 @@ test "after any edits, a preview changes nothing and agrees with its edit" (
       if target != :job {
         _ = crew.send(if target == :ann { ann } else { bob }, action)
       } else {
-        sent = relief_body(crew.revision() - lag, action, until_relieved and move is :shift(_, _))
+        is_relieved = until_relieved and move is :shift(_, _)
+        sent =
+          edit_body(crew.revision() - lag, action, note: "weather", until_relieved: is_relieved)
         expect_preview_agrees(crew, workers, sent)
       }
     }
 
-    expect_preview_agrees(crew, workers, relief_body(crew.revision(), rhythm(21, 21), false))
-    expect_preview_agrees(crew, workers, relief_body(crew.revision(), shift(2, "04-01")))
+    for (action, is_relieved) in [(rhythm(21, 21, "03-01"), false), (shift(2, "04-01"), true)] {
+      sent = edit_body(crew.revision(), action, note: "weather", until_relieved: is_relieved)
+      expect_preview_agrees(crew, workers, sent)
+    }
   })
 }
 
@@ -527,32 +450,6 @@ fn expect_preview_agrees(crew: Crew, workers: [TestClient], sent: Str) {
 
 // The rest are about `until_relieved`.
 
-fn relief_body(base: Int, action: Str, until_relieved: Bool = true) -> Text {
-  "\{\"base\":{base},\"action\":{action},\"note\":\"weather\",\"until_relieved\":{until_relieved}}"
-}
-
-// With no base, it's sent from the job's latest revision.
-fn Crew.relieve(self, action: Str, base: Int? = none) -> Reply {
-  @cora.post("{@job}/edits", relief_body(base else @revision(), action))
-}
-
-fn Crew.preview_relief(self, action: Str, dates: Str = early_march) -> Reply {
-  @cora.post("{@job}/preview?{dates}", relief_body(@revision(), action))
-}
-
-fn Crew.exceptions(self, rotation: Str) -> Reply { @cora.get("{rotation}/exceptions") }
-
-fn move(trip: Int, first_day: Str, last_day: Str) -> Text {
-  json.object()
-    .put("type", "move")
-    .put("trip", trip)
-    .put("first_day", "2027-{first_day}")
-    .put("last_day", "2027-{last_day}")
-    .finish()
-}
-
-const early_march = "from=2027-03-01&to=2027-03-10"
-const empty_report = `{"gaps":[],"double_coverage":[],"short_rests":[],"double_booked":[]}`
 const gap_in_march = `{"gaps":[{"first_day":"2027-03-02","last_day":"2027-03-03"}],"double_coverage":[],"short_rests":[],"double_booked":[]}`
 
 test "the outgoing worker stays until relieved, by a move that can be restored" {
@@ -569,7 +466,7 @@ test "the outgoing worker stays until relieved, by a move that can be restored" 
     edits = cora.get("{bob}/edits")
     expect [0, 1].map(i => edits.json_at("items.{i}.action")) == [moved, shift(2, "03-01")]
 
-    _ = crew.send(bob, `{"type":"restore","trip":2}`)
+    _ = crew.send(bob, restore(2))
     expect crew.report() == gap_in_march
   })
 }
@@ -626,9 +523,9 @@ test "a handover is kept when the relief is late" {
       "/rotations/{crew.cora.post("{job}/rotations", new.finish()).text_at("id")}"
     })
 
-    cooks = Crew { ..crew, job, ann: rotations[0], bob: rotations[1] }
-    _ = cooks.relieve(shift(2, "03-01"))
-    expect cooks.trips(rotations[1])[0] == "02-16 03-04"
+    sent = edit_body(4, shift(2, "03-01"), note: "weather", until_relieved: true)
+    _ = crew.cora.post("{job}/edits", sent)
+    expect crew.trips(rotations[1])[0] == "02-16 03-04"
     expect crew.cora.get("{job}/report?{early_march}").body
       == `{"gaps":[],"double_coverage":[{"first_day":"2027-03-04","last_day":"2027-03-04","workers":["cyd","dee"]}],"short_rests":[],"double_booked":[]}`
   })
@@ -644,7 +541,8 @@ test "there's no move with no outgoing trip, with no days, or unless it's asked 
 
   with_crew(crew => {
     Crew { cora, job, ann, bob } = crew
-    expect cora.post("{job}/edits", relief_body(2, action, until_relieved)).int_at("revision") == 4
+    sent = edit_body(2, action, note: "weather", until_relieved: until_relieved)
+    expect cora.post("{job}/edits", sent).int_at("revision") == 4
     expect [ann, bob].all(rotation => crew.exceptions(rotation).int_at("items.size") == 0)
     if not until_relieved { expect crew.report() == gap_in_march }
   })
@@ -652,12 +550,7 @@ test "there's no move with no outgoing trip, with no days, or unless it's asked 
 
 test "only a shift from a date takes until_relieved" {
   with_crew(crew => {
-    for action in [
-      Text(`{"type":"split","from":"2027-03-01"}`),
-      `{"type":"shift","days":2}`,
-      rhythm(21, 21),
-      end_in_march,
-    ] {
+    for action in [split_from("03-01"), shift(2), rhythm(21, 21, "03-01"), end_from("03-01")] {
       expect crew.relieve(action).status() == 400 and crew.preview_relief(action).status() == 400
     }
 
@@ -703,7 +596,7 @@ test "the outgoing trip's move replaces only an exception that its author has se
     // An unseen exception to another trip is no obstacle.
     _ = crew.send(bob, cancel(3))
     saved = crew.relieve(delay, base: 4)
-    expect saved.int_at("revision") == 8 and returned_ids(saved) == [3, 4]
+    expect saved.int_at("revision") == 8 and ids_in(saved, "returned") == [3, 4]
     expect crew.trips(bob)[..2] == ["02-15 03-03", "04-15 04-28"]
   })
 }
@@ -713,8 +606,8 @@ test "a move that until_relieved replaces goes back to its author, as the previe
     (dev, delay) = (appoint("dev"), shift(2, "03-01"))
     _ = send_edit(dev, crew.bob, 2, move(2, "02-17", "03-01"))
     shown = crew.preview_relief(delay)
-    expect returned_ids(shown) == [3] and dev.get("/me/returned").json_at("items") == "[]"
-    expect returned_ids(Crew { ..crew, cora: dev }.preview_relief(delay)) == []
+    expect ids_in(shown, "returned") == [3] and dev.get("/me/returned").json_at("items") == "[]"
+    expect ids_in(crew.preview_relief(delay, sender: dev), "returned") == []
 
     saved = crew.relieve(delay)
     expect saved.int_at("revision") == 6 and crew.trips(crew.bob)[0] == "02-17 03-03"
@@ -740,7 +633,7 @@ test "a replaced move has the dates that the shift has just planned for its trip
 test "a late shift finds the outgoing trip after an unseen rhythm has renumbered it" {
   with_crew(crew => {
     _ = crew.send(crew.bob, move(4, "04-12", "04-26"))
-    _ = crew.send(crew.bob, rhythm(14, 28, from: "01-01"))
+    _ = crew.send(crew.bob, rhythm(14, 28, "01-01"))
     expect crew.relieve(shift(2, "04-20"), base: 3).int_at("revision") == 7
     expect crew.exceptions(crew.bob).json_at("items.0.made_by.action") == move(3, "04-12", "04-28")
   })
@@ -748,7 +641,7 @@ test "a late shift finds the outgoing trip after an unseen rhythm has renumbered
 
 test "an outgoing trip that starts after an unseen end isn't moved" {
   with_crew(crew => {
-    _ = crew.send(crew.bob, `{"type":"end","from":"2027-02-17"}`)
+    _ = crew.send(crew.bob, end_from("02-17"))
     _ = crew.send(crew.bob, shift(1, "02-01"))
     expect_refused_by(crew.relieve(shift(2, "03-01"), base: 2), crew.bob, "bob", "pattern_edited")
     expect crew.relieve(shift(2, "03-01"), base: 3).int_at("revision") == 6
@@ -759,7 +652,7 @@ test "the shift's refusals come before the move's" {
   with_crew(crew => {
     // Each would also leave Bob's trip with no days, or with too many.
     expect_refused_by(crew.relieve(shift(-14, "03-01")), crew.ann, "ann", "changes_earlier_day")
-    _ = crew.send(crew.job, end_in_march)
+    _ = crew.send(crew.job, end_from("03-01"))
     expect_error(crew.relieve(shift(352, "03-01")), 409, "no_trips")
   })
 }
@@ -767,7 +660,7 @@ test "the shift's refusals come before the move's" {
 test "the outgoing trip keeps a day, and ends within the calendar" {
   with_crew(crew => {
     Crew { cora, job, bob, .. } = crew
-    _ = crew.send(job, end_in_march)
+    _ = crew.send(job, end_from("03-01"))
     _ = add_rotation(cora, job, "ann", "2199-12-20", trips: 1)
     expect_refused_by(crew.relieve(shift(-14, "02-17")), bob, "bob", "trip_length")
     expect crew.preview_relief(shift(-13, "02-17")).status() == 200
@@ -782,7 +675,7 @@ test "the outgoing trip keeps a day, and ends within the calendar" {
 
 test "a preview lists a skipped rotation's move in that rotation's place" {
   with_crew(crew => {
-    _ = crew.send(crew.ann, `{"type":"end","from":"2027-03-10"}`)
+    _ = crew.send(crew.ann, end_from("03-10"))
     shown = crew.preview_relief(shift(2, "03-10"), spring)
     expect [0, 1].map(i => shown.text_at("changes.{i}.worker")) == ["ann", "bob"]
     expect stretches(shown, "changes.0.added") == ["03-16 03-17"]
@@ -791,8 +684,8 @@ test "a preview lists a skipped rotation's move in that rotation's place" {
 
 test "whatever fails, a shift and its move are saved together or not at all, and a retry edits once" {
   with_crew(crew => {
-    keyed = Crew { ..crew, cora: crew.cora.with_header("idempotency-key", "k") }
-    reply = simulate(() => keyed.relieve(shift(2, "03-01"), base: 2))
+    keyed = crew.cora.with_header("idempotency-key", "k")
+    reply = simulate(() => crew.relieve(shift(2, "03-01"), base: 2, sender: keyed))
 
     // An edit that got an error may still be on its way to the disk.
     if reply.end is not :status(200) { wait(1m) }
@@ -800,17 +693,17 @@ test "whatever fails, a shift and its move are saved together or not at all, and
     if reply.end is :status(200) or revisions != [1, 2] { expect revisions == [3, 5] }
     expect crew.report() == empty_report
 
-    expect keyed.relieve(shift(2, "03-01"), base: 2).int_at("revision") == 5
+    expect crew.relieve(shift(2, "03-01"), base: 2, sender: keyed).int_at("revision") == 5
     expect crew.revision() == 5 and crew.trips(crew.bob)[0] == "02-16 03-03"
   })
 }
 
 test "of edits that race for the outgoing trip, one is made, and nobody reads a gap" {
   with_crew(crew => {
-    (dev, eve) = (Crew { ..crew, cora: appoint("dev") }, appoint("eve"))
+    (dev, eve) = (appoint("dev"), appoint("eve"))
     replies = simulate(only: [], () => tasks.map_index(5, i => match i {
       0 => crew.relieve(shift(2, "03-01"), base: 2)
-      1 => dev.relieve(shift(3, "03-01"), base: 2)
+      1 => crew.relieve(shift(3, "03-01"), base: 2, sender: dev)
       2 => send_edit(eve, crew.bob, 2, move(2, "02-16", "03-05"))
       else => crew.cora.get("{crew.job}/report?{spring}")
     }))

@@ -6,13 +6,12 @@ import server/request_search
 import server/scenarios { Reply, TestClient, anonymous, kill, start, wait }
 import server/two_worlds
 import ./scenes {
-  add_job, add_rotation, admin_settings, appoint, departures, fortnights_from, ids_in, log_in,
-  send_edit, set_role, sign_up,
+  add_job, add_rotation, appoint, cancel, departures, edit_body, end_from, expect_error,
+  fortnights_from, ids_in, log_in, move, restore, rhythm, send_edit, set_role, shift, sign_up,
+  split_from, with_rotation, with_server,
 }
 
 with scenarios
-
-fn with_server(scene: fn()) { scenarios.run(main, settings: admin_settings, scene) }
 
 test "staff add a job, and nobody else does" {
   with_server(() => {
@@ -160,34 +159,25 @@ test "a job's revision is the latest of its rotations', or 0" {
     _ = add_rotation(cora, medic, "cora", "2027-01-15")
     expect cora.get("{cook}/rotations").body == `{"revision":0,"items":[]}`
 
-    _ = send_edit(cora, oldest, 1, `{"type":"cancel","trip":3}`)
+    _ = send_edit(cora, oldest, 1, cancel(3))
     _ = add_rotation(cora, cook, "ann", "2027-01-15")
     expect cora.get("{medic}/rotations").int_at("revision") == 3
   })
 }
 
-// Cora is a coordinator, and Ann's rotation is at revision 1. Its trips start on January 1 and 29,
-// February 26, March 26 and April 23.
-fn with_rotation(scene: fn(TestClient, Str)) {
-  with_server(() => {
-    (cora, _) = (appoint("cora"), sign_up("ann"))
-    scene(cora, add_rotation(cora, add_job(cora, "Medic"), "ann", "2027-01-01"))
-  })
-}
-
 test "a coordinator edits one trip, the trips from a date, or all of them" {
   with_rotation((cora, rotation) => {
-    _ = send_edit(cora, rotation, 1, `{"type":"cancel","trip":3}`, note: "Wedding")
+    _ = send_edit(cora, rotation, 1, cancel(3), note: "Wedding")
     expect departures(cora, rotation) == ["01-01", "01-29", "03-26", "04-23"]
-    _ = send_edit(cora, rotation, 2, `{"type":"shift","from":"2027-02-01","days":2}`)
+    _ = send_edit(cora, rotation, 2, shift(2, "02-01"))
     expect departures(cora, rotation) == ["01-01", "01-29", "03-28", "04-25"]
-    _ = send_edit(cora, rotation, 3, `{"type":"shift","days":1}`)
-    _ = send_edit(cora, rotation, 4, `{"type":"restore","trip":3}`)
+    _ = send_edit(cora, rotation, 3, shift(1))
+    _ = send_edit(cora, rotation, 4, restore(3))
     expect departures(cora, rotation) == ["01-02", "01-30", "03-01", "03-29", "04-26"]
 
     history = cora.get("{rotation}/edits")
     expect history.int_at("items.size") == 5
-    expect history.json_at("items.3.action") == `{"type":"cancel","trip":3}`
+    expect history.json_at("items.3.action") == cancel(3)
     expect history.text_at("items.3.author") == "cora"
       and history.text_at("items.3.note") == "Wedding"
   })
@@ -195,20 +185,15 @@ test "a coordinator edits one trip, the trips from a date, or all of them" {
 
 test "an edit that's refused says why, and saves nothing" {
   with_rotation((cora, rotation) => {
-    _ = send_edit(cora, rotation, 1, `{"type":"end","from":"2027-04-01"}`)
+    _ = send_edit(cora, rotation, 1, end_from("04-01"))
     for (action, status, code) in [
-      (`{"type":"shift","from":"2027-01-29","days":-1}`, 409, "changes_earlier_day"),
-      (`{"type":"shift","from":"2027-01-02","days":-15}`, 409, "overlaps_previous_trip"),
-      (`{"type":"split","from":"2027-04-01"}`, 409, "no_trips"),
-      (`{"type":"cancel","trip":5}`, 400, "no_such_trip"),
-      (
-        `{"type":"move","trip":1,"first_day":"2027-01-02","last_day":"2027-01-01"}`,
-        400,
-        "bad_dates",
-      ),
+      (shift(-1, "01-29"), 409, "changes_earlier_day"),
+      (shift(-15, "01-02"), 409, "overlaps_previous_trip"),
+      (split_from("04-01"), 409, "no_trips"),
+      (cancel(5), 400, "no_such_trip"),
+      (move(1, "01-02", "01-01"), 400, "bad_dates"),
     ] {
-      reply = send_edit(cora, rotation, 2, action)
-      expect reply.status() == status and reply.text_at("error") == code
+      expect_error(send_edit(cora, rotation, 2, action), status, code)
     }
 
     // A misspelled date mustn't turn into an edit of the entire pattern.
@@ -221,9 +206,9 @@ test "an edit that's refused says why, and saves nothing" {
 test "a new rhythm reattaches one exception, and sends another back to its author" {
   with_rotation((cora, rotation) => {
     dev = appoint("dev")
-    _ = send_edit(cora, rotation, 1, `{"type":"cancel","trip":3}`, note: "Wedding")
-    _ = send_edit(cora, rotation, 2, `{"type":"cancel","trip":4}`, note: "Course")
-    reply = send_edit(dev, rotation, 3, `{"type":"rhythm","days_at_sea":21,"days_at_home":21}`)
+    _ = send_edit(cora, rotation, 1, cancel(3), note: "Wedding")
+    _ = send_edit(cora, rotation, 2, cancel(4), note: "Course")
+    reply = send_edit(dev, rotation, 3, rhythm(21, 21))
     expect reply.int_at("returned.size") == 1
       and reply.text_at("returned.0.made_by.author") == "cora"
 
@@ -250,22 +235,21 @@ test "a new rhythm reattaches one exception, and sends another back to its autho
 test "an edit from an old revision is merged, refused or returned" {
   with_rotation((cora, rotation) => {
     dev = appoint("dev")
-    _ = send_edit(dev, rotation, 1, `{"type":"shift","days":28}`)
-    _ = send_edit(dev, rotation, 2, `{"type":"end","from":"2027-04-01"}`)
+    _ = send_edit(dev, rotation, 1, shift(28))
+    _ = send_edit(dev, rotation, 2, end_from("04-01"))
 
     // Cora still sees trip 2 on January 29, which is now the date of trip 1.
-    expect send_edit(cora, rotation, 1, `{"type":"cancel","trip":2}`).int_at("returned.size") == 0
+    expect send_edit(cora, rotation, 1, cancel(2)).int_at("returned.size") == 0
     expect departures(cora, rotation) == ["01-29", "03-26"]
 
-    expect send_edit(cora, rotation, 1, `{"type":"cancel","trip":4}`).int_at("returned.size") == 1
-    expect cora.get("/me/returned").json_at("items.0.made_by.action")
-      == `{"type":"cancel","trip":4}`
+    expect send_edit(cora, rotation, 1, cancel(4)).int_at("returned.size") == 1
+    expect cora.get("/me/returned").json_at("items.0.made_by.action") == cancel(4)
 
     for (base, action, code) in [
-      (3, `{"type":"restore","trip":2}`, "trip_edited"),
-      (1, `{"type":"restore","trip":4}`, "trip_gone"),
-      (1, `{"type":"shift","days":28}`, "pattern_edited"),
-      (6, `{"type":"cancel","trip":1}`, "no_such_revision"),
+      (3, restore(2), "trip_edited"),
+      (1, restore(4), "trip_gone"),
+      (1, shift(28), "pattern_edited"),
+      (6, cancel(1), "no_such_revision"),
     ] {
       expect send_edit(dev, rotation, base, action).text_at("error") == code
     }
@@ -275,11 +259,11 @@ test "an edit from an old revision is merged, refused or returned" {
 test "when two coordinators cancel one trip, both hear that it's lost" {
   coras_base = each(1, 2)
   with_rotation((cora, rotation) => {
-    (dev, cancel) = (appoint("dev"), `{"type":"cancel","trip":3}`)
+    (dev, cancel) = (appoint("dev"), cancel(3))
     _ = send_edit(dev, rotation, 1, cancel, note: "Course")
     expect send_edit(cora, rotation, coras_base, cancel, note: "Wedding").status() == 200
 
-    _ = send_edit(dev, rotation, 3, `{"type":"rhythm","days_at_sea":21,"days_at_home":21}`)
+    _ = send_edit(dev, rotation, 3, rhythm(21, 21))
     for (author, note) in [(dev, "Course"), (cora, "Wedding")] {
       returned = author.get("/me/returned")
       expect returned.int_at("items.size") == 1
@@ -290,10 +274,8 @@ test "when two coordinators cancel one trip, both hear that it's lost" {
 
 test "taking back your own cancellation doesn't undo another's that you haven't seen" {
   with_rotation((cora, rotation) => {
-    (dev, restore) = (appoint("dev"), `{"type":"restore","trip":3}`)
-    for author in [dev, cora] {
-      _ = send_edit(author, rotation, 1, `{"type":"cancel","trip":3}`)
-    }
+    (dev, restore) = (appoint("dev"), restore(3))
+    for author in [dev, cora] { _ = send_edit(author, rotation, 1, cancel(3)) }
 
     expect send_edit(dev, rotation, 2, restore).status() == 409
     expect not departures(cora, rotation).has("02-26")
@@ -309,14 +291,14 @@ test "taking back your own cancellation doesn't undo another's that you haven't 
 test "the admin looks after a former coordinator's returned exceptions, until she's back" {
   with_rotation((cora, rotation) => {
     (admin, dev) = (log_in("admin"), appoint("dev"))
-    _ = send_edit(cora, rotation, 1, `{"type":"cancel","trip":3}`)
-    _ = send_edit(cora, rotation, 2, `{"type":"cancel","trip":4}`)
-    _ = send_edit(dev, rotation, 3, `{"type":"cancel","trip":5}`)
+    _ = send_edit(cora, rotation, 1, cancel(3))
+    _ = send_edit(cora, rotation, 2, cancel(4))
+    _ = send_edit(dev, rotation, 3, cancel(5))
     set_role(admin, "cora", "worker")
-    ended = send_edit(dev, rotation, 4, end_in_february)
+    ended = send_edit(dev, rotation, 4, end_from("02-01"))
 
     waiting = admin.get("/returned")
-    expect ids_in(waiting) == [2, 3]
+    expect ids_in(waiting, "items") == [2, 3]
     expect waiting.json_at("items.0") == ended.json_at("returned.0")
     for (client, status) in [(dev, 403), (cora, 403), (anonymous(), 401)] {
       expect client.get("/returned").status() == status
@@ -331,7 +313,8 @@ test "the admin looks after a former coordinator's returned exceptions, until sh
     kill()
     start([])
     set_role(admin, "cora", "coordinator")
-    expect ids_in(cora.get("/me/returned")) == [3] and ids_in(dev.get("/me/returned")) == [4]
+    expect ids_in(cora.get("/me/returned"), "items") == [3]
+      and ids_in(dev.get("/me/returned"), "items") == [4]
     expect admin.get("/returned").body == `{"items":[],"next":null}`
     expect admin.delete("/returned/3").status() == 404
   })
@@ -351,8 +334,8 @@ fn all_ids(client: TestClient, path: Str) -> List<Int> {
   var ids = List<Int>(), cursor = ""
   loop {
     page = client.get("{path}?limit=2&cursor={cursor}")
-    expect ids_in(page).size <= 2
-    ids += ids_in(page)
+    expect ids_in(page, "items").size <= 2
+    ids += ids_in(page, "items")
     if page.json_at("next") == "null" { return ids }
     cursor = page.text_at("next")
   }
@@ -365,15 +348,14 @@ test "a returned exception is always in one person's list, and only they dismiss
   with_rotation((cora, rotation) => {
     admin = log_in("admin")
     clients = [cora, appoint("dev"), admin]
-    _ = send_edit(admin, rotation, 1, end_in_february)
+    _ = send_edit(admin, rotation, 1, end_from("02-01"))
 
     var serves = [true; 3], made = List<Int>(), waiting = List<(Int, Author)>()
     opening = [Author.dev, :cora, :admin, :dev].map(author => Event.loses_exception(author))
     for event in opening + events {
       match event {
         :loses_exception(who) => if serves[Int(who)] {
-          id = send_edit(clients[Int(who)], rotation, 1, `{"type":"cancel","trip":3}`)
-            .int_at("revision")
+          id = send_edit(clients[Int(who)], rotation, 1, cancel(3)).int_at("revision")
           made.push(id)
           waiting.push((id, who))
         }
@@ -412,55 +394,35 @@ test "a returned exception is always in one person's list, and only they dismiss
 
 test "a new rhythm starts no trip after an end that its author hadn't seen" {
   with_rotation((cora, rotation) => {
-    _ = send_edit(cora, rotation, 1, `{"type":"end","from":"2027-02-01"}`)
-    longer = `{"type":"rhythm","days_at_sea":21,"days_at_home":14}`
+    _ = send_edit(cora, rotation, 1, end_from("02-01"))
+    longer = rhythm(21, 14)
     expect send_edit(appoint("dev"), rotation, 1, longer).status() == 200
     expect departures(cora, rotation) == ["01-01"]
   })
 }
 
 test "correcting a mistyped rhythm gives an ended pattern its own trips back" {
-  mistyped = each(
-    `{"type":"rhythm","days_at_sea":140,"days_at_home":14}`,
-    `{"type":"rhythm","days_at_sea":14,"days_at_home":140}`,
-  )
+  mistyped = each(rhythm(140, 14), rhythm(14, 140))
   with_rotation((cora, rotation) => {
-    _ = send_edit(cora, rotation, 1, `{"type":"end","from":"2027-03-01"}`)
+    _ = send_edit(cora, rotation, 1, end_from("03-01"))
     _ = send_edit(cora, rotation, 2, mistyped)
-    _ = send_edit(cora, rotation, 3, `{"type":"rhythm","days_at_sea":14,"days_at_home":14}`)
+    _ = send_edit(cora, rotation, 3, rhythm(14, 14))
     expect departures(cora, rotation) == ["01-01", "01-29", "02-26"]
   })
-}
-
-const end_in_february = `{"type":"end","from":"2027-02-01"}`
-
-// The dates are in 2027, as in "02-05".
-fn move_to(trip: Int, first_day: Str, last_day: Str) -> Text {
-  json.object()
-    .put("type", "move")
-    .put("trip", trip)
-    .put("first_day", "2027-{first_day}")
-    .put("last_day", "2027-{last_day}")
-    .finish()
-}
-
-fn expect_conflict(reply: Reply, code: Str) {
-  expect reply.status() == 409
-  expect reply.text_at("error") == code
 }
 
 test "an end is refused while a trip that it keeps is moved to after its date" {
   with_rotation((cora, rotation) => {
     dev = appoint("dev")
-    _ = send_edit(cora, rotation, 1, move_to(2, "02-05", "02-18"))
+    _ = send_edit(cora, rotation, 1, move(2, "02-05", "02-18"))
     for base in [1, 2] {
-      refused = send_edit(dev, rotation, base, end_in_february)
-      expect_conflict(refused, "trip_after_end")
+      refused = send_edit(dev, rotation, base, end_from("02-01"))
+      expect_error(refused, 409, "trip_after_end")
       expect refused.text_at("message").contains("trip 2 ")
     }
 
-    expect send_edit(dev, rotation, 2, `{"type":"cancel","trip":2}`).int_at("revision") == 3
-    expect send_edit(dev, rotation, 3, end_in_february).status() == 200
+    expect send_edit(dev, rotation, 2, cancel(2)).int_at("revision") == 3
+    expect send_edit(dev, rotation, 3, end_from("02-01")).status() == 200
     expect departures(dev, rotation) == ["01-01"]
   })
 }
@@ -469,63 +431,60 @@ test "an end names a trip that's moved to after its date, even if it has none to
   with_server(() => {
     (cora, dev, _) = (appoint("cora"), appoint("dev"), sign_up("ann"))
     rotation = add_rotation(cora, add_job(cora, "Medic"), "ann", "2027-01-01", trips: 2)
-    _ = send_edit(cora, rotation, 1, move_to(2, "02-05", "02-18"))
-    refused = send_edit(dev, rotation, 2, end_in_february)
-    expect_conflict(refused, "trip_after_end")
+    _ = send_edit(cora, rotation, 1, move(2, "02-05", "02-18"))
+    refused = send_edit(dev, rotation, 2, end_from("02-01"))
+    expect_error(refused, 409, "trip_after_end")
     expect refused.text_at("message").contains("trip 2 ")
 
-    _ = send_edit(cora, rotation, 2, `{"type":"restore","trip":2}`)
-    expect send_edit(dev, rotation, 3, end_in_february).int_at("revision") == 4
+    _ = send_edit(cora, rotation, 2, restore(2))
+    expect send_edit(dev, rotation, 3, end_from("02-01")).int_at("revision") == 4
   })
 }
 
 test "an end keeps a moved trip that leaves before its date, and returns one that it drops" {
   with_rotation((cora, rotation) => {
-    _ = send_edit(cora, rotation, 1, move_to(2, "01-31", "02-13"))
-    _ = send_edit(cora, rotation, 2, move_to(3, "03-01", "03-14"))
-    expect send_edit(appoint("dev"), rotation, 3, end_in_february).status() == 200
+    _ = send_edit(cora, rotation, 1, move(2, "01-31", "02-13"))
+    _ = send_edit(cora, rotation, 2, move(3, "03-01", "03-14"))
+    expect send_edit(appoint("dev"), rotation, 3, end_from("02-01")).status() == 200
     expect departures(cora, rotation) == ["01-01", "01-31"]
-    expect ids_in(cora.get("/me/returned")) == [3]
+    expect ids_in(cora.get("/me/returned"), "items") == [3]
   })
 }
 
 test "only someone who has seen an end moves a trip past it" {
   with_rotation((cora, rotation) => {
-    _ = send_edit(appoint("dev"), rotation, 1, end_in_february)
-    expect_conflict(send_edit(cora, rotation, 1, move_to(2, "02-01", "02-14")), "pattern_edited")
+    _ = send_edit(appoint("dev"), rotation, 1, end_from("02-01"))
+    expect_error(send_edit(cora, rotation, 1, move(2, "02-01", "02-14")), 409, "pattern_edited")
 
-    dropped = send_edit(cora, rotation, 1, move_to(3, "03-01", "03-14"))
+    dropped = send_edit(cora, rotation, 1, move(3, "03-01", "03-14"))
     expect dropped.int_at("revision") == 3 and dropped.int_at("returned.0.id") == 3
 
-    expect send_edit(cora, rotation, 3, move_to(2, "02-01", "02-14")).status() == 200
+    expect send_edit(cora, rotation, 3, move(2, "02-01", "02-14")).status() == 200
     expect departures(cora, rotation) == ["01-01", "02-01"]
 
     // Asking for what's already there doesn't make up for not having seen the end.
-    expect_conflict(send_edit(cora, rotation, 1, move_to(2, "02-01", "02-14")), "pattern_edited")
+    expect_error(send_edit(cora, rotation, 1, move(2, "02-01", "02-14")), 409, "pattern_edited")
   })
 }
 
 test "a late end or shift is refused if an unseen rhythm took its trip to before its date" {
   with_rotation((cora, rotation) => {
     dev = appoint("dev")
-    _ = send_edit(cora, rotation, 1, `{"type":"rhythm","days_at_sea":14,"days_at_home":13}`)
-    for late in [
-      `{"type":"end","from":"2027-02-26"}`,
-      `{"type":"shift","from":"2027-02-26","days":2}`,
-    ] {
-      expect_conflict(send_edit(dev, rotation, 1, late), "pattern_edited")
+    _ = send_edit(cora, rotation, 1, rhythm(14, 13))
+    for late in [end_from("02-26"), shift(2, "02-26")] {
+      expect_error(send_edit(dev, rotation, 1, late), 409, "pattern_edited")
     }
 
-    expect send_edit(dev, rotation, 1, `{"type":"shift","days":2}`).int_at("revision") == 3
+    expect send_edit(dev, rotation, 1, shift(2)).int_at("revision") == 3
     expect departures(dev, rotation)[..3] == ["01-03", "01-30", "02-26"]
   })
 }
 
 test "a late end is accepted if an unseen rhythm left the trips before its date alone" {
   with_rotation((cora, rotation) => {
-    longer = `{"type":"rhythm","from":"2027-02-26","days_at_sea":21,"days_at_home":21}`
+    longer = rhythm(21, 21, "02-26")
     _ = send_edit(cora, rotation, 1, longer)
-    end = `{"type":"end","from":"2027-02-26"}`
+    end = end_from("02-26")
     expect send_edit(appoint("dev"), rotation, 1, end).status() == 200
     expect cora.get("{rotation}/trips?from=2027-01-20&to=2027-12-31").json_at("trips")
       == `[{"trip":2,"first_day":"2027-01-29","last_day":"2027-02-11"}]`
@@ -543,7 +502,7 @@ test "a job's report shows the gaps and double coverage that a shift leaves" {
     expect cora.get(report).json_at("gaps") == "[]"
     expect cora.get(report).json_at("double_coverage") == "[]"
 
-    _ = send_edit(cora, partner, 2, `{"type":"shift","days":2}`)
+    _ = send_edit(cora, partner, 2, shift(2))
     expect cora.get(report).json_at("gaps")
       == `[{"first_day":"2027-01-15","last_day":"2027-01-16"}]`
     expect cora.get(report).json_at("double_coverage")
@@ -609,7 +568,7 @@ test "both jobs' reports show a worker who is at sea in the two at once" {
       expect double_booked(cora, job, 15, 20) == "[]"
     }
 
-    _ = send_edit(cora, extra, 2, `{"type":"cancel","trip":1}`)
+    _ = send_edit(cora, extra, 2, cancel(1))
     for job in [medic, cook] {
       for from in [1, 11, 15] { expect double_booked(cora, job, from, 20) == "[]" }
     }
@@ -637,8 +596,8 @@ fn Booking.save(self, cora: TestClient, jobs: [Text]) {
   rotation = add_rotation(cora, jobs[@job], @worker.name, january(@first_day), trips: 1)
   action = match @override {
     none => return
-    some(:canceled) => Text(`{"type":"cancel","trip":1}`)
-    some(:moved(a, b)) => move_to(1, january(min(a, b))[5..], january(max(a, b))[5..])
+    some(:canceled) => cancel(1)
+    some(:moved(a, b)) => move(1, january(min(a, b))[5..], january(max(a, b))[5..])
   }
 
   expect send_edit(cora, rotation, cora.get(rotation).int_at("revision"), action).status() == 200
@@ -694,9 +653,9 @@ test "a worker fetches their own trips, and then only what has changed" {
       == trips.json_at("items.0.trips")
 
     // Edits that undo each other aren't a change.
-    _ = send_edit(cora, rotation, 1, `{"type":"cancel","trip":1}`)
-    _ = send_edit(cora, rotation, 3, `{"type":"shift","from":"2027-01-20","days":2}`)
-    _ = send_edit(cora, rotation, 4, `{"type":"restore","trip":1}`)
+    _ = send_edit(cora, rotation, 1, cancel(1))
+    _ = send_edit(cora, rotation, 3, shift(2, "01-20"))
+    _ = send_edit(cora, rotation, 4, restore(1))
     changes = ann.get("/me/changes?{window}&since=1")
     expect changes.int_at("revision") == 5
     expect changes.json_at("items.0.added")
@@ -719,7 +678,7 @@ test "one revision marks a worker's place in all of their rotations" {
 
     medic = add_rotation(cora, add_job(cora, "Medic"), "ann", "2027-01-01")
     _ = add_rotation(cora, add_job(cora, "Cook"), "ann", "2027-01-15")
-    _ = send_edit(cora, medic, 1, `{"type":"cancel","trip":1}`)
+    _ = send_edit(cora, medic, 1, cancel(1))
     expect ann.get("{changes}1").int_at("items.size") == 2
 
     latest = ann.get("{changes}2")
@@ -733,10 +692,10 @@ test "one revision marks a worker's place in all of their rotations" {
 test "coordinators who edit at the same time lose none of each other's work" {
   with_rotation((cora, rotation) => {
     edits = [
-      (cora, `{"type":"cancel","trip":2}`),
-      (appoint("dev"), `{"type":"shift","days":2}`),
-      (appoint("eve"), `{"type":"split","from":"2027-02-10"}`),
-      (appoint("fay"), `{"type":"move","trip":4,"first_day":"2027-03-20","last_day":"2027-04-01"}`),
+      (cora, cancel(2)),
+      (appoint("dev"), shift(2)),
+      (appoint("eve"), split_from("02-10")),
+      (appoint("fay"), move(4, "03-20", "04-01")),
     ]
 
     replies = simulate(
@@ -753,10 +712,7 @@ test "when two coordinators make the same shift at once, it's made once" {
     clients = [cora, appoint("dev")]
     statuses = simulate(
       only: [],
-      () => tasks.map(
-        clients,
-        client => send_edit(client, rotation, 1, `{"type":"shift","days":2}`).status(),
-      ),
+      () => tasks.map(clients, client => send_edit(client, rotation, 1, shift(2)).status()),
     )
     expect statuses.sorted() == [200, 409]
     expect departures(cora, rotation)[0] == "01-03"
@@ -766,17 +722,17 @@ test "when two coordinators make the same shift at once, it's made once" {
 test "the admin can't dismiss an exception once its author has it back" {
   with_rotation((cora, rotation) => {
     admin = log_in("admin")
-    _ = send_edit(cora, rotation, 1, `{"type":"cancel","trip":3}`)
-    _ = send_edit(cora, rotation, 2, end_in_february)
+    _ = send_edit(cora, rotation, 1, cancel(3))
+    _ = send_edit(cora, rotation, 2, end_from("02-01"))
     set_role(admin, "cora", "worker")
     takers = simulate(only: [], () => tasks.map_index(3, i => {
       if i > 0 { return admin.delete("/returned/2").status() == 204 }
       set_role(admin, "cora", "coordinator")
-      ids_in(cora.get("/me/returned")) == [2]
+      ids_in(cora.get("/me/returned"), "items") == [2]
     }))
 
     expect takers.count(has_it => has_it) == 1
-    expect ids_in(cora.get("/me/returned")).has(2) == takers[0]
+    expect ids_in(cora.get("/me/returned"), "items").has(2) == takers[0]
   })
 }
 
@@ -784,11 +740,7 @@ test "a worker who asks during an edit hears of it exactly once" {
   with_rotation((cora, rotation) => {
     (ann, changes) = (log_in("ann"), "/me/changes?from=2027-01-01&to=2027-04-30&since=")
     replies = simulate(only: [], () => tasks.map_index(2, i => {
-      if i == 0 {
-        ann.get("{changes}1")
-      } else {
-        send_edit(cora, rotation, 1, `{"type":"cancel","trip":2}`)
-      }
+      if i == 0 { ann.get("{changes}1") } else { send_edit(cora, rotation, 1, cancel(2)) }
     }))
 
     next = ann.get("{changes}{replies[0].int_at("revision")}")
@@ -799,8 +751,8 @@ test "a worker who asks during an edit hears of it exactly once" {
 // `with_faults` runs an edit that returns an exception.
 fn expect_all_or_nothing(with_faults: fn(TestClient, Str, Str) -> Reply) {
   with_rotation((cora, rotation) => {
-    _ = send_edit(cora, rotation, 1, `{"type":"cancel","trip":3}`)
-    (keyed, end) = (cora.with_header("idempotency-key", "k"), `{"type":"end","from":"2027-02-01"}`)
+    _ = send_edit(cora, rotation, 1, cancel(3))
+    (keyed, end) = (cora.with_header("idempotency-key", "k"), end_from("02-01"))
     reply = with_faults(keyed, rotation, end)
     if reply.end is :status(200) { expect cora.get(rotation).int_at("revision") == 3 }
 
@@ -841,7 +793,7 @@ test "a worker's replies don't change when their partner's trips do" {
     before = paths.map(path => bo.get(path).body)
 
     partner = add_rotation(cora, job, "ann", "2027-01-01")
-    expect send_edit(cora, partner, 2, `{"type":"cancel","trip":2}`).status() == 200
+    expect send_edit(cora, partner, 2, cancel(2)).status() == 200
     expect paths.map(path => bo.get(path).body) == before
 
     expect bo.post("/logout", "").status() == 204
@@ -858,46 +810,44 @@ fn set_up_worker(name: Str) -> Customer {
   rotation = add_rotation(coordinator, job, name, "2027-01-01")
   first_revision = coordinator.get(rotation).int_at("revision")
   for action in [
-    `{"type":"rhythm","days_at_sea":14,"days_at_home":21}`,
-    `{"type":"split","from":"2027-03-01"}`,
-    `{"type":"restore","trip":1}`,
-    `{"type":"cancel","trip":9}`,
-    `{"type":"move","trip":2,"first_day":"2027-01-20","last_day":"2027-02-03"}`,
-    `{"type":"shift","from":"2027-02-10","days":2}`,
-    `{"type":"end","from":"2027-06-01"}`,
+    rhythm(14, 21),
+    split_from("03-01"),
+    restore(1),
+    cancel(9),
+    move(2, "01-20", "02-03"),
+    shift(2, "02-10"),
+    end_from("06-01"),
   ] {
     base = coordinator.get(rotation).int_at("revision")
     expect send_edit(coordinator, rotation, base, action, note: "About {name}").status() == 200
   }
 
   // Without an example, the searches take minutes to find an exception that can be dismissed.
-  late = send_edit(coordinator, rotation, first_revision, `{"type":"cancel","trip":20}`)
+  late = send_edit(coordinator, rotation, first_revision, cancel(20))
   expect coordinator.delete("/me/returned/{late.int_at("returned.0.id")}").status() == 204
 
   // A former coordinator leaves an exception for the admin.
-  _ = send_edit(appoint("{name}-former"), rotation, first_revision, `{"type":"cancel","trip":20}`)
+  _ = send_edit(appoint("{name}-former"), rotation, first_revision, cancel(20))
   set_role(log_in("admin"), "{name}-former", "worker")
 
   window = "from=2027-01-01&to=2027-04-30"
   partner = add_rotation(coordinator, job, name, "2027-01-15")
   for route in ["preview?{window}", "edits"] {
     base = coordinator.get("{job}/rotations").int_at("revision")
-    delay = `{"type":"shift","from":"2027-02-20","days":1}`
-    body = "\{\"base\":{base},\"action\":{delay},\"until_relieved\":true}"
+    body = edit_body(base, shift(1, "02-20"), until_relieved: true)
     expect coordinator.post("{job}/{route}", body).status() == 200
   }
 
-  ids = json.encode([rotation, partner].map(path => Text(path.trim_prefix("/rotations/"))))
   for action in [
-    `{"type":"rhythm","from":"2027-03-01","days_at_sea":21,"days_at_home":21}`,
-    `{"type":"shift","from":"2027-03-01","days":1}`,
-    `{"type":"end","from":"2027-05-01"}`,
+    rhythm(21, 21, "03-01"),
+    shift(1, "03-01"),
+    end_from("05-01"),
 
     // The access test repeats the last edit from its old base, and only a split never collides.
-    `{"type":"split","from":"2027-04-01"}`,
+    split_from("04-01"),
   ] {
     base = coordinator.get("{job}/rotations").int_at("revision")
-    body = "\{\"base\":{base},\"action\":{action},\"note\":\"\",\"rotations\":{ids},\"until_relieved\":false}"
+    body = edit_body(base, action, note: "", rotations: [rotation, partner], until_relieved: false)
     expect coordinator.post("{job}/preview?{window}", body).status() == 200
 
     // The search can't replay a list of ids, so only the last edit has one.
@@ -944,10 +894,6 @@ test "Bo can't tell what Ann's dates are" {
     job = add_job(admin, "Medic")
     _ = add_rotation(admin, job, "bo", "2027-01-01")
     rotation = add_rotation(admin, job, "ann", "2027-01-01")
-    _ = worlds.secretly(
-      owner: ann,
-      outsiders: [bo],
-      () => send_edit(admin, rotation, 2, `{"type":"shift","days":2}`),
-    )
+    _ = worlds.secretly(owner: ann, outsiders: [bo], () => send_edit(admin, rotation, 2, shift(2)))
   })
 }
