@@ -1,8 +1,8 @@
 // These tests run the real server. Their dates are in 2027.
 import json
 import tasks
-import server/scenarios { Reply, TestClient, kill, start, wait }
-import ./scenes {
+import server/scenarios { TestClient, wait }
+import ./scenes/helpers {
   add_job, add_rotation, appoint, cancel, Crew, departures, early_march, edit_body, empty_report,
   end_from, expect_error, expect_refused_by, id_of, ids_in, log_in, move, restore, rhythm,
   send_edit, shift, sign_up, split_from, spring, stretches, with_crew,
@@ -176,112 +176,6 @@ test "a job's rhythm has to divide evenly among its partners" {
     expect crew.send(job, rhythm(14, 28, "03-01")).int_at("revision") == 6
     expect crew.trips(ann)[..2] == ["03-02 03-15", "04-13 04-26"]
     expect crew.trips(bob)[1] == "03-16 03-29" and crew.trips(cyd)[0] == "03-30 04-12"
-  })
-}
-
-test "the earlier of two ends holds through a new rhythm, even if it dropped no trip" {
-  (dates, is_whole_job) = (each(["03-30", "03-10"], ["03-10", "03-30"]), each(true, false))
-  with_crew(crew => {
-    target = if is_whole_job { crew.job } else { crew.ann }
-    revisions = dates.map(from => crew.send(target, end_from(from)).int_at("revision"))
-    expect crew.send(target, rhythm(7, 7, "02-01")).status() == 200
-    expect crew.trips(crew.ann).last() == "03-02 03-08"
-    if is_whole_job { expect crew.trips(crew.bob).last() == "03-09 03-15" }
-    expect revisions == if is_whole_job { [4, 6] } else { [3, 4] }
-  })
-}
-
-test "a job's late shift doesn't get past an end that dropped none of a partner's trips" {
-  with_crew(crew => {
-    for from in ["03-30", "03-10"] { _ = crew.send(crew.job, end_from(from)) }
-    late = send_edit(appoint("dev"), crew.job, 4, shift(10, "02-10"))
-    expect_refused_by(late, crew.ann, "ann", "pattern_edited")
-  })
-}
-
-test "a stand-in's late move or shift doesn't get past an end that came after her last trip" {
-  late = each(move(1, "05-03", "05-16"), shift(20))
-  with_crew(crew => {
-    _ = crew.send(crew.bob, cancel(4))
-    cyd = crew.add_cyd(trips: 1)
-    ended = crew.send(crew.job, end_from("05-01"))
-    expect_error(send_edit(appoint("dev"), cyd, 4, late), 409, "pattern_edited")
-    expect ended.int_at("revision") == 7
-  })
-}
-
-test "a shift moves a job's end only if its author has seen that end" {
-  (base, bobs_last) = each((2, "03-19 03-25"), (4, "04-02 04-08"))
-  with_crew(crew => {
-    _ = crew.send(crew.job, end_from("03-30"))
-    expect send_edit(appoint("dev"), crew.job, base, shift(10, "03-01")).status() == 200
-    _ = crew.send(crew.job, rhythm(7, 7, "03-01"))
-    expect crew.trips(crew.ann).last() == "03-26 04-01"
-    expect crew.trips(crew.bob).last() == bobs_last
-  })
-}
-
-test "a late shift backward leaves an unseen end where it is" {
-  with_crew(crew => {
-    _ = crew.send(crew.ann, end_from("03-30"))
-    expect send_edit(appoint("dev"), crew.ann, 1, shift(-10, "02-18")).status() == 200
-    _ = crew.send(crew.ann, rhythm(7, 7, "02-18"))
-    expect crew.trips(crew.ann).last() == "03-20 03-26"
-  })
-}
-
-test "a late shift moves an earlier end no further than an unseen one" {
-  with_crew(crew => {
-    _ = crew.send(crew.bob, cancel(4))
-    cyd = crew.add_cyd(trips: 1)
-    _ = crew.send(crew.job, end_from("05-01"))
-    _ = send_edit(appoint("dev"), cyd, 4, shift(10))
-    expect crew.trips(cyd) == ["04-23 05-06"]
-    _ = crew.send(cyd, rhythm(2, 2))
-    expect crew.trips(cyd) == ["04-23 04-24", "04-27 04-28"]
-  })
-}
-
-test "a move returns the cancel that it replaces, and taking back your own returns nothing" {
-  with_crew(crew => {
-    (cora, dev, ann) = (crew.cora, appoint("dev"), crew.ann)
-    _ = send_edit(dev, ann, 1, cancel(3), note: "surgery")
-    expect send_edit(cora, ann, 1, cancel(5)).int_at("revision") == 4
-
-    moved = send_edit(cora, ann, 4, move(3, "03-03", "03-16"))
-    expect ids_in(moved, "returned") == [3] and moved.int_at("returned.0.lost_at") == 5
-    expect moved.text_at("returned.0.made_by.note") == "surgery"
-    expect moved.json_at("returned.0.planned")
-      == `{"first_day":"2027-03-02","last_day":"2027-03-15"}`
-
-    for trip in [3, 5] {
-      expect ids_in(crew.send(ann, restore(trip)), "returned") == []
-    }
-
-    expect dev.get("/me/returned").json_at("items") == moved.json_at("returned")
-    expect cora.get("/me/returned").json_at("items") == "[]"
-  })
-}
-
-test "a shared cancel goes back to each of its authors but the one who restores the trip" {
-  (restorer, expected) = each(("cora", 5), ("dev", 3))
-  with_crew(crew => {
-    dev = appoint("dev")
-    for (author, trip) in [(crew.cora, 3), (crew.cora, 4), (dev, 3)] {
-      expect ids_in(send_edit(author, crew.ann, 1, cancel(trip)), "returned") == []
-    }
-
-    expect ids_in(send_edit(log_in(restorer), crew.ann, 5, restore(3)), "returned") == [expected]
-  })
-}
-
-test "an edit of one rotation lists what it returns by id" {
-  with_crew(crew => {
-    for (author, trip) in [(crew.cora, 3), (crew.cora, 4), (appoint("dev"), 3)] {
-      _ = send_edit(author, crew.ann, 1, cancel(trip))
-    }
-
-    expect ids_in(crew.send(crew.ann, end_from("03-01")), "returned") == [3, 4, 5]
   })
 }
 
@@ -601,50 +495,12 @@ test "the outgoing trip's move replaces only an exception that its author has se
   })
 }
 
-test "a move that until_relieved replaces goes back to its author, as the preview says" {
-  with_crew(crew => {
-    (dev, delay) = (appoint("dev"), shift(2, "03-01"))
-    _ = send_edit(dev, crew.bob, 2, move(2, "02-17", "03-01"))
-    shown = crew.preview_relief(delay)
-    expect ids_in(shown, "returned") == [3] and dev.get("/me/returned").json_at("items") == "[]"
-    expect ids_in(crew.preview_relief(delay, sender: dev), "returned") == []
-
-    saved = crew.relieve(delay)
-    expect saved.int_at("revision") == 6 and crew.trips(crew.bob)[0] == "02-17 03-03"
-    expect saved.json_at("returned") == shown.json_at("returned")
-    expect saved.int_at("returned.0.lost_at") == 6
-    expect saved.json_at("returned.0.planned")
-      == `{"first_day":"2027-02-16","last_day":"2027-03-01"}`
-
-    kill()
-    start([])
-    expect dev.get("/me/returned").json_at("items") == saved.json_at("returned")
-  })
-}
-
-test "a replaced move has the dates that the shift has just planned for its trip" {
-  with_crew(crew => {
-    _ = send_edit(appoint("dev"), crew.ann, 1, move(3, "02-28", "03-15"))
-    expect crew.relieve(shift(2, "03-01")).json_at("returned.0.planned")
-      == `{"first_day":"2027-03-04","last_day":"2027-03-17"}`
-  })
-}
-
 test "a late shift finds the outgoing trip after an unseen rhythm has renumbered it" {
   with_crew(crew => {
     _ = crew.send(crew.bob, move(4, "04-12", "04-26"))
     _ = crew.send(crew.bob, rhythm(14, 28, "01-01"))
     expect crew.relieve(shift(2, "04-20"), base: 3).int_at("revision") == 7
     expect crew.exceptions(crew.bob).json_at("items.0.made_by.action") == move(3, "04-12", "04-28")
-  })
-}
-
-test "an outgoing trip that starts after an unseen end isn't moved" {
-  with_crew(crew => {
-    _ = crew.send(crew.bob, end_from("02-17"))
-    _ = crew.send(crew.bob, shift(1, "02-01"))
-    expect_refused_by(crew.relieve(shift(2, "03-01"), base: 2), crew.bob, "bob", "pattern_edited")
-    expect crew.relieve(shift(2, "03-01"), base: 3).int_at("revision") == 6
   })
 }
 

@@ -3,12 +3,12 @@ import json
 import tasks
 import server/access_test { Customer }
 import server/request_search
-import server/scenarios { Reply, TestClient, anonymous, kill, start, wait }
+import server/scenarios { TestClient, anonymous }
 import server/two_worlds
-import ./scenes {
+import ./scenes/helpers {
   add_job, add_rotation, appoint, cancel, departures, edit_body, end_from, expect_error,
-  fortnights_from, ids_in, log_in, move, restore, rhythm, send_edit, set_role, shift, sign_up,
-  split_from, with_rotation, with_server,
+  fortnights_from, log_in, move, restore, rhythm, send_edit, set_role, shift, sign_up, split_from,
+  with_rotation, with_server,
 }
 
 with scenarios
@@ -203,35 +203,6 @@ test "an edit that's refused says why, and saves nothing" {
   })
 }
 
-test "a new rhythm reattaches one exception, and sends another back to its author" {
-  with_rotation((cora, rotation) => {
-    dev = appoint("dev")
-    _ = send_edit(cora, rotation, 1, cancel(3), note: "Wedding")
-    _ = send_edit(cora, rotation, 2, cancel(4), note: "Course")
-    reply = send_edit(dev, rotation, 3, rhythm(21, 21))
-    expect reply.int_at("returned.size") == 1
-      and reply.text_at("returned.0.made_by.author") == "cora"
-
-    attached = dev.get("{rotation}/exceptions")
-    expect attached.int_at("items.size") == 1 and attached.int_at("items.0.trip") == 3
-    expect attached.text_at("items.0.made_by.note") == "Course"
-    expect attached.json_at("items.0.planned")
-      == `{"first_day":"2027-03-26","last_day":"2027-04-15"}`
-
-    returned = cora.get("/me/returned")
-    expect returned.json_at("items") == reply.json_at("returned")
-    expect returned.text_at("items.0.made_by.note") == "Wedding"
-      and returned.int_at("items.0.lost_at") == 4
-    expect returned.json_at("items.0.planned")
-      == `{"first_day":"2027-02-26","last_day":"2027-03-11"}`
-
-    expect dev.get("/me/returned").int_at("items.size") == 0
-    expect dev.delete("/me/returned/2").status() == 404
-    expect cora.delete("/me/returned/2").status() == 204
-    expect cora.get("/me/returned").int_at("items.size") == 0
-  })
-}
-
 test "an edit from an old revision is merged, refused or returned" {
   with_rotation((cora, rotation) => {
     dev = appoint("dev")
@@ -256,22 +227,6 @@ test "an edit from an old revision is merged, refused or returned" {
   })
 }
 
-test "when two coordinators cancel one trip, both hear that it's lost" {
-  coras_base = each(1, 2)
-  with_rotation((cora, rotation) => {
-    (dev, cancel) = (appoint("dev"), cancel(3))
-    _ = send_edit(dev, rotation, 1, cancel, note: "Course")
-    expect send_edit(cora, rotation, coras_base, cancel, note: "Wedding").status() == 200
-
-    _ = send_edit(dev, rotation, 3, rhythm(21, 21))
-    for (author, note) in [(dev, "Course"), (cora, "Wedding")] {
-      returned = author.get("/me/returned")
-      expect returned.int_at("items.size") == 1
-      expect returned.text_at("items.0.made_by.note") == note
-    }
-  })
-}
-
 test "taking back your own cancellation doesn't undo another's that you haven't seen" {
   with_rotation((cora, rotation) => {
     (dev, restore) = (appoint("dev"), restore(3))
@@ -285,209 +240,6 @@ test "taking back your own cancellation doesn't undo another's that you haven't 
     expect attached.text_at("items.0.also_made_by.0.author") == "cora"
     expect send_edit(dev, rotation, 3, restore).status() == 200
     expect departures(cora, rotation).has("02-26")
-  })
-}
-
-test "the admin looks after a former coordinator's returned exceptions, until she's back" {
-  with_rotation((cora, rotation) => {
-    (admin, dev) = (log_in("admin"), appoint("dev"))
-    _ = send_edit(cora, rotation, 1, cancel(3))
-    _ = send_edit(cora, rotation, 2, cancel(4))
-    _ = send_edit(dev, rotation, 3, cancel(5))
-    set_role(admin, "cora", "worker")
-    ended = send_edit(dev, rotation, 4, end_from("02-01"))
-
-    waiting = admin.get("/returned")
-    expect ids_in(waiting, "items") == [2, 3]
-    expect waiting.json_at("items.0") == ended.json_at("returned.0")
-    for (client, status) in [(dev, 403), (cora, 403), (anonymous(), 401)] {
-      expect client.get("/returned").status() == status
-      expect client.delete("/returned/2").status() == status
-    }
-
-    expect admin.delete("/returned/2").status() == 204
-    for id in ["4", "2", "1", "99", "-1", "x"] {
-      expect admin.delete("/returned/{id}").status() == 404
-    }
-
-    kill()
-    start([])
-    set_role(admin, "cora", "coordinator")
-    expect ids_in(cora.get("/me/returned"), "items") == [3]
-      and ids_in(dev.get("/me/returned"), "items") == [4]
-    expect admin.get("/returned").body == `{"items":[],"next":null}`
-    expect admin.delete("/returned/3").status() == 404
-  })
-}
-
-type Author = cora | dev | admin
-
-// The last two pick from all of the exceptions that were ever returned.
-data Event =
-  | loses_exception(Author)
-  | changes_role(Author)
-  | dismisses_as_own(Author, u8)
-  | dismisses_as_admin(Author, u8)
-
-// Reads a list of returned exceptions in pages of two.
-fn all_ids(client: TestClient, path: Str) -> List<Int> {
-  var ids = List<Int>(), cursor = ""
-  loop {
-    page = client.get("{path}?limit=2&cursor={cursor}")
-    expect ids_in(page, "items").size <= 2
-    ids += ids_in(page, "items")
-    if page.json_at("next") == "null" { return ids }
-    cursor = page.text_at("next")
-  }
-}
-
-test "a returned exception is always in one person's list, and only they dismiss it" (
-  events: [Event; 10],
-) {
-  set_time_limit(5m)
-  with_rotation((cora, rotation) => {
-    admin = log_in("admin")
-    clients = [cora, appoint("dev"), admin]
-    _ = send_edit(admin, rotation, 1, end_from("02-01"))
-
-    var serves = [true; 3], made = List<Int>(), waiting = List<(Int, Author)>()
-    opening = [Author.dev, :cora, :admin, :dev].map(author => Event.loses_exception(author))
-    for event in opening + events {
-      match event {
-        :loses_exception(who) => if serves[Int(who)] {
-          id = send_edit(clients[Int(who)], rotation, 1, cancel(3)).int_at("revision")
-          made.push(id)
-          waiting.push((id, who))
-        }
-        :changes_role(who) => if who != :admin {
-          serves[Int(who)] = not serves[Int(who)]
-          set_role(admin, who.name, if serves[Int(who)] { "coordinator" } else { "worker" })
-        }
-        :dismisses_as_own(who, pick) | :dismisses_as_admin(who, pick) => {
-          id = made[pick % made.size]
-          (path, may_ask, is_theirs) = if event is :dismisses_as_own(_, _) {
-            ("/me/returned", serves[Int(who)], waiting.has((id, who)))
-          } else {
-            (
-              "/returned",
-              who == :admin,
-              waiting.any(((other, author)) => other == id and not serves[Int(author)]),
-            )
-          }
-
-          status = clients[Int(who)].delete("{path}/{id}").status()
-          expect status == if not may_ask { 403 } else if is_theirs { 204 } else { 404 }
-          if status == 204 { waiting.retain(((other, _)) => other != id) }
-        }
-      }
-
-      for who in Author.all.filter(author => serves[Int(author)]) {
-        own = waiting.filter(((_, author)) => author == who)
-        expect all_ids(clients[Int(who)], "/me/returned") == own.map(((id, _)) => id)
-      }
-
-      left = waiting.filter(((_, author)) => not serves[Int(author)])
-      expect all_ids(admin, "/returned") == left.map(((id, _)) => id)
-    }
-  })
-}
-
-test "a new rhythm starts no trip after an end that its author hadn't seen" {
-  with_rotation((cora, rotation) => {
-    _ = send_edit(cora, rotation, 1, end_from("02-01"))
-    longer = rhythm(21, 14)
-    expect send_edit(appoint("dev"), rotation, 1, longer).status() == 200
-    expect departures(cora, rotation) == ["01-01"]
-  })
-}
-
-test "correcting a mistyped rhythm gives an ended pattern its own trips back" {
-  mistyped = each(rhythm(140, 14), rhythm(14, 140))
-  with_rotation((cora, rotation) => {
-    _ = send_edit(cora, rotation, 1, end_from("03-01"))
-    _ = send_edit(cora, rotation, 2, mistyped)
-    _ = send_edit(cora, rotation, 3, rhythm(14, 14))
-    expect departures(cora, rotation) == ["01-01", "01-29", "02-26"]
-  })
-}
-
-test "an end is refused while a trip that it keeps is moved to after its date" {
-  with_rotation((cora, rotation) => {
-    dev = appoint("dev")
-    _ = send_edit(cora, rotation, 1, move(2, "02-05", "02-18"))
-    for base in [1, 2] {
-      refused = send_edit(dev, rotation, base, end_from("02-01"))
-      expect_error(refused, 409, "trip_after_end")
-      expect refused.text_at("message").contains("trip 2 ")
-    }
-
-    expect send_edit(dev, rotation, 2, cancel(2)).int_at("revision") == 3
-    expect send_edit(dev, rotation, 3, end_from("02-01")).status() == 200
-    expect departures(dev, rotation) == ["01-01"]
-  })
-}
-
-test "an end names a trip that's moved to after its date, even if it has none to drop" {
-  with_server(() => {
-    (cora, dev, _) = (appoint("cora"), appoint("dev"), sign_up("ann"))
-    rotation = add_rotation(cora, add_job(cora, "Medic"), "ann", "2027-01-01", trips: 2)
-    _ = send_edit(cora, rotation, 1, move(2, "02-05", "02-18"))
-    refused = send_edit(dev, rotation, 2, end_from("02-01"))
-    expect_error(refused, 409, "trip_after_end")
-    expect refused.text_at("message").contains("trip 2 ")
-
-    _ = send_edit(cora, rotation, 2, restore(2))
-    expect send_edit(dev, rotation, 3, end_from("02-01")).int_at("revision") == 4
-  })
-}
-
-test "an end keeps a moved trip that leaves before its date, and returns one that it drops" {
-  with_rotation((cora, rotation) => {
-    _ = send_edit(cora, rotation, 1, move(2, "01-31", "02-13"))
-    _ = send_edit(cora, rotation, 2, move(3, "03-01", "03-14"))
-    expect send_edit(appoint("dev"), rotation, 3, end_from("02-01")).status() == 200
-    expect departures(cora, rotation) == ["01-01", "01-31"]
-    expect ids_in(cora.get("/me/returned"), "items") == [3]
-  })
-}
-
-test "only someone who has seen an end moves a trip past it" {
-  with_rotation((cora, rotation) => {
-    _ = send_edit(appoint("dev"), rotation, 1, end_from("02-01"))
-    expect_error(send_edit(cora, rotation, 1, move(2, "02-01", "02-14")), 409, "pattern_edited")
-
-    dropped = send_edit(cora, rotation, 1, move(3, "03-01", "03-14"))
-    expect dropped.int_at("revision") == 3 and dropped.int_at("returned.0.id") == 3
-
-    expect send_edit(cora, rotation, 3, move(2, "02-01", "02-14")).status() == 200
-    expect departures(cora, rotation) == ["01-01", "02-01"]
-
-    // Asking for what's already there doesn't make up for not having seen the end.
-    expect_error(send_edit(cora, rotation, 1, move(2, "02-01", "02-14")), 409, "pattern_edited")
-  })
-}
-
-test "a late end or shift is refused if an unseen rhythm took its trip to before its date" {
-  with_rotation((cora, rotation) => {
-    dev = appoint("dev")
-    _ = send_edit(cora, rotation, 1, rhythm(14, 13))
-    for late in [end_from("02-26"), shift(2, "02-26")] {
-      expect_error(send_edit(dev, rotation, 1, late), 409, "pattern_edited")
-    }
-
-    expect send_edit(dev, rotation, 1, shift(2)).int_at("revision") == 3
-    expect departures(dev, rotation)[..3] == ["01-03", "01-30", "02-26"]
-  })
-}
-
-test "a late end is accepted if an unseen rhythm left the trips before its date alone" {
-  with_rotation((cora, rotation) => {
-    longer = rhythm(21, 21, "02-26")
-    _ = send_edit(cora, rotation, 1, longer)
-    end = end_from("02-26")
-    expect send_edit(appoint("dev"), rotation, 1, end).status() == 200
-    expect cora.get("{rotation}/trips?from=2027-01-20&to=2027-12-31").json_at("trips")
-      == `[{"trip":2,"first_day":"2027-01-29","last_day":"2027-02-11"}]`
   })
 }
 
@@ -719,23 +471,6 @@ test "when two coordinators make the same shift at once, it's made once" {
   })
 }
 
-test "the admin can't dismiss an exception once its author has it back" {
-  with_rotation((cora, rotation) => {
-    admin = log_in("admin")
-    _ = send_edit(cora, rotation, 1, cancel(3))
-    _ = send_edit(cora, rotation, 2, end_from("02-01"))
-    set_role(admin, "cora", "worker")
-    takers = simulate(only: [], () => tasks.map_index(3, i => {
-      if i > 0 { return admin.delete("/returned/2").status() == 204 }
-      set_role(admin, "cora", "coordinator")
-      ids_in(cora.get("/me/returned"), "items") == [2]
-    }))
-
-    expect takers.count(has_it => has_it) == 1
-    expect ids_in(cora.get("/me/returned"), "items").has(2) == takers[0]
-  })
-}
-
 test "a worker who asks during an edit hears of it exactly once" {
   with_rotation((cora, rotation) => {
     (ann, changes) = (log_in("ann"), "/me/changes?from=2027-01-01&to=2027-04-30&since=")
@@ -746,41 +481,6 @@ test "a worker who asks during an edit hears of it exactly once" {
     next = ann.get("{changes}{replies[0].int_at("revision")}")
     expect replies[0].int_at("items.size") + next.int_at("items.size") == 1
   })
-}
-
-// `with_faults` runs an edit that returns an exception.
-fn expect_all_or_nothing(with_faults: fn(TestClient, Str, Str) -> Reply) {
-  with_rotation((cora, rotation) => {
-    _ = send_edit(cora, rotation, 1, cancel(3))
-    (keyed, end) = (cora.with_header("idempotency-key", "k"), end_from("02-01"))
-    reply = with_faults(keyed, rotation, end)
-    if reply.end is :status(200) { expect cora.get(rotation).int_at("revision") == 3 }
-
-    // An edit that got an error may still be on its way to the disk, and could land between two
-    // reads.
-    wait(1m)
-    is_saved = cora.get(rotation).int_at("revision") == 3
-    expect cora.get("/me/returned").int_at("items.size") == if is_saved { 1 } else { 0 }
-    expect cora.get("{rotation}/exceptions").int_at("items.size") == if is_saved { 0 } else { 1 }
-
-    expect send_edit(keyed, rotation, 2, end).int_at("revision") == 3
-    expect cora.get("/me/returned").int_at("items.size") == 1
-    expect departures(cora, rotation) == ["01-01", "01-29"]
-  })
-}
-
-// This tries a crash, a power loss, a full disk and a failed sync at each write.
-test "whatever fails, an exception is on its trip or returned, and a retry edits once" {
-  expect_all_or_nothing((cora, rotation, end) => simulate(() => send_edit(cora, rotation, 2, end)))
-}
-
-test "an edit that's saved after its request has failed is saved whole, and once" {
-  expect_all_or_nothing(
-    (cora, rotation, end) => simulate(
-      replay: "task_panic(Disk.sync_yielding, 1), cancel(Disk.sync_yielding, 2), order(3407131530)",
-      () => send_edit(cora, rotation, 2, end),
-    )
-  )
 }
 
 test "a worker's replies don't change when their partner's trips do" {

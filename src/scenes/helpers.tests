@@ -2,7 +2,7 @@
 // such as "03-01" is in 2027, and a job or a rotation goes by its path.
 import json
 import server/scenarios { Reply, TestClient, anonymous, as_user }
-import ./main
+import ../main
 
 pub fn with_server(scene: fn()) {
   scenarios.run(main.main, settings: ["ADMIN_NAME=admin", "ADMIN_PASSWORD=admin password"], scene)
