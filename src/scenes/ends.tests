@@ -1,8 +1,9 @@
 // Ending a rotation or a job, and what later edits may do to that end.
 import server/scenarios
 import ./helpers {
-  add_job, add_rotation, appoint, cancel, departures, end_from, expect_error, expect_refused_by,
-  ids_in, move, restore, rhythm, send_edit, shift, sign_up, with_crew, with_rotation, with_server,
+  Crew, add_job, add_rotation, appoint, cancel, departures, end_from, expect_error,
+  expect_refused_by, ids_in, log_in, move, restore, rhythm, send_edit, shift, sign_up, with_crew,
+  with_rotation, with_server,
 }
 
 with scenarios
@@ -66,6 +67,21 @@ test "the earlier of two ends holds through a new rhythm, even if it dropped no 
     expect crew.trips(crew.ann).last() == "03-02 03-08"
     if is_whole_job { expect crew.trips(crew.bob).last() == "03-09 03-15" }
     expect revisions == if is_whole_job { [4, 6] } else { [3, 4] }
+  })
+}
+
+test "a rotation with no trips left takes a job's end, and is skipped by its other edits" {
+  with_crew(crew => {
+    Crew { cora, job, ann, bob } = crew
+    _ = crew.send(ann, end_from("01-01"))
+    expect cora.get(ann).json_at("pattern") == "[]"
+
+    expect crew.send(job, end_from("03-01")).int_at("revision") == 5
+    expect crew.send(job, shift(2, "02-01")).int_at("revision") == 6
+    expect crew.trips(bob) == ["02-18 03-03"]
+    expect_error(crew.send(job, rhythm(7, 7, "02-01")), 409, "uneven_turns")
+    expect log_in("ann").get("/me/changes?since=3&from=2027-01-01&to=2027-12-31").body
+      == `{"revision":4,"items":[]}`
   })
 }
 

@@ -4,7 +4,7 @@ import tasks
 import server/scenarios { wait }
 import ./helpers {
   add_job, add_rotation, appoint, cancel, Crew, departures, early_march, edit_body, empty_report,
-  end_from, expect_error, expect_refused_by, ids_in, move, restore, rhythm, send_edit, shift,
+  end_from, expect_error, expect_refused_by, id_of, ids_in, move, restore, rhythm, send_edit, shift,
   sign_up, split_from, spring, stretches, with_crew,
 }
 
@@ -107,6 +107,22 @@ test "only a shift from a date takes until_relieved" {
   })
 }
 
+test "only a job's edit takes until_relieved, and only its chosen rotations have an outgoing trip" {
+  with_crew(crew => {
+    Crew { cora, job, ann, bob } = crew
+    delay = shift(2, "03-01")
+    only_ann = edit_body(2, delay, rotations: [ann], until_relieved: true)
+    expect_refused_by(cora.post("{job}/edits", only_ann), ann, "ann", "changes_earlier_day")
+    expect cora.post("{bob}/edits", edit_body(2, delay, until_relieved: true)).status() == 400
+
+    only_bob = edit_body(2, delay, rotations: [bob], until_relieved: true)
+    expect cora.post("{job}/edits", only_bob).int_at("revision") == 4
+    march = cora.get("{job}/report?from=2027-03-01&to=2027-03-31")
+    expect stretches(march, "gaps") == ["03-16 03-17"]
+    expect stretches(march, "double_coverage") == ["03-02 03-03", "03-30 03-31"]
+  })
+}
+
 test "nobody is kept aboard for more than 365 days" {
   with_crew(crew => {
     for reply in [crew.relieve(shift(352, "03-01")), crew.preview_relief(shift(352, "03-01"))] {
@@ -115,6 +131,25 @@ test "nobody is kept aboard for more than 365 days" {
 
     expect crew.revision() == 2
     expect crew.relieve(shift(351, "03-01")).status() == 200
+  })
+}
+
+test "the outgoing trip's move can't be a rotation's 501st exception" {
+  set_time_limit(120s)
+  with_crew(crew => {
+    Crew { cora, job, bob, .. } = crew
+    for base in 2..502 { _ = send_edit(cora, bob, base, cancel(3)) }
+
+    limits = "A rotation can have at most 5,000 revisions, 500 exceptions and 100 parts."
+    for (refused, opening) in [
+      (crew.send(bob, cancel(3)), Text("")),
+      (crew.relieve(shift(2, "03-01")), "rotation {id_of(bob)} of bob: "),
+    ] {
+      expect_error(refused, 409, "conflict")
+      expect refused.text_at("message") == opening + limits
+    }
+
+    expect crew.send(job, shift(2, "03-01")).int_at("revision") == 504
   })
 }
 

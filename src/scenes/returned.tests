@@ -86,6 +86,23 @@ test "a shared cancel goes back to each of its authors but the one who restores 
   })
 }
 
+test "a retry gets its first reply, and doesn't return a dismissed exception again" {
+  with_crew(crew => {
+    dev = appoint("dev")
+    for (author, base) in [(dev, 1), (dev, 3), (crew.cora, 4)] {
+      _ = send_edit(author, crew.ann, base, move(3, "03-03", "03-16"))
+    }
+
+    keyed = crew.cora.with_header("idempotency-key", "k")
+    canceled = send_edit(keyed, crew.ann, 5, cancel(3))
+    expect canceled.int_at("revision") == 6 and ids_in(canceled, "returned") == [3, 4]
+    expect dev.delete("/me/returned/3").status() == 204
+
+    expect send_edit(keyed, crew.ann, 5, cancel(3)).body == canceled.body
+    expect crew.revision() == 6 and ids_in(dev.get("/me/returned"), "items") == [4]
+  })
+}
+
 test "an edit of one rotation lists what it returns by id" {
   with_crew(crew => {
     for (author, trip) in [(crew.cora, 3), (crew.cora, 4), (appoint("dev"), 3)] {
@@ -154,6 +171,22 @@ test "the admin looks after a former coordinator's returned exceptions, until sh
       and ids_in(dev.get("/me/returned"), "items") == [4]
     expect admin.get("/returned").body == `{"items":[],"next":null}`
     expect admin.delete("/returned/3").status() == 404
+  })
+}
+
+test "a former coordinator's cancel waits for the admin once its shifted trip is restored" {
+  with_crew(crew => {
+    admin = log_in("admin")
+    _ = send_edit(appoint("dev"), crew.ann, 1, cancel(3))
+    set_role(admin, "dev", "worker")
+    _ = crew.send(crew.job, shift(2, "03-01"))
+
+    restored = crew.send(crew.ann, restore(3))
+    expect ids_in(restored, "returned") == [3] and restored.int_at("returned.0.lost_at") == 6
+    expect restored.json_at("returned.0.made_by.action") == cancel(3)
+    expect restored.json_at("returned.0.planned")
+      == `{"first_day":"2027-03-04","last_day":"2027-03-17"}`
+    expect admin.get("/returned").json_at("items") == restored.json_at("returned")
   })
 }
 

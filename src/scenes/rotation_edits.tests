@@ -2,8 +2,8 @@
 import tasks
 import server/scenarios
 import ./helpers {
-  appoint, cancel, departures, end_from, expect_error, move, restore, send_edit, shift, split_from,
-  with_rotation,
+  Crew, appoint, cancel, departures, end_from, expect_error, move, restore, send_edit, shift,
+  split_from, with_crew, with_rotation,
 }
 
 with scenarios
@@ -26,6 +26,24 @@ test "a coordinator edits one trip, the trips from a date, or all of them" {
   })
 }
 
+test "a rotation's edits are listed in pages, newest first, with its share of a job's" {
+  with_crew(crew => {
+    Crew { cora, job, ann, .. } = crew
+    _ = crew.send(ann, cancel(3))
+    _ = crew.send(job, shift(2, "03-01"))
+
+    first = cora.get("{ann}/edits?limit=2")
+    expect first.int_at("items.size") == 2
+    expect [0, 1].map(i => first.int_at("items.{i}.revision")) == [4, 3]
+
+    second = cora.get("{ann}/edits?limit=2&cursor={first.text_at("next")}")
+    expect second.int_at("items.size") == 1 and second.int_at("items.0.revision") == 1
+    expect not second.json_at("items.0").contains("action") and second.json_at("next") == "null"
+
+    for limit in [0, 201] { expect cora.get("{ann}/edits?limit={limit}").status() == 400 }
+  })
+}
+
 test "an edit that's refused says why, and saves nothing" {
   with_rotation((cora, rotation) => {
     _ = send_edit(cora, rotation, 1, end_from("04-01"))
@@ -43,6 +61,20 @@ test "an edit that's refused says why, and saves nothing" {
     expect send_edit(cora, rotation, 2, `{"type":"shift","form":"2027-02-01","days":1}`).status()
       == 400
     expect cora.get(rotation).int_at("revision") == 2
+  })
+}
+
+test "a note has at most 1,000 bytes, and a moved trip at most 365 days" {
+  with_crew(crew => {
+    Crew { cora, job, ann, .. } = crew
+    for (path, base) in [(ann, 1), (job, 2)] {
+      expect send_edit(cora, path, base, shift(1), note: "é".repeat(501)).status() == 400
+    }
+
+    too_long = `{"type":"move","trip":1,"first_day":"2027-01-01","last_day":"2028-01-01"}`
+    expect_error(crew.send(ann, too_long), 400, "bad_dates")
+    longest = send_edit(cora, ann, 1, move(1, "01-01", "12-31"), note: "é".repeat(500))
+    expect longest.int_at("revision") == 3
   })
 }
 
