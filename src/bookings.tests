@@ -1,11 +1,4 @@
-import ./pattern { Pattern }
-import ./samples { day, rhythm, span }
-import ./schedule { Schedule }
-
-fn one_trip(job: Str, start: Int, end: Int) -> Duty {
-  schedule = Schedule(Pattern(day(start), rhythm(end - start, 1), trips: 1))
-  Duty { rotation: job, job, worker: "ann", schedule }
-}
+import ./samples { one_trip, span }
 
 fn medics_bookings(duties: [Duty]) -> List<(Text, Span)> {
   double_bookings(duties, "medic", span(0, 100)).map(booking => (booking.other_job, booking.span))

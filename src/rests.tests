@@ -1,14 +1,5 @@
-import ./pattern { Pattern }
-import ./samples { day, fortnights, rhythm, span }
+import ./samples { day, duty_in, fortnights, one_trip, span }
 import ./schedule { Exception, Schedule }
-
-fn duty(job: Str, schedule: Schedule) -> Duty {
-  Duty { rotation: job, job, worker: "ann", schedule }
-}
-
-fn one_trip(job: Str, start: Int, end: Int) -> Duty {
-  duty(job, Schedule(Pattern(day(start), rhythm(end - start, 1), trips: 1)))
-}
 
 // Returns each departure and the days at home before it, for a medic who needs a week of rest.
 fn rests(duties: [Duty], window: CalendarSpan = span(0, 200)) -> List<(Int, Int)> {
@@ -17,13 +8,13 @@ fn rests(duties: [Duty], window: CalendarSpan = span(0, 200)) -> List<(Int, Int)
 
 test "a rest is short if it's under the job's minimum" {
   shifted = Schedule(fortnights()).changed(day(15), :shift(-7)).schedule
-  expect rests([duty("medic", shifted)]) == []
-  expect rests([duty("medic", shifted.changed(day(15), :shift(-1)).schedule)]) == [(20, 6)]
+  expect rests([duty_in("medic", shifted)]) == []
+  expect rests([duty_in("medic", shifted.changed(day(15), :shift(-1)).schedule)]) == [(20, 6)]
 }
 
 test "a moved trip can squeeze the rests on both sides" {
   moved = Exception { override: :moved(span(16, 53)), revision: 1 }
-  expect rests([duty("medic", Schedule(fortnights()).with_exception(2, moved))])
+  expect rests([duty_in("medic", Schedule(fortnights()).with_exception(2, moved))])
     == [(16, 2), (56, 3)]
 }
 
