@@ -99,7 +99,7 @@ fn sailings(state: State) -> List<Sailing> {
   all.sorted_by(sailing => (sailing.at, sailing.trip))
 }
 
-// The expected trips are worked out from the ticket, starting with those of the plain shift.
+// The expected trips are worked out from NOTES.md, starting with those of the plain shift.
 test "until_relieved changes just the outgoing trip's last day" (
   crew: [Hired; 4],
   exceptions: [Excepted; 3],
@@ -167,7 +167,7 @@ test "until_relieved changes just the outgoing trip's last day" (
 
 type Lag = Int where 0 <= it <= 6
 
-data Move =
+data DrawnEdit =
   | cancel(Days)
   | move(Days, Date)
   | restore(Days)
@@ -177,9 +177,9 @@ data Move =
   | end(Date)
 
 // With no `partner`, an edit of the pattern is the job's. `lag` is how many revisions are unseen.
-data Sent { partner: Bool?, lag: Lag, move: Move, until_relieved: Bool }
+data LateEdit { partner: Bool?, lag: Lag, drawn: DrawnEdit, until_relieved: Bool }
 
-fn Move.to_edit(self) -> Edit {
+fn DrawnEdit.to_edit(self) -> Edit {
   match self {
     :cancel(trip) => :trip(TripEdit { trip, override: :canceled })
     :move(trip, start) => :trip(TripEdit { trip, override: :moved(span(start, start + 4)) })
@@ -193,8 +193,8 @@ fn Move.to_edit(self) -> Edit {
 }
 
 // Sends an edit to a job of two rotations. Returns its base and the rotations that it was for.
-fn send(edit state: State, sent: Sent, author: Person) -> (Int, List<Text>) {
-  (wanted, at) = (sent.move.to_edit(), Moment.epoch())
+fn send(edit state: State, sent: LateEdit, author: Person) -> (Int, List<Text>) {
+  (wanted, at) = (sent.drawn.to_edit(), Moment.epoch())
   seen = max(state.last_revision - sent.lag, 2)
   if sent.partner is none and wanted is :pattern(made) {
     until_relieved = sent.until_relieved and made.change is :shift(_)
@@ -213,17 +213,17 @@ data Ended { rotation: Text, from: Int, revision: Int }
 
 test "nobody leaves after an end, until someone who has seen it moves or shifts their trips" (
   crew: [Hired; 2],
-  edits: [Sent; 12],
+  edits: [LateEdit; 12],
 ) {
   cora = Person { id: "cora", name: "cora" }
   var state = state_with(crew, cora), ends = List<Ended>()
   for sent in edits {
     (base, rotations) = send(edit state, sent, cora) catch _ { continue }
-    if sent.move is :move(_, _) | :shift(_, _) {
+    if sent.drawn is :move(_, _) | :shift(_, _) {
       ends.retain(end => base < end.revision or not rotations.has(end.rotation))
     }
 
-    if sent.move.to_edit() is :pattern(PatternEdit { from, change: :end }) {
+    if sent.drawn.to_edit() is :pattern(PatternEdit { from, change: :end }) {
       for rotation in rotations {
         ends.push(Ended { rotation, from, revision: state.current(rotation).revision })
       }
@@ -254,7 +254,7 @@ type Author = cora | dev | eve
 
 test "an exception that comes off its trip is returned, unless its own author replaced it" (
   crew: [Hired; 2],
-  edits: [(Author, Sent); 20],
+  edits: [(Author, LateEdit); 20],
 ) {
   var state = state_with(crew, Person { id: "cora", name: "cora" }), authors = Map<Int, Text>()
   for (sender, sent) in edits {
@@ -263,7 +263,7 @@ test "an exception that comes off its trip is returned, unless its own author re
     authors[state.last_revision] = sender.name
     for rotation in ["0", "1"] {
       (was, now) = (before.current(rotation), state.current(rotation))
-      is_replaced = sent.move is not :rhythm(_, _) | :end(_)
+      is_replaced = sent.drawn is not :rhythm(_, _) | :end(_)
       planned = if is_replaced { now.schedule.pattern } else { was.schedule.pattern }
       for made_at, trip in attached(before, rotation) {
         waiting = state.returned.get((authors[made_at], made_at))

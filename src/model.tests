@@ -14,7 +14,7 @@ type Days = Int where -8 <= it <= 8
 type Delay = Int where 0 <= it <= 12
 type Number = Int where 1 <= it <= 8
 
-data Move =
+data DrawnEdit =
   | cancel(Number)
   | move(Number, Date, Length)
   | restore(Number)
@@ -24,7 +24,7 @@ data Move =
   | split(Date)
   | end(Date)
 
-data Crewing { first_day: Date, at_sea: Length, at_home: Length, moves: List<Move> }
+data Crewing { first_day: Date, at_sea: Length, at_home: Length, edits: List<DrawnEdit> }
 
 // `revisions` are the edits that asked for it, and `dates` is none for a canceled trip.
 data Wish { revisions: List<Int>, dates: (Int, Int)? }
@@ -56,8 +56,8 @@ type Refused {}
 // Two exceptions mean the same new trip. NOTES.md doesn't say which of them keeps it.
 type Tie {}
 
-fn Model.after(self, move: Move, revision: Int) -> Model {
-  match move {
+fn Model.after(self, drawn: DrawnEdit, revision: Int) -> Model {
+  match drawn {
     :cancel(number) => @with_wish(number, Wish { revisions: [revision], dates: none })
     :move(number, start, length) =>
       @with_wish(number, Wish { revisions: [revision], dates: (start, start + length) })
@@ -152,8 +152,8 @@ fn laid_out(rows: [Row], first_day: Int, end: Int, at_sea: Int, at_home: Int) ->
   model
 }
 
-fn edit_for(move: Move) -> Edit {
-  match move {
+fn edit_for(drawn: DrawnEdit) -> Edit {
+  match drawn {
     :cancel(trip) => :trip(TripEdit { trip, override: :canceled })
     :move(trip, start, length) =>
       :trip(TripEdit { trip, override: :moved(span(start, start + length)) })
@@ -168,9 +168,9 @@ fn edit_for(move: Move) -> Edit {
   }
 }
 
-// Makes the moves in both, and expects them to refuse the same ones and return the same exceptions.
+// Makes the edits in both, and expects them to refuse the same ones and return the same exceptions.
 fn play(crewing: Crewing) -> (Schedule, Model) {
-  Crewing { first_day, at_sea, at_home, moves } = crewing
+  Crewing { first_day, at_sea, at_home, edits } = crewing
   var schedule = Schedule(Pattern(day(first_day), rhythm(at_sea, at_home), trips: 8))
   var model = Model {
     rows: List.filled_by(8, i => Row {
@@ -182,14 +182,14 @@ fn play(crewing: Crewing) -> (Schedule, Model) {
   }
 
   var returned = List<Int>()
-  for revision, move in moves {
+  for revision, drawn in edits {
     timeline = Timeline { seen: schedule, unseen: [], now: schedule }
-    model = model.after(move, revision) catch e {
-      if e is Refused(_) { expect merge(timeline, edit_for(move), revision) fails _ }
+    model = model.after(drawn, revision) catch e {
+      if e is Refused(_) { expect merge(timeline, edit_for(drawn), revision) fails _ }
       continue
     }
 
-    changed = merge(timeline, edit_for(move), revision)
+    changed = merge(timeline, edit_for(drawn), revision)
     schedule = changed.schedule
     returned += changed.orphans.flat_map(
       orphan => [orphan.exception.revision] + orphan.exception.repeats
@@ -252,19 +252,19 @@ test "a late cancellation ends up where the model takes one that came first" (
   crewing: Crewing,
   trip: Number,
 ) {
-  (seen, _) = play(Crewing { ..crewing, moves: [] })
+  (seen, _) = play(Crewing { ..crewing, edits: [] })
   var timeline = Timeline { seen, unseen: [], now: seen }
-  var moves: List<Move> = [:cancel(trip)]
-  for move in crewing.moves {
-    :pattern(made) = edit_for(move) else continue
+  var edits: List<DrawnEdit> = [:cancel(trip)]
+  for drawn in crewing.edits {
+    :pattern(made) = edit_for(drawn) else continue
     changed = timeline.now.changed(made.from, made.change) catch _ { continue }
     timeline.now = changed.schedule
     timeline.unseen.push(Step { made, after: changed.schedule.pattern })
-    moves.push(move)
+    edits.push(drawn)
   }
 
   late = merge(timeline, edit_for(:cancel(trip)), 0)
-  (_, model) = play(Crewing { ..crewing, moves })
+  (_, model) = play(Crewing { ..crewing, edits })
   for date in -10..120 {
     expect late.schedule.is_at_sea(day(date)) == model.is_at_sea(date)
   }
@@ -273,7 +273,13 @@ test "a late cancellation ends up where the model takes one that came first" (
 }
 
 test "a rhythm that makes two excepted trips into one is a tie" {
-  moves: List<Move> = [:rhythm(0, 1, 2), :cancel(3), :shift(12, -2), :cancel(2), :rhythm(0, 2, 1)]
-  (_, model) = play(Crewing { first_day: 8, at_sea: 1, at_home: 1, moves })
-  expect model.after(moves[4], 4) fails Tie {}
+  edits: List<DrawnEdit> = [
+    :rhythm(0, 1, 2),
+    :cancel(3),
+    :shift(12, -2),
+    :cancel(2),
+    :rhythm(0, 2, 1),
+  ]
+  (_, model) = play(Crewing { first_day: 8, at_sea: 1, at_home: 1, edits })
+  expect model.after(edits[4], 4) fails Tie {}
 }

@@ -199,7 +199,7 @@ type Weeks = Int where 1 <= it <= 4
 type Days = Int where -14 <= it <= 14
 type Lag = Int where 0 <= it <= 6
 
-data Move =
+data DrawnEdit =
   | cancel(Number)
   | move(Number, Week)
   | restore(Number)
@@ -210,10 +210,10 @@ data Move =
   | end(Week)
 
 // `lag` is how many of the rotation's revisions its author hasn't seen.
-data Turn { worker: Worker, author: Author, lag: Lag, move: Move }
+data LateEdit { worker: Worker, author: Author, lag: Lag, drawn: DrawnEdit }
 
-fn edit_for(move: Move) -> Edit {
-  match move {
+fn edit_for(drawn: DrawnEdit) -> Edit {
+  match drawn {
     :cancel(trip) => :trip(TripEdit { trip, override: :canceled })
     :move(trip, week) => :trip(TripEdit { trip, override: :moved(span(7 * week, 7 * week + 7)) })
     :restore(trip) => :trip(TripEdit { trip, override: none })
@@ -243,7 +243,7 @@ fn timeline_of(entries: [Entry]) -> Timeline {
 }
 
 test "late edits are merged with their own rotation's history, and orphans reach their authors" (
-  turns: List<Turn>,
+  edits: List<LateEdit>,
 ) {
   var state = State {}, log = List<Entry>(), returned = Map<(Text, Int), Returned>()
   (at, start) = (Moment.epoch(), Schedule(fortnights()))
@@ -253,10 +253,10 @@ test "late edits are merged with their own rotation's history, and orphans reach
     log.push(Entry { revision: number, worker, author: :cora, made_by: none, schedule: start })
   }
 
-  for Turn { worker, author, lag, move } in turns {
+  for LateEdit { worker, author, lag, drawn } in edits {
     own = log.filter(entry => entry.worker == worker)
     since_base = own.last_items(lag + 1)
-    (wanted, number) = (edit_for(move), log.size + 1)
+    (wanted, number) = (edit_for(drawn), log.size + 1)
     sent = SentEdit {
       author: person(author.name),
       at,
@@ -308,16 +308,16 @@ test "late edits are merged with their own rotation's history, and orphans reach
 
 // Nobody here has seen anyone's exception, so nobody may replace one.
 test "every accepted cancel or move comes back to its author in the end" (
-  turns: List<(Author, Move)>,
+  edits: List<(Author, DrawnEdit)>,
 ) {
   var state = State {}, accepted = List<(Text, Int)>()
   add_rotation(edit state, "medic", "ann")
-  for (author, move) in turns + [(Author.cora, Move.end(-1))] {
-    wanted = edit_for(move)
+  for (author, drawn) in edits + [(Author.cora, DrawnEdit.end(-1))] {
+    wanted = edit_for(drawn)
     base = if wanted is :trip(_) { 1 } else { state.last_revision }
     sent = SentEdit { author: person(author.name), at: Moment.epoch(), base, wanted, note: "" }
     saved = state.save_edit("medic ann", sent) catch _ { continue }
-    if move is :cancel(_) | :move(_, _) { accepted.push((author.name, saved.revision)) }
+    if drawn is :cancel(_) | :move(_, _) { accepted.push((author.name, saved.revision)) }
   }
 
   expect state.returned.all().keys() == accepted.sorted()

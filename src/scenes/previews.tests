@@ -81,10 +81,15 @@ type DayOfMonth = Int where 1 <= it <= 31
 type Days = Int where -5 <= it <= 16
 type Step = Int where 3 <= it <= 30
 type Few = Int where 0 <= it <= 3
-data Move = cancel(Few) | shift(DayOfMonth, Days) | rhythm(DayOfMonth, Step, Few) | end(DayOfMonth)
 
-fn action_for(move: Move) -> Text {
-  match move {
+data DrawnEdit =
+  | cancel(Few)
+  | shift(DayOfMonth, Days)
+  | rhythm(DayOfMonth, Step, Few)
+  | end(DayOfMonth)
+
+fn action_for(drawn: DrawnEdit) -> Text {
+  match drawn {
     :cancel(trip) => cancel(trip + 2)
     :shift(from, days) => shift(days, "03-{from.zero_pad(2)}")
     :rhythm(from, step, handover) =>
@@ -94,7 +99,7 @@ fn action_for(move: Move) -> Text {
 }
 
 test "after any edits, a preview changes nothing and agrees with its edit" (
-  moves: [(Target, Move, Few); 6],
+  edits: [(Target, DrawnEdit, Few); 6],
   until_relieved: Bool,
 ) {
   set_time_limit(5m)
@@ -104,12 +109,12 @@ test "after any edits, a preview changes nothing and agrees with its edit" (
 
     // Ann's other job adds short rests and double bookings to the report.
     _ = add_rotation(cora, add_job(cora, "Cook"), "ann", "2027-03-25", trips: 2)
-    for (target, move, lag) in moves {
-      action = action_for(move)
+    for (target, drawn, lag) in edits {
+      action = action_for(drawn)
       if target != :job {
         _ = crew.send(if target == :ann { ann } else { bob }, action)
       } else {
-        is_relieved = until_relieved and move is :shift(_, _)
+        is_relieved = until_relieved and drawn is :shift(_, _)
         sent =
           edit_body(crew.revision() - lag, action, note: "weather", until_relieved: is_relieved)
         expect_preview_agrees(crew, workers, sent)
