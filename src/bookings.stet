@@ -1,6 +1,6 @@
 // The days on which a worker is at sea in two jobs at once.
-import ./coverage { Duty }
 import ./days { CalendarSpan, Day, Span }
+import ./duty { Duty }
 import ./runs { runs_in }
 
 pub data DoubleBooking { other_job: Text, span: Span }

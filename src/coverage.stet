@@ -1,10 +1,7 @@
 // The days on which a job has nobody at sea, or more than one person.
 import ./days { CalendarSpan, Day, Span }
+import ./duty { Duty }
 import ./runs { Run, runs_in }
-import ./schedule { Schedule }
-
-// A rotation as it stands. `worker` is a name, and no two members have the same one.
-pub data Duty { rotation: Text, job: Text, worker: Text, schedule: Schedule }
 
 spec fn is_gap(duties: [Duty], day: Day) -> Bool {
   every duty in duties { not duty.schedule.is_at_sea(day) }

@@ -1,7 +1,7 @@
 // One edit of the pattern, made in several of a job's rotations at once.
 import error
-import ./coverage { Duty }
 import ./days { CalendarDay, Day, Span }
+import ./duty { Duty }
 import ./edits { is_merge_of, merge, MergeRefusal, PatternEdit }
 import ./pattern { goes_on_until, Refusal, Shift, TripNumber, turn_is_taken }
 import ./refusals { first_reason, Reason }

@@ -1,6 +1,6 @@
 // Tries random edits on the real schedule and on a plain model, which is a list of every trip. The
 // model is written from SPEC.md and NOTES.md, and calls none of the code.
-import ./coverage { Duty }
+import ./duty { Duty }
 import ./edits { Edit, merge, PatternEdit, Step, Timeline, TripEdit }
 import ./pattern { Pattern, Rhythm }
 import ./rests { short_rests }

@@ -1,6 +1,6 @@
 // How a job's shift keeps the outgoing worker aboard until their relief arrives.
-import ./coverage { Duty }
 import ./days { CalendarDay, Day, latest_day, Span }
+import ./duty { Duty }
 import ./edits { TripEdit }
 import ./pattern { Length, Shift, Trip, TripNumber }
 import ./refusals { Reason }

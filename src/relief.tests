@@ -1,4 +1,5 @@
 import ./samples { day, medic, span }
+import ./schedule { Override }
 
 fn outgoing(at: Size, number: TripNumber, start: Int, end: Int) -> Outgoing {
   Outgoing { at, trip: Trip { number, span: span(start, end) } }
@@ -26,7 +27,7 @@ test "a tie for the outgoing trip goes to the oldest rotation, and then the lowe
   expect outgoing_among([medic("ann", -28), medic("bo", 0)], day(5)) == outgoing(0, 2, 0, 14)
 
   start = each(20, 30)
-  moved = schedule.Override.moved(span(start, 42))
+  moved = Override.moved(span(start, 42))
   expect outgoing_among([medic("ann", 0, [(1, moved)])], day(35)) == outgoing(0, 1, start, 42)
   expect outgoing_among([medic("ann", 0, [(3, moved)])], day(35)) == outgoing(0, 2, 28, 42)
 }

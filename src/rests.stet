@@ -1,6 +1,6 @@
 // The days on which a worker leaves too soon after another trip.
-import ./coverage { Duty }
 import ./days { CalendarSpan, Day, Span }
+import ./duty { Duty }
 import ./pattern { TripNumber }
 
 pub type RestDays = Int where 1 <= it <= 365

@@ -1,6 +1,6 @@
 // Values that the tests of the rules share.
-import ./coverage { Duty }
 import ./days { CalendarDay, Span }
+import ./duty { Duty }
 import ./pattern { Change, Length, Pattern, Rhythm, TripNumber }
 import ./schedule { Exception, Override, Schedule }
 

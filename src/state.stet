@@ -3,8 +3,8 @@ import error
 import server/members { Members }
 import server/saved_state { Tx }
 import server/store
-import ./coverage { Duty }
 import ./days { Span }
+import ./duty { Duty }
 import ./edits { Edit, merge, Step, Timeline, TripEdit }
 import ./pattern { Pattern, TripNumber }
 import ./rests { RestDays }

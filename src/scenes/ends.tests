@@ -1,7 +1,7 @@
 // Ending a rotation or a job, and what later edits may do to that end.
 import server/scenarios
 import ./helpers {
-  Crew, add_job, add_rotation, appoint, cancel, departures, end_from, expect_error,
+  add_job, add_rotation, appoint, cancel, Crew, departures, end_from, expect_error,
   expect_refused_by, ids_in, log_in, move, restore, rhythm, send_edit, shift, sign_up, with_crew,
   with_rotation, with_server,
 }

@@ -2,7 +2,7 @@
 import tasks
 import server/scenarios
 import ./helpers {
-  Crew, appoint, cancel, departures, end_from, expect_error, move, restore, send_edit, shift,
+  appoint, cancel, Crew, departures, end_from, expect_error, move, restore, send_edit, shift,
   split_from, with_crew, with_rotation,
 }
 
