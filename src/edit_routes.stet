@@ -4,11 +4,9 @@ import json { Json }
 import server/http { Request, Response, Staff }
 import server/verbs { Verbs }
 import ./actions { Action, action_of }
-import ./edits { MergeRefusal }
 import ./exception_routes { returned_view, ReturnedView }
 import ./paging { Page, PageQuery }
-import ./pattern { Refusal }
-import ./refusals { first_reason }
+import ./refusals { Refusal }
 import ./state { author_of, database, Note, SavedEdit, SentEdit, State }
 
 pub fn add_routes(edit router: http.Router<Text>) {
@@ -31,14 +29,7 @@ fn make_edit(caller: Staff<Text>, request: Request, id: Str, new: NewEdit) -> Re
   wanted = new.action.to_edit()
   database.write(request, caller, (state, tx) => {
     sent = SentEdit { author: author_of(tx), at: tx.now, base: new.base, wanted, note: new.note }
-    saved = state.save_edit(id, sent) catch e {
-      fail match e {
-        error.Error(failure) => failure
-        MergeRefusal(refusal) => first_reason(state, id, :merge(refusal)).to_error()
-        Refusal(refusal) => first_reason(state, id, :pattern(refusal)).to_error()
-      }
-    }
-
+    saved = state.save_edit(id, sent) catch Refusal(refusal) { fail refusal.to_error() }
     http.json_of(200, edit_result(state, saved))
   })
 }

@@ -1,6 +1,8 @@
 // Edits of a rotation, and how one is merged with those that its author hadn't seen.
 import ./days { CalendarDay, Day, latest_day, Span }
-import ./pattern { Change, endless, keeps_its_end, Pattern, Refusal, Shift, TripNumber }
+import ./limits { is_small_enough }
+import ./pattern { Change, endless, keeps_its_end, Pattern, Shift, TripNumber }
+import ./refusals { Refusal }
 import ./schedule {
   Changed, Exception, follow, moved_trips_stay_before, Orphan, Override, Schedule,
 }
@@ -18,14 +20,6 @@ pub data Step { made: PatternEdit, after: Pattern }
 
 // A rotation as an edit's author saw it, the edits of its pattern since then, and as it is now.
 pub data Timeline { seen: Schedule, unseen: List<Step>, now: Schedule }
-
-// `moved_past_end` has the schedule that the move would have left.
-pub type MergeRefusal =
-  | no_such_trip
-  | trip_gone
-  | trip_edited
-  | pattern_edited
-  | moved_past_end(Schedule)
 
 // Makes an edit in today's schedule. `revision` is the number that it will be saved under.
 pub fn merge(timeline: Timeline, wanted: Edit, revision: Int) -> Changed {
@@ -201,7 +195,7 @@ fn merge_pattern_edit(timeline: Timeline, wanted: PatternEdit) -> Changed {
 
   check_no_collision(timeline, wanted)
   changed = timeline.now.changed(wanted.from, wanted.change)
-  if timeline.outlasts_unseen_end(changed.schedule.pattern) { fail MergeRefusal.pattern_edited }
+  if timeline.outlasts_unseen_end(changed.schedule.pattern) { fail Refusal.pattern_edited }
 
   prove every end: CalendarDay {
     if timeline.now.all_leave_before(end) and is_over_by(end, changed.schedule.pattern) {
@@ -349,13 +343,13 @@ spec fn Timeline.only_shifted(self) -> Bool {
 
 fn merge_trip_edit(timeline: Timeline, wanted: TripEdit, revision: Int) -> Changed {
   Timeline { seen, now, .. } = timeline
-  planned = seen.pattern.span_of(wanted.trip) else fail MergeRefusal.no_such_trip
+  planned = seen.pattern.span_of(wanted.trip) else fail Refusal.no_such_trip
   if planned.start > latest_day { fail Refusal.outside_calendar }
 
   new = wanted.override.map(override => Exception { override, revision })
   match timeline.fate_of(wanted.trip) {
     :dropped(meant) => {
-      exception = new else fail MergeRefusal.trip_gone
+      exception = new else fail Refusal.trip_gone
       Changed { schedule: now, orphans: [Orphan { exception, meant }] }
     }
     :became(trip) => {
@@ -367,12 +361,13 @@ fn merge_trip_edit(timeline: Timeline, wanted: TripEdit, revision: Int) -> Chang
         replaced = now.as_orphan(trip)
         new
       } else {
-        fail MergeRefusal.trip_edited
+        fail Refusal.trip_edited
       }
 
       schedule = now.with_exception(trip, merged)
       if wanted.override is some(:moved(span)) and timeline.has_unseen_end_by(span.start) {
-        fail MergeRefusal.moved_past_end(schedule)
+        // The limits come before this refusal. `State.merged` sees to the one on revisions.
+        fail if is_small_enough(schedule) { Refusal.moved_past_end } else { Refusal.over_limits }
       }
 
       Changed { schedule, orphans: [], replaced }
@@ -457,7 +452,7 @@ fn check_no_collision(timeline: Timeline, wanted: PatternEdit) {
   claim if timeline.is_consistent() { fails == timeline.has_clash(wanted) }
 
   for at, step in timeline.unseen {
-    if collides(wanted, step, timeline.pattern_before(at)) { fail MergeRefusal.pattern_edited }
+    if collides(wanted, step, timeline.pattern_before(at)) { fail Refusal.pattern_edited }
   }
 }
 

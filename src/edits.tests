@@ -51,7 +51,7 @@ test "a late cancellation finds its trip after a shift and a new rhythm" {
 test "a late edit of a trip that's gone goes back to its author" {
   expect race([onward(30, :end), move(3, span(60, 70))]).orphans.map(orphan => orphan.meant)
     == [span(56, 70)]
-  expect race([onward(30, :end), restore(3)]) fails MergeRefusal.trip_gone
+  expect race([onward(30, :end), restore(3)]) fails :trip_gone
 }
 
 test "edits of different trips merge, and so do equal edits of one" {
@@ -61,8 +61,8 @@ test "edits of different trips merge, and so do equal edits of one" {
 
 test "an exception is only replaced by someone who has seen it" {
   late = each(move(4, span(90, 99)), restore(4))
-  expect race([cancel(4), late]) fails MergeRefusal.trip_edited
-  expect race([cancel(4), onward(0, three_weeks), late]) fails MergeRefusal.trip_edited
+  expect race([cancel(4), late]) fails :trip_edited
+  expect race([cancel(4), onward(0, three_weeks), late]) fails :trip_edited
 
   seen = race([cancel(4)]).schedule
   expect starts(race([onward(0, three_weeks), late], seen)).size == 3
@@ -71,25 +71,21 @@ test "an exception is only replaced by someone who has seen it" {
 test "shifts from different trips add up, but not two from the same one" {
   expect starts(race([onward(70, :shift(3)), onward(20, :shift(1))])) == [0, 29, 57, 88, 116]
   expect starts(race([onward(20, :shift(1)), onward(70, :shift(3))])) == [0, 29, 57, 88, 116]
-  expect race([onward(20, :shift(1)), onward(25, :shift(1))]) fails MergeRefusal.pattern_edited
+  expect race([onward(20, :shift(1)), onward(25, :shift(1))]) fails :pattern_edited
 }
 
 test "an edit is refused once a trip has been shifted across its date" {
   change = each(:shift(2), three_weeks, :end)
-  expect race([onward(-10, :shift(-1)), onward(56, change)]) fails MergeRefusal.pattern_edited
+  expect race([onward(-10, :shift(-1)), onward(56, change)]) fails :pattern_edited
   expect starts(race([onward(-10, :shift(-1)), onward(50, change)]))[..2] == [-1, 27]
 }
 
 test "a shift is refused if it takes a trip past an end that its author hasn't seen" {
-  expect race([onward(31, :end), onward(0, :shift(3))]) fails MergeRefusal.pattern_edited
+  expect race([onward(31, :end), onward(0, :shift(3))]) fails :pattern_edited
   expect starts(race([onward(31, :end), onward(0, :shift(2))])) == [2, 30]
 
   // Neither of these would alone.
-  expect race([
-    onward(31, :end),
-    onward(0, :shift(2)),
-    onward(20, :shift(2)),
-  ]) fails MergeRefusal.pattern_edited
+  expect race([onward(31, :end), onward(0, :shift(2)), onward(20, :shift(2))]) fails :pattern_edited
 }
 
 test "a late shift takes the pattern's end as far as the first unseen end, and no further" {
@@ -119,9 +115,9 @@ test "a late shift moves an end that has already been taken past the unseen one"
 
 test "a move is refused if it takes a trip past an end that its author hasn't seen" {
   (end, late) = (onward(31, :end), move(2, span(31, 45)))
-  expect race([end, late]) fails MergeRefusal.moved_past_end(_)
+  expect race([end, late]) fails :moved_past_end
   expect starts(race([end, move(2, span(30, 45))])) == [0, 30]
-  expect race([end, cancel(2), late]) fails MergeRefusal.trip_edited
+  expect race([end, cancel(2), late]) fails :trip_edited
   expect race([end, onward(20, :end), late]).orphans.size == 1
 }
 
@@ -131,7 +127,7 @@ test "a new rhythm doesn't erase an edit that its author hasn't seen" {
     onward(70, :rhythm(rhythm(7, 7))),
     onward(20, :rhythm(rhythm(7, 7))),
   ] {
-    expect race([unseen, onward(20, three_weeks)]) fails MergeRefusal.pattern_edited
+    expect race([unseen, onward(20, three_weeks)]) fails :pattern_edited
   }
 
   expect starts(race([onward(20, :shift(3)), onward(20, three_weeks)])) == [0, 31, 73, 115]
@@ -145,7 +141,7 @@ test "an end or a shift is refused once a rhythm has changed the last trip befor
 
   // Trip 2 was days 28 to 41, and is now a week longer. Trip 3 has left day 56 for day 70.
   for from in [29, 56, 70] {
-    expect race([onward(20, three_weeks), onward(from, change)]) fails MergeRefusal.pattern_edited
+    expect race([onward(20, three_weeks), onward(from, change)]) fails :pattern_edited
     expect starts(race([onward(20, three_weeks), onward(from, :split)])) == [0, 28, 70, 112]
   }
 
@@ -158,19 +154,19 @@ test "a turn collides with what a rhythm does, and with a shift from its own tri
   expect starts(race([onward(-5, :shift(1)), late])) == [1, 35, 77, 119]
 
   unseen = onward(each(20, 70), each(:shift(3), three_weeks, turn(7, 7, 90)))
-  expect race([unseen, late]) fails MergeRefusal.pattern_edited
+  expect race([unseen, late]) fails :pattern_edited
 }
 
 test "an unseen turn counts as a rhythm, and not as a shift" {
   unseen = onward(20, turn(21, 21, 35))
   expect starts(race([unseen, onward(20, :shift(2))])) == [0, 37, 79]
-  expect race([unseen, onward(30, each(:shift(2), :end))]) fails MergeRefusal.pattern_edited
+  expect race([unseen, onward(30, each(:shift(2), :end))]) fails :pattern_edited
 }
 
 test "a late rhythm doesn't replace a turn that was taken past its date" {
   // Trip 2 has left day 28 for day 35.
   (unseen, weekly) = (onward(20, turn(21, 21, 35)), Change.rhythm(rhythm(7, 7)))
-  expect race([unseen, onward(each(28, 29, 35), weekly)]) fails MergeRefusal.pattern_edited
+  expect race([unseen, onward(each(28, 29, 35), weekly)]) fails :pattern_edited
   expect starts(race([unseen, onward(36, weekly)])) == [0, 35, 77, 91, 105, 119]
 }
 
@@ -180,9 +176,6 @@ test "a rhythm is compared with the pattern just before it, and not with the aut
 }
 
 test "a trip has to be in the pattern, and within the calendar" {
-  expect race(
-    [cancel(3)],
-    Schedule(Pattern(day(0), rhythm(7, 7), trips: 2)),
-  ) fails MergeRefusal.no_such_trip
-  expect race([cancel(99_999)]) fails Refusal.outside_calendar
+  expect race([cancel(3)], Schedule(Pattern(day(0), rhythm(7, 7), trips: 2))) fails :no_such_trip
+  expect race([cancel(99_999)]) fails :outside_calendar
 }

@@ -9,12 +9,10 @@ import ./dates { Dates, dates_of, Window }
 import ./days { CalendarSpan }
 import ./edit_routes { edit_result }
 import ./exception_routes { ReturnedView }
-import ./job_edits { JobEdit, plan, RefusedBy }
-import ./pattern { Refusal }
-import ./refusals { Reason }
+import ./job_edits { JobEdit, plan }
+import ./refusals { Refusal, RefusedBy }
 import ./report_routes { Report, report_on }
 import ./state { author_of, caller_in, database, Note, Share, State }
-import ./turns { UnevenTurns }
 
 pub fn add_routes(edit router: http.Router<Text>) {
   // One request does the work of up to 200 edits. Under the usual limits, the largest would pass
@@ -102,14 +100,8 @@ fn plan_or_refuse(state: State, sent: JobEdit) -> List<Share> {
   plan(state, sent) catch e {
     fail match e {
       error.Error(failure) => failure
-      Refusal(refusal) => Reason.pattern(refusal).to_error()
-      UnevenTurns(_) => error.conflict(
-        "the days at sea and at home must divide evenly among the partners, and a trip must last one share or up to two days more",
-        code: "uneven_turns",
-      )
-
-      // Workers choose their own names, so one that isn't a plain word is quoted.
-      RefusedBy(by) => by.reason.to_error(error.any_text("rotation {by.rotation} of {by.worker}: "))
+      Refusal(refusal) => refusal.to_error()
+      RefusedBy(refusal) => refusal.to_error()
     }
   }
 }

@@ -2,9 +2,9 @@
 import error
 import ./days { CalendarDay, Day, Span }
 import ./duty { Duty }
-import ./edits { is_merge_of, merge, MergeRefusal, PatternEdit }
-import ./pattern { goes_on_until, Refusal, Shift, TripNumber, turn_is_taken }
-import ./refusals { first_reason, Reason }
+import ./edits { is_merge_of, PatternEdit }
+import ./pattern { goes_on_until, Shift, TripNumber, turn_is_taken }
+import ./refusals { Refusal, RefusedBy }
 import ./relief {
   is_move_of, move_after, move_changes_one_trip, Outgoing, outgoing_among, PlannedShift,
   schedule_after,
@@ -25,9 +25,6 @@ pub data JobEdit {
 spec fn JobEdit.chooses(self, state: State, id: Text) -> Bool {
   state.rotations.row(id)?.job == @job and (@rotations?.has(id) else true)
 }
-
-// `worker` is a name.
-pub data RefusedBy { rotation: Text, worker: Text, reason: Reason }
 
 // Returns the revisions that the edit makes, in order. Every refusal comes from here, before
 // anything is saved.
@@ -108,7 +105,7 @@ fn plan_move(state: State, sent: JobEdit, shares: [Share]) -> Share? {
   Outgoing { at, trip } = try outgoing_among(duties, from)
   Duty { rotation, worker, .. } = duties[at]
   shift = PlannedShift { base: sent.base, from, days, shares }
-  move = move_after(state, shift, rotation, trip) catch Reason(reason) {
+  move = move_after(state, shift, rotation, trip) catch Refusal(reason) {
     fail RefusedBy { rotation, worker, reason }
   }
 
@@ -287,7 +284,7 @@ fn chosen(in_job: [Duty], rotations: List<Text>?) -> List<Duty> {
   duties
 }
 
-type Outcome = edited(Changed) | skipped | refused(Reason)
+type Outcome = edited(Changed) | skipped | refused(Refusal)
 
 fn outcome(state: State, rotation: Str, base: Size, made: PatternEdit) -> Outcome {
   claim if succeeds and result is :edited(changed) {
@@ -312,14 +309,9 @@ fn outcome(state: State, rotation: Str, base: Size, made: PatternEdit) -> Outcom
     state.current(rotation).schedule.pattern.first_trip_from(made.from) is none
   }
 
-  seen = state.as_of(rotation, base) else return :refused(:merge(:pattern_edited))
-  timeline = state.timeline(rotation, seen.revision)
-  changed = merge(timeline, :pattern(made), state.next_revision()) catch e {
-    return match e {
-      Refusal(:no_trips) => :skipped
-      Refusal(refusal) => :refused(first_reason(state, rotation, :pattern(refusal)))
-      MergeRefusal(refusal) => :refused(first_reason(state, rotation, :merge(refusal)))
-    }
+  seen = state.as_of(rotation, base) else return :refused(:pattern_edited)
+  changed = state.merged(rotation, seen.revision, :pattern(made)) catch Refusal(reason) {
+    return if reason is :no_trips { :skipped } else { :refused(reason) }
   }
 
   if state.has_room_for(rotation, changed.schedule) {

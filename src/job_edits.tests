@@ -67,8 +67,7 @@ test "a job's rhythm deals trips to its partners in turn" (
     wanted,
     rotations: none,
   }) catch RefusedBy(by) {
-    expect refusing.sorted().first() == by.rotation
-      and by.reason is :pattern(:overlaps_previous_trip)
+    expect refusing.sorted().first() == by.rotation and by.reason is :overlaps_previous_trip
     return
   }
 
@@ -152,7 +151,7 @@ test "until_relieved changes just the outgoing trip's last day" (
     }
 
     if List.filled_by(from, i => day(i)).any(date => (date < was.end) != (date < end)) {
-      expect plan(state, relieved) fails RefusedBy { reason: :pattern(:changes_earlier_day), .. }
+      expect plan(state, relieved) fails RefusedBy { reason: :changes_earlier_day, .. }
       return
     }
 

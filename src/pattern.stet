@@ -1,6 +1,7 @@
 // A repeating pattern of numbered trips, before any exceptions.
 import server/store
 import ./days { CalendarDay, Day, earliest_day, latest_day, Span }
+import ./refusals { Refusal }
 
 // A pattern that never ends has this many trips. Each takes a day or more, so they outlast the
 // calendar.
@@ -430,13 +431,6 @@ pub spec fn Change.is_turn_on(self, day: Int) -> Bool {
     and start <= day
     and (day - start) % rhythm.cycle() < rhythm.days_at_sea
 }
-
-pub type Refusal =
-  | no_trips
-  | changes_earlier_day
-  | overlaps_previous_trip
-  | outside_calendar
-  | trip_after_end(TripNumber)
 
 // Why a change has to be refused, or none if it's valid.
 pub spec fn Pattern.refusal(self, from: CalendarDay, change: Change) -> Refusal? {

@@ -3,7 +3,7 @@ import ./days { CalendarDay, Day, latest_day, Span }
 import ./duty { Duty }
 import ./edits { TripEdit }
 import ./pattern { Length, Shift, Trip, TripNumber }
-import ./refusals { Reason }
+import ./refusals { Refusal }
 import ./schedule { Changed, Exception, Schedule }
 import ./state { Share, State }
 
@@ -103,7 +103,7 @@ pub fn move_after(state: State, shift: PlannedShift, rotation: Str, trip: Trip) 
 
   // The trip keeps 1 to 365 days, and ends within the calendar.
   spec last_day = trip.span.end - 1 + shift.days
-  claim (fails Reason(:trip_length))
+  claim (fails Refusal(:trip_length))
     == not (trip.span.start <= last_day < trip.span.start + 365 and last_day <= latest_day)
 
   // Nobody replaces an exception without having seen it.
@@ -113,17 +113,17 @@ pub fn move_after(state: State, shift: PlannedShift, rotation: Str, trip: Trip) 
     state.as_of(rotation, shift.base) is some(seen) and seen.schedule.has_exception(replaced)
   }
 
-  span = relieved(trip.span, shift.days) else fail Reason.trip_length
+  span = relieved(trip.span, shift.days) else fail Refusal.trip_length
   seen = state.as_of(rotation, shift.base) else panic("an unseen rotation refuses the shift")
   timeline = state.timeline(rotation, seen.revision)
 
   // An unseen rhythm may have renumbered the trip, so its exception is looked for on any.
   if timeline.now.exceptions.get(trip.number) is some(theirs)
       and not timeline.seen.has_exception(theirs) {
-    fail Reason.merge(:trip_edited)
+    fail Refusal.trip_edited
   }
 
-  if min(trip.span.end, span.end) < shift.from { fail Reason.pattern(:changes_earlier_day) }
+  if min(trip.span.end, span.end) < shift.from { fail Refusal.changes_earlier_day }
 
   (shifted, revisions) = match shift.shares.last_where(share => share.rotation == rotation) {
     some(own) => (own.changed.schedule, 2)
@@ -132,8 +132,8 @@ pub fn move_after(state: State, shift: PlannedShift, rotation: Str, trip: Trip) 
 
   move = Exception { override: :moved(span), revision: state.next_revision() + shift.shares.size }
   schedule = shifted.with_exception(trip.number, move)
-  if not state.has_room_for(rotation, schedule, revisions) { fail Reason.over_limits }
-  if timeline.has_unseen_end_by(span.start) { fail Reason.merge(:pattern_edited) }
+  if not state.has_room_for(rotation, schedule, revisions) { fail Refusal.over_limits }
+  if timeline.has_unseen_end_by(span.start) { fail Refusal.pattern_edited }
   Share {
     rotation,
     made: :trip(TripEdit { trip: trip.number, override: move.override }),

@@ -1,7 +1,8 @@
 // A pattern together with the exceptions to its trips.
 import server/store
 import ./days { CalendarDay, Day, Span }
-import ./pattern { Change, endless, Pattern, Refusal, Trip, TripNumber }
+import ./pattern { Change, endless, Pattern, Trip, TripNumber }
+import ./refusals { Refusal }
 
 // A moved trip has dates of its own, which no edit of the pattern shifts.
 pub type Override = canceled | moved(Span)

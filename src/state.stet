@@ -6,7 +6,9 @@ import server/store
 import ./days { Span }
 import ./duty { Duty }
 import ./edits { Edit, merge, Step, Timeline, TripEdit }
+import ./limits { is_within_limits }
 import ./pattern { Pattern, TripNumber }
+import ./refusals { Refusal, rotation_limits }
 import ./rests { RestDays }
 import ./schedule { Changed, Exception, Orphan, Schedule }
 
@@ -82,13 +84,6 @@ pub fn author_of(tx: Tx) -> Person { caller_in(tx.members, tx.user_id) }
 pub fn caller_in(members: Members, id: Str) -> Person {
   member = members.get(id) else panic("the caller is a member")
   Person { id: member.id, name: member.name }
-}
-
-pub const rotation_limits: Literal =
-  "A rotation can have at most 5,000 revisions, 500 exceptions and 100 parts."
-
-fn is_within_limits(revisions: Int, schedule: Schedule) -> Bool {
-  revisions <= 5_000 and schedule.count_with_repeats() <= 500 and schedule.pattern.parts.size <= 100
 }
 
 // Whether the limits would let this schedule be saved as the last of this many new revisions.
@@ -352,6 +347,21 @@ pub fn State.timeline(self, rotation: Str, base: Int) -> Timeline {
   Timeline { seen, unseen, now }
 }
 
+// Returns what an edit from `base` would make of a rotation. Fails as `timeline` does, or with the
+// refusal that its author is to be given.
+pub fn State.merged(self, rotation: Str, base: Int, wanted: Edit) -> Changed {
+  timeline = @timeline(rotation, base)
+  merge(timeline, wanted, @next_revision()) catch refusal {
+    // A rotation's limits come before these two refusals, and after all of the others.
+    if refusal is :moved_past_end | :trip_after_end(_)
+        and not @has_room_for(rotation, timeline.now) {
+      fail Refusal.over_limits
+    }
+
+    fail refusal
+  }
+}
+
 // `base` is the revision that its author was looking at.
 pub data SentEdit { author: Person, at: Moment, base: Int, wanted: Edit, note: Note }
 
@@ -390,8 +400,8 @@ pub fn State.save_edit(edit self, rotation: Str, sent: SentEdit) -> SavedEdit {
   }
 
   SentEdit { author, at, base, wanted, note } = sent
-  timeline = @timeline(rotation, base)
-  changed = merge(timeline, wanted, @next_revision())
+  changed = @merged(rotation, base, wanted)
+  spec was = @current(rotation).schedule
   spec merged = changed.schedule
   revision = @add_revision(rotation, Revision {
     author,
@@ -404,10 +414,10 @@ pub fn State.save_edit(edit self, rotation: Str, sent: SentEdit) -> SavedEdit {
   returned = @give_back(rotation, changed, author.id, lost_at: revision)
 
   // The rule that no exception is lost has two cases. An edit of the pattern loses none.
-  prove if wanted is :pattern(_) { @count_lost(rotation, timeline.now, merged) == 0 }
+  prove if wanted is :pattern(_) { @count_lost(rotation, was, merged) == 0 }
 
   // An edit of a trip replaces at most one.
-  prove @count_lost(rotation, timeline.now, merged) <= 1
+  prove @count_lost(rotation, was, merged) <= 1
   SavedEdit(revision, returned)
 }
 

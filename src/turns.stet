@@ -1,8 +1,7 @@
 // How a job's new rhythm makes its partners take turns.
 import ./days { CalendarDay }
 import ./pattern { Change, Pattern, Rhythm }
-
-pub data UnevenTurns {}
+import ./refusals { Refusal }
 
 const longest_handover = 2
 
@@ -43,7 +42,7 @@ pub fn changes_for(patterns: [Pattern], from: CalendarDay, wanted: Change) -> Li
   :rhythm(rhythm) = wanted else return changes
   partners = line_up(patterns, from)
   first = partners.first() else return changes
-  step = step_of(rhythm, partners.size) else fail UnevenTurns {}
+  step = step_of(rhythm, partners.size) else fail Refusal.uneven_turns
   for place, partner in partners {
     changes[partner.at] = :turn(rhythm, first.start + place * step)
   }

@@ -20,10 +20,10 @@ test "a trip lasts one whole step, or up to two days more" {
   pair = fortnights_from([0, 14])
   expect changes_for(pair, day(0), :rhythm(rhythm(23, 19)))[1] == turn(23, 19, 21)
   for uneven in [rhythm(24, 18), rhythm(20, 22), rhythm(22, 21)] {
-    expect changes_for(pair, day(0), :rhythm(uneven)) fails UnevenTurns {}
+    expect changes_for(pair, day(0), :rhythm(uneven)) fails :uneven_turns
   }
 }
 
 test "nobody takes turns alone" (wanted: Rhythm) {
-  expect changes_for(fortnights_from([0]), day(0), :rhythm(wanted)) fails UnevenTurns {}
+  expect changes_for(fortnights_from([0]), day(0), :rhythm(wanted)) fails :uneven_turns
 }
