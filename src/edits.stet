@@ -7,6 +7,8 @@ import ./schedule {
   Changed, Exception, follow, moved_trips_stay_before, Orphan, Override, Schedule,
 }
 
+part edits/trips, edits/collisions, edits/ends
+
 // With no override, it restores the trip to the pattern's dates.
 pub data TripEdit { trip: TripNumber, override: Override? }
 
@@ -228,349 +230,6 @@ pub spec fn is_merge_of(made: PatternEdit, alone: Changed, merged: Changed) -> B
       and identical(merged, Changed { ..alone, schedule: merged.schedule }))
 }
 
-// Returns the date of the first unseen end that a shift would take the pattern's end off or past.
-fn Timeline.end_that_stops(self, days: Shift) -> CalendarDay? {
-  claim if result is some(date) {
-    @has_unseen_end_on(date)
-      and @now.pattern.end() is some(was)
-      and (date == was or was < date < was + days)
-  }
-
-  claim every date: Int {
-    if @has_unseen_end_on(date)
-        and @now.pattern.end() is some(was)
-        and (date == was or was < date < was + days) {
-      result is some(first) and first <= date
-    }
-  }
-
-  end = try @now.pattern.end()
-  dates =
-    @unseen.filter_map(step => if step.made.change is :end { some(step.made.from) } else { none })
-  dates.filter(date => date == end or end < date < end + days).min()
-}
-
-// Whether the edit is a move or a shift, and its author has seen every end from this day.
-spec fn Timeline.may_pass(self, end: Int, wanted: Edit) -> Bool {
-  is_move_or_shift = match wanted {
-    :trip(made) => made.override is some(:moved(_))
-    :pattern(made) => made.change is :shift(_)
-  }
-
-  is_move_or_shift and not @has_unseen_end_on(end)
-}
-
-spec fn Timeline.has_unseen_end_on(self, day: Int) -> Bool {
-  any step in @unseen { step.made.change is :end and step.made.from == day }
-}
-
-// Whether `now` is the same exception as `was`, with one more edit that asked for it.
-spec fn is_repeated(was: Exception, now: Exception?, revision: Int) -> Bool {
-  now is some(kept)
-    and kept.override == was.override
-    and kept.revision == was.revision
-    and kept.repeats == was.repeats + [revision]
-}
-
-spec fn Timeline.has_unseen_exception(self, seen_trip: TripNumber, trip: TripNumber) -> Bool {
-  @now.exceptions.get(trip) is some(exception) and @seen.exceptions.get(seen_trip) != exception
-}
-
-// An edit of a trip is valid if its author saw that trip within the calendar, unless it restores
-// one that's gone, disagrees with an exception that they haven't seen, or moves the trip past an
-// end that they haven't seen.
-spec fn Timeline.allows(self, made: TripEdit) -> Bool {
-  @seen.pattern.span_of(made.trip) is some(planned)
-    and planned.start <= latest_day
-    and match @trip_after(@unseen.size, made.trip) {
-      none => made.override is not none
-      some(trip) => not @moves_past_unseen_end(made)
-        and (not @has_unseen_exception(made.trip, trip)
-          or @now.exceptions.get(trip)?.override == made.override)
-    }
-}
-
-spec fn Timeline.moves_past_unseen_end(self, made: TripEdit) -> Bool {
-  made.override is some(:moved(span))
-    and any step in @unseen { step.made.change is :end and span.start >= step.made.from }
-}
-
-// What a trip had become after this many of the unseen edits.
-spec fn Timeline.trip_after(self, steps: Int, seen_trip: TripNumber) -> TripNumber? {
-  if steps <= 0 { return seen_trip }
-  (step, trip) = (try @unseen.get(steps - 1), try @trip_after(steps - 1, seen_trip))
-  before = if steps == 1 { @seen.pattern } else { @unseen[steps - 2].after }
-  if before.has(trip) { follow(trip, step.made.change, before, step.after) } else { none }
-}
-
-// Where a trip is now, or the last dates that it had.
-type Fate = became(TripNumber) | dropped(Span)
-
-// Follows a trip through the unseen edits, as they'd have carried an exception on it.
-fn Timeline.fate_of(self, seen_trip: TripNumber) -> Fate {
-  require @seen.pattern.has(seen_trip)
-  claim if @only_shifted() { result is :dropped(_) or result == :became(seen_trip) }
-  claim match result {
-    :became(trip) => @trip_after(@unseen.size, seen_trip) == trip
-    :dropped(span) => @trip_after(@unseen.size, seen_trip) is none and any at in 0..@unseen.size {
-      @trip_after(at + 1, seen_trip) is none
-        and @trip_after(at, seen_trip) is some(last)
-        and @pattern_before(at).span_of(last) == span
-    }
-  }
-
-  var trip = seen_trip
-  for at, step in @unseen {
-    // The loop takes the steps of `trip_after`, and can stop at the first that drops the trip.
-    invariant @trip_after(at, seen_trip) == trip
-
-    proof dropped_stays_dropped(self, seen_trip, at + 1, @unseen.size)
-    before = @pattern_before(at)
-    span = before.span_of(trip) else panic("the trip has been followed this far")
-    trip = follow(trip, step.made.change, before, step.after) else return :dropped(span)
-  }
-
-  :became(trip)
-}
-
 fn Timeline.pattern_before(self, step: Size) -> read Pattern {
   if step == 0 { @seen.pattern } else { @unseen[step - 1].after }
-}
-
-spec fn Timeline.only_shifted(self) -> Bool {
-  every step in @unseen { step.made.change is :shift(_) | :split }
-}
-
-fn merge_trip_edit(timeline: Timeline, wanted: TripEdit, revision: Int) -> Changed {
-  Timeline { seen, now, .. } = timeline
-  planned = seen.pattern.span_of(wanted.trip) else fail Refusal.no_such_trip
-  if planned.start > latest_day { fail Refusal.outside_calendar }
-
-  new = wanted.override.map(override => Exception { override, revision })
-  match timeline.fate_of(wanted.trip) {
-    :dropped(meant) => {
-      exception = new else fail Refusal.trip_gone
-      Changed { schedule: now, orphans: [Orphan { exception, meant }] }
-    }
-    :became(trip) => {
-      theirs = now.exceptions.get(trip)
-      var replaced: Orphan? = none
-      merged = if theirs is some(same) and same.override == wanted.override {
-        some(Exception { ..same, repeats: same.repeats + [revision] })
-      } else if theirs is none or theirs == seen.exceptions.get(wanted.trip) {
-        replaced = now.as_orphan(trip)
-        new
-      } else {
-        fail Refusal.trip_edited
-      }
-
-      schedule = now.with_exception(trip, merged)
-      if wanted.override is some(:moved(span)) and timeline.has_unseen_end_by(span.start) {
-        // The limits come before this refusal. `State.merged` sees to the one on revisions.
-        fail if is_small_enough(schedule) { Refusal.moved_past_end } else { Refusal.over_limits }
-      }
-
-      Changed { schedule, orphans: [], replaced }
-    }
-  }
-}
-
-pub fn Timeline.has_unseen_end_by(self, day: Int) -> Bool {
-  @unseen.any(step => step.made.change is :end and day >= step.made.from)
-}
-
-// A shift adds and drops no trips. `Pattern.changed` claims that of each one that it makes.
-spec fn Step.is_consistent(self, before: Pattern) -> Bool {
-  @made.change is not :shift(_) or every trip: TripNumber { @after.has(trip) == before.has(trip) }
-}
-
-spec fn Timeline.is_consistent(self) -> Bool {
-  every at, step in @unseen { step.is_consistent(@pattern_before(at)) }
-}
-
-spec fn reaches(from: Int, pattern: Pattern, trip: TripNumber) -> Bool {
-  pattern.span_of(trip) is some(span) and span.start >= from
-}
-
-// Whether all of the pattern's trips start before this day.
-spec fn is_over_by(day: Int, pattern: Pattern) -> Bool {
-  every trip: TripNumber { not reaches(day, pattern, trip) }
-}
-
-// Whether an edit from one day reaches every trip that an edit from another does.
-spec fn reaches_all(from: Int, other: Int, pattern: Pattern) -> Bool {
-  every trip: TripNumber {
-    if reaches(other, pattern, trip) { reaches(from, pattern, trip) }
-  }
-}
-
-spec fn Step.takes_trip_across(self, day: Int, before: Pattern) -> Bool {
-  any trip: TripNumber { reaches(day, before, trip) != reaches(day, @after, trip) }
-}
-
-// Whether these are the dates of the last trip that an edit from this day doesn't reach.
-spec fn is_last_before(from: Int, pattern: Pattern, span: Span) -> Bool {
-  span.start < from
-    and (any trip: TripNumber { pattern.span_of(trip) == span })
-    and reaches_all(from, span.start + 1, pattern)
-}
-
-spec fn Step.changes_last_before(self, day: Int, before: Pattern) -> Bool {
-  any span: Span {
-    is_last_before(day, before, span) != is_last_before(day, @after, span)
-  }
-}
-
-// Whether it's a turn that left its first trip starting on or after this day.
-spec fn Step.is_turn_from(self, day: Int, before: Pattern) -> Bool {
-  @made.change is :turn(_, _)
-    and before.first_trip_from(@made.from) is some(first)
-    and reaches(day, @after, first)
-}
-
-// The rule in NOTES.md, in terms of the trips that each edit reaches.
-spec fn clashes(wanted: PatternEdit, unseen: Step, before: Pattern) -> Bool {
-  covers_theirs = reaches_all(wanted.from, unseen.made.from, before)
-  is_within_theirs = reaches_all(unseen.made.from, wanted.from, before)
-  match unseen.made.change {
-    :shift(_) => (wanted.change is not :split and unseen.takes_trip_across(wanted.from, before))
-      or (wanted.change is :shift(_) and covers_theirs and is_within_theirs)
-      or (wanted.change is :rhythm(_) and not is_within_theirs)
-      or (wanted.change is :turn(_, _) and covers_theirs)
-    :rhythm(_) | :turn(_, _) => (wanted.change is :rhythm(_) | :turn(_, _)
-        and (covers_theirs or unseen.is_turn_from(wanted.from, before)))
-      or (wanted.change is :shift(_) | :end and unseen.changes_last_before(wanted.from, before))
-    :split | :end => false
-  }
-}
-
-spec fn Timeline.has_clash(self, wanted: PatternEdit) -> Bool {
-  any at, step in @unseen { clashes(wanted, step, @pattern_before(at)) }
-}
-
-fn check_no_collision(timeline: Timeline, wanted: PatternEdit) {
-  claim if timeline.is_consistent() { fails == timeline.has_clash(wanted) }
-
-  for at, step in timeline.unseen {
-    if collides(wanted, step, timeline.pattern_before(at)) { fail Refusal.pattern_edited }
-  }
-}
-
-// Whether making `wanted` after an edit that its author hasn't seen could undo that edit, or do
-// something that neither of them meant.
-fn collides(wanted: PatternEdit, unseen: Step, before: Pattern) -> Bool {
-  claim if unseen.is_consistent(before) { result == clashes(wanted, unseen, before) }
-
-  // An end collides only with an edit's result, which is for `outlasts_unseen_end` to judge.
-  if unseen.made.change is :end { return false }
-  mine = before.first_trip_from(wanted.from)
-  theirs = before.first_trip_from(unseen.made.from) else panic("only an end may reach no trip")
-
-  // If a trip was shifted across the date, the edit would reach other trips than were meant.
-  has_crossed = unseen.after.first_trip_from(wanted.from) != mine
-  prove if unseen.is_consistent(before) and unseen.made.change is :shift(_) {
-    has_crossed == unseen.takes_trip_across(wanted.from, before)
-  }
-
-  match (wanted.change, unseen.made.change) {
-    (:split, _) | (_, :split | :end) => false
-
-    // Two shifts from the same trip are probably one decision, which mustn't be made twice.
-    (:shift(_), :shift(_)) => has_crossed or mine == theirs
-    (:end, :shift(_)) => has_crossed
-
-    // A new rhythm replaces later shifts and rhythms.
-    (:rhythm(_), :shift(_)) => has_crossed or (mine is some(first) and first < theirs)
-    (:rhythm(_) | :turn(_, _), :rhythm(_)) => mine is some(first) and first <= theirs
-
-    // A turn may change its first trip's start. So it would undo a shift from that trip too, and it
-    // may have put that trip within a later rhythm's reach.
-    (:turn(_, _), :shift(_)) => has_crossed or (mine is some(first) and first <= theirs)
-    (:rhythm(_) | :turn(_, _), :turn(_, _)) => (mine is some(first) and first <= theirs)
-      or (unseen.after.span_of(theirs) is some(given) and given.start >= wanted.from)
-
-    // A new rhythm renumbers trips, so this goes by their dates.
-    (:shift(_) | :end, :rhythm(_) | :turn(_, _)) =>
-      unseen.after.last_trip_before(wanted.from)?.span != before.last_trip_before(wanted.from)?.span
-  }
-}
-
-// Whether this pattern starts a trip on or after the date of an unseen end, when today's doesn't.
-fn Timeline.outlasts_unseen_end(self, pattern: Pattern) -> Bool {
-  claim result == any step in @unseen {
-    step.made.change is :end
-      and is_over_by(step.made.from, @now.pattern)
-      and not is_over_by(step.made.from, pattern)
-  }
-
-  @unseen.any(step => {
-    step.made.change is :end
-      and @now.pattern.first_trip_from(step.made.from) is none
-      and pattern.first_trip_from(step.made.from) is not none
-  })
-}
-
-proof fn dropped_stays_dropped(timeline: Timeline, trip: TripNumber, steps: Int, later: Int) {
-  require steps <= later
-  claim if timeline.trip_after(steps, trip) is none { timeline.trip_after(later, trip) is none }
-}
-
-// Nobody undoes an edit that they haven't seen. If a new rhythm gets past an unseen shift, the
-// first trip of that shift still leaves on the day that it was given. That of an unseen rhythm
-// keeps all of its days.
-pub proof fn late_rhythm_undoes_nothing(
-  wanted: PatternEdit,
-  unseen: PatternEdit,
-  before: Pattern,
-  after: Pattern,
-  merged: Pattern,
-) {
-  require wanted.change is :rhythm(_) | :turn(_, _)
-  require before.changed(unseen.from, unseen.change) returns theirs and theirs == after
-  require after.changed(wanted.from, wanted.change) returns mine and mine == merged
-  require not collides(wanted, Step { made: unseen, after }, before)
-  claim if before.first_trip_from(unseen.from) is some(first)
-      and after.span_of(first) is some(given) {
-    match unseen.change {
-      :shift(_) => merged.sails(first, given.start) and not merged.sails(first, given.start - 1)
-      :rhythm(_) | :turn(_, _) => every day: Int { merged.sails(first, day) == given.has(day) }
-      :split | :end => true
-    }
-  }
-
-  if before.first_trip_from(unseen.from) is some(first)
-      and after.span_of(first) is some(given)
-      and before.span_of(first) is some(was) {
-    prove given.has(given.start) and not given.has(given.start - 1)
-    prove after.sails(first, given.start) and not after.sails(first, given.start - 1)
-    if unseen.change is :rhythm(_) {
-      prove was.start < wanted.from and was.has(was.start) and before.sails(first, was.start)
-      prove after.sails(first, was.start) and given.has(was.start)
-    }
-
-    if unseen.change is :shift(_) {
-      prove after.first_trip_from(wanted.from) is some(reached) and first <= reached
-      prove if wanted.change is :turn(_, _) { after.first_trip_from(wanted.from) != first }
-    }
-  }
-}
-
-// An unseen rhythm hides no days from a late end or shift. If one gets past it, then the trips that
-// it doesn't reach are at sea, from its date on, on just the days that its author knew of.
-pub proof fn late_edit_misses_nothing(
-  wanted: PatternEdit,
-  unseen: Step,
-  before: Pattern,
-  day: Int,
-) {
-  require wanted.change is :end | :shift(_), unseen.made.change is :rhythm(_) | :turn(_, _)
-  require before.first_trip_from(unseen.made.from) is not none
-  require not collides(wanted, unseen, before), day >= wanted.from
-  claim sails_unreached(wanted.from, unseen.after, day) == sails_unreached(wanted.from, before, day)
-}
-
-spec fn sails_unreached(from: Int, pattern: Pattern, day: Int) -> Bool {
-  any trip: TripNumber {
-    pattern.sails(trip, day) and not reaches(from, pattern, trip)
-  }
 }
