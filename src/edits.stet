@@ -46,6 +46,32 @@ pub fn merge(timeline: Timeline, wanted: Edit, revision: Int) -> Changed {
     }
   }
 
+  // This is the rule about ends. An end holds through every edit, except a move or a shift by
+  // someone who has seen it.
+  claim every end: CalendarDay {
+    if succeeds
+        and timeline.now.ends_by(end)
+        and not timeline.now.pattern.has(endless)
+        and not timeline.may_pass(end, wanted) {
+      result.schedule.ends_by(end)
+    }
+  } by {
+    end_holds_alone(timeline.now, wanted, end)
+  }
+
+  // That says nothing once someone has moved a trip, or shifted the pattern's end, past an end's
+  // date. Even then, whoever hasn't seen that end isn't the first to plan or send a trip past it.
+  claim every end: CalendarDay {
+    if succeeds
+        and timeline.has_unseen_end_on(end)
+        and plans_all_before(end, timeline.now.pattern) {
+      plans_all_before(end, result.schedule.pattern)
+        and if timeline.now.all_leave_before(end) { result.schedule.all_leave_before(end) }
+    }
+  } by {
+    end_holds_alone(timeline.now, wanted, end)
+  }
+
   // A shift moves the pattern's end with the trips, but neither off nor past an unseen end's date.
   claim if succeeds
       and wanted is :pattern(PatternEdit { change: :shift(days), .. })
@@ -57,35 +83,6 @@ pub fn merge(timeline: Timeline, wanted: Edit, revision: Int) -> Changed {
         (end == was + days or (was < end < was + days and timeline.has_unseen_end_on(end)))
           and every date in was..end { not timeline.has_unseen_end_on(date) }
       }
-  }
-
-  // Nobody undoes an end that they haven't seen. If it still holds, it holds afterward.
-  claim if succeeds {
-    every step in timeline.unseen {
-      if step.made.change is :end and is_over_by(step.made.from, timeline.now.pattern) {
-        is_over_by(step.made.from, result.schedule.pattern)
-      }
-    }
-  }
-
-  // Nor does any edit send the worker to sea after such an end, by whatever means.
-  claim if succeeds {
-    every step in timeline.unseen {
-      if step.made.change is :end
-          and is_over_by(step.made.from, timeline.now.pattern)
-          and timeline.now.all_leave_before(step.made.from) {
-        result.schedule.all_leave_before(step.made.from)
-      }
-    }
-  }
-
-  // An end holds through every edit, except a move or a shift by someone who has seen it.
-  claim if succeeds and not timeline.now.pattern.has(endless) {
-    every end: CalendarDay {
-      if timeline.now.ends_by(end) and not timeline.may_pass(end, wanted) {
-        result.schedule.ends_by(end)
-      }
-    }
   }
 
   // It's accepted if it's valid today and clashes with no unseen edit, and only then.
@@ -154,70 +151,22 @@ pub fn merge(timeline: Timeline, wanted: Edit, revision: Int) -> Changed {
 
   match wanted {
     :trip(made) => merge_trip_edit(timeline, made, revision)
-    :pattern(made) => {
-      changed = merge_pattern_edit(timeline, made)
-      :shift(days) = made.change else return changed
-      end = timeline.end_that_stops(days) else return changed
-      Changed { ..changed, schedule: changed.schedule.ending(end) }
-    }
+    :pattern(made) => merge_pattern_edit(timeline, made)
   }
 }
 
-// Makes the edit as if it were the only one, unless it collides with an unseen edit or end.
+// Makes the edit as if it were the only one, unless it collides with an unseen edit. An unseen end
+// refuses it if a trip would get past that end, and may keep a shift from moving the pattern's end.
 fn merge_pattern_edit(timeline: Timeline, wanted: PatternEdit) -> Changed {
-  claim if succeeds {
-    timeline.now.changed(wanted.from, wanted.change) returns alone and identical(result, alone)
-  }
-
-  claim if timeline.is_consistent() {
-    succeeds
-      == (not timeline.has_clash(wanted)
-        and timeline.now.changed(wanted.from, wanted.change) returns valid
-        and not timeline.outlasts_unseen_end(valid.schedule.pattern))
-  }
-
-  claim if succeeds {
-    every end: CalendarDay {
-      if timeline.has_unseen_end_on(end) and is_over_by(end, timeline.now.pattern) {
-        is_over_by(end, result.schedule.pattern)
-          and if timeline.now.all_leave_before(end) { result.schedule.all_leave_before(end) }
-      }
-    }
-  }
-
-  claim if succeeds and wanted.change is not :shift(_) and not timeline.now.pattern.has(endless) {
-    every end: CalendarDay {
-      if timeline.now.ends_by(end) { result.schedule.ends_by(end) }
-    }
-  }
-
-  claim if succeeds and wanted.change is :shift(days) and not timeline.now.pattern.has(endless) {
-    timeline.now.pattern.end() is some(was) and result.schedule.pattern.end() == was + days
-  }
-
   check_no_collision(timeline, wanted)
-  changed = timeline.now.changed(wanted.from, wanted.change)
-  if timeline.outlasts_unseen_end(changed.schedule.pattern) { fail Refusal.pattern_edited }
+  alone = timeline.now.changed(wanted.from, wanted.change)
+  if timeline.outlasts_unseen_end(alone.schedule.pattern) { fail Refusal.pattern_edited }
 
-  prove every end: CalendarDay {
-    if timeline.now.all_leave_before(end) and is_over_by(end, changed.schedule.pattern) {
-      changed.schedule.all_leave_before(end)
-    }
-  } by {
-    moved_trips_stay_before(timeline.now, wanted.from, wanted.change, changed, end)
+  if wanted.change is :shift(days) and timeline.end_that_stops(days) is some(end) {
+    Changed { ..alone, schedule: alone.schedule.ending(end) }
+  } else {
+    alone
   }
-
-  prove every end: CalendarDay {
-    if wanted.change is not :shift(_)
-        and timeline.now.pattern.ends_by(end)
-        and not timeline.now.pattern.has(endless) {
-      changed.schedule.pattern.ends_by(end)
-    }
-  } by {
-    keeps_its_end(timeline.now.pattern, wanted.from, wanted.change, changed.schedule.pattern, end)
-  }
-
-  changed
 }
 
 // Whether `merged` is what the edit makes `alone`, except that a shift may leave another end.

@@ -73,7 +73,9 @@ pub spec fn Schedule.all_leave_before(self, day: Int) -> Bool {
   }
 }
 
-// Whether no trip leaves on or after this day, and only a move or a shift could change that.
+// What it means for an end from this day to hold: no trip leaves on or after it, and only a move or
+// a shift could change that. `Schedule.changed` claims that an end makes it so, and `merge` that it
+// stays so.
 pub spec fn Schedule.ends_by(self, day: Int) -> Bool {
   @pattern.ends_by(day) and @all_leave_before(day)
 }

@@ -14,38 +14,55 @@ fn check_no_collision(timeline: Timeline, wanted: PatternEdit) {
 fn collides(wanted: PatternEdit, unseen: Step, before: Pattern) -> Bool {
   claim if unseen.is_consistent(before) { result == clashes(wanted, unseen, before) }
 
-  // An end collides only with an edit's result, which is for `outlasts_unseen_end` to judge.
-  if unseen.made.change is :end { return false }
-  mine = before.first_trip_from(wanted.from)
-  theirs = before.first_trip_from(unseen.made.from) else panic("only an end may reach no trip")
+  match unseen.made.change {
+    :shift(_) => collides_with_shift(wanted, unseen, before)
+    :rhythm(_) | :turn(_, _) => collides_with_rhythm(wanted, unseen, before)
+
+    // An end collides only with an edit's result, which is for `outlasts_unseen_end` to judge.
+    :split | :end => false
+  }
+}
+
+fn collides_with_shift(wanted: PatternEdit, unseen: Step, before: Pattern) -> Bool {
+  (mine, theirs) = (before.first_trip_from(wanted.from), unseen.first_trip(before))
 
   // If a trip was shifted across the date, the edit would reach other trips than were meant.
   has_crossed = unseen.after.first_trip_from(wanted.from) != mine
-  prove if unseen.is_consistent(before) and unseen.made.change is :shift(_) {
-    has_crossed == unseen.takes_trip_across(wanted.from, before)
-  }
-
-  match (wanted.change, unseen.made.change) {
-    (:split, _) | (_, :split | :end) => false
+  match wanted.change {
+    :split => false
+    :end => has_crossed
 
     // Two shifts from the same trip are probably one decision, which mustn't be made twice.
-    (:shift(_), :shift(_)) => has_crossed or mine == theirs
-    (:end, :shift(_)) => has_crossed
+    :shift(_) => has_crossed or mine == theirs
 
-    // A new rhythm replaces later shifts and rhythms.
-    (:rhythm(_), :shift(_)) => has_crossed or (mine is some(first) and first < theirs)
-    (:rhythm(_) | :turn(_, _), :rhythm(_)) => mine is some(first) and first <= theirs
+    // A new rhythm replaces later shifts.
+    :rhythm(_) => has_crossed or (mine is some(first) and first < theirs)
 
-    // A turn may change its first trip's start. So it would undo a shift from that trip too, and it
-    // may have put that trip within a later rhythm's reach.
-    (:turn(_, _), :shift(_)) => has_crossed or (mine is some(first) and first <= theirs)
-    (:rhythm(_) | :turn(_, _), :turn(_, _)) => (mine is some(first) and first <= theirs)
-      or (unseen.after.span_of(theirs) is some(given) and given.start >= wanted.from)
+    // A turn may change its first trip's start, so it would undo a shift from that trip too.
+    :turn(_, _) => has_crossed or (mine is some(first) and first <= theirs)
+  }
+}
+
+fn collides_with_rhythm(wanted: PatternEdit, unseen: Step, before: Pattern) -> Bool {
+  (mine, theirs) = (before.first_trip_from(wanted.from), unseen.first_trip(before))
+  match wanted.change {
+    :split => false
+
+    // A new rhythm replaces later ones, and a turn may have put its first trip within its reach.
+    :rhythm(_) | :turn(_, _) => (mine is some(first) and first <= theirs)
+      or (unseen.made.change is :turn(_, _)
+        and unseen.after.span_of(theirs) is some(given)
+        and given.start >= wanted.from)
 
     // A new rhythm renumbers trips, so this goes by their dates.
-    (:shift(_) | :end, :rhythm(_) | :turn(_, _)) =>
+    :shift(_) | :end =>
       unseen.after.last_trip_before(wanted.from)?.span != before.last_trip_before(wanted.from)?.span
   }
+}
+
+// Returns the first trip that the edit reached.
+fn Step.first_trip(self, before: Pattern) -> TripNumber {
+  before.first_trip_from(@made.from) else panic("only an end may reach no trip")
 }
 
 spec fn Timeline.has_clash(self, wanted: PatternEdit) -> Bool {
