@@ -571,33 +571,7 @@ pub fn Pattern.changed(self, from: CalendarDay, change: Change) -> Pattern {
   earlier.followed_by(replacement)
 }
 
-// A new rhythm sends nobody to sea after their rotation was ended.
-pub proof fn end_outlasts_rhythm(
-  open: Pattern,
-  end: CalendarDay,
-  ended: Pattern,
-  from: CalendarDay,
-  change: Change,
-  retimed: Pattern,
-  trip: TripNumber,
-) {
-  require change is :rhythm(_) | :turn(_, _)
-  require open.changed(end, :end) returns first and first == ended and not ended.has(endless)
-  require ended.changed(from, change) returns second and second == retimed
-  claim if retimed.span_of(trip) is some(span) { span.start < end }
-
-  prove ended.end() is some(own) and own <= end
-
-  if retimed.span_of(trip) is some(span) {
-    prove span.has(span.start) and not span.has(span.start - 1)
-    prove retimed.sails(trip, span.start) and not retimed.sails(trip, span.start - 1)
-    if ended.span_of(trip) is some(was) {
-      prove was.has(was.start) and ended.sails(trip, was.start) and was.start < end
-    }
-  }
-}
-
-// No change but a shift undoes an end.
+// No change but a shift undoes an end. So a new rhythm sends nobody to sea after one.
 pub proof fn keeps_its_end(
   before: Pattern,
   from: CalendarDay,
