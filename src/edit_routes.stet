@@ -7,7 +7,7 @@ import ./actions { Action, action_of }
 import ./exception_routes { returned_view, ReturnedView }
 import ./paging { Page, PageQuery }
 import ./refusals { Refusal }
-import ./state { author_of, database, Note, SavedEdit, SentEdit, State }
+import ./state { author_of, database, Note, SavedEdit, Stamp, State }
 
 pub fn add_routes(edit router: http.Router<Text>) {
   router.write("POST /rotations/:id/edits", make_edit)
@@ -28,8 +28,11 @@ pub fn edit_result(state: State, saved: SavedEdit) -> EditResult {
 fn make_edit(caller: Staff<Text>, request: Request, id: Str, new: NewEdit) -> Response {
   wanted = new.action.to_edit()
   database.write(request, caller, (state, tx) => {
-    sent = SentEdit { author: author_of(tx), at: tx.now, base: new.base, wanted, note: new.note }
-    saved = state.save_edit(id, sent) catch Refusal(refusal) { fail refusal.to_error() }
+    stamp = Stamp { author: author_of(tx), at: tx.now, note: new.note }
+    saved = state.save_edit(id, new.base, wanted, stamp) catch Refusal(refusal) {
+      fail refusal.to_error()
+    }
+
     http.json_of(200, edit_result(state, saved))
   })
 }

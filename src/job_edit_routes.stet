@@ -12,7 +12,7 @@ import ./exception_routes { ReturnedView }
 import ./job_edits { JobEdit, plan }
 import ./refusals { Refusal, RefusedBy }
 import ./report_routes { Report, report_on }
-import ./state { author_of, caller_in, database, Note, Share, State }
+import ./state { author_of, caller_in, database, Note, Share, Stamp, State }
 
 pub fn add_routes(edit router: http.Router<Text>) {
   // One request does the work of up to 200 edits. Under the usual limits, the largest would pass
@@ -47,7 +47,8 @@ fn make_edit(caller: Staff<Text>, request: Request, id: Str, new: NewJobEdit) ->
   sent = new.to_edit(id)
   database.write(request, caller, (state, tx) => {
     shares = plan_or_refuse(state, sent)
-    saved = state.save_together(shares, author_of(tx), tx.now, new.note)
+    stamp = Stamp { author: author_of(tx), at: tx.now, note: new.note }
+    saved = state.save_together(shares, stamp)
     http.json_of(200, edit_result(state, saved))
   })
 }
@@ -64,13 +65,14 @@ fn preview(
   new: NewJobEdit,
 ) -> Preview {
   (sent, span) = (new.to_edit(id), window.span())
-  (author, now) = (caller_in(database.members(), caller.id), Clock.now())
+  author = caller_in(database.members(), caller.id)
+  stamp = Stamp { author, at: Clock.now(), note: new.note }
   database.read(request, state => {
     shares = plan_or_refuse(state, sent)
     var after = copy state
 
     // allow(lost-edit): a preview is a dry run.
-    saved = after.save_together(shares, author, now, new.note)
+    saved = after.save_together(shares, stamp)
 
     // The outgoing trip's move comes last, and may be its rotation's second share.
     var edited = shares.map(share => share.rotation).sorted()

@@ -2,7 +2,7 @@ import ./edits { Edit, TripEdit }
 import ./pattern { Pattern }
 import ./samples { day, rhythm, span }
 import ./schedule { Schedule }
-import ./state { empty_state, Job, Person, Returned, Revision, Rotation, SentEdit }
+import ./state { empty_state, Job, Person, Returned, Revision, Rotation, stamp_of }
 
 // The inputs are small, so that starts often tie, and turns often meet an end or an earlier trip.
 type Date = Int where 0 <= it <= 20
@@ -18,7 +18,8 @@ fn Hired.dates(self) -> List<(Int, Int)> {
 }
 
 // A rotation's id is its position.
-fn state_with(crew: [Hired], author: Person) -> State {
+fn state_with(crew: [Hired]) -> State {
+  author = Person { id: "cora", name: "cora" }
   var state = empty_state()
   state.jobs.insert("medic", Job { name: "Medic", min_rest_days: 7 })
   for at, Hired { first_day, at_sea, at_home, trips } in crew {
@@ -58,8 +59,7 @@ test "a job's rhythm deals trips to its partners in turn" (
     }
   }
 
-  cora = Person { id: "cora", name: "cora" }
-  var state = state_with(crew, cora)
+  var state = state_with(crew)
   wanted = PatternEdit { from: day(from), change: :rhythm(rhythm(at_sea, at_home)) }
   shares = plan(state, JobEdit {
     job: "medic",
@@ -72,7 +72,7 @@ test "a job's rhythm deals trips to its partners in turn" (
   }
 
   expect refusing.is_empty()
-  expect state.save_together(shares, cora, Moment.epoch(), "").revision == 4 + order.size
+  expect state.save_together(shares, stamp_of("cora")).revision == 4 + order.size
   for at, dates in expected {
     trips = state.current("{at}").schedule.trips_in(span(0, 200))
     expect trips.map(trip => trip.span) == dates.map(((start, end)) => span(start, end))
@@ -106,8 +106,7 @@ test "until_relieved changes just the outgoing trip's last day" (
   from: Date,
   days: Delay,
 ) {
-  (cora, now) = (Person { id: "cora", name: "cora" }, Moment.epoch())
-  var state = state_with(crew, cora)
+  var state = state_with(crew)
   for Excepted { at, trip, dates } in exceptions {
     if trip > crew[at].trips { continue }
     made = match dates {
@@ -116,13 +115,7 @@ test "until_relieved changes just the outgoing trip's last day" (
     }
 
     base = state.current("{at}").revision
-    _ = state.save_edit("{at}", SentEdit {
-      author: cora,
-      at: now,
-      base,
-      wanted: :trip(made),
-      note: "",
-    })
+    _ = state.save_edit("{at}", base, :trip(made), stamp_of("cora"))
   }
 
   plain = JobEdit {
@@ -139,7 +132,7 @@ test "until_relieved changes just the outgoing trip's last day" (
   }
 
   var shifted = copy state
-  var revision = shifted.save_together(shares, cora, now, "").revision
+  var revision = shifted.save_together(shares, stamp_of("cora")).revision
   var expected = sailings(shifted)
   aboard = expected.filter(sailing => sailing.at != left_out and sailing.start < day(from))
   outgoing = aboard.first_where(sailing => aboard.all(other => other.end <= sailing.end))
@@ -160,7 +153,7 @@ test "until_relieved changes just the outgoing trip's last day" (
     revision += 1
   }
 
-  expect state.save_together(plan(state, relieved), cora, now, "").revision == revision
+  expect state.save_together(plan(state, relieved), stamp_of("cora")).revision == revision
   expect sailings(state) == expected
 }
 
@@ -192,19 +185,19 @@ fn DrawnEdit.to_edit(self) -> Edit {
 }
 
 // Sends an edit to a job of two rotations. Returns its base and the rotations that it was for.
-fn send(edit state: State, sent: LateEdit, author: Person) -> (Int, List<Text>) {
-  (wanted, at) = (sent.drawn.to_edit(), Moment.epoch())
+fn send(edit state: State, sent: LateEdit, author: Str) -> (Int, List<Text>) {
+  (wanted, stamp) = (sent.drawn.to_edit(), stamp_of(author))
   seen = max(state.last_revision - sent.lag, 2)
   if sent.partner is none and wanted is :pattern(made) {
     until_relieved = sent.until_relieved and made.change is :shift(_)
     whole = JobEdit { job: "medic", base: seen, wanted: made, rotations: none, until_relieved }
-    _ = state.save_together(plan(state, whole), author, at, "")
+    _ = state.save_together(plan(state, whole), stamp)
     return (seen, ["0", "1"])
   }
 
   id: Text = if sent.partner == true { "1" } else { "0" }
   base = state.as_of(id, seen)?.revision else panic("both were created by then")
-  _ = state.save_edit(id, SentEdit { author, at, base, wanted, note: "" })
+  _ = state.save_edit(id, base, wanted, stamp)
   (base, [id])
 }
 
@@ -214,10 +207,9 @@ test "nobody leaves after an end, until someone who has seen it moves or shifts 
   crew: [Hired; 2],
   edits: [LateEdit; 12],
 ) {
-  cora = Person { id: "cora", name: "cora" }
-  var state = state_with(crew, cora), ends = List<Ended>()
+  var state = state_with(crew), ends = List<Ended>()
   for sent in edits {
-    (base, rotations) = send(edit state, sent, cora) catch _ { continue }
+    (base, rotations) = send(edit state, sent, "cora") catch _ { continue }
     if sent.drawn is :move(_, _) | :shift(_, _) {
       ends.retain(end => base < end.revision or not rotations.has(end.rotation))
     }
@@ -255,10 +247,10 @@ test "an exception that comes off its trip is returned, unless its own author re
   crew: [Hired; 2],
   edits: [(Author, LateEdit); 20],
 ) {
-  var state = state_with(crew, Person { id: "cora", name: "cora" }), authors = Map<Int, Text>()
+  var state = state_with(crew), authors = Map<Int, Text>()
   for (sender, sent) in edits {
     before = copy state
-    _ = send(edit state, sent, Person { id: sender.name, name: sender.name }) catch _ { continue }
+    _ = send(edit state, sent, sender.name) catch _ { continue }
     authors[state.last_revision] = sender.name
     for rotation in ["0", "1"] {
       (was, now) = (before.current(rotation), state.current(rotation))

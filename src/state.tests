@@ -8,6 +8,8 @@ pub fn empty_state() -> State { State {} }
 
 fn person(name: Str) -> Person { Person { id: name, name } }
 
+pub fn stamp_of(name: Str) -> Stamp { Stamp { author: person(name), at: Moment.epoch(), note: "" } }
+
 fn revision() -> Revision {
   Revision { author: person("cora"), at: Moment.epoch(), schedule: Schedule(fortnights()) }
 }
@@ -257,24 +259,17 @@ test "late edits are merged with their own rotation's history, and orphans reach
     own = log.filter(entry => entry.worker == worker)
     since_base = own.last_items(lag + 1)
     (wanted, number) = (edit_for(drawn), log.size + 1)
-    sent = SentEdit {
-      author: person(author.name),
-      at,
-      base: since_base[0].revision,
-      wanted,
-      note: "",
-    }
-
+    (base, stamp) = (since_base[0].revision, stamp_of(author.name))
     timeline = timeline_of(since_base)
-    expect state.timeline(worker.name, sent.base) == timeline
+    expect state.timeline(worker.name, base) == timeline
 
     changed = merge(timeline, wanted, number) catch _ {
-      expect state.save_edit(worker.name, sent) fails _
+      expect state.save_edit(worker.name, base, wanted, stamp) fails _
       continue
     }
 
     before = copy state
-    expect state.save_edit(worker.name, sent).revision == number
+    expect state.save_edit(worker.name, base, wanted, stamp).revision == number
     expect state.current(worker.name).schedule == changed.schedule
 
     var tx = saved_state.fake_tx(author.name, at, coordinator_role)
@@ -315,8 +310,7 @@ test "every accepted cancel or move comes back to its author in the end" (
   for (author, drawn) in edits + [(Author.cora, DrawnEdit.end(-1))] {
     wanted = edit_for(drawn)
     base = if wanted is :trip(_) { 1 } else { state.last_revision }
-    sent = SentEdit { author: person(author.name), at: Moment.epoch(), base, wanted, note: "" }
-    saved = state.save_edit("medic ann", sent) catch _ { continue }
+    saved = state.save_edit("medic ann", base, wanted, stamp_of(author.name)) catch _ { continue }
     if drawn is :cancel(_) | :move(_, _) { accepted.push((author.name, saved.revision)) }
   }
 

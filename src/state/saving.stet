@@ -30,10 +30,14 @@ pub fn State.merged(self, rotation: Str, base: Int, wanted: Edit) -> Changed {
   }
 }
 
-// `base` is the revision that its author was looking at.
-pub data SentEdit { author: Person, at: Moment, base: Int, wanted: Edit, note: Note }
+// Who sent an edit, when and why. It goes on each revision that the edit makes.
+pub data Stamp { author: Person, at: Moment, note: Note }
 
-// Each returned exception comes with its id, which is the revision that made it.
+// One revision that's ready to be saved. An edit of a job may have many.
+pub data Share { rotation: Text, made: Edit, changed: Changed }
+
+// `revision` is the last that the edit made. Each returned exception comes with its id, which is
+// the revision that made it.
 pub type SavedEdit { pub readonly revision: Int, pub readonly returned: List<(Int, Returned)> }
   // They're listed by id.
   claim every j in 0..@returned.size {
@@ -45,21 +49,27 @@ fn SavedEdit.new(revision: Int, take returned: List<(Int, Returned)>) -> SavedEd
   SavedEdit { revision, returned }
 }
 
-// Merges an edit, adds the result to the history, and returns the exceptions that it sets aside.
-pub fn State.save_edit(edit self, rotation: Str, sent: SentEdit) -> SavedEdit {
+// Merges an edit of one rotation, and saves it. `base` is the revision that its author saw.
+pub fn State.save_edit(
+  edit self,
+  rotation: Str,
+  base: Int,
+  wanted: Edit,
+  stamp: Stamp,
+) -> SavedEdit {
   // What's saved is what `merge` made, under the number that it was given.
   claim if succeeds {
     @history.row((rotation, result.revision)) is some(row)
-      and row.author == sent.author
-      and row.made_by == sent.wanted
+      and row.author == stamp.author
+      and row.made_by == wanted
       and identical(
         row.schedule,
-        merge((old self).timeline(rotation, sent.base), sent.wanted, result.revision).schedule,
+        merge((old self).timeline(rotation, base), wanted, result.revision).schedule,
       )
   }
 
   // A cancel or a move is on a trip in its author's name, or is back with them.
-  claim if succeeds and sent.wanted is :trip(TripEdit { override: some(override), .. }) {
+  claim if succeeds and wanted is :trip(TripEdit { override: some(override), .. }) {
     @is_with_author(rotation, result.revision)
       or (@history.row((rotation, result.revision)) is some(row)
         and any _, exception in row.schedule.exceptions {
@@ -67,46 +77,29 @@ pub fn State.save_edit(edit self, rotation: Str, sent: SentEdit) -> SavedEdit {
         })
   }
 
-  SentEdit { author, at, base, wanted, note } = sent
-  changed = @merged(rotation, base, wanted)
+  share = Share { rotation, made: wanted, changed: @merged(rotation, base, wanted) }
   spec was = @current(rotation).schedule
-  spec merged = changed.schedule
-  revision = @add_revision(rotation, Revision {
-    author,
-    at,
-    made_by: wanted,
-    note,
-    schedule: changed.schedule,
-  })
-
-  returned = @give_back(rotation, changed, author.id, lost_at: revision)
+  spec merged = share.changed.schedule
+  saved = @save_together([share], stamp)
 
   // The rule that no exception is lost has two cases. An edit of the pattern loses none.
   prove if wanted is :pattern(_) { @count_lost(rotation, was, merged) == 0 }
 
   // An edit of a trip replaces at most one.
   prove @count_lost(rotation, was, merged) <= 1
-  SavedEdit(revision, returned)
+  saved
 }
 
-// One of the revisions that an edit of a job makes.
-pub data Share { rotation: Text, made: Edit, changed: Changed }
-
-// Gives each share the next revision. Returns the last of those, and the returned exceptions by id.
-pub fn State.save_together(
-  edit self,
-  shares: [Share],
-  author: Person,
-  at: Moment,
-  note: Note,
-) -> SavedEdit {
+// Gives each share the next revision, and sends back the exceptions that it sets aside. Every edit
+// is saved here.
+pub fn State.save_together(edit self, shares: [Share], stamp: Stamp) -> SavedEdit {
   // Every share is saved as it was planned, in order, in its author's name.
   spec before = old @last_revision
   claim result.revision == before + shares.size and @last_revision == result.revision
   claim every i, share in shares {
     @history.row((share.rotation, before + 1 + i)) is some(row)
-      and row.author == author
-      and row.note == note
+      and row.author == stamp.author
+      and row.note == stamp.note
       and row.made_by == share.made
       and identical(row.schedule, share.changed.schedule)
   }
@@ -131,10 +124,11 @@ pub fn State.save_together(
 
   claim every share in shares {
     if share.changed.replaced is some(orphan) {
-      @is_with_others(share.rotation, orphan.exception, author.id)
+      @is_with_others(share.rotation, orphan.exception, stamp.author.id)
     }
   }
 
+  Stamp { author, at, note } = stamp
   var returned = List<(Int, Returned)>()
   for Share { rotation, made, changed } in shares {
     spec earlier = self
