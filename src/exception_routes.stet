@@ -48,7 +48,8 @@ fn list_attached(_: Staff<Text>, request: Request, id: Str) -> AttachedList {
   })
 }
 
-// `planned` is the dates of the trip that it lost, and `lost_at` is the revision that returned it.
+// An exception that lost its trip, or that someone else replaced or removed. `planned` is the
+// dates that the pattern gave that trip then, and `lost_at` is the revision that returned it.
 pub data ReturnedView {
   id: Int,
   rotation: Text,

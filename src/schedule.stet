@@ -15,6 +15,14 @@ pub fn Exception.is_from(self, revision: Int) -> Bool {
   @revision == revision or @repeats.has(revision)
 }
 
+// Returns every edit that asked for it, oldest first.
+pub fn Exception.revisions(self) -> List<Int> {
+  // The code that returns exceptions and the rule that checks it both rely on this.
+  claim every made_at: Int { result.has(made_at) == @is_from(made_at) }
+
+  [@revision] + @repeats
+}
+
 // Whether `now` is still this exception, with all of its authors and perhaps more.
 pub fn Exception.is_kept_in(self, now: read Exception?) -> Bool {
   now is some(kept)

@@ -115,8 +115,8 @@ fn broken_by(
   tx.broken_rule.map(failure => "{failure}")
 }
 
-test "an exception that loses its trip goes back to its author" {
-  rule = "an exception that loses its trip goes back to its author"
+test "an exception that loses its trip or is replaced goes back to its authors" {
+  rule = "an exception that loses its trip or is replaced goes back to its authors"
   one_left = canceled([(1, 2)])
   expect broken_by(end_all, one_left, [("dev", 3)]) is none
   expect broken_by(end_all, canceled([(1, 2), (7, 3)])) is none

@@ -9,8 +9,11 @@ fn State.give_back(
   sender: Str,
   lost_at: Int,
 ) -> List<(Int, Returned)> {
-  claim every orphan in changed.orphans { @is_with_authors(rotation, orphan.exception) }
-  claim if changed.replaced is some(orphan) { @is_with_others(rotation, orphan.exception, sender) }
+  claim every orphan in changed.orphans { @is_given_back(rotation, orphan.exception) }
+  claim if changed.replaced is some(orphan) {
+    @is_given_back(rotation, orphan.exception, left_out: sender)
+  }
+
   claim @only_returned_more(old self)
 
   var sent = List<(Int, Returned)>()
@@ -29,19 +32,15 @@ fn State.give_to_authors(
   lost_at: Int,
   left_out: Str? = none,
 ) -> List<(Int, Returned)> {
-  claim match left_out {
-    none => @is_with_authors(rotation, orphan.exception)
-    some(sender) => @is_with_others(rotation, orphan.exception, sender)
-  }
-
+  claim @is_given_back(rotation, orphan.exception, left_out)
   claim @only_returned_more(old self)
 
   var sent = List<(Int, Returned)>()
   returned = Returned { rotation, meant: orphan.meant, lost_at }
-  revisions = [orphan.exception.revision] + orphan.exception.repeats
+  revisions = orphan.exception.revisions()
   for at, made_at in revisions {
     invariant every done in revisions[..at] {
-      @is_with_author(rotation, done)
+      @is_waiting(rotation, done)
         or (left_out is some(sender) and @author_at(rotation, done) == sender)
     }
 
@@ -66,20 +65,16 @@ fn State.author_at(self, rotation: Str, revision: Int) -> Text? {
 }
 
 // Whether the exception that was made at this revision is waiting for the member who made it.
-fn State.is_with_author(self, rotation: Str, made_at: Int) -> Bool {
+fn State.is_waiting(self, rotation: Str, made_at: Int) -> Bool {
   author = @author_at(rotation, made_at) else return false
   @returned.get((author, made_at)) is some(row) and row.rotation == rotation
 }
 
-fn State.is_with_authors(self, rotation: Str, exception: Exception) -> Bool {
-  @is_with_author(rotation, exception.revision)
-    and exception.repeats.all(made_at => @is_with_author(rotation, made_at))
-}
-
-// Whether it's waiting for each of its authors but `sender`, who is a member's id.
-fn State.is_with_others(self, rotation: Str, exception: Exception, sender: Str) -> Bool {
-  ([exception.revision] + exception.repeats).all(made_at => {
-    @author_at(rotation, made_at) == sender or @is_with_author(rotation, made_at)
+// Whether it's waiting for each of its authors, except perhaps the member whose id is `left_out`.
+fn State.is_given_back(self, rotation: Str, exception: Exception, left_out: Str? = none) -> Bool {
+  exception.revisions().all(made_at => {
+    @is_waiting(rotation, made_at)
+      or (left_out is some(sender) and @author_at(rotation, made_at) == sender)
   })
 }
 
@@ -87,7 +82,7 @@ fn State.is_with_others(self, rotation: Str, exception: Exception, sender: Str) 
 // their trip's number, so that's tried first.
 fn State.count_lost(self, rotation: Str, was: Schedule, now: Schedule) -> Int {
   claim (result == 0) == every _, exception in was.exceptions {
-    now.has_exception(exception) or @is_with_authors(rotation, exception)
+    now.has_exception(exception) or @is_given_back(rotation, exception)
   }
 
   claim every edited: TripNumber {
@@ -97,7 +92,7 @@ fn State.count_lost(self, rotation: Str, was: Schedule, now: Schedule) -> Int {
   var lost = 0
   for trip, exception in was.exceptions {
     is_kept = now.exceptions.get(trip) == exception or now.has_exception(exception)
-    if not is_kept and not @is_with_authors(rotation, exception) { lost += 1 }
+    if not is_kept and not @is_given_back(rotation, exception) { lost += 1 }
   }
 
   lost
@@ -114,7 +109,7 @@ pub spec fn State.loses_nothing_in(self, rotation: Str, changed: Changed) -> Boo
 }
 
 // Adding rows takes no returned exception from its authors.
-proof fn stays_with_authors(before: State, after: State, rotation: Str, exception: Exception) {
+proof fn stays_given_back(before: State, after: State, rotation: Str, exception: Exception) {
   require every key: (Text, Int) {
     if before.history.row(key) is some(row) { after.history.row(key)?.author == row.author }
   }
@@ -123,13 +118,11 @@ proof fn stays_with_authors(before: State, after: State, rotation: Str, exceptio
     if before.returned.row(key) is some(row) { after.returned.row(key) == row }
   }
 
-  claim if before.is_with_authors(rotation, exception) {
-    after.is_with_authors(rotation, exception)
-  }
+  claim if before.is_given_back(rotation, exception) { after.is_given_back(rotation, exception) }
 
   claim every sender: Text {
-    if before.is_with_others(rotation, exception, sender) {
-      after.is_with_others(rotation, exception, sender)
+    if before.is_given_back(rotation, exception, left_out: sender) {
+      after.is_given_back(rotation, exception, left_out: sender)
     }
   }
 }

@@ -32,12 +32,14 @@ pub State is saved_state.Stored {
       if revision.made_by is not some(:trip(_)) { return lost == 0 }
       lost <= 1 and was.schedule.exceptions.all((trip, exception) => {
         exception.is_kept_in(revision.schedule.exceptions.get(trip))
-          or after.is_with_others(id, exception, revision.author.id)
+          or after.is_given_back(id, exception, left_out: revision.author.id)
       })
     })
 
-    kept_exceptions =
-      tx.keeps_rule("an exception that loses its trip goes back to its author", none_lost)
+    kept_exceptions = tx.keeps_rule(
+      "an exception that loses its trip or is replaced goes back to its authors",
+      none_lost,
+    )
     proved require kept_exceptions
 
     // A cancel or a move is kept in its author's name, even if it comes too late for its trip, or
@@ -47,7 +49,7 @@ pub State is saved_state.Stored {
       some(:trip(TripEdit { override: some(override), .. })) = revision.made_by else return true
       revision.schedule.exceptions.any(
         (_, exception) => exception.override == override and exception.is_from(number)
-      ) or after.is_with_author(id, number)
+      ) or after.is_waiting(id, number)
     })
 
     kept_new = tx.keeps_rule("a new exception is attached or returned", none_dropped)

@@ -70,7 +70,7 @@ pub fn State.save_edit(
 
   // A cancel or a move is on a trip in its author's name, or is back with them.
   claim if succeeds and wanted is :trip(TripEdit { override: some(override), .. }) {
-    @is_with_author(rotation, result.revision)
+    @is_waiting(rotation, result.revision)
       or (@history.row((rotation, result.revision)) is some(row)
         and any _, exception in row.schedule.exceptions {
           exception.override == override and exception.is_from(result.revision)
@@ -119,12 +119,12 @@ pub fn State.save_together(edit self, shares: [Share], stamp: Stamp) -> SavedEdi
   }
 
   claim every share in shares {
-    every orphan in share.changed.orphans { @is_with_authors(share.rotation, orphan.exception) }
+    every orphan in share.changed.orphans { @is_given_back(share.rotation, orphan.exception) }
   }
 
   claim every share in shares {
     if share.changed.replaced is some(orphan) {
-      @is_with_others(share.rotation, orphan.exception, stamp.author.id)
+      @is_given_back(share.rotation, orphan.exception, left_out: stamp.author.id)
     }
   }
 
@@ -142,17 +142,17 @@ pub fn State.save_together(edit self, shares: [Share], stamp: Stamp) -> SavedEdi
 
     returned += @give_back(rotation, changed, author.id, lost_at: revision)
     prove every id: Text, exception: Exception {
-      if earlier.is_with_authors(id, exception) { @is_with_authors(id, exception) }
+      if earlier.is_given_back(id, exception) { @is_given_back(id, exception) }
     } by {
-      stays_with_authors(earlier, self, id, exception)
+      stays_given_back(earlier, self, id, exception)
     }
 
     prove every id: Text, exception: Exception {
-      if earlier.is_with_others(id, exception, author.id) {
-        @is_with_others(id, exception, author.id)
+      if earlier.is_given_back(id, exception, left_out: author.id) {
+        @is_given_back(id, exception, left_out: author.id)
       }
     } by {
-      stays_with_authors(earlier, self, id, exception)
+      stays_given_back(earlier, self, id, exception)
     }
   }
 
