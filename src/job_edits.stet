@@ -1,17 +1,15 @@
 // One edit of the pattern, made in several of a job's rotations at once.
 import error
-import ./days { CalendarDay, Day, Span }
+import ./days { CalendarDay, Day, latest_day, Span }
 import ./duty { Duty }
-import ./edits { is_merge_of, PatternEdit }
-import ./pattern { goes_on_until, Shift, TripNumber, turn_is_taken }
+import ./edits { is_merge_of, PatternEdit, TripEdit }
+import ./pattern { goes_on_until, Length, Shift, Trip, TripNumber, turn_is_taken }
 import ./refusals { Refusal, RefusedBy }
-import ./relief {
-  is_move_of, move_after, move_changes_one_trip, Outgoing, outgoing_among, PlannedShift,
-  schedule_after,
-}
-import ./schedule { Changed, Schedule }
+import ./schedule { Changed, Exception, Schedule }
 import ./state { Share, State }
 import ./turns { changes_for, has_left_by }
+
+part job_edits/relief, job_edits/relief_proofs
 
 // `base` is a revision of any of the job's rotations. With no `rotations`, they're all chosen.
 pub data JobEdit {
@@ -54,64 +52,6 @@ spec fn keeps_days_before(from: Int, state: State, share: Share) -> Bool {
   state.schedule_of(share.rotation) is some(was) and every day: Day {
     if day < from { share.changed.schedule.is_at_sea(day) == was.is_at_sea(day) }
   }
-}
-
-// A rotation that a shift skips counts as shifted, since it has no trips to move.
-spec fn shifts_all_chosen(state: State, sent: JobEdit, shares: [Share]) -> Bool {
-  PatternEdit { from, change: :shift(days) } = sent.wanted else return true
-  every id: Text {
-    if sent.chooses(state, id) and state.schedule_of(id) is some(was) {
-      schedule_after(state, shares, id) is some(now) and now.is_shift_of(was, from, days)
-    }
-  }
-}
-
-// Returns the move that keeps the outgoing worker aboard until relieved, if the edit has one.
-fn plan_move(state: State, sent: JobEdit, shares: [Share]) -> Share? {
-  proved require shifts_all_chosen(state, sent, shares)
-  proved require every share in shares { keeps_days_before(sent.wanted.from, state, share) }
-
-  // There's a move just if it's asked for, the shift has some days, and a chosen trip is outgoing.
-  claim if succeeds {
-    if sent.until_relieved and sent.wanted.change is :shift(days) and days != 0 {
-      state.duties_in(sent.job) returns in_job
-        and chosen(in_job, sent.rotations) returns duties
-        and match outgoing_among(duties, sent.wanted.from) {
-          none => result is none
-          some(outgoing) => result is some(move)
-            and move.rotation == duties[outgoing.at].rotation
-            and is_move_of(outgoing.trip, move, state, PlannedShift {
-              base: sent.base,
-              from: sent.wanted.from,
-              days,
-              shares,
-            })
-        }
-    } else {
-      result is none
-    }
-  }
-
-  claim if succeeds and result is some(move) { keeps_days_before(sent.wanted.from, state, move) }
-  claim if succeeds and result is some(move) and state.schedule_of(move.rotation) is some(was) {
-    move.made is :trip(made)
-      and move.changed.schedule.keeps_all_but(made.trip, was)
-      and move.changed.accounts_for(was)
-  }
-
-  PatternEdit { from, change: :shift(days) } = sent.wanted else return none
-  if not sent.until_relieved or days == 0 { return none }
-  duties = chosen(state.duties_in(sent.job), sent.rotations)
-  Outgoing { at, trip } = try outgoing_among(duties, from)
-  Duty { rotation, worker, .. } = duties[at]
-  shift = PlannedShift { base: sent.base, from, days, shares }
-  move = move_after(state, shift, rotation, trip) catch Refusal(reason) {
-    fail RefusedBy { rotation, worker, reason }
-  }
-
-  prove state.schedule_of(rotation) is some(was) and identical(was, duties[at].schedule)
-  proof move_changes_one_trip(trip, move, state, shift, duties[at].schedule)
-  move
 }
 
 // Returns what the action makes of each rotation that isn't skipped, oldest first.
@@ -319,117 +259,4 @@ fn outcome(state: State, rotation: Str, base: Size, made: PatternEdit) -> Outcom
   } else {
     :refused(:over_limits)
   }
-}
-
-// Whether the trip is at sea on the day before `from`, shares no day with another, and nobody has
-// an exception.
-spec fn is_alone_aboard(aboard: Outgoing, duties: [Duty], from: Int) -> Bool {
-  Span { start, end } = aboard.trip.span
-  aboard.at < duties.size
-    and duties[aboard.at].schedule.span_of(aboard.trip.number) == aboard.trip.span
-    and start < from <= end
-    and every at, duty in duties {
-      every trip: TripNumber {
-        not duty.schedule.exceptions.has(trip)
-          and if duty.schedule.span_of(trip) is some(span) {
-            span.end <= start
-              or end <= span.start
-              or (at == aboard.at and trip == aboard.trip.number)
-          }
-      }
-    }
-}
-
-// Where partners were back to back with no exceptions, `until_relieved` leaves no gap and no double
-// coverage. Whoever is aboard stays there alone until the new crew change. Each day from then on
-// has just the trips of the day that it was shifted from.
-pub proof fn partners_stay_back_to_back(
-  state: State,
-  sent: JobEdit,
-  days: Shift,
-  shares: List<Share>,
-  duties: List<Duty>,
-  aboard: Outgoing,
-  at: Size,
-) {
-  require sent.until_relieved, sent.wanted.change == :shift(days), at < duties.size
-  require plan(state, sent) returns planned and identical(planned, shares)
-  require state.duties_in(sent.job) returns in_job
-    and chosen(in_job, sent.rotations) returns partners
-    and identical(partners, duties)
-  require is_alone_aboard(aboard, duties, sent.wanted.from)
-  claim if state.schedule_of(duties[at].rotation) is some(was) {
-    schedule_after(state, shares, duties[at].rotation) is some(now)
-      and every trip: TripNumber, day: Int {
-        if day >= aboard.trip.span.end + days {
-          now.sails(trip, day) == was.sails(trip, day - days)
-        } else if day >= aboard.trip.span.start {
-          now.sails(trip, day) == (at == aboard.at and trip == aboard.trip.number)
-        }
-      }
-  }
-
-  (id, from) = (duties[at].rotation, sent.wanted.from)
-  Span { start, end } = aboard.trip.span
-  if plan_patterns(state, sent) returns shifts
-      and plan_move(state, sent, shifts) returns move
-      and state.schedule_of(id) is some(before)
-      and schedule_after(state, shifts, id) is some(shifted) {
-    prove sent.chooses(state, id)
-    prove shifted.is_shift_of(before, from, days)
-    prove identical(before, duties[at].schedule)
-    shift = PlannedShift { base: sent.base, from, days, shares: shifts }
-    if days != 0 {
-      prove outgoing_among(duties, from) == aboard
-      prove move is some(last)
-        and last.rotation == duties[aboard.at].rotation
-        and is_move_of(aboard.trip, last, state, shift)
-    }
-
-    prove from <= end + days
-    prove (at == aboard.at) == (id == duties[aboard.at].rotation)
-    if schedule_after(state, shares, id) is some(after) {
-      prove if move is some(last) and at == aboard.at {
-        identical(after, last.changed.schedule)
-      } else {
-        identical(after, shifted)
-      }
-
-      prove every trip: TripNumber, day: Int {
-        is_outgoing = at == aboard.at and trip == aboard.trip.number
-        after.sails(trip, day)
-          == if is_outgoing { start <= day < end + days } else { shifted.sails(trip, day) }
-      }
-
-      // Every other trip was home before the outgoing one left, or is shifted with its end.
-      prove every trip: TripNumber, day: Int {
-        if day >= start and not (at == aboard.at and trip == aboard.trip.number) {
-          shifted.sails(trip, day) == (day >= end + days and before.sails(trip, day - days))
-        }
-      } by {
-        other_trip_stays_clear(before, shifted, from, days, aboard.trip.span, trip, day)
-      }
-    }
-  }
-}
-
-proof fn other_trip_stays_clear(
-  was: Schedule,
-  shifted: Schedule,
-  from: Int,
-  days: Int,
-  outgoing: Span,
-  trip: TripNumber,
-  day: Int,
-) {
-  require shifted.is_shift_of(was, from, days), not was.exceptions.has(trip)
-  require outgoing.start < from,
-    from <= outgoing.end,
-    from <= outgoing.end + days,
-    day >= outgoing.start
-  require if was.span_of(trip) is some(span) {
-    span.end <= outgoing.start or outgoing.end <= span.start
-  }
-
-  claim shifted.sails(trip, day) == (day >= outgoing.end + days and was.sails(trip, day - days))
 }

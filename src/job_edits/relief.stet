@@ -1,18 +1,71 @@
-// How a job's shift keeps the outgoing worker aboard until their relief arrives.
-import ./days { CalendarDay, Day, latest_day, Span }
-import ./duty { Duty }
-import ./edits { TripEdit }
-import ./pattern { Length, Shift, Trip, TripNumber }
-import ./refusals { Refusal }
-import ./schedule { Changed, Exception, Schedule }
-import ./state { Share, State }
+// How a job's shift with `until_relieved` keeps the outgoing worker aboard until their relief
+// arrives.
+part of job_edits
+
+// Returns the move that keeps the outgoing worker aboard until relieved, if the edit has one.
+fn plan_move(state: State, sent: JobEdit, shares: [Share]) -> Share? {
+  proved require shifts_all_chosen(state, sent, shares)
+  proved require every share in shares { keeps_days_before(sent.wanted.from, state, share) }
+
+  // There's a move just if it's asked for, the shift has some days, and a chosen trip is outgoing.
+  claim if succeeds {
+    if sent.until_relieved and sent.wanted.change is :shift(days) and days != 0 {
+      state.duties_in(sent.job) returns in_job
+        and chosen(in_job, sent.rotations) returns duties
+        and match outgoing_among(duties, sent.wanted.from) {
+          none => result is none
+          some(outgoing) => result is some(move)
+            and move.rotation == duties[outgoing.at].rotation
+            and is_move_of(outgoing.trip, move, state, PlannedShift {
+              base: sent.base,
+              from: sent.wanted.from,
+              days,
+              shares,
+            })
+        }
+    } else {
+      result is none
+    }
+  }
+
+  claim if succeeds and result is some(move) { keeps_days_before(sent.wanted.from, state, move) }
+  claim if succeeds and result is some(move) and state.schedule_of(move.rotation) is some(was) {
+    move.made is :trip(made)
+      and move.changed.schedule.keeps_all_but(made.trip, was)
+      and move.changed.accounts_for(was)
+  }
+
+  PatternEdit { from, change: :shift(days) } = sent.wanted else return none
+  if not sent.until_relieved or days == 0 { return none }
+  duties = chosen(state.duties_in(sent.job), sent.rotations)
+  Outgoing { at, trip } = try outgoing_among(duties, from)
+  Duty { rotation, worker, .. } = duties[at]
+  shift = PlannedShift { base: sent.base, from, days, shares }
+  move = move_after(state, shift, rotation, trip) catch Refusal(reason) {
+    fail RefusedBy { rotation, worker, reason }
+  }
+
+  prove state.schedule_of(rotation) is some(was) and identical(was, duties[at].schedule)
+  proof move_changes_one_trip(trip, move, state, shift, duties[at].schedule)
+  move
+}
+
+// A rotation that a shift skips counts as shifted, since it has no trips to move.
+spec fn shifts_all_chosen(state: State, sent: JobEdit, shares: [Share]) -> Bool {
+  PatternEdit { from, change: :shift(days) } = sent.wanted else return true
+  every id: Text {
+    if sent.chooses(state, id) and state.schedule_of(id) is some(was) {
+      schedule_after(state, shares, id) is some(now) and now.is_shift_of(was, from, days)
+    }
+  }
+}
 
 // `at` is the position of the trip's rotation.
-pub data Outgoing { at: Size, trip: Trip }
+data Outgoing { at: Size, trip: Trip }
 
 // Of the trips that leave before `from`, returns the last to come home. The duties are oldest
 // first.
-pub fn outgoing_among(duties: [Duty], from: CalendarDay) -> Outgoing? {
+fn outgoing_among(duties: [Duty], from: CalendarDay) -> Outgoing? {
   claim if result is some(found) {
     found.at < duties.size
       and duties[found.at].schedule.span_of(found.trip.number) == found.trip.span
@@ -63,10 +116,10 @@ fn last_home(schedule: Schedule, from: CalendarDay) -> Trip? {
 }
 
 // A job's shift that hasn't been saved yet.
-pub data PlannedShift { base: Int, from: CalendarDay, days: Shift, shares: [Share] }
+data PlannedShift { base: Int, from: CalendarDay, days: Shift, shares: [Share] }
 
 // A rotation's schedule once these shares are saved.
-pub spec fn schedule_after(state: State, shares: [Share], rotation: Str) -> Schedule? {
+spec fn schedule_after(state: State, shares: [Share], rotation: Str) -> Schedule? {
   last =
     shares.last_where(share => share.rotation == rotation) else return state.schedule_of(rotation)
   last.changed.schedule
@@ -75,7 +128,7 @@ pub spec fn schedule_after(state: State, shares: [Share], rotation: Str) -> Sche
 // Whether the share moves the trip's last day by the shift's days, under the next revision, and
 // changes no other trip and no day before the shift's date. It sets aside any exception that it
 // replaces.
-pub spec fn is_move_of(trip: Trip, share: Share, state: State, shift: PlannedShift) -> Bool {
+spec fn is_move_of(trip: Trip, share: Share, state: State, shift: PlannedShift) -> Bool {
   :trip(TripEdit { trip: number, override: some(:moved(span)) }) = share.made else return false
   shifted = schedule_after(state, shift.shares, share.rotation) else return false
   Changed { schedule, orphans, replaced } = share.changed
@@ -96,7 +149,7 @@ pub spec fn is_move_of(trip: Trip, share: Share, state: State, shift: PlannedShi
 }
 
 // Returns the move of the outgoing trip's last day, which is saved straight after the shift.
-pub fn move_after(state: State, shift: PlannedShift, rotation: Str, trip: Trip) -> Share {
+fn move_after(state: State, shift: PlannedShift, rotation: Str, trip: Trip) -> Share {
   claim if succeeds {
     result.rotation == rotation and is_move_of(trip, result, state, shift)
   }
@@ -146,27 +199,4 @@ fn relieved(was: Span, days: Shift) -> Span? {
   end = was.end + days
   if Length.of(end - was.start) is none or end - 1 > latest_day { return none }
   Span { ..was, end }
-}
-
-// What a shift and its move do to the outgoing trip's rotation, which had the schedule `was`.
-pub proof fn move_changes_one_trip(
-  trip: Trip,
-  move: Share,
-  state: State,
-  shift: PlannedShift,
-  was: Schedule,
-) {
-  require is_move_of(trip, move, state, shift)
-  require was.span_of(trip.number) == trip.span, trip.span.start < shift.from
-  require schedule_after(state, shift.shares, move.rotation) is some(shifted)
-    and shifted.is_shift_of(was, shift.from, shift.days)
-    and every day: Day {
-      if day < shift.from { shifted.is_at_sea(day) == was.is_at_sea(day) }
-    }
-
-  claim move.changed.schedule.keeps_all_but(trip.number, was)
-  claim move.changed.accounts_for(was)
-  claim every day: Day {
-    if day < shift.from { move.changed.schedule.is_at_sea(day) == was.is_at_sea(day) }
-  }
 }

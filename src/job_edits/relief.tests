@@ -1,5 +1,5 @@
-import ./samples { day, medic, span }
-import ./schedule { Override }
+import ../samples { day, medic, span }
+import ../schedule { Override }
 
 fn outgoing(at: Size, number: TripNumber, start: Int, end: Int) -> Outgoing {
   Outgoing { at, trip: Trip { number, span: span(start, end) } }
