@@ -157,6 +157,17 @@ fn plan_patterns(state: State, sent: JobEdit) -> List<Share> {
 
   if shares.is_empty() { fail Refusal.no_trips }
 
+  // An end skips no rotation, and ends each one.
+  prove every id: Text {
+    if change is :end and sent.chooses(state, id) {
+      any share in shares { share.rotation == id }
+    }
+  }
+
+  prove every share in shares {
+    if change is :end { share.changed.schedule.ends_by(from) }
+  }
+
   prove shifts_all_chosen(state, sent, shares) by {
     prove every id: Text {
       if sent.chooses(state, id) and state.schedule_of(id) is some(was) {
@@ -245,8 +256,13 @@ fn outcome(state: State, rotation: Str, base: Size, made: PatternEdit) -> Outcom
     }
   }
 
+  claim if succeeds and result is :edited(changed) and made.change is :end {
+    changed.schedule.ends_by(made.from)
+  }
+
   claim if succeeds and result is :skipped {
     state.current(rotation).schedule.pattern.first_trip_from(made.from) is none
+      and made.change is not :end
   }
 
   seen = state.as_of(rotation, base) else return :refused(:pattern_edited)

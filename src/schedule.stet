@@ -16,11 +16,11 @@ pub fn Exception.is_from(self, revision: Int) -> Bool {
 }
 
 // Returns every edit that asked for it, oldest first.
-pub fn Exception.revisions(self) -> List<Int> {
-  // The code that returns exceptions and the rule that checks it both rely on this.
-  claim every made_at: Int { result.has(made_at) == @is_from(made_at) }
+pub fn Exception.revisions(self) -> List<Int> { [@revision] + @repeats }
 
-  [@revision] + @repeats
+// Tests each of those. It builds no list, which a proof couldn't assume would fit in memory.
+pub fn Exception.all_revisions(self, passes: fn(Int) -> Bool) -> Bool {
+  passes(@revision) and @repeats.all(made_at => passes(made_at))
 }
 
 // Whether `now` is still this exception, with all of its authors and perhaps more.

@@ -72,7 +72,7 @@ fn State.is_waiting(self, rotation: Str, made_at: Int) -> Bool {
 
 // Whether it's waiting for each of its authors, except perhaps the member whose id is `left_out`.
 fn State.is_given_back(self, rotation: Str, exception: Exception, left_out: Str? = none) -> Bool {
-  exception.revisions().all(made_at => {
+  exception.all_revisions(made_at => {
     @is_waiting(rotation, made_at)
       or (left_out is some(sender) and @author_at(rotation, made_at) == sender)
   })
