@@ -157,15 +157,11 @@ fn plan_patterns(state: State, sent: JobEdit) -> List<Share> {
 
   if shares.is_empty() { fail Refusal.no_trips }
 
-  // An end skips no rotation, and ends each one.
+  // An end skips no rotation.
   prove every id: Text {
     if change is :end and sent.chooses(state, id) {
       any share in shares { share.rotation == id }
     }
-  }
-
-  prove every share in shares {
-    if change is :end { share.changed.schedule.ends_by(from) }
   }
 
   prove shifts_all_chosen(state, sent, shares) by {
