@@ -52,7 +52,8 @@ Editing from an old revision
   cancel or a move is returned at once, and a restore is refused (`trip_gone`).
 - If someone has since given that trip another exception, the edit is refused (`trip_edited`),
   unless it asks for the same thing.
-- Edits apply in the order they arrive, but these collide with an unseen edit (`pattern_edited`):
+- Edits apply in the order they arrive. But these collide with an unseen edit, and are refused
+  (`pattern_edited`) even if they would change nothing:
   - After a shift: a shift or a job's rhythm from the same trip, any rhythm from an earlier trip, and
     any edit of the pattern but a split if the shift took a trip across its date.
   - After a rhythm: a rhythm from the same trip or an earlier one. So does an end or a shift, if the

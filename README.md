@@ -1,38 +1,81 @@
 # Offshore Rotation Pattern Editor
 
-An HTTP service where coordinators edit repeating crew rotations: one trip, every trip from a date
-onward, or the entire pattern. It merges their edits, keeps each exception on the trip that it meant
-or returns it to its author, and reports gaps, double coverage, short rests and workers who are in two
-jobs at once. A job's partners can be edited together, with a preview. Workers fetch their own changed
-dates. NOTES.md has the finer rules.
+Offshore crews work repeating stretches at sea and at home, usually taking turns with a partner. This
+HTTP service lets coordinators plan those stretches and change them, even at the same time, without
+losing each other's work. It reports the days that are left uncovered, and workers fetch their own
+changed dates from it. NOTES.md has the finer rules.
+
+## Its terms
+- A **job** is a position, such as a rig's medic, that needs exactly one person at sea each day.
+- A **trip** is one stretch of days at sea.
+- A **rotation** is one worker's trips in one job. The workers who share a job are **partners**.
+- A **rhythm** is a number of days at sea and then at home. 14/14 is two weeks of each.
+- A **pattern** plans a rotation's numbered trips, by repeating a rhythm from a first day. An edit from
+  a date may cut it into **parts**, each with its own first day and rhythm.
+- An **exception** cancels one trip, or moves it to dates of its own. It stays with that trip when the
+  pattern changes. If the trip goes, or someone else replaces the exception, it's **returned** to a list
+  that its author reads.
+- A **revision** is a rotation as it was created, or as an edit left it. All rotations share one series
+  of revision numbers, so a rotation's own numbers may skip.
+- An edit's **base** is the revision that its author was looking at. The rotation's later edits are
+  **unseen**, and the service merges the new edit with them.
+- A job's **report** lists its **gaps**, when nobody is at sea, and its **double coverage**, when two or
+  more are. It also has **short rests**, which are under the job's minimum of days at home, and **double
+  bookings**, when a worker is at sea in another job too.
 
 ## Running it
     stet build
     ADMIN_NAME=admin ADMIN_PASSWORD='a long password' tmp/main
 
-It listens on `HOST` and `PORT` (127.0.0.1:8080), and saves its data in `DATA` (data/). Every
-revision stays in memory too: a rotation that's at all of its limits takes about 300 MB. Once a
-job's rhythm has been saved, a build that doesn't have edits of jobs can't open the data.
+It listens on `HOST` and `PORT` (127.0.0.1:8080), and saves its data in `DATA` (data/). Whoever signs up
+is a worker. The admin appoints coordinators, and can do all that they can.
 
 **Beware of look-alike names.** Anyone may sign up under a free name, and "аnn" with a Cyrillic "а" is
 another account than "ann". Whoever holds an account sees its dates, so ask a worker for their
 account's exact name before you give them a rotation or appoint them.
 
-This cancels Ann's second trip. Then someone who hasn't seen that shifts her pattern by two days.
+### An example
+Run this in bash, against a server that has no data yet. Each `#` line is the reply to the command
+above it, and `…` stands for an id. First, Ann and Bob share a job, two weeks each:
 
-    api() { curl -s "127.0.0.1:8080$1" -H "Authorization: Bearer $2" ${3:+--json "$3"}; echo; }
+    api() {
+      curl -s "127.0.0.1:8080$1" -H "Authorization: Bearer $2" -H 'Content-Type: application/json' \
+        ${3:+-d} ${3:+"$3"}
+      echo
+    }
     field() { python3 -c "import json, sys; print(json.load(sys.stdin)['$1'])"; }
 
     ADMIN=$(api /login '' '{"name": "admin", "password": "a long password"}' | field token)
     ANN=$(api /join '' '{"name": "ann", "password": "another password"}' | field token)
+    BOB=$(api /join '' '{"name": "bob", "password": "a third password"}' | field token)
     JOB=$(api /jobs $ADMIN '{"name": "Medic", "min_rest_days": 7}' | field id)
-    ROTATION=$(api /jobs/$JOB/rotations $ADMIN \
-      '{"worker": "ann", "first_day": "2027-01-01", "days_at_sea": 14, "days_at_home": 14}' | field id)
+    ANNS=$(api /jobs/$JOB/rotations $ADMIN \
+      '{"worker": "ann", "first_day": "2027-01-05", "days_at_sea": 14, "days_at_home": 14}' | field id)
+    BOBS=$(api /jobs/$JOB/rotations $ADMIN \
+      '{"worker": "bob", "first_day": "2027-01-19", "days_at_sea": 14, "days_at_home": 14}' | field id)
 
-    api /rotations/$ROTATION/edits $ADMIN '{"base": 1, "action": {"type": "cancel", "trip": 2}}'
-    api /rotations/$ROTATION/edits $ADMIN '{"base": 1, "action": {"type": "shift", "days": 2}}'
-    api "/jobs/$JOB/report?from=2027-01-01&to=2027-03-31" $ADMIN
-    api "/me/changes?since=1&from=2027-01-01&to=2027-03-31" $ANN
+    MARCH='from=2027-03-01&to=2027-03-31'
+    api "/jobs/$JOB/report?$MARCH" $ADMIN
+    # {"gaps":[],"double_coverage":[],"short_rests":[],"double_booked":[]}
+
+Those rotations are revisions 1 and 2. Now cancel Ann's third trip, which is March 2–15:
+
+    api /rotations/$ANNS/edits $ADMIN '{"base": 1, "action": {"type": "cancel", "trip": 3}}'
+    # {"revision":3,"returned":[]}
+
+Someone who hasn't seen that delays both partners by two days from March 1, and keeps Bob aboard for
+those two days:
+
+    api /jobs/$JOB/edits $ADMIN \
+      '{"base": 2, "action": {"type": "shift", "from": "2027-03-01", "days": 2}, "until_relieved": true}'
+    # {"revision":6,"returned":[]}
+
+Ann's trip is still canceled, so its new dates are a gap. Bob sees just the days that changed for him:
+
+    api "/jobs/$JOB/report?$MARCH" $ADMIN
+    # {"gaps":[{"first_day":"2027-03-04","last_day":"2027-03-17"}],"double_coverage":[],"short_rests":[],"double_booked":[]}
+    api "/me/changes?since=2&$MARCH" $BOB
+    # {"revision":6,"items":[{"rotation":"…","job":"Medic","added":[{"first_day":"2027-03-02","last_day":"2027-03-03"},{"first_day":"2027-03-30","last_day":"2027-03-31"}],"removed":[{"first_day":"2027-03-16","last_day":"2027-03-17"}]}]}
 
 ## Routes
 | Who | Route | What it takes or gives |
@@ -58,6 +101,7 @@ This cancels Ann's second trip. Then someone who hasn't seen that shifts her pat
 Ranges of dates include both ends. Jobs, edits and returned exceptions come in pages, by `limit` and
 `cursor`. Send an `Idempotency-Key` header to make an edit safe to retry.
 
+### Edits
 An edit's `base` is the revision that you were looking at, and its `action` is one of these:
 
 | `type` | Fields | Edits |
@@ -73,9 +117,10 @@ refused (`trip_after_end`) while it would keep a trip that was moved to its date
 move that trip first. An end is saved even where it has no trips to drop, and never answers `no_trips`.
 
 An edit of a job is a `shift`, `rhythm`, `split` or `end` of all of its rotations, or of those whose ids
-are in `rotations`. One that would answer `no_trips` is skipped. If any other refuses, nothing is
-saved, and the message names it. A job's rhythm makes the partners take turns, so with 21/21 the second
-leaves 21 days after the first. A rhythm that they can't share evenly gets `uneven_turns`.
+are in `rotations`. One that would answer `no_trips`, because the edit reaches none of its trips, is
+skipped. If any other refuses, nothing is saved, and the message names it. A job's rhythm makes the
+partners take turns, so with 21/21 the second leaves 21 days after the first. A rhythm that they can't
+share evenly gets `uneven_turns`.
 
 A job's `shift` that has a `from` may be sent with `"until_relieved": true`, beside `base`. Whoever is
 aboard then comes home that many days later or earlier too. That's saved as an ordinary move of their
@@ -84,6 +129,8 @@ or end outside the calendar. It gets `changes_earlier_day` if the move would cha
 so choose a date no later than the worker's first day at home, old or new.
 
 ## Limits to know of
+- NOTES.md has the limits on dates and sizes. Every revision stays in memory, so a rotation that's at
+  all of its limits takes about 300 MB.
 - No password can be changed, and no admin demoted.
 - An `until_relieved` move keeps its dates through later edits, and is made even if the relief's trip
   doesn't shift. Check the preview for gaps.
@@ -92,132 +139,86 @@ so choose a date no later than the worker's first day at home, old or new.
 - An upgrade changes nothing that's saved. If an older build skipped a rotation in a job's end, or let a
   late shift delay an end, send that end again. An account that already has an `@` in its name can log
   in, but its owner has to sign up again to be given work.
+- Once a job's rhythm has been saved, a build that doesn't have edits of jobs can't open the data.
 
 ## What's proved
-The proofs start after a request is read, and stop before its reply is written. They take the store's
-word for how its tables behave. They're about calls that return: applying an edit of the pattern is
-proved not to panic, and the rest isn't. The rules about a pattern's end leave out one that runs out of
-its 100,000 trip numbers first, which happens only far past the calendar.
+`stet prove --thorough` checks the proofs. They start after a request is read, stop before its reply is
+written, and take the store's word for how its tables behave. They're about calls that return, and only
+applying an edit of the pattern is proved not to panic. Those about a pattern's end leave out one that
+runs out of its 100,000 trip numbers first, which happens only far past the calendar.
 
 **An edit of the pattern** (src/pattern.stet, src/schedule.stet)
-- An edit from a given date onward never changes whether the worker is at sea on an earlier day.
-- A canceled trip stays canceled when its pattern shifts, and a moved trip keeps its dates. Every
-  other trip that the shift reaches moves by just that much.
-- A split leaves exactly the same days at sea. An end drops the trips that it reaches, and a new
-  rhythm gives them the dates that NOTES.md describes.
-- Just after an end, no trip leaves on or after its date, moved or not. The pattern ends on that date,
-  or on its old end if that's earlier.
-- A new rhythm starts no trip on or after a pattern's end, and leaves that end where it was. That a
-  rotation created with `trips` ends after the last of them is only tested.
-- Each exception ends up on the trip that its own became, or is set aside for its author. It's set
-  aside only if that trip is gone, or another exception that meant it is there. A trip whose dates
-  didn't change keeps its exception.
-- It's refused only for one of these reasons:
-  - It reaches no trip, and isn't an end.
-  - A shift or a job's rhythm would start a trip before the edit's date, during the previous trip or
-    outside the calendar.
-  - A trip that was moved to before that date would be dropped, or would become the same trip as one
-    with another exception.
-  - An end would keep a trip that was moved to its date or later. The refusal has the lowest such trip.
+- An edit from a date never changes whether the worker is at sea on an earlier day.
+- A shift leaves canceled trips canceled and moved trips on their dates, and moves the others that it
+  reaches by just that much. A split leaves exactly the same days at sea.
+- Just after an end, no trip leaves on or after its date. A new rhythm gives trips the dates that
+  NOTES.md describes, and neither passes nor moves the pattern's end.
+- Each exception stays on the trip that its own became. It's set aside for its author only if that trip
+  is gone, or another exception that meant it is there.
+- It's refused only if it reaches no trip and isn't an end, or would start a trip too early or outside
+  the calendar, or for the sake of a trip that was moved to before its date or past its end.
 
 **Merging** (src/edits.stet), given the revision that the author saw and the edits since
+- An edit is merged exactly if it's valid and collides with no unseen edit, by the rules in NOTES.md.
+- An edit of a trip lands on the trip that its author meant, or is set aside for them if that's gone. It
+  changes no other trip, and replaces no exception that they haven't seen.
+- An end that holds still does after any edit, except a move or a shift by someone who has seen it. A
+  shift takes the pattern's end neither off nor past the date of an unseen end.
 
-An *unseen* edit is one that was saved in this rotation after the author's `base`.
-- An edit of a trip lands on the trip that its author's became, or is set aside for them if there's
-  none. It changes no other trip, and replaces no exception but the one that they saw there. If it
-  repeats that trip's exception, the earlier authors stay and this one is added. Otherwise that
-  exception is set aside, with the trip's planned dates.
-- It's accepted unless the trip wasn't in their revision or is past the calendar, it restores a trip
-  that's gone, it disagrees with an exception that they hadn't seen, or it moves a surviving trip to
-  the date of an unseen end or later.
-- An edit of the pattern is accepted exactly if it's valid today and collides with no unseen edit,
-  by the rule in NOTES.md. A new rhythm that's accepted straight after an unseen shift or rhythm
-  leaves that edit's first trip starting on the day that it was given.
-- An end or a shift is refused if an unseen rhythm changed how far an earlier trip is planned to run
-  past the edit's date.
-- If a pattern's trips all start before the date of an unseen end, they still do after the edit.
-  If no moved trip leaves on or after that date either, then no trip at all does afterward.
-- If a pattern ends by some date and no trip leaves on or after it, both are still so after any edit but
-  a move or a shift. They're still so after those too, if an end from that date is unseen.
-- A shift moves the pattern's end with the trips, but neither off nor past the date of an unseen end.
+**An edit of a job that's accepted** (src/job_edits.stet, src/turns.stet, src/state/saving.stet)
+- It edits every chosen rotation in which it reaches a trip, and none that wasn't chosen. An end ends
+  every chosen one. It's saved under consecutive revisions, and changes no day before its date.
+- The turns worked out for a rhythm are evenly spaced, in the order that NOTES.md gives. Its planned
+  trips leave no day of the calendar uncovered, from the first partner's start until one of those
+  patterns ends or reaches trip 100,000. A canceled or moved trip can still leave a gap.
+- `until_relieved` moves the outgoing trip's last day by just the shift's days, and no other trip.
+- Partners who were back to back still are after such a shift, if the outgoing trip has no handover days
+  and the chosen rotations have no exceptions at all. An earlier `until_relieved` move counts as one.
 
-**An edit of a job** (src/job_edits.stet, src/turns.stet, src/relief.stet, src/state.stet)
-- If it's accepted, it edits the pattern of every chosen rotation in which it reaches a trip, from that
-  date. An end ends every chosen rotation, and no other rotation is edited. A shift, a split or an end is
-  just the one that was sent.
-- Those edits are saved under consecutive revisions, in the order of the rotations' ids, and then any
-  move of the outgoing trip, all with their author and note. No other revision is added or changed.
-- It changes no day before its date, even by that move.
-- The turns worked out for a job's rhythm are evenly spaced, in the order that NOTES.md gives, and a
-  rhythm is found uneven exactly by the rule there. That each partner then gets their own turn, in the
-  rhythm that was sent, is only tested.
-- After a job's rhythm, its planned trips leave no day of the calendar uncovered, from the first
-  partner's start until one of those patterns ends or reaches its trip 100,000. A canceled or moved
-  trip can still leave a gap.
-- An accepted edit has a move exactly if it has `until_relieved`, shifts by some days, and has an
-  outgoing trip, by the rule in NOTES.md. The move changes that trip's last day by just those days,
-  and no other trip. The trip keeps 1 to 365 days and ends within the calendar.
-- Given the revision that its author saw, that move replaces no exception that they hadn't seen.
-- Partners who were back to back still are after a shift with `until_relieved`. Whoever was aboard on
-  the day before `from` stays until the new crew change, and the later trips all move together. This is
-  proved only if the outgoing trip has no handover days, and the chosen rotations have no exceptions
-  at all, even in the past. The move from an earlier `until_relieved` is an exception, so a second such
-  shift is only tested, and one from an earlier date can leave a gap.
-
-That a job's edit is refused when it collides with an unseen edit of a pattern is only tested, and so is
-that its shift leaves an unseen end in place.
-
-**The saved data** (src/state.stet), for every route. These are also checked at each change.
-- An exception that leaves its rotation is saved for each of its authors in the same change. The one
-  author who may be left out is the sender of an edit of a trip, which replaces at most one exception.
-  The move that `until_relieved` makes is such an edit. That its sender is left out is only tested.
+**The saved data** (src/state/rules.stet), on every route
+- An exception that leaves its rotation is returned to each of its authors in the same change, except
+  perhaps the one whose edit of a trip, or `until_relieved` move, replaced or removed it.
 - A cancel or a move that's accepted is on a trip in its author's name, or is returned to them.
-- Only coordinators change jobs, rotations and returned exceptions. No revision is ever edited or
-  removed. A returned exception is dismissed only by its author, or by the admin if its author is
-  only a worker.
+- Only coordinators change jobs, rotations and returned exceptions, and no revision is edited or removed.
+  A returned exception is dismissed only by its author, or by the admin if its author is only a worker.
 
 **The answers,** within the dates asked for
 - The lookups find exactly a job's or a worker's rotations, at the right revisions.
-- A schedule's trips are listed once each, whole and in order. Their days are exactly the days at sea
-  that the rules above speak of.
-- The gaps are exactly the days with nobody at sea, and the double coverage is exactly the days with
-  two or more people. Each stretch names just those people, and ends only when one joins or leaves.
-- Given a worker's rotations, no short rest before a departure on those dates is missed or invented,
-  and each has its true length. A rest counts as short if the worker leaves too soon after any earlier
-  trip, and either trip is in this job, even with another job's trip between them.
-- Given a worker's rotations, their double bookings have exactly the days on which they're at sea in
-  this job and the other that's named. No stretch is cut in two. Their order is only tested.
-- Given a rotation's old and new schedules, the changed days are exactly those that differ.
-- The exceptions that an edit or a preview returns are in order of id.
+- Given those, no trip, gap, double coverage, short rest, double booking or changed day is missed or
+  invented. The exceptions that an edit or a preview returns are in order of id.
 
 **Privacy** (src/privacy.stet)
-- No answer or refusal from `/me/trips` or `/me/changes` depends on anything in the history of
-  another worker's rotations, which is where their dates are. That trusts the two handlers to pass
-  the real caller. The numbers of a worker's own revisions do show how many edits were made elsewhere.
+- No answer or refusal from `/me/trips` or `/me/changes` depends on another worker's dates. That trusts
+  the two handlers to pass the real caller. A worker's revision numbers do show how many edits were made
+  elsewhere.
 
 ## What's only checked as it runs
 A change that would pass a limit on rotations, revisions, exceptions or parts is refused as it's saved.
 An edit of a job, and its preview, check each rotation's limits before that.
 
 ## What's only tested
-- Against a plain log, on random edits from old revisions: finding the revision that an author saw
-  and the edits since, that a merged edit is then saved and not refused, and the dates that are saved
-  with a returned exception. A plain model of the trips also checks the proved rules independently.
-- On random histories of late edits to a job and its rotations: that an end holds until someone who has
-  seen it moves or shifts trips, and that a replaced exception waits with the right dates and `lost_at`.
-- On the whole server, with random names: that whoever signs up can be given a rotation and a role.
-- On the whole server: reading requests, passing the right values to the proved code, turning its
-  results into replies, and which error a refused edit gets. So are edits at the same time, crashes,
-  bad disks, and that a worker can't read a coordinator's routes.
-- On the whole server, with random cases: that each returned exception is in its author's list or the
-  admin's as roles change, and that a report has each worker's double bookings, in order.
-- That a valid edit of a job is accepted, which edits its `base` leaves unseen, and that a refusal names
-  the oldest rotation. A job's rhythm is compared with trips that are dealt out to random partners.
-  A shift with `until_relieved` is compared with the plain shift, on random crews with exceptions. That
-  it's accepted when it should be, and the order of its move's refusals, are only tested.
-- On the whole server: that an edit of a job is saved whole or not at all, through crashes and bad
-  disks, and is never read half done. With random edits, that a preview changes nothing and agrees with
-  the edit that follows. It runs the edit's own code on a copy, in a route that isn't allowed to save.
-- In two worlds, with and without a shift of one worker's pattern: that no route tells their partner
-  anything different.
-- On the built program, in test/limits.py: the limits, and restarting after a kill.
+`stet test --thorough --scripts` runs the tests.
+
+Tests of the code, many of them on random edits and against plain models, check these:
+- The revision that an author saw and the edits since are found, and a merged edit is then saved.
+- A returned exception has the right dates and `lost_at`, and the sender's own isn't returned when they
+  replace it.
+- A rotation created with `trips` ends after the last of them, and an end holds over a job's whole
+  history, through its late shifts too.
+- A valid edit of a job is accepted, and each partner gets their own turn in the rhythm that was sent.
+
+Tests of the whole server, in src/scenes/ and src/main.tests, check these:
+- Requests are read, the proved code is given the right values, and its results become the right replies.
+  A refused edit gets the right error, which for a job names the oldest rotation that refused.
+- A job's edit is refused if it collides with an edit after its `base`.
+- A second shift with `until_relieved` keeps partners back to back, though one from an earlier date than
+  the first can leave a gap.
+- A preview changes nothing, and agrees with the edit that follows.
+- Edits at the same time lose no work. Each is saved whole or not at all, through crashes and bad disks,
+  and is never read half done.
+- Each returned exception is in its author's list or the admin's as roles change.
+- A report has each worker's double bookings, in order.
+- Whoever signs up can be given a rotation and a role. A worker can't use a coordinator's routes, and no
+  route tells them anything different when their partner's pattern shifts.
+
+test/limits.py tries the built program at its limits, and restarts it after a kill.
