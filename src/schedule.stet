@@ -18,7 +18,8 @@ pub fn Exception.is_from(self, revision: Int) -> Bool {
 // Returns every edit that asked for it, oldest first.
 pub fn Exception.revisions(self) -> List<Int> { [@revision] + @repeats }
 
-// Tests each of those. It builds no list, which a proof couldn't assume would fit in memory.
+// Whether each of those passes a test. The store's rules use this, so that they don't rely on the
+// list that exceptions are returned by.
 pub fn Exception.all_revisions(self, passes: fn(Int) -> Bool) -> Bool {
   passes(@revision) and @repeats.all(made_at => passes(made_at))
 }

@@ -75,14 +75,15 @@ spec fn plans_all_before(day: Int, pattern: Pattern) -> Bool {
 // What an edit of the pattern does to an end, before any unseen end has its say.
 proof fn end_holds_alone(was: Schedule, wanted: Edit, end: CalendarDay) {
   claim if wanted is :pattern(made) and was.changed(made.from, made.change) returns alone {
-    (if was.all_leave_before(end) and not has_trip_from(end, alone.schedule.pattern) {
+    if was.all_leave_before(end) and not has_trip_from(end, alone.schedule.pattern) {
       alone.schedule.all_leave_before(end)
-    })
-      and if made.change is not :shift(_)
-          and was.pattern.ends_by(end)
-          and not was.pattern.has(endless) {
-            alone.schedule.pattern.ends_by(end)
-          }
+    }
+  }
+
+  claim if wanted is :pattern(made) and was.changed(made.from, made.change) returns alone {
+    if made.change is not :shift(_) and was.pattern.ends_by(end) and not was.pattern.has(endless) {
+      alone.schedule.pattern.ends_by(end)
+    }
   }
 
   if wanted is :pattern(made) and was.changed(made.from, made.change) returns alone {
